@@ -1,0 +1,134 @@
+// The pavilion as a cable sees it: named places, and the measured runs between them.
+import graph
+
+pub type Metres = Decimal(2)
+
+// A length that the installers wrote down. The bound keeps sums of lengths from overflowing.
+pub type Measured = Metres where 0 <= it <= 1_000_000
+
+pub fn length_text(length: Metres) -> Text { "{length.text().without_trailing_zeros()} m" }
+
+pub type PlaceId = index of Site.places
+pub data Run { first: PlaceId, second: PlaceId, length: Measured }
+
+// Where something stands. On a run, it's strictly between the ends, and measured from the first.
+pub type Spot = at(PlaceId) | on(run: Run, offset: Metres)
+
+// A spot on a route, and how far that is from the route's start.
+pub data Stop { spot: Spot, along: Metres }
+
+pub type Site {
+  pub readonly places: List<Text>,
+  runs: List<Run>,
+  paths_from: List<graph.ShortestPaths>,
+}
+
+pub fn Site.new(take places: List<Text>, take runs: List<Run>) -> Site {
+  edges = runs.map(run => (Int(run.first), Int(run.second)))
+  network = graph.Network.undirected(places.size, edges) else panic("runs join listed places")
+  centimetres = runs.map(run => u32(run.length.units))
+  paths_from = List.filled_by(places.size, place => network.shortest_paths([place], centimetres))
+  Site { places, runs, paths_from }
+}
+
+// A way from a spot to a named place.
+data Exit { place: PlaceId, length: Metres }
+
+fn Spot.exits(self) -> [Exit; 2] {
+  match self {
+    :at(place) => [Exit { place, length: 0 }; 2]
+    :on(run, offset) => [
+      Exit { place: run.first, length: offset },
+      Exit { place: run.second, length: run.length - offset },
+    ]
+  }
+}
+
+fn Site.between_places(self, from: PlaceId, to: PlaceId) -> Metres? {
+  Metres.units(try @paths_from[Int(from)].cost(Int(to)))
+}
+
+// `exits` is none if the way stays inside one run.
+data Way { length: Metres, exits: (Exit, Exit)? }
+
+fn Site.shortest_way(self, from: Spot, to: Spot) -> Way? {
+  var best: Way? = none
+  if from is :on(run, start) and to is :on(other_run, end) and run == other_run {
+    best = Way { length: (end - start).abs(), exits: none }
+  }
+
+  for leaving in from.exits() {
+    for arriving in to.exits() {
+      middle = try @between_places(leaving.place, arriving.place)
+      length = leaving.length + middle + arriving.length
+      if best is some(way) and way.length <= length { continue }
+      best = Way { length, exits: (leaving, arriving) }
+    }
+  }
+
+  best
+}
+
+// Returns how much cable it takes to join two spots, or none if no runs lead from one to the other.
+pub fn Site.distance(self, from: Spot, to: Spot) -> Metres? {
+  if from is :at(start) and to is :at(end) { return @between_places(start, end) }
+  @shortest_way(from, to)?.length
+}
+
+// Returns both ends of the shortest way between two joined spots, with the places that it passes.
+pub fn Site.route(self, from: Spot, to: Spot) -> List<Stop> {
+  way = @shortest_way(from, to) else panic("a route is only asked for between joined spots")
+  var stops = List<Stop>()
+  if from is :on(_, _) { stops.push(Stop { spot: from, along: 0 }) }
+  if way.exits is some((leaving, arriving)) {
+    paths = @paths_from[Int(leaving.place)]
+    path = paths.path(Int(arriving.place)) else panic("a way has a path")
+    for node in path.nodes {
+      gone = Metres.units(paths.cost(node) else panic("a place on a path has a cost"))
+      stops.push(Stop { spot: :at(PlaceId(node)), along: leaving.length + gone })
+    }
+  }
+
+  if to is :on(_, _) { stops.push(Stop { spot: to, along: way.length }) }
+  stops
+}
+
+pub fn Run.joins(self, one: PlaceId, other: PlaceId) -> Bool {
+  (@first, @second) == (one, other) or (@first, @second) == (other, one)
+}
+
+fn Run.offset_of(self, spot: Spot) -> Metres {
+  match spot {
+    :at(place) => if place == @first { 0 } else { @length }
+    :on(_, offset) => offset
+  }
+}
+
+// Returns the run between two neighbouring stops of a route.
+fn Site.run_under(self, one: Spot, other: Spot) -> Run {
+  match (one, other) {
+    (:on(run, _), _) | (_, :on(run, _)) => run
+    (:at(a), :at(b)) => @runs.first_where(run => run.joins(a, b)) else panic("routes follow runs")
+  }
+}
+
+// Returns the spot that's `along` the route between two spots, which must be at least that long.
+pub fn Site.spot_along(self, from: Spot, to: Spot, along: Metres) -> Spot {
+  stops = @route(from, to)
+  next = stops.find_where(stop => stop.along >= along) else panic("the route is long enough")
+  if stops[next].along == along { return stops[next].spot }
+
+  (behind, ahead) = (stops[next - 1], stops[next])
+  run = @run_under(behind.spot, ahead.spot)
+  start = run.offset_of(behind.spot)
+  step = along - behind.along
+  :on(run, if start < run.offset_of(ahead.spot) { start + step } else { start - step })
+}
+
+pub fn Site.describe(self, spot: Spot) -> Text {
+  match spot {
+    :at(place) => @places[place]
+    :on(run, offset) =>
+      "{length_text(offset)} from {@places[run.first]} toward {@places[run.second]}"
+  }
+}

@@ -1,0 +1,53 @@
+fn place(index: Int) -> Spot { :at(PlaceId(index)) }
+
+fn run(first: Int, second: Int, length: Measured) -> Run {
+  Run { first: PlaceId(first), second: PlaceId(second), length }
+}
+
+// The run from Booth to Apse is longer than the way through Hall, and nothing leads to Shed.
+fn pavilion() -> Site {
+  Site(["Booth", "Hall", "Apse", "Shed"], [run(0, 1, 10), run(2, 1, 5.5), run(0, 2, 40)])
+}
+
+test "a cable takes the shortest way, in either direction" {
+  site = pavilion()
+  expect site.distance(place(0), place(2)) == 15.5
+  expect site.distance(place(2), place(0)) == 15.5
+  expect site.distance(place(3), place(3)) == 0
+  expect site.distance(place(0), place(3)) is none
+  expect site.route(place(0), place(2)).map(stop => stop.spot) == [place(0), place(1), place(2)]
+}
+
+test "two spots on one run are joined along it, unless it's shorter to go around" {
+  long = run(0, 2, 40)
+  expect pavilion().distance(:on(long, 1), :on(long, 9)) == 8
+  expect pavilion().distance(:on(long, 1), :on(long, 39)) == 17.5
+}
+
+test "a spot along a route is a place, or is measured from one" {
+  site = pavilion()
+  expect site.describe(site.spot_along(place(0), place(2), 10)) == "Hall"
+  expect site.describe(site.spot_along(place(0), place(2), 12)) == "3.5 m from Apse toward Hall"
+}
+
+type Side = Int where 2 <= it <= 30
+type Corner = Int where 0 <= it < 3
+
+test "a spot along a route divides its length" (
+  sides: [Side; 3],
+  ends: [(Corner, u8); 2],
+  share: u8,
+) {
+  runs = List.filled_by(3, i => run(i, (i + 1) % 3, Metres(sides[i])))
+  site = Site(["A", "B", "C"], runs)
+  spots = ends.map(((corner, metres)) => {
+    offset = Int(metres) % sides[corner]
+    if offset == 0 { place(corner) } else { Spot.on(runs[corner], Metres(offset)) }
+  })
+
+  whole = site.distance(spots[0], spots[1]) else panic("a triangle is joined up")
+  along = Metres.units(whole.units * share / 255)
+  middle = site.spot_along(spots[0], spots[1], along)
+  expect site.distance(spots[0], middle) == along
+  expect site.distance(middle, spots[1]) == whole - along
+}
