@@ -1,0 +1,65 @@
+// What the installers have, and what the artist wishes for.
+import ./site { Measured, PlaceId, Site, Spot }
+
+pub table Content | label: Str {
+  picture         | "picture"
+  sound           | "sound"
+  both            | "picture+sound"
+}
+
+pub fn Content.includes(self, other: Content) -> Bool { self == :both or self == other }
+
+// Returns what gets through two cables in a row.
+pub fn Content.overlap(self, other: Content) -> Content? {
+  if @includes(other) { other } else if other.includes(self) { self } else { none }
+}
+
+pub fn Content.plus(self, other: Content) -> Content {
+  if self == other { self } else { :both }
+}
+
+pub type KindId = index of Job.kinds
+pub type DeviceId = index of Job.devices
+pub type AdapterId = index of Job.adapters
+pub type WishId = index of Job.wishes
+
+// A kind of cable, and of the sockets that it fits.
+pub data Kind { connector: Text, signal: Text, carries: Content, limit: Measured }
+
+pub fn Kind.label(self) -> Text { "{@connector}/{@signal}" }
+
+pub data Socket { name: Text, kind: KindId }
+pub data Device { name: Text, place: PlaceId, inputs: List<Socket>, outputs: List<Socket> }
+
+// A model of splitter, converter or extender, and how many of them the crate holds.
+pub data Adapter { name: Text, count: Size, input: Socket, outputs: List<Socket> }
+
+// One end of a wish. With no socket, any of the device's will do.
+pub data End { device: DeviceId, socket: Size? }
+
+pub fn End.allows(self, device: DeviceId, socket: Int) -> Bool {
+  @device == device and (@socket is none or @socket == socket)
+}
+
+pub data Wish { source: End, output: End, content: Content }
+
+pub data Job {
+  title: Text,
+  site: Site,
+  kinds: List<Kind>,
+  devices: List<Device>,
+  adapters: List<Adapter>,
+  wishes: List<Wish>,
+}
+
+pub fn Job.spot_of(self, device: DeviceId) -> Spot { :at(device.place) }
+
+fn end_label(device: Str, sockets: [Socket], chosen: Size?) -> Text {
+  if chosen is some(socket) { "{device} [{sockets[socket].name}]" } else { device }
+}
+
+pub fn Job.describe(self, wish: Wish) -> Text {
+  source = end_label(wish.source.device.name, wish.source.device.outputs, wish.source.socket)
+  output = end_label(wish.output.device.name, wish.output.device.inputs, wish.output.socket)
+  "{source} -> {output} ({wish.content.label})"
+}

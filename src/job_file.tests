@@ -1,0 +1,85 @@
+const sample = """
+  # A wish may come before its devices.
+  wish player [B] -> Projector #2: picture
+  title: Tides: part two
+  cable HDMI/digital: picture+sound, 7.5 m
+  distance Booth -- Hall: 12m
+  device Player: Booth
+    out A, B: HDMI/digital
+  device Projector   #2: hall
+    in: hdmi / Digital
+
+  adapter Repeater: 3
+    in: HDMI/digital
+    out: HDMI/digital
+  """
+
+test "reads every kind of line, whatever the case and spacing of names" {
+  job = parse(sample)
+  expect job.title == "Tides: part two"
+  expect job.kinds == [Kind { connector: "HDMI", signal: "digital", carries: :both, limit: 7.5 }]
+  expect job.site.places == ["Booth", "Hall"]
+  expect job.site.distance(job.spot_of(DeviceId(0)), job.spot_of(DeviceId(1))) == 12
+  expect job.devices[0].outputs.map(socket => socket.name) == ["A", "B"]
+  expect job.adapters[0].count == 3 and job.adapters[0].input.name == "HDMI"
+  expect job.wishes.map(wish => job.describe(wish)) == ["Player [B] -> Projector #2 (picture)"]
+}
+
+test "reads a file that was saved on Windows" {
+  expect parse("\u{feff}" + sample.replace("\n", "\r\n")).wishes.size == 1
+}
+
+// Returns what's said of lines that are added to the sample, numbering them from 1.
+fn complaint(added: Str) -> Text {
+  _ = parse("{sample}\n{added}") catch mistake {
+    return "{mistake.line_number - sample.lines().size}: {mistake.message}"
+  }
+
+  "accepted"
+}
+
+test "a malformed line is shown an example" {
+  expect complaint("plug X: 1").starts_with("1: a line begins with title, cable")
+  expect complaint("device Screen") == "1: expected a line like `device Film player: Booth`"
+  expect complaint("device Screen 16:9: Hall").starts_with("1: expected a line like `device")
+  expect complaint("cable VGA: picture, 5 m").starts_with("1: expected a line like `cable")
+  expect complaint("out A,,B: HDMI/digital").starts_with("1: expected a line like `out")
+  expect complaint("wish Player [A -> Projector #2: sound").starts_with("1: expected a line like")
+  expect complaint("device Bell\u{7}: Hall") == "1: the line has a control character"
+  expect complaint("cable A/b: smell, 1 m") == "1: `smell` isn't picture, sound or picture+sound"
+}
+
+test "numbers are checked where they come in" {
+  length = each("-1 m", "12", "12 ft", "12 mm", "0.001 m", "1000000.01 m", "99999999999999999999 m")
+  expect complaint("distance A -- B: {length}").starts_with("1: `{length}` isn't a length")
+  count = each("-1", "1.5", "two", "99999999999999999999")
+  expect complaint("adapter X: {count}") == "1: expected a line like `adapter HDMI splitter: 2`"
+}
+
+test "nothing is listed twice" {
+  expect complaint("title: Again") == "1: there's already a title"
+  expect complaint("cable hdmi/digital: sound, 1 m")
+    == "1: the cable `hdmi/digital` is listed twice"
+  expect complaint("distance Hall -- Booth: 3 m").ends_with("`Hall` to `Booth` is listed twice")
+  expect complaint("device PLAYER: Hall") == "1: the device `PLAYER` is listed twice"
+  expect complaint("adapter Repeater: 1") == "1: the adapter `Repeater` is listed twice"
+  expect complaint("out: HDMI/digital").starts_with("1: `Repeater` has two sockets called `HDMI`")
+  expect complaint("wish Player [b] -> Projector #2: picture") == "1: this wish is listed twice"
+}
+
+test "what a line refers to has to exist" {
+  expect complaint("out: VGA/analog") == "1: no cable line gives a length limit for `VGA/analog`"
+  expect complaint("wish Radio -> Player: sound") == "1: there's no device called `Radio`"
+  expect complaint("wish Projector #2 -> Player: sound") == "1: `Projector #2` has no output socket"
+  expect complaint("wish Player [C] -> Projector #2: sound")
+    == "1: `Player` has no output socket called `C`"
+}
+
+test "impossible equipment is refused" {
+  expect complaint("distance Hall -- hall: 1 m") == "1: a distance is between two different places"
+  expect complaint("adapter X: 1\nout: HDMI/digital") == "1: an adapter has exactly one in socket"
+  expect complaint("adapter X: 1\nin: HDMI/digital") == "1: an adapter needs an out socket"
+  expect complaint("device A [1]: Hall") == "1: a device's name can't have `[` or `->` in it"
+  expect complaint("distance A -- B: 1 m\nin: HDMI/digital")
+    == "2: a socket has to follow its device or adapter"
+}
