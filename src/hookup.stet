@@ -1,0 +1,174 @@
+// Adapters out of the crate, and the cables between them. A Hookup that breaks one of the spec's
+// rules can't exist, and the drawing and the lists take their cables from nothing else.
+import ./job { AdapterId, DeviceId, Job, KindId, Socket, Wish }
+import ./site { Metres, Spot }
+
+pub type Model = device(DeviceId) | adapter(AdapterId)
+
+// A device, or one adapter out of the crate.
+pub data Node { model: Model, name: Text, spot: Spot, inputs: List<Socket>, outputs: List<Socket> }
+
+pub type NodeId = index of Hookup.nodes
+
+// One of a node's out sockets at the start of a cable, or one of its in sockets at the end.
+pub data Jack { node: NodeId, socket: Size }
+
+pub data Cable { from: Jack, to: Jack, kind: KindId, length: Metres }
+
+pub type Hookup {
+  pub readonly job: Job,
+  pub readonly nodes: List<Node>,
+  pub readonly cables: List<Cable> = [],
+}
+  // A cable and the sockets at its ends are of one kind, so their connectors and signals match.
+  claim every cable in @cables { has_sockets_for(@nodes, cable) }
+  // No cable is longer than its limit.
+  claim every cable in @cables {
+    Int(cable.kind) < @job.kinds.size and cable.length <= @job.kinds[cable.kind].limit
+  }
+  // No socket takes two plugs.
+  claim every later in 0..@cables.size {
+    every earlier in 0..later {
+      @cables[earlier].from != @cables[later].from and @cables[earlier].to != @cables[later].to
+    }
+  }
+  // No more of an adapter are used than the crate holds.
+  claim every index, stocked in @job.adapters {
+    @nodes.count(node => node.model is :adapter(id) and Int(id) == index) <= stocked.count
+  }
+  // Each device is there once, and every other node is an adapter. All have the sockets that the
+  // installers listed, so the rules above can't be met by making up equipment.
+  claim @nodes.size >= @job.devices.size
+  claim every index, node in @nodes { is_as_listed(@job, index, node) }
+
+spec fn has_sockets_for(nodes: [Node], cable: Cable) -> Bool {
+  nodes.get(Int(cable.from.node)) is some(sender)
+    and nodes.get(Int(cable.to.node)) is some(receiver)
+    and sender.outputs.get(cable.from.socket) is some(output)
+    and receiver.inputs.get(cable.to.socket) is some(input)
+    and output.kind == cable.kind
+    and input.kind == cable.kind
+}
+
+spec fn is_as_listed(job: Job, index: Int, node: Node) -> Bool {
+  match node.model {
+    :device(id) => Int(id) == index
+      and job.devices.get(index) is some(device)
+      and node.spot == :at(device.place)
+      and node.inputs == device.inputs
+      and node.outputs == device.outputs
+    :adapter(id) => index >= job.devices.size
+      and job.adapters.get(Int(id)) is some(adapter)
+      and node.inputs == [adapter.input]
+      and node.outputs == adapter.outputs
+  }
+}
+
+pub fn node_of(device: DeviceId) -> NodeId { NodeId(Int(device)) }
+
+pub fn Hookup.new(take job: Job) -> Hookup {
+  var nodes = List<Node>()
+  for id: DeviceId, device in job.devices {
+    nodes.push(Node {
+      model: :device(id),
+      name: device.name,
+      spot: :at(device.place),
+      inputs: device.inputs,
+      outputs: device.outputs,
+    })
+  }
+
+  Hookup { job, nodes }
+}
+
+pub type Refusal = none_left | mismatch | no_route | too_long | socket_taken
+
+pub fn Hookup.used(self, adapter: AdapterId) -> Int {
+  @nodes.count(node => node.model == :adapter(adapter))
+}
+
+// Takes an adapter out of the crate.
+pub fn Hookup.unpack(edit self, id: AdapterId, spot: Spot) -> NodeId {
+  claim fails == ((old self).used(id) >= @job.adapters[id].count)
+
+  adapter = @job.adapters[id]
+  if @used(id) >= adapter.count { fail Refusal.none_left }
+  @nodes.push(Node {
+    model: :adapter(id),
+    name: adapter.name,
+    spot,
+    inputs: [adapter.input],
+    outputs: adapter.outputs,
+  })
+
+  NodeId(@nodes.size - 1)
+}
+
+// Lays a cable from an out socket to an in socket.
+pub fn Hookup.connect(edit self, from: Jack, to: Jack) {
+  claim if fails { @cables == old @cables }
+  claim if succeeds {
+    @cables.last() is some(cable)
+      and @cables == old @cables + [cable]
+      and (cable.from, cable.to) == (from, to)
+      and @job.site.distance(@nodes[from.node].spot, @nodes[to.node].spot) == cable.length
+  }
+
+  kind = from.node.outputs[from.socket].kind
+  if to.node.inputs[to.socket].kind != kind { fail Refusal.mismatch }
+  length = @job.site.distance(from.node.spot, to.node.spot) else fail Refusal.no_route
+  if length > kind.limit { fail Refusal.too_long }
+  if @cables.any(cable => cable.from == from or cable.to == to) { fail Refusal.socket_taken }
+  @cables.push(Cable { from, to, kind, length })
+}
+
+// Whether at most `hops` cables lead to `jack` from the wish's source, with only adapters between
+// them, and each carries what the wish asks for.
+spec fn is_fed(hookup: Hookup, wish: Wish, jack: Jack, hops: Int) -> Bool {
+  hops > 0 and any cable in hookup.cables {
+    cable.to == jack
+      and hookup.job.kinds.get(Int(cable.kind)) is some(kind)
+      and (kind.carries == wish.content or kind.carries == :both)
+      and hookup.nodes.get(Int(cable.from.node)) is some(sender)
+      and match sender.model {
+        :device(id) => id == wish.source.device
+          and (wish.source.socket else cable.from.socket) == cable.from.socket
+        :adapter(_) => is_fed(hookup, wish, Jack { node: cable.from.node, socket: 0 }, hops - 1)
+      }
+  }
+}
+
+// Follows the cables back from an in socket, and says whether they bring it what the wish asks for.
+fn Hookup.traces_back(self, wish: Wish, start: Jack) -> Bool {
+  claim result == is_fed(self, wish, start, @cables.size)
+
+  var jack = start
+  for hop in 0..@cables.size {
+    invariant is_fed(self, wish, start, @cables.size)
+      == is_fed(self, wish, jack, @cables.size - hop)
+
+    cable = @cables.first_where(each => each.to == jack) else return false
+    if not cable.kind.carries.includes(wish.content) { return false }
+    match cable.from.node.model {
+      :device(id) => return wish.source.allows(id, cable.from.socket)
+      :adapter(_) => jack = Jack { node: cable.from.node, socket: 0 }
+    }
+  }
+
+  false
+}
+
+pub fn Hookup.grants(self, wish: Wish) -> Bool {
+  claim result == any socket in 0..@job.devices[wish.output.device].inputs.size {
+    (wish.output.socket else socket) == socket
+      and is_fed(self, wish, Jack { node: node_of(wish.output.device), socket }, @cables.size)
+  }
+
+  device = wish.output.device
+  for socket in 0..device.inputs.size {
+    jack = Jack { node: node_of(device), socket }
+    if wish.output.allows(device, socket) and @traces_back(wish, jack) { return true }
+  }
+
+  false
+}

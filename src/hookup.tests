@@ -1,0 +1,80 @@
+import ./job_file
+import ./site { PlaceId }
+
+const sample = """
+  cable HDMI/digital: picture+sound, 10 m
+  cable DVI/digital: picture, 5 m
+  cable DVI/analog: picture, 5 m
+  distance Booth -- Hall: 10 m
+  distance Hall -- Apse: 0.01 m
+  device Player: Booth
+    out A, B: HDMI/digital
+  device Near: Hall
+    in A, B: HDMI/digital
+    in digital: DVI/digital
+    in analog: DVI/analog
+  device Far: Apse
+    in: HDMI/digital
+  device Lost: Shed
+    in: HDMI/digital
+  adapter HDMI to DVI: 1
+    in: HDMI/digital
+    out: DVI/digital
+  wish Player -> Near: picture
+  wish Player -> Near: sound
+  wish Player [B] -> Near: picture
+  wish Player -> Near [B]: picture
+  """
+
+const player = NodeId(0)
+const near = NodeId(1)
+const far = NodeId(2)
+const lost = NodeId(3)
+const hall = Spot.at(PlaceId(1))
+
+fn bare() -> Hookup { Hookup(job_file.parse(sample)) }
+
+fn jack(node: NodeId, socket: Size = 0) -> Jack { Jack { node, socket } }
+
+fn Hookup.granted(self) -> List<Bool> { @job.wishes.map(wish => @grants(wish)) }
+
+test "both the connector and the signal have to match" {
+  var hookup = bare()
+  converter = hookup.unpack(AdapterId(0), hall)
+  expect hookup.connect(jack(player), jack(near, 2)) fails :mismatch
+  expect hookup.connect(jack(converter), jack(near, 3)) fails :mismatch
+  hookup.connect(jack(converter), jack(near, 2))
+}
+
+test "a cable may be as long as its limit, and not a centimetre more" {
+  var hookup = bare()
+  expect hookup.connect(jack(player), jack(far)) fails :too_long
+  expect hookup.connect(jack(player), jack(lost)) fails :no_route
+  hookup.connect(jack(player), jack(near))
+  expect hookup.cables.map(cable => cable.length) == [10]
+}
+
+test "neither end of a cable can share its socket" {
+  var hookup = bare()
+  hookup.connect(jack(player), jack(near))
+  expect hookup.connect(jack(player), jack(near, 1)) fails :socket_taken
+  expect hookup.connect(jack(player, 1), jack(near)) fails :socket_taken
+  hookup.connect(jack(player, 1), jack(near, 1))
+}
+
+test "the crate runs out" {
+  var hookup = bare()
+  _ = hookup.unpack(AdapterId(0), hall)
+  expect hookup.unpack(AdapterId(0), hall) fails :none_left
+}
+
+test "a wish needs unbroken cables that carry its content, between the sockets that it names" {
+  var hookup = bare()
+  converter = hookup.unpack(AdapterId(0), hall)
+  hookup.connect(jack(converter), jack(near, 2))
+  expect hookup.granted() == [false, false, false, false]
+  hookup.connect(jack(player), jack(converter))
+  expect hookup.granted() == [true, false, false, false]
+  hookup.connect(jack(player, 1), jack(near, 1))
+  expect hookup.granted() == [true, true, true, true]
+}
