@@ -34,6 +34,18 @@ pub data Device { name: Text, place: PlaceId, inputs: List<Socket>, outputs: Lis
 // A model of splitter, converter or extender, and how many of them the crate holds.
 pub data Adapter { name: Text, count: Size, input: Socket, outputs: List<Socket> }
 
+// Returns the first free out socket of each kind, since those of one kind are interchangeable.
+pub fn Adapter.distinct_outputs(self, is_free: fn(Size) -> Bool) -> List<Size> {
+  var sockets = List<Size>()
+  for socket, output in @outputs {
+    if sockets.all(other => @outputs[other].kind != output.kind) and is_free(socket) {
+      sockets.push(socket)
+    }
+  }
+
+  sockets
+}
+
 // One end of a wish. With no socket, any of the device's will do.
 pub data End { device: DeviceId, socket: Size? }
 

@@ -75,6 +75,18 @@ pub fn Site.distance(self, from: Spot, to: Spot) -> Metres? {
   @shortest_way(from, to)?.length
 }
 
+// Returns the greatest distance between two joined places.
+pub fn Site.span(self) -> Metres {
+  var longest: Metres = 0
+  for from: PlaceId, _ in @places {
+    for to: PlaceId, _ in @places {
+      if @between_places(from, to) is some(length) { longest = max(longest, length) }
+    }
+  }
+
+  longest
+}
+
 // Returns both ends of the shortest way between two joined spots, with the places that it passes.
 pub fn Site.route(self, from: Spot, to: Spot) -> List<Stop> {
   way = @shortest_way(from, to) else panic("a route is only asked for between joined spots")

@@ -1,0 +1,42 @@
+import ./samples { converters, extenders, extractors, hall_at, job_of, repeaters, splitters }
+
+const hdmi = KindId(0)
+const vga = KindId(2)
+const xlr = KindId(3)
+
+// Names the adapters of each chain from HDMI that suits the distance and the content.
+fn choices(job: Job, end: KindId, distance: Metres, content: Content = :picture) -> List<Text> {
+  catalog = Catalog(job, 100)
+  catalog.between(hdmi, end)
+    .filter(chain => catalog.chains[chain].suits(distance, content))
+    .map(chain => catalog.links(chain).map(link => link.adapter.name).join(", "))
+}
+
+test "offers each way to cover a distance that wastes no adapter" {
+  job = job_of([hall_at(200), repeaters(2), extenders(1)])
+  expect choices(job, hdmi, 10) == [""]
+  expect choices(job, hdmi, 10.01) == ["Repeater", "Sender, Receiver"]
+  expect choices(job, hdmi, 30) == ["Repeater, Repeater", "Sender, Receiver"]
+  expect choices(job, hdmi, 90) == ["Sender, Receiver"]
+  expect choices(job, hdmi, 110) == ["Repeater, Repeater, Sender, Receiver"]
+  expect choices(job, hdmi, 110.01) == []
+}
+
+test "a chain carries only what all of its cables carry" {
+  job = job_of([hall_at(5), converters(1), extractors(1)])
+  expect choices(job, vga, 5) == ["Converter"]
+  expect choices(job, vga, 5, :sound) == []
+  expect choices(job, xlr, 5, :sound) == ["Extractor"]
+  expect choices(job, xlr, 5, :both) == []
+}
+
+test "an adapter that the crate has none of isn't offered" {
+  expect choices(job_of([hall_at(5), converters(0)]), vga, 5) == []
+}
+
+test "a catalog that leaves chains out says so, and keeps the longest" {
+  job = job_of([hall_at(900)] + List.filled_by(9, index => splitters(4, ways: index + 2)))
+  catalog = Catalog(job, 100)
+  expect not catalog.is_complete
+  expect catalog.chains.map(chain => chain.reach).max() == 370
+}

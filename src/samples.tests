@@ -1,0 +1,52 @@
+// Short ways to write a job file in a test.
+import ./job { Job }
+import ./job_file
+
+const cables = """
+  cable HDMI/digital: picture+sound, 10 m
+  cable RJ45/HDBaseT: picture+sound, 70 m
+  cable VGA/analog: picture, 15 m
+  cable XLR/line: sound, 100 m
+  """
+
+fn adapter(name: Str, count: Int, input: Str, outputs: [Str]) -> Text {
+  var text = "adapter {name}: {count}\nin: {input}"
+  for index, output in outputs { text.add("\nout {index + 1}: {output}") }
+  text
+}
+
+pub const hdmi = "HDMI/digital"
+pub const vga = "VGA/analog"
+pub const xlr = "XLR/line"
+
+pub fn splitters(count: Int, ways: Size = 2) -> Text {
+  adapter("Splitter 1x{ways}", count, hdmi, List.filled_by(ways, _ => hdmi))
+}
+
+pub fn repeaters(count: Int) -> Text { adapter("Repeater", count, hdmi, [hdmi]) }
+
+pub fn converters(count: Int) -> Text { adapter("Converter", count, hdmi, [vga]) }
+
+pub fn extractors(count: Int) -> Text { adapter("Extractor", count, hdmi, [hdmi, xlr]) }
+
+pub fn extenders(count: Int) -> Text {
+  sender = adapter("Sender", count, hdmi, ["RJ45/HDBaseT"])
+  receiver = adapter("Receiver", count, "RJ45/HDBaseT", [hdmi])
+  "{sender}\n{receiver}"
+}
+
+pub fn player(name: Str = "Player", place: Str = "Booth") -> Text {
+  "device {name}: {place}\nout: {hdmi}"
+}
+
+// An output and a wish for it, which is for sound if it has an XLR socket.
+pub fn wanted(name: Str, place: Str, kind: Str = hdmi, source: Str = "Player") -> Text {
+  content = if kind == xlr { "sound" } else { "picture" }
+  "device {name}: {place}\nin: {kind}\nwish {source} -> {name}: {content}"
+}
+
+pub fn hall_at(metres: Int) -> Text { "distance Booth -- Hall: {metres} m" }
+
+pub fn file_of(parts: [Text]) -> Text { "{cables}\n{parts.join("\n")}\n" }
+
+pub fn job_of(parts: [Text]) -> Job { job_file.parse(file_of(parts)) }
