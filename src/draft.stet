@@ -1,0 +1,85 @@
+// A hookup as the search sees it: a tree of legs for each source socket in use. A leg is a whole
+// chain of adapters, and legs meet at forks, which are adapters with several out sockets.
+import ./chains { Catalog, Chain, ChainId, Stock }
+import ./job { AdapterId, DeviceId, Job, Wish, WishId }
+import ./site { Metres, Spot }
+
+pub data Problem { job: Job, catalog: Catalog }
+
+pub fn Problem.chain(self, id: ChainId) -> read Chain { @catalog.chains[id] }
+
+pub type LegId = index of Draft.legs
+
+// A fork goes by the leg that feeds it.
+pub type Origin = source(DeviceId, socket: Size) | fork(feed: LegId, socket: Size)
+pub type Target = output(DeviceId, socket: Size) | fork(AdapterId, Spot)
+
+pub data Leg { origin: Origin, chain: ChainId, target: Target, length: Metres }
+
+pub type Draft {
+  pub readonly legs: List<Leg> = [],
+  // For each wish that's granted, the leg that ends at its output.
+  pub readonly last_legs: SideTable<WishId, LegId?>,
+  pub readonly stock: Stock,
+}
+
+pub fn Draft.new(job: Job) -> Draft {
+  Draft { last_legs: SideTable.filled(job.wishes, none), stock: chains.full_crate(job) }
+}
+
+pub fn Draft.grants(self, wish: WishId) -> Bool { @last_legs[wish] is not none }
+
+pub fn Draft.missing(self) -> List<WishId> {
+  List.filled_by(@last_legs.items.size, index => WishId(index)).filter(wish => not @grants(wish))
+}
+
+pub fn Draft.leg_from(self, origin: Origin) -> LegId? {
+  LegId(try @legs.find_where(leg => leg.origin == origin))
+}
+
+pub fn Target.spot(self, job: Job) -> Spot {
+  match self {
+    :output(device, _) => job.spot_of(device)
+    :fork(_, spot) => spot
+  }
+}
+
+pub fn Draft.spot_of(self, job: Job, origin: Origin) -> Spot {
+  match origin {
+    :source(device, _) => job.spot_of(device)
+    :fork(feed, _) => feed.target.spot(job)
+  }
+}
+
+// Whether what the wish asks for comes from its source to the end of this leg.
+pub fn Draft.brings(self, problem: Problem, last: LegId, wish: Wish) -> Bool {
+  var leg = last
+  loop {
+    if not problem.chain(leg.chain).carries.includes(wish.content) { return false }
+    match leg.origin {
+      :source(device, socket) => return wish.source.allows(device, socket)
+      :fork(feed, _) => leg = feed
+    }
+  }
+}
+
+// A way to grant one more wish.
+pub type Move =
+  | share(LegId)  // A leg already brings it, as when one cable carries both picture and sound.
+  | extend(Leg)   // A new leg starts at a free socket.
+
+pub fn Draft.apply(edit self, problem: Problem, wish: WishId, move: Move) {
+  last = match move {
+    :share(leg) => leg
+    :extend(leg) => @add(problem, leg)
+  }
+
+  @last_legs[wish] = last
+}
+
+fn Draft.add(edit self, problem: Problem, leg: Leg) -> LegId {
+  problem.chain(leg.chain).take_from(edit @stock)
+  if leg.target is :fork(adapter, _) { @stock[adapter] -= 1 }
+  @legs.push(leg)
+  LegId(@legs.size - 1)
+}

@@ -1,0 +1,72 @@
+// Turns a draft into a hookup, by finding a spot for each adapter and laying the cables in order.
+import ./draft { Draft, LegId, Problem }
+import ./hookup { Hookup, Jack, node_of }
+import ./job { DeviceId }
+import ./site { Metres, Site, Spot }
+
+// Returns where the adapters stand between cables that have these limits. They go at named places
+// if they can, and the cable with the highest limit gets the long stretch.
+fn adapter_spots(site: Site, from: Spot, to: Spot, limits: [Metres]) -> List<Spot> {
+  stops = site.route(from, to)
+  length = stops[stops.size - 1].along
+  var spots = List<Spot>(), gone: Metres = 0
+  for index in 1..limits.size {
+    (limit, later) = (limits[index - 1], limits[index..])
+    nearest = max(gone, length - later.sum(each => each))
+    farthest = min(length, gone + limit)
+    within = stops.map(stop => stop.along).filter(along => nearest <= along <= farthest)
+    gone = if later.any(each => each > limit) {
+      within.first() else nearest
+    } else {
+      within.last() else farthest
+    }
+
+    spots.push(site.spot_along(from, to, gone))
+  }
+
+  spots
+}
+
+// Lays a leg and then all that it feeds, so that the cables' numbers follow the signal.
+fn lay(edit hookup: Hookup, problem: Problem, draft: Draft, id: LegId, start: Jack) {
+  job = problem.job
+  leg = draft.legs[id]
+  links = problem.catalog.links(leg.chain)
+  kinds = [start.node.outputs[start.socket].kind]
+    + links.map(link => job.adapters[link.adapter].outputs[link.socket].kind)
+  limits = kinds.map(kind => Metres(job.kinds[kind].limit))
+  spots = adapter_spots(job.site, start.node.spot, leg.target.spot(job), limits)
+
+  var from = start
+  for index, link in links {
+    node = hookup.unpack(link.adapter, spots[index])
+    hookup.connect(from, Jack { node, socket: 0 })
+    from = Jack { node, socket: link.socket }
+  }
+
+  match leg.target {
+    :output(device, socket) => hookup.connect(from, Jack { node: node_of(device), socket })
+    :fork(adapter, spot) => {
+      node = hookup.unpack(adapter, spot)
+      hookup.connect(from, Jack { node, socket: 0 })
+      for socket in 0..job.adapters[adapter].outputs.size {
+        next = draft.leg_from(:fork(id, socket)) else continue
+        lay(edit hookup, problem, draft, next, Jack { node, socket })
+      }
+    }
+  }
+}
+
+pub fn install(problem: Problem, draft: Draft) -> Hookup {
+  var hookup = Hookup(problem.job)
+  for id: DeviceId, device in problem.job.devices {
+    for socket in 0..device.outputs.size {
+      first = draft.leg_from(:source(id, socket)) else continue
+      lay(edit hookup, problem, draft, first, Jack { node: node_of(id), socket }) catch refusal {
+        panic("the search proposed a hookup that breaks a rule: {refusal}")
+      }
+    }
+  }
+
+  hookup
+}
