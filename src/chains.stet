@@ -18,6 +18,7 @@ pub data Use { adapter: AdapterId, count: Int }
 
 // A cable, and then a link and another cable any number of times.
 pub data Chain {
+  start: KindId,
   end: KindId,
   carries: Content,
   reach: Metres,
@@ -78,9 +79,11 @@ pub fn Catalog.new(job: Job, room: Int) -> Catalog {
   var catalog = Catalog { by_ends: SideTable.filled(job.kinds, no_chains) }
   span = job.site.span()
   for start: KindId, kind in job.kinds {
-    var candidates: List<Chain> = [Chain { end: start, carries: kind.carries, reach: kind.limit }]
+    var candidates: List<Chain> = [
+      Chain { start, end: start, carries: kind.carries, reach: kind.limit },
+    ]
     while not candidates.is_empty() {
-      added = catalog.add_useful(start, candidates, span, room)
+      added = catalog.add_useful(candidates, span, room)
       candidates = added.flat_map(chain => catalog.extensions(job, chain))
     }
   }
@@ -101,7 +104,14 @@ fn Catalog.extensions(self, job: Job, chain: ChainId) -> List<Chain> {
       end = adapter.outputs[socket].kind
       carries = chain.carries.overlap(end.carries) else continue
       last = (chain, Link { adapter: id, socket })
-      longer.push(Chain { end, carries, reach: chain.reach + end.limit, uses, last })
+      longer.push(Chain {
+        start: chain.start,
+        end,
+        carries,
+        reach: chain.reach + end.limit,
+        uses,
+        last,
+      })
     }
   }
 
@@ -115,7 +125,6 @@ const kept_of_each_size = 8
 // site. One that reaches farther than any before it is always added.
 fn Catalog.add_useful(
   edit self,
-  start: KindId,
   take candidates: List<Chain>,
   span: Metres,
   room: Int,
@@ -123,8 +132,8 @@ fn Catalog.add_useful(
   candidates.sort_by(chain => (chain.uses.size, -chain.reach.units, chain.carries != :both))
   var added = List<ChainId>()
   for candidate in take candidates {
-    rivals =
-      @between(start, candidate.end).filter(rival => rival.carries.includes(candidate.carries))
+    rivals = @between(candidate.start, candidate.end)
+      .filter(rival => rival.carries.includes(candidate.carries))
     thriftier = rivals.filter(rival => @chains[rival].uses_no_more_than(candidate))
     chain = Chain { ..candidate, wasteful_up_to: thriftier.map(rival => rival.reach).max() }
     if chain.is_wasteful_at(min(chain.reach, span)) { continue }
@@ -137,7 +146,7 @@ fn Catalog.add_useful(
     }
 
     id = ChainId(@chains.size)
-    @by_ends[start][chain.end].push(id)
+    @by_ends[chain.start][chain.end].push(id)
     @chains.push(chain)
     added.push(id)
   }

@@ -1,7 +1,7 @@
 // A hookup as the search sees it: a tree of legs for each source socket in use. A leg is a whole
 // chain of adapters, and legs meet at forks, which are adapters with several out sockets.
 import ./chains { Catalog, Chain, ChainId, Stock }
-import ./job { AdapterId, DeviceId, Job, Wish, WishId }
+import ./job { AdapterId, Content, DeviceId, Job, Wish, WishId }
 import ./site { Metres, Spot }
 
 pub data Problem { job: Job, catalog: Catalog }
@@ -63,15 +63,45 @@ pub fn Draft.brings(self, problem: Problem, last: LegId, wish: Wish) -> Bool {
   }
 }
 
+// Returns what each leg has to carry for the wishes that depend on it.
+pub fn Draft.loads(self, job: Job) -> SideTable<LegId, Content?> {
+  var loads = SideTable<LegId, Content?>.filled(@legs, none)
+  for id: WishId, wish in job.wishes {
+    var upstream = @last_legs[id]
+    while upstream is some(leg) {
+      loads[leg] = (loads[leg] else wish.content).plus(wish.content)
+      upstream = if leg.origin is :fork(feed, _) { feed } else { none }
+    }
+  }
+
+  loads
+}
+
 // A way to grant one more wish.
 pub type Move =
   | share(LegId)  // A leg already brings it, as when one cable carries both picture and sound.
   | extend(Leg)   // A new leg starts at a free socket.
+  | split(Split)
+
+// Puts a new fork into the leg `cut`. `feed` leads to the fork, `rest` goes on from there to where
+// the leg went, and `branch` goes to the wish's output.
+pub data Split { cut: LegId, feed: Leg, rest: Leg, branch: Leg }
+
+// A split's feed is added first, so this is what its other legs call their fork.
+pub fn Draft.next_leg(self) -> LegId { LegId(@legs.size) }
 
 pub fn Draft.apply(edit self, problem: Problem, wish: WishId, move: Move) {
   last = match move {
     :share(leg) => leg
     :extend(leg) => @add(problem, leg)
+    :split(split) => {
+      // The rest keeps the leg's id, by which wishes and later legs know its target.
+      problem.chain(@legs[split.cut].chain).return_to(edit @stock)
+      problem.chain(split.rest.chain).take_from(edit @stock)
+      @legs[split.cut] = split.rest
+      _ = @add(problem, split.feed)
+      @add(problem, split.branch)
+    }
   }
 
   @last_legs[wish] = last

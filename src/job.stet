@@ -46,6 +46,12 @@ pub fn Adapter.distinct_outputs(self, is_free: fn(Size) -> Bool) -> List<Size> {
   sockets
 }
 
+pub fn Adapter.distinct_output_pairs(self) -> List<(Size, Size)> {
+  @distinct_outputs(_ => true).flat_map(first => {
+    @distinct_outputs(other => other != first).map(second => (first, second))
+  })
+}
+
 // One end of a wish. With no socket, any of the device's will do.
 pub data End { device: DeviceId, socket: Size? }
 

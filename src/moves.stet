@@ -1,8 +1,8 @@
 // Finds the ways to add one wish to a draft.
-import ./chains { ChainId, Stock }
-import ./draft { Draft, Leg, LegId, Move, Origin, Problem, Target }
-import ./job { Content, Job, KindId, Wish }
-import ./site { Metres }
+import ./chains { Stock }
+import ./draft { Draft, Leg, LegId, Move, Origin, Problem, Split, Target }
+import ./job { Adapter, AdapterId, Content, Job, KindId, Wish }
+import ./site { PlaceId, Spot }
 
 // How widely to look, and what the looking has come to so far.
 pub data Effort {
@@ -12,31 +12,37 @@ pub data Effort {
   has_skipped_chains: Bool = false,
 }
 
-// What a leg has to do.
-data Gap { start: KindId, end: KindId, length: Metres, content: Content }
+// An out socket where a leg may start.
+data Outlet { origin: Origin, kind: KindId, spot: Spot }
 
-fn chains_for(problem: Problem, gap: Gap, stock: Stock, edit effort: Effort) -> List<ChainId> {
-  var found = List<ChainId>()
+// An in socket where a leg may end, and what the leg has to bring it.
+data Inlet { target: Target, kind: KindId, spot: Spot, content: Content }
+
+fn legs_between(
+  problem: Problem,
+  outlet: Outlet,
+  inlet: Inlet,
+  stock: Stock,
+  edit effort: Effort,
+) -> List<Leg> {
   effort.steps += 1
-  for id in problem.catalog.between(gap.start, gap.end) {
+  length = problem.job.site.distance(outlet.spot, inlet.spot) else return []
+  var legs = List<Leg>()
+  for id in problem.catalog.between(outlet.kind, inlet.kind) {
     effort.steps += 1
     chain = problem.chain(id)
-    if not (chain.suits(gap.length, gap.content) and chain.is_in(stock)) { continue }
-    if found.size == effort.breadth {
+    if not (chain.suits(length, inlet.content) and chain.is_in(stock)) { continue }
+    if legs.size == effort.breadth {
       effort.has_skipped_chains = true
       break
     }
 
-    found.push(id)
+    legs.push(Leg { origin: outlet.origin, chain: id, target: inlet.target, length })
     if chain.uses.is_empty() { break }  // Where a bare cable will do, every adapter is a waste.
   }
 
-  found
+  legs
 }
-
-// A free out socket that has what the wish asks for, and a free in socket at its output.
-data Outlet { origin: Origin, kind: KindId }
-data Inlet { target: Target, kind: KindId }
 
 // `carriers` are the legs that bring what the wish asks for.
 fn free_outlets(job: Job, draft: Draft, wish: Wish, carriers: [LegId]) -> List<Outlet> {
@@ -46,15 +52,15 @@ fn free_outlets(job: Job, draft: Draft, wish: Wish, carriers: [LegId]) -> List<O
   for socket, output in source.outputs {
     origin = Origin.source(source, socket)
     if wish.source.allows(source, socket) and not taken.has(origin) {
-      outlets.push(Outlet { origin, kind: output.kind })
+      outlets.push(Outlet { origin, kind: output.kind, spot: job.spot_of(source) })
     }
   }
 
   for feed in carriers {
-    :fork(id, _) = feed.target else continue
+    :fork(id, spot) = feed.target else continue
     adapter = job.adapters[id]
     for socket in adapter.distinct_outputs(each => not taken.has(:fork(feed, each))) {
-      outlets.push(Outlet { origin: :fork(feed, socket), kind: adapter.outputs[socket].kind })
+      outlets.push(Outlet { origin: :fork(feed, socket), kind: adapter.outputs[socket].kind, spot })
     }
   }
 
@@ -63,11 +69,12 @@ fn free_outlets(job: Job, draft: Draft, wish: Wish, carriers: [LegId]) -> List<O
 
 fn free_inlets(job: Job, draft: Draft, wish: Wish) -> List<Inlet> {
   output = wish.output.device
+  spot = job.spot_of(output)
   var inlets = List<Inlet>()
   for socket, input in output.inputs {
     target = Target.output(output, socket)
     if wish.output.allows(output, socket) and draft.legs.all(leg => leg.target != target) {
-      inlets.push(Inlet { target, kind: input.kind })
+      inlets.push(Inlet { target, kind: input.kind, spot, content: wish.content })
     }
   }
 
@@ -88,14 +95,109 @@ pub fn each_move(problem: Problem, draft: Draft, wish: Wish, edit effort: Effort
 
   job = problem.job
   outlets = free_outlets(job, draft, wish, carriers)
+  loads = draft.loads(job)
   for inlet in free_inlets(job, draft, wish) {
     for outlet in outlets {
-      length =
-        job.site.distance(draft.spot_of(job, outlet.origin), inlet.target.spot(job)) else continue
-      gap = Gap { start: outlet.kind, end: inlet.kind, length, content: wish.content }
-      for chain in chains_for(problem, gap, draft.stock, edit effort) {
-        visit(:extend(Leg { origin: outlet.origin, chain, target: inlet.target, length }))
+      for leg in legs_between(problem, outlet, inlet, draft.stock, edit effort) {
+        visit(:extend(leg))
       }
     }
+
+    for id in carriers {
+      load = loads[id] else panic("every leg serves a wish")
+      each_split(problem, cut_out(problem, draft, id, load), inlet, edit effort, visit)
+    }
+  }
+}
+
+// A leg that's been taken out to make room for a fork, and the crate with its adapters put back.
+data Cut { leg: LegId, outlet: Outlet, inlet: Inlet, stock: Stock, new_feed: LegId }
+
+fn cut_out(problem: Problem, draft: Draft, leg: LegId, load: Content) -> Cut {
+  job = problem.job
+  chain = problem.chain(leg.chain)
+  var stock = draft.stock
+  chain.return_to(edit stock)
+  Cut {
+    leg,
+    outlet: Outlet { origin: leg.origin, kind: chain.start, spot: draft.spot_of(job, leg.origin) },
+    inlet: Inlet { target: leg.target, kind: chain.end, spot: leg.target.spot(job), content: load },
+    stock,
+    new_feed: draft.next_leg(),
+  }
+}
+
+// A fork may stand at any named place, or where one cable at full length ends, on the way between
+// two of the three spots that it joins.
+fn fork_spots(job: Job, cut: Cut, inlet: Inlet) -> List<Spot> {
+  var spots = List.filled_by(job.site.places.size, place => Spot.at(PlaceId(place)))
+  ends = [
+    (cut.outlet.spot, cut.outlet.kind),
+    (cut.inlet.spot, cut.inlet.kind),
+    (inlet.spot, inlet.kind),
+  ]
+
+  for (from, kind) in ends {
+    for (to, _) in ends {
+      if job.site.distance(from, to) is some(length) and length > kind.limit {
+        spots.push_unique(job.site.spot_along(from, to, kind.limit))
+      }
+    }
+  }
+
+  spots
+}
+
+fn each_split(problem: Problem, cut: Cut, inlet: Inlet, edit effort: Effort, visit: fn(Move)) {
+  spots = fork_spots(problem.job, cut, inlet)
+  content = cut.inlet.content.plus(inlet.content)
+  var stock = copy cut.stock
+  for id: AdapterId, adapter in problem.job.adapters {
+    if adapter.outputs.size < 2 or stock[id] == 0 { continue }
+    pairs = adapter.distinct_output_pairs()
+    stock[id] -= 1
+    for spot in spots {
+      fork = Inlet { target: :fork(id, spot), kind: adapter.input.kind, spot, content }
+      for (onward, aside) in pairs {
+        gaps = [
+          (cut.outlet, fork),
+          (cut.fork_outlet(adapter, spot, onward), cut.inlet),
+          (cut.fork_outlet(adapter, spot, aside), inlet),
+        ]
+
+        each_trio(problem, gaps, edit stock, edit effort, (feed, rest, branch) => {
+          visit(:split(Split { cut: cut.leg, feed, rest, branch }))
+        })
+      }
+    }
+
+    stock[id] += 1
+  }
+}
+
+fn Cut.fork_outlet(self, adapter: Adapter, spot: Spot, socket: Size) -> Outlet {
+  Outlet { origin: :fork(@new_feed, socket), kind: adapter.outputs[socket].kind, spot }
+}
+
+// Visits each way to bridge three gaps out of one crate, which it leaves as it was.
+fn each_trio(
+  problem: Problem,
+  gaps: [(Outlet, Inlet); 3],
+  edit stock: Stock,
+  edit effort: Effort,
+  visit: fn(Leg, Leg, Leg),
+) {
+  for first in legs_between(problem, gaps[0].0, gaps[0].1, stock, edit effort) {
+    problem.chain(first.chain).take_from(edit stock)
+    for second in legs_between(problem, gaps[1].0, gaps[1].1, stock, edit effort) {
+      problem.chain(second.chain).take_from(edit stock)
+      for third in legs_between(problem, gaps[2].0, gaps[2].1, stock, edit effort) {
+        visit(first, second, third)
+      }
+
+      problem.chain(second.chain).return_to(edit stock)
+    }
+
+    problem.chain(first.chain).return_to(edit stock)
   }
 }

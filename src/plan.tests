@@ -1,4 +1,7 @@
-import ./samples { converters, extenders, hall_at, job_of, player, repeaters, vga, wanted }
+import ./samples {
+  converters, extenders, extractors, hall_at, job_of, player, repeaters, splitters, vga, wanted,
+  xlr,
+}
 
 fn plan_of(parts: [Text]) -> Plan { Plan(job_of(parts)) }
 
@@ -44,4 +47,39 @@ test "one cable can grant a wish for picture and another for sound" {
 test "a wish that can't be granted gets no cable, and doesn't stop the next" {
   plan = plan_of([hall_at(11), player(), wanted("Far", "Hall"), wanted("Near", "Booth")])
   expect plan.granted() == [false, true] and plan.outline() == ["0 m to Near, Booth"]
+}
+
+fn screens(count: Size, place: Str) -> List<Text> {
+  List.filled_by(count, index => wanted("{place} {index + 1}", place))
+}
+
+test "outputs share an extender, and a splitter at its far end" {
+  plan = plan_of([hall_at(60), player(), extenders(1), splitters(1, ways: 4)] + screens(3, "Hall"))
+  expect plan.outline() == [
+    "0 m to Sender, Booth",
+    "60 m to Receiver, Hall",
+    "0 m to Splitter 1x4, Hall",
+    "0 m to Hall 1, Hall",
+    "0 m to Hall 2, Hall",
+    "0 m to Hall 3, Hall",
+  ]
+}
+
+test "splitters feed splitters, until the crate runs out" {
+  plan = plan_of([player(), splitters(3)] + screens(5, "Booth"))
+  expect plan.granted() == [true, true, true, true, false]
+}
+
+test "a splitter stands along a run if only that reaches" {
+  expect plan_of([hall_at(20), player(), splitters(1)] + screens(2, "Hall")).outline() == [
+    "10 m to Splitter 1x2, 10 m from Booth toward Hall",
+    "10 m to Hall 1, Hall",
+    "10 m to Hall 2, Hall",
+  ]
+}
+
+test "an extractor parts the sound from the picture" {
+  plan =
+    plan_of([player(), wanted("Screen", "Booth"), wanted("Speaker", "Booth", xlr), extractors(1)])
+  expect plan.granted() == [true, true]
 }

@@ -8,19 +8,27 @@ type Prices = SideTable<AdapterId, F64>
 
 const usual_price = 1000.0
 
+// What it's worth to have a fork at a named place, and not somewhere along a run.
+const midway_price = 100.0
+
 // How many chains a quick look tries for each leg.
 pub const quick_breadth = 4
 
 fn leg_cost(problem: Problem, prices: Prices, leg: Leg) -> F64 {
   fork = if leg.target is :fork(adapter, _) { prices[adapter] } else { 0.0 }
   links = problem.chain(leg.chain).uses.sum(use => F64(use.count) * prices[use.adapter])
-  F64(leg.length) + fork + links
+  awkwardness = if leg.target is :fork(_, :on(_, _)) { midway_price } else { 0.0 }
+  F64(leg.length) + fork + links + awkwardness
 }
 
-fn move_cost(problem: Problem, prices: Prices, move: Move) -> F64 {
+fn move_cost(problem: Problem, draft: Draft, prices: Prices, move: Move) -> F64 {
   match move {
     :share(_) => 0.0
     :extend(leg) => leg_cost(problem, prices, leg)
+    :split(split) => {
+      added = [split.feed, split.rest, split.branch].sum(leg => leg_cost(problem, prices, leg))
+      added - leg_cost(problem, prices, draft.legs[split.cut])
+    }
   }
 }
 
@@ -28,7 +36,7 @@ fn move_cost(problem: Problem, prices: Prices, move: Move) -> F64 {
 fn grant(problem: Problem, edit draft: Draft, wish: WishId, prices: Prices, edit effort: Effort) {
   var cheapest: Move? = none, lowest = F64.infinity()
   moves.each_move(problem, draft, problem.job.wishes[wish], edit effort, move => {
-    cost = move_cost(problem, prices, move)
+    cost = move_cost(problem, draft, prices, move)
     if cost < lowest {
       cheapest = move
       lowest = cost
