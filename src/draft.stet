@@ -37,6 +37,20 @@ pub fn Draft.leg_from(self, origin: Origin) -> LegId? {
   LegId(try @legs.find_where(leg => leg.origin == origin))
 }
 
+// Returns the legs that leave a fork, in the order of the wishes that they serve.
+pub fn Draft.branches(self, fork: LegId) -> List<LegId> {
+  var branches = List<LegId>()
+  for last in @last_legs.items {
+    var leg = last else continue
+    while leg.origin is :fork(feed, _) {
+      if feed == fork { branches.push_unique(leg) }
+      leg = feed
+    }
+  }
+
+  branches
+}
+
 pub fn Target.spot(self, job: Job) -> Spot {
   match self {
     :output(device, _) => job.spot_of(device)
@@ -112,4 +126,26 @@ fn Draft.add(edit self, problem: Problem, leg: Leg) -> LegId {
   if leg.target is :fork(adapter, _) { @stock[adapter] -= 1 }
   @legs.push(leg)
   LegId(@legs.size - 1)
+}
+
+// Returns this draft without some of its wishes, and without the legs that only they needed.
+pub fn Draft.without(self, problem: Problem, dropped: [WishId]) -> Draft {
+  var thinned = copy self
+  for wish in dropped { thinned.last_legs[wish] = none }
+  loads = thinned.loads(problem.job)
+
+  var kept = Draft(problem.job), new_ids = Map<LegId, LegId>()
+  for id: LegId, leg in @legs {
+    if loads[id] is not none { new_ids[id] = kept.add(problem, leg) }
+  }
+
+  for edit leg in kept.legs {
+    if leg.origin is :fork(feed, socket) { leg.origin = :fork(new_ids[feed], socket) }
+  }
+
+  for wish: WishId, _ in problem.job.wishes {
+    kept.last_legs[wish] = thinned.last_legs[wish].map(leg => new_ids[leg])
+  }
+
+  kept
 }

@@ -49,8 +49,13 @@ fn lay(edit hookup: Hookup, problem: Problem, draft: Draft, id: LegId, start: Ja
     :fork(adapter, spot) => {
       node = hookup.unpack(adapter, spot)
       hookup.connect(from, Jack { node, socket: 0 })
-      for socket in 0..job.adapters[adapter].outputs.size {
-        next = draft.leg_from(:fork(id, socket)) else continue
+
+      // The search hands out sockets of one kind in any order, so they're handed out again here.
+      var branches = draft.branches(id)
+      for socket, output in job.adapters[adapter].outputs {
+        index =
+          branches.find_where(each => problem.chain(each.chain).start == output.kind) else continue
+        next = branches.remove(index)
         lay(edit hookup, problem, draft, next, Jack { node, socket })
       }
     }

@@ -70,6 +70,8 @@ pub data Job {
   wishes: List<Wish>,
 }
 
+pub fn Job.wish_ids(self) -> List<WishId> { List.filled_by(@wishes.size, index => WishId(index)) }
+
 pub fn Job.spot_of(self, device: DeviceId) -> Spot { :at(device.place) }
 
 fn end_label(device: Str, sockets: [Socket], chosen: Size?) -> Text {

@@ -7,7 +7,7 @@ import ./site { PlaceId, Spot }
 // How widely to look, and what the looking has come to so far.
 pub data Effort {
   // The most chains to try for each leg.
-  breadth: Int,
+  breadth: Int = 4,
   steps: Int = 0,
   has_skipped_chains: Bool = false,
 }

@@ -3,7 +3,9 @@ import ./samples {
   xlr,
 }
 
-fn plan_of(parts: [Text]) -> Plan { Plan(job_of(parts)) }
+fn plan_of(parts: [Text]) -> Plan {
+  Plan(job_of(parts), Budget { steps: 1_000_000, idle_rounds: 300 })
+}
 
 // Says where each cable leads and how long it is, in the order of their numbers.
 fn Plan.outline(self) -> List<Text> {
@@ -83,3 +85,47 @@ test "an extractor parts the sound from the picture" {
     plan_of([player(), wanted("Screen", "Booth"), wanted("Speaker", "Booth", xlr), extractors(1)])
   expect plan.granted() == [true, true]
 }
+
+test "an early wish gives up the extender that only a later one can't do without" {
+  plan = plan_of([
+    hall_at(35),
+    "distance Booth -- Apse: 80 m",
+    player("Film"),
+    player("Loop"),
+    wanted("Near", "Hall", source: "Film"),
+    wanted("Far", "Apse", source: "Loop"),
+    extenders(1),
+    repeaters(3),
+  ])
+
+  expect plan.granted() == [true, true]
+}
+
+test "two later wishes outweigh one earlier one" {
+  plan = plan_of(
+    [hall_at(60), player("Film"), wanted("Solo", "Hall", source: "Film"), player()]
+      + screens(2, "Hall")
+      + [extenders(1), splitters(1)]
+  )
+
+  expect plan.granted() == [false, true, true]
+}
+
+test "each of two far rooms gets one extender and its own splitter" {
+  plan = plan_of(
+    [hall_at(85), "distance Booth -- Apse: 85 m", player()]
+      + screens(4, "Hall")
+      + screens(4, "Apse")
+      + [extenders(2), splitters(2, ways: 4), splitters(1)]
+  )
+
+  expect plan.granted().all(is_granted => is_granted)
+}
+
+test "the fewest and smallest splitters are used" {
+  crate: List<Text> = [splitters(1, ways: 8), splitters(2), splitters(1, ways: 4)]
+  plan = plan_of(crate + [player()] + screens(3, "Booth"))
+  expect plan.outline()[0] == "0 m to Splitter 1x4, Booth" and plan.hookup.cables.size == 4
+}
+
+test "a job with no wishes has no cables" { expect plan_of([player()]).outline() == [] }

@@ -1,54 +1,86 @@
-// Looks for the draft that grants the most wishes.
-import ./draft { Draft, Leg, Move, Problem }
-import ./job { AdapterId, WishId }
+// Improves a draft by unplugging some of its wishes and granting them again, in another order and
+// at other prices. Work is counted in steps and the seed is fixed, so a job has just one answer.
+import random
+import ./draft { Draft, Problem }
+import ./job { Job, WishId }
 import ./moves { Effort }
+import ./prices { Prices }
+import ./score { Score }
 
-// What it's worth to save each adapter, in metres of cable.
-type Prices = SideTable<AdapterId, F64>
-
-const usual_price = 1000.0
-
-// What it's worth to have a fork at a named place, and not somewhere along a run.
-const midway_price = 100.0
-
-// How many chains a quick look tries for each leg.
-pub const quick_breadth = 4
-
-fn leg_cost(problem: Problem, prices: Prices, leg: Leg) -> F64 {
-  fork = if leg.target is :fork(adapter, _) { prices[adapter] } else { 0.0 }
-  links = problem.chain(leg.chain).uses.sum(use => F64(use.count) * prices[use.adapter])
-  awkwardness = if leg.target is :fork(_, :on(_, _)) { midway_price } else { 0.0 }
-  F64(leg.length) + fork + links + awkwardness
-}
-
-fn move_cost(problem: Problem, draft: Draft, prices: Prices, move: Move) -> F64 {
-  match move {
-    :share(_) => 0.0
-    :extend(leg) => leg_cost(problem, prices, leg)
-    :split(split) => {
-      added = [split.feed, split.rest, split.branch].sum(leg => leg_cost(problem, prices, leg))
-      added - leg_cost(problem, prices, draft.legs[split.cut])
+// Grants each wish that it can, in the cheapest way.
+fn grant(
+  problem: Problem,
+  edit draft: Draft,
+  wishes: [WishId],
+  prices: Prices,
+  edit effort: Effort,
+) {
+  for wish in wishes {
+    if prices.cheapest_move(problem, draft, problem.job.wishes[wish], edit effort) is some(move) {
+      draft.apply(problem, wish, move)
     }
   }
 }
 
-// Grants the wish in the cheapest way, if there's any.
-fn grant(problem: Problem, edit draft: Draft, wish: WishId, prices: Prices, edit effort: Effort) {
-  var cheapest: Move? = none, lowest = F64.infinity()
-  moves.each_move(problem, draft, problem.job.wishes[wish], edit effort, move => {
-    cost = move_cost(problem, draft, prices, move)
-    if cost < lowest {
-      cheapest = move
-      lowest = cost
-    }
-  })
-
-  if cheapest is some(move) { draft.apply(problem, wish, move) }
+// Grants missing wishes in the order that they were listed, until no more fit.
+fn fill(problem: Problem, take draft: Draft) -> Draft {
+  var effort = Effort {}
+  loop {
+    missing = draft.missing()
+    grant(problem, edit draft, missing, Prices.usual(problem.job), edit effort)
+    if draft.missing() == missing { return draft }
+  }
 }
 
-pub fn best_draft(problem: Problem) -> Draft {
-  var draft = Draft(problem.job), effort = Effort { breadth: quick_breadth }
-  prices = Prices.filled(problem.job.adapters, usual_price)
-  for wish in draft.missing() { grant(problem, edit draft, wish, prices, edit effort) }
-  draft
+// Picks all or some of the wishes of up to three sources.
+fn pick_wishes(job: Job, edit rng: random.Rng) -> List<WishId> {
+  sources =
+    rng.sample(job.wishes, min(1 + rng.below(3), job.wishes.size)).map(wish => wish.source.device)
+  share = if rng.chance(0.3) { 1.0 } else { rng.float() }
+  job.wish_ids().filter(wish => sources.has(wish.source.device) and rng.chance(share))
+}
+
+// How many of the wishes that were already missing get another try in each round.
+const retries_per_round = 6
+
+fn rework(problem: Problem, draft: Draft, edit rng: random.Rng, edit effort: Effort) -> Draft {
+  var wishes = pick_wishes(problem.job, edit rng)
+  var reworked = draft.without(problem, wishes)
+  missing = draft.missing()
+  for wish in rng.sample(missing, min(retries_per_round, missing.size)) { wishes.push_unique(wish) }
+  rng.shuffle(edit wishes)
+
+  // A tree may need one kind of splitter at its root and another below, so prices change midway.
+  for batch in wishes.chunks(1 + rng.below(wishes.size + 1)) {
+    grant(problem, edit reworked, batch, Prices.drawn(problem.job, edit rng), edit effort)
+  }
+
+  reworked
+}
+
+// When to stop: after so many steps in all, or so many rounds in a row that find nothing better.
+pub data Budget { steps: Int, idle_rounds: Int }
+
+// The search may wander through untidier drafts, but goes back to the best this often.
+const rounds_per_walk = 25
+
+pub fn improve(problem: Problem, take start: Draft, budget: Budget) -> Draft {
+  var best = fill(problem, start), best_score = Score(problem.job, best)
+  var current = best, current_score = best_score
+  var rng = random.new(1), effort = Effort {}, idle_rounds = 0
+  while idle_rounds < budget.idle_rounds and effort.steps < budget.steps {
+    draft = rework(problem, current, edit rng, edit effort)
+    score = Score(problem.job, draft)
+    idle_rounds += 1
+    if score < best_score { idle_rounds = 0 }
+    if score <= best_score { (best, best_score) = (draft, score) }
+
+    if idle_rounds % rounds_per_walk == 0 {
+      (current, current_score) = (best, best_score)
+    } else if score.outcome.missing_count <= current_score.outcome.missing_count {
+      (current, current_score) = (draft, score)
+    }
+  }
+
+  fill(problem, best)
 }

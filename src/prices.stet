@@ -1,0 +1,74 @@
+// Chooses among the moves for one wish, by what each costs in metres of cable.
+import random
+import ./draft { Draft, Leg, Move, Problem }
+import ./job { AdapterId, Job, Wish }
+import ./moves { Effort }
+import ./site { PlaceId }
+
+pub type Prices {
+  adapters: SideTable<AdapterId, F64>,
+  fork_at: SideTable<PlaceId, F64>,
+  fork_midway: F64,
+}
+
+const adapter_price = 1000.0
+const midway_price = 100.0
+
+pub fn Prices.usual(job: Job) -> Prices {
+  Prices {
+    adapters: SideTable.filled(job.adapters, adapter_price),
+    fork_at: SideTable.filled(job.site.places, 0.0),
+    fork_midway: midway_price,
+  }
+}
+
+// The move that's cheapest now may shut out a later wish, so the search also tries other tastes.
+pub fn Prices.drawn(job: Job, edit rng: random.Rng) -> Prices {
+  place_price = if rng.chance(0.5) { 0.0 } else { 3.0 * adapter_price * rng.float().powi(3) }
+  Prices {
+    adapters: SideTable.filled_by(job.adapters, _ => adapter_price * (0.1 + rng.float().powi(2))),
+    fork_at: SideTable.filled_by(job.site.places, _ => place_price * rng.float()),
+    fork_midway: midway_price + place_price * rng.float(),
+  }
+}
+
+fn Prices.of_leg(self, problem: Problem, leg: Leg) -> F64 {
+  links = problem.chain(leg.chain).uses.sum(use => F64(use.count) * @adapters[use.adapter])
+  fork = match leg.target {
+    :output(_, _) => 0.0
+    :fork(adapter, :at(place)) => @adapters[adapter] + @fork_at[place]
+    :fork(adapter, :on(_, _)) => @adapters[adapter] + @fork_midway
+  }
+
+  F64(leg.length) + links + fork
+}
+
+fn Prices.of_move(self, problem: Problem, draft: Draft, move: Move) -> F64 {
+  match move {
+    :share(_) => 0.0
+    :extend(leg) => @of_leg(problem, leg)
+    :split(split) => {
+      added = [split.feed, split.rest, split.branch].sum(leg => @of_leg(problem, leg))
+      added - @of_leg(problem, draft.legs[split.cut])
+    }
+  }
+}
+
+pub fn Prices.cheapest_move(
+  self,
+  problem: Problem,
+  draft: Draft,
+  wish: Wish,
+  edit effort: Effort,
+) -> Move? {
+  var cheapest: Move? = none, lowest = F64.infinity()
+  moves.each_move(problem, draft, wish, edit effort, move => {
+    cost = @of_move(problem, draft, move)
+    if cost < lowest {
+      cheapest = move
+      lowest = cost
+    }
+  })
+
+  cheapest
+}

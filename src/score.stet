@@ -1,0 +1,40 @@
+// Says which of two drafts is better. Lower is better, and an earlier field outweighs all the rest.
+import ./draft { Draft }
+import ./job { AdapterId, Job }
+
+// A draft should miss as few wishes as it can, and those should be the last that were listed.
+pub data Outcome { missing_count: Int, is_missing: List<Bool> }
+
+pub Outcome is Ordered
+
+pub fn Outcome.new(take is_missing: List<Bool>) -> Outcome {
+  Outcome { missing_count: is_missing.count(each => each), is_missing }
+}
+
+pub data Score {
+  outcome: Outcome,
+  adapters: Int,
+  midway_forks: Int,
+  centimetres: Int,
+  // This leaves a large splitter in the crate if a small one will do.
+  adapter_sockets: Int,
+}
+
+pub Score is Ordered
+
+pub fn Score.new(job: Job, draft: Draft) -> Score {
+  var adapters = 0, adapter_sockets = 0
+  for id: AdapterId, adapter in job.adapters {
+    used = adapter.count - draft.stock[id]
+    adapters += used
+    adapter_sockets += used * adapter.outputs.size
+  }
+
+  Score {
+    outcome: Outcome(draft.last_legs.items.map(leg => leg is none)),
+    adapters,
+    midway_forks: draft.legs.count(leg => leg.target is :fork(_, :on(_, _))),
+    centimetres: draft.legs.sum(leg => leg.length.units),
+    adapter_sockets,
+  }
+}
