@@ -65,16 +65,17 @@ pub fn Draft.spot_of(self, job: Job, origin: Origin) -> Spot {
   }
 }
 
-// Whether what the wish asks for comes from its source to the end of this leg.
-pub fn Draft.brings(self, problem: Problem, last: LegId, wish: Wish) -> Bool {
-  var leg = last
-  loop {
-    if not problem.chain(leg.chain).carries.includes(wish.content) { return false }
-    match leg.origin {
-      :source(device, socket) => return wish.source.allows(device, socket)
-      :fork(feed, _) => leg = feed
-    }
+// Whether what the wish asks for comes out of this socket.
+pub fn Draft.offers(self, problem: Problem, origin: Origin, wish: Wish) -> Bool {
+  match origin {
+    :source(device, socket) => wish.source.allows(device, socket)
+    :fork(feed, _) => @brings(problem, feed, wish)
   }
+}
+
+// Whether what the wish asks for gets to the end of this leg.
+pub fn Draft.brings(self, problem: Problem, leg: LegId, wish: Wish) -> Bool {
+  problem.chain(leg.chain).carries.includes(wish.content) and @offers(problem, leg.origin, wish)
 }
 
 // Returns what each leg has to carry for the wishes that depend on it.

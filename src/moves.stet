@@ -82,7 +82,13 @@ fn free_inlets(job: Job, draft: Draft, wish: Wish) -> List<Inlet> {
 }
 
 // Visits each move that grants the wish, and takes no other wish away.
-pub fn each_move(problem: Problem, draft: Draft, wish: Wish, edit effort: Effort, visit: fn(Move)) {
+pub fn each_move<E>(
+  problem: Problem,
+  draft: Draft,
+  wish: Wish,
+  edit effort: Effort,
+  visit: fn(Move) fails E,
+) {
   effort.steps += 1 + draft.legs.size
   var carriers = List<LegId>()
   for id: LegId, leg in draft.legs {
@@ -103,7 +109,9 @@ pub fn each_move(problem: Problem, draft: Draft, wish: Wish, edit effort: Effort
       }
     }
 
-    for id in carriers {
+    // A leg that loses the picture or the sound on its way can still be split before it does.
+    for id: LegId, leg in draft.legs {
+      if not draft.offers(problem, leg.origin, wish) { continue }
       load = loads[id] else panic("every leg serves a wish")
       each_split(problem, cut_out(problem, draft, id, load), inlet, edit effort, visit)
     }
@@ -148,7 +156,13 @@ fn fork_spots(job: Job, cut: Cut, inlet: Inlet) -> List<Spot> {
   spots
 }
 
-fn each_split(problem: Problem, cut: Cut, inlet: Inlet, edit effort: Effort, visit: fn(Move)) {
+fn each_split<E>(
+  problem: Problem,
+  cut: Cut,
+  inlet: Inlet,
+  edit effort: Effort,
+  visit: fn(Move) fails E,
+) {
   spots = fork_spots(problem.job, cut, inlet)
   content = cut.inlet.content.plus(inlet.content)
   var stock = copy cut.stock
@@ -180,12 +194,12 @@ fn Cut.fork_outlet(self, adapter: Adapter, spot: Spot, socket: Size) -> Outlet {
 }
 
 // Visits each way to bridge three gaps out of one crate, which it leaves as it was.
-fn each_trio(
+fn each_trio<E>(
   problem: Problem,
   gaps: [(Outlet, Inlet); 3],
   edit stock: Stock,
   edit effort: Effort,
-  visit: fn(Leg, Leg, Leg),
+  visit: fn(Leg, Leg, Leg) fails E,
 ) {
   for first in legs_between(problem, gaps[0].0, gaps[0].1, stock, edit effort) {
     problem.chain(first.chain).take_from(edit stock)

@@ -1,0 +1,178 @@
+// Compares the search with a model that plugs in one cable at a time, in every possible way.
+import random
+import ./chains { Catalog }
+import ./job_file
+import ./plan { Plan }
+import ./samples
+import ./search { Budget }
+
+// Places are 10 m apart along a corridor, and limits are multiples of that, so the model needn't
+// try any spot between places.
+table Plug | text: Str    | hops: Int | has_picture: Bool | has_sound: Bool {
+  hdmi     | "HDMI/video" | 1         | true              | true
+  digital  | "BNC/sdi"    | 2         | true              | false
+  analog   | "BNC/line"   | 1         | false             | true
+}
+
+type Place = Int where 0 <= it <= 3
+
+data Gear { place: Place, sockets: List<Plug> }
+data Part { input: Plug, outputs: List<Plug> }
+data Want { player: Size, screen: Size, is_sound: Bool }
+data World { players: List<Gear>, screens: List<Gear>, crate: List<Part>, wants: List<Want> }
+
+fn draw_plugs(edit rng: random.Rng, most: Int) -> List<Plug> {
+  List.filled_by(1 + rng.below(most), _ => if rng.chance(0.6) {
+    :hdmi
+  } else {
+    Plug.all[rng.below(3)]
+  })
+}
+
+fn draw_gear(edit rng: random.Rng, count: Size) -> List<Gear> {
+  List.filled_by(count, _ => Gear { place: rng.below(4), sockets: draw_plugs(edit rng, 2) })
+}
+
+fn draw_world(seed: u32) -> World {
+  var rng = random.new(seed), wants = List<Want>()
+  for _ in 0..5 {
+    wants.push_unique(Want {
+      player: rng.below(4) / 3,
+      screen: rng.below(4),
+      is_sound: rng.chance(0.3),
+    })
+  }
+
+  World {
+    players: draw_gear(edit rng, 2),
+    screens: draw_gear(edit rng, 4),
+    crate: List.filled_by(3, _ => Part {
+      input: draw_plugs(edit rng, 1)[0],
+      outputs: draw_plugs(edit rng, 3),
+    }),
+    wants,
+  }
+}
+
+fn socket_lines(direction: Str, plugs: [Plug]) -> Text {
+  List.filled_by(plugs.size, index => "{direction} {index}: {plugs[index].text}\n").join("")
+}
+
+fn World.job(self) -> Job {
+  var text = """
+    cable HDMI/video: picture+sound, 10 m
+    cable BNC/sdi: picture, 20 m
+    cable BNC/line: sound, 10 m
+
+    """
+
+  for place in 0..3 { text.add("distance {place} -- {place + 1}: 10 m\n") }
+  for i, gear in @players {
+    text.add("device P{i}: {gear.place}\n{socket_lines("out", gear.sockets)}")
+  }
+
+  for i, gear in @screens {
+    text.add("device S{i}: {gear.place}\n{socket_lines("in", gear.sockets)}")
+  }
+
+  for i, part in @crate {
+    text.add("adapter A{i}: 1\nin: {part.input.text}\n{socket_lines("out", part.outputs)}")
+  }
+
+  for want in @wants {
+    text.add(
+      "wish P{want.player} -> S{want.screen}: {if want.is_sound { "sound" } else { "picture" }}\n"
+    )
+  }
+
+  job_file.parse(text)
+}
+
+// An out socket with nothing in it yet, and what comes out of it.
+data Live { player: Size, place: Place, plug: Plug, has_picture: Bool, has_sound: Bool }
+
+data Bench { live: List<Live>, crate: List<Part>, taken: List<(Int, Int)>, is_missing: List<Bool> }
+
+// Leaves the last live socket empty, or plugs it into a screen, or into an adapter at any place.
+fn best_from(world: World, take bench: Bench) -> (Int, List<Bool>) {
+  from = bench.live.pop() else return (bench.is_missing.count(each => each), bench.is_missing)
+  has_picture = from.has_picture and from.plug.has_picture
+  has_sound = from.has_sound and from.plug.has_sound
+  var best = best_from(world, bench)
+  for screen, gear in world.screens {
+    for socket, plug in gear.sockets {
+      if plug != from.plug or (gear.place - from.place).abs() > plug.hops { continue }
+      if bench.taken.has((screen, socket)) { continue }
+      var next = Bench { ..bench, taken: bench.taken + [(screen, socket)] }
+      for index, want in world.wants {
+        arrives = if want.is_sound { has_sound } else { has_picture }
+        if (want.player, want.screen) == (from.player, screen) and arrives {
+          next.is_missing[index] = false
+        }
+      }
+
+      if next.is_missing != bench.is_missing { best = min(best, best_from(world, next)) }
+    }
+  }
+
+  for index, part in bench.crate {
+    for place in 0..=3 {
+      if part.input != from.plug or (place - from.place).abs() > from.plug.hops { continue }
+      fed = part.outputs.map(plug => Live {
+        player: from.player,
+        place,
+        plug,
+        has_picture,
+        has_sound,
+      })
+
+      var next = Bench { ..bench, live: bench.live + fed }
+      _ = next.crate.remove(index)
+      best = min(best, best_from(world, next))
+    }
+  }
+
+  best
+}
+
+fn World.fewest_missing(self) -> List<Bool> {
+  var live = List<Live>()
+  for player, gear in @players {
+    for plug in gear.sockets {
+      live.push(Live { player, place: gear.place, plug, has_picture: true, has_sound: true })
+    }
+  }
+
+  best_from(self, Bench { live, crate: @crate, taken: [], is_missing: @wants.map(_ => true) }).1
+}
+
+fn expect_sweep_matches_model(seed: u32) {
+  world = draw_world(seed)
+  job = world.job()
+  verdict = challenge(Problem { job, catalog: Catalog(job, 100) }, Draft(job), 10_000_000)
+  draft = verdict.better else Draft(job)
+  expect verdict.is_final
+  expect job.wish_ids().map(wish => not draft.grants(wish)) == world.fewest_missing()
+}
+
+test "the sweep alone grants the same wishes as the model" (seed: u32) {
+  expect_sweep_matches_model(seed)
+}
+
+test "a leg that ends with only sound is split for the picture" {
+  expect_sweep_matches_model(2606182283)
+}
+
+test "the finished hookup grants the same wishes as the model" (seed: u32) {
+  world = draw_world(seed)
+  job = world.job()
+  plan = Plan(job, Budget { steps: 10_000_000, idle_rounds: 10 })
+  expect plan.is_settled
+  expect job.wishes.map(wish => not plan.hookup.grants(wish)) == world.fewest_missing()
+}
+
+test "a sweep that runs out of steps doesn't call its answer final" {
+  screens = List.filled_by(9, index => samples.wanted("Screen {index}", "Booth"))
+  job = samples.job_of(screens + [samples.player(), samples.splitters(7)])
+  expect not Plan(job, Budget { steps: 10_000, idle_rounds: 10 }).is_settled
+}
