@@ -37,6 +37,8 @@ pub fn Draft.leg_from(self, origin: Origin) -> LegId? {
   LegId(try @legs.find_where(leg => leg.origin == origin))
 }
 
+pub fn Draft.has_leg_to(self, target: Target) -> Bool { @legs.any(leg => leg.target == target) }
+
 // Returns the legs that leave a fork, in the order of the wishes that they serve.
 pub fn Draft.branches(self, fork: LegId) -> List<LegId> {
   var branches = List<LegId>()
@@ -105,28 +107,53 @@ pub data Split { cut: LegId, feed: Leg, rest: Leg, branch: Leg }
 // A split's feed is added first, so this is what its other legs call their fork.
 pub fn Draft.next_leg(self) -> LegId { LegId(@legs.size) }
 
+fn Leg.take_from(self, problem: Problem, edit stock: Stock) {
+  problem.chain(@chain).take_from(edit stock)
+  if @target is :fork(adapter, _) { stock[adapter] -= 1 }
+}
+
+pub fn Draft.stock_after(self, problem: Problem, move: Move) -> Stock {
+  var stock = @stock
+  match move {
+    :share(_) => {}
+    :extend(leg) => leg.take_from(problem, edit stock)
+    :split(split) => {
+      problem.chain(split.cut.chain).return_to(edit stock)
+      problem.chain(split.rest.chain).take_from(edit stock)
+      split.feed.take_from(problem, edit stock)
+      split.branch.take_from(problem, edit stock)
+    }
+  }
+
+  stock
+}
+
 pub fn Draft.apply(edit self, problem: Problem, wish: WishId, move: Move) {
+  @stock = @stock_after(problem, move)
   last = match move {
     :share(leg) => leg
-    :extend(leg) => @add(problem, leg)
+    :extend(leg) => @add(leg)
     :split(split) => {
       // The rest keeps the leg's id, by which wishes and later legs know its target.
-      problem.chain(@legs[split.cut].chain).return_to(edit @stock)
-      problem.chain(split.rest.chain).take_from(edit @stock)
       @legs[split.cut] = split.rest
-      _ = @add(problem, split.feed)
-      @add(problem, split.branch)
+      _ = @add(split.feed)
+      @add(split.branch)
     }
   }
 
   @last_legs[wish] = last
 }
 
-fn Draft.add(edit self, problem: Problem, leg: Leg) -> LegId {
-  problem.chain(leg.chain).take_from(edit @stock)
-  if leg.target is :fork(adapter, _) { @stock[adapter] -= 1 }
+fn Draft.add(edit self, leg: Leg) -> LegId {
   @legs.push(leg)
   LegId(@legs.size - 1)
+}
+
+// Returns this draft as if a second crate had arrived, with at least one of each adapter.
+pub fn Draft.with_second_crate(self, job: Job) -> Draft {
+  var stock = @stock
+  for id: AdapterId, adapter in job.adapters { stock[id] += max(adapter.count, 1) }
+  Draft { ..self, stock }
 }
 
 // Returns this draft without some of its wishes, and without the legs that only they needed.
@@ -137,7 +164,9 @@ pub fn Draft.without(self, problem: Problem, dropped: [WishId]) -> Draft {
 
   var kept = Draft(problem.job), new_ids = Map<LegId, LegId>()
   for id: LegId, leg in @legs {
-    if loads[id] is not none { new_ids[id] = kept.add(problem, leg) }
+    if loads[id] is none { continue }
+    leg.take_from(problem, edit kept.stock)
+    new_ids[id] = kept.add(leg)
   }
 
   for edit leg in kept.legs {

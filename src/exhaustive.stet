@@ -56,11 +56,11 @@ fn Sweep.explore(edit self, problem: Problem, draft: Draft, done: Int, is_missin
     fails OutOfSteps {
   @steps_left -= is_missing.size
   if @steps_left < 0 { fail OutOfSteps {} }
-  at_best = Outcome(is_missing)
+  at_best = Outcome(copy is_missing)
   if at_best >= @to_beat { return }
   if done == @order.size {
     @to_beat = at_best
-    @better = draft
+    @better = copy draft
     return
   }
 

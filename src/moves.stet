@@ -73,7 +73,7 @@ fn free_inlets(job: Job, draft: Draft, wish: Wish) -> List<Inlet> {
   var inlets = List<Inlet>()
   for socket, input in output.inputs {
     target = Target.output(output, socket)
-    if wish.output.allows(output, socket) and draft.legs.all(leg => leg.target != target) {
+    if wish.output.allows(output, socket) and not draft.has_leg_to(target) {
       inlets.push(Inlet { target, kind: input.kind, spot, content: wish.content })
     }
   }

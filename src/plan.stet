@@ -4,11 +4,15 @@ import ./draft { Draft, Problem }
 import ./exhaustive
 import ./hookup { Hookup }
 import ./install { install }
-import ./job { Job }
+import ./job { Job, Wish }
 import ./search { Budget }
+import ./shortfall
+
+pub data Shortfall { wish: Wish, reason: Text }
 
 pub type Plan {
   pub readonly hookup: Hookup,
+  pub readonly shortfalls: List<Shortfall>,
   // This is false if the search ran out of steps before it could rule out granting more wishes.
   pub readonly is_settled: Bool,
 }
@@ -17,12 +21,26 @@ pub type Plan {
 const catalog_room = 200
 
 pub fn Plan.new(job: Job, budget: Budget) -> Plan {
+  claim identical(result.hookup.job, job)
+
+  // The wishes that are listed as not connected are exactly those that the cables don't grant.
+  claim result.shortfalls.map(each => each.wish)
+    == job.wishes.filter(wish => not result.hookup.grants(wish))
+
   problem = Problem { job, catalog: Catalog(job, catalog_room) }
   var draft = search.improve(problem, Draft(job), budget)
   verdict = exhaustive.challenge(problem, draft, budget.steps)
   if verdict.better is some(better) { draft = search.improve(problem, better, budget) }
+
+  // The cables themselves say which wishes are granted. The draft only helps to explain the rest.
+  hookup = install(problem, draft)
+  missing = job.wishes.filter(wish => not hookup.grants(wish))
   Plan {
-    hookup: install(problem, draft),
-    is_settled: verdict.is_final or draft.missing().is_empty(),
+    hookup,
+    shortfalls: missing.map(wish => Shortfall {
+      wish,
+      reason: shortfall.explain(problem, draft, wish),
+    }),
+    is_settled: verdict.is_final or missing.is_empty(),
   }
 }

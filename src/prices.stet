@@ -1,5 +1,6 @@
 // Chooses among the moves for one wish, by what each costs in metres of cable.
 import random
+import ./chains { Stock }
 import ./draft { Draft, Leg, Move, Problem }
 import ./job { AdapterId, Job, Wish }
 import ./moves { Effort }
@@ -20,6 +21,15 @@ pub fn Prices.usual(job: Job) -> Prices {
     fork_at: SideTable.filled(job.site.places, 0.0),
     fork_midway: midway_price,
   }
+}
+
+// Makes the adapters that have run out far dearer than those that are left.
+pub fn Prices.favouring(job: Job, stock: Stock) -> Prices {
+  adapters = SideTable<AdapterId, F64>.filled_by(stock.items, left => {
+    if left > 0 { adapter_price } else { 100.0 * adapter_price }
+  })
+
+  Prices { ..Prices.usual(job), adapters }
 }
 
 // The move that's cheapest now may shut out a later wish, so the search also tries other tastes.
