@@ -87,6 +87,12 @@ pub fn Hookup.used(self, adapter: AdapterId) -> Int {
   @nodes.count(node => node.model == :adapter(adapter))
 }
 
+// Returns a node's name, with a number if several adapters share it.
+pub fn Hookup.label(self, id: NodeId) -> Text {
+  if @nodes.count(node => node.model == id.model) == 1 { return id.name }
+  "{id.name} #{@nodes[..Int(id)].count(node => node.model == id.model) + 1}"
+}
+
 // Takes an adapter out of the crate.
 pub fn Hookup.unpack(edit self, id: AdapterId, spot: Spot) -> NodeId {
   claim fails == ((old self).used(id) >= @job.adapters[id].count)

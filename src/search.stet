@@ -61,6 +61,10 @@ fn rework(problem: Problem, draft: Draft, edit rng: random.Rng, edit effort: Eff
 // When to stop: after so many steps in all, or so many rounds in a row that find nothing better.
 pub data Budget { steps: Int, idle_rounds: Int }
 
+pub fn Budget.usual_times(multiple: Int) -> Budget {
+  Budget { steps: 50_000_000 * multiple, idle_rounds: 2000 * multiple }
+}
+
 // The search may wander through untidier drafts, but goes back to the best this often.
 const rounds_per_walk = 25
 
