@@ -1,4 +1,5 @@
 // Short ways to write a job file in a test.
+import random
 import ./job { Job }
 import ./job_file
 
@@ -50,3 +51,33 @@ pub fn hall_at(metres: Int) -> Text { "distance Booth -- Hall: {metres} m" }
 pub fn file_of(parts: [Text]) -> Text { "{cables}\n{parts.join("\n")}\n" }
 
 pub fn job_of(parts: [Text]) -> Job { job_file.parse(file_of(parts)) }
+
+// A busy job, in which some outputs take several cables and some wishes can't be granted.
+pub fn random_job(seed: u32) -> Job {
+  var rng = random.new(seed)
+  places = ["Booth", "Hall", "Apse"]
+  var parts: List<Text> = [
+    hall_at(rng.below(40)),
+    "distance Hall -- Apse: {rng.below(20)} m",
+    "distance Apse -- Booth: {rng.below(60)} m",
+    splitters(rng.below(3)),
+    splitters(rng.below(3), ways: 4),
+    repeaters(rng.below(3)),
+    converters(rng.below(3)),
+    extractors(rng.below(3)),
+    extenders(rng.below(3)),
+  ]
+
+  for index in 0..5 {
+    parts.push(
+      "device D{index}: {places[rng.below(3)]}\nin: {hdmi}\nin: {vga}\nin: {xlr}\nout: {hdmi}"
+    )
+  }
+
+  for _ in 0..rng.below(10) {
+    content = ["picture", "sound", "picture+sound"][rng.below(3)]
+    parts.push_unique("wish D{rng.below(3)} -> D{rng.below(5)}: {content}")
+  }
+
+  job_of(parts)
+}
