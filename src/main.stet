@@ -1,24 +1,53 @@
 import cli
 import io
 import system
+import ./drawing
+import ./job { Job }
 import ./job_file
 import ./plan { Plan }
 import ./report
 import ./search { Budget }
 
-// Works out how to hook up an installation with the adapters in the crate.
+// Draws how to hook up an installation with the adapters in the crate.
 data Options {
   job: cli.FileOrDash,   // the devices, distances, crate and wishes, or - for standard input
+  out: cli.File?,        // save the SVG drawing here, instead of printing it
   effort: Multiple = 1,  // search up to this many times as long
 }
 
-Options is cli.Cli { job as "JOB" }
+Options is cli.Cli { job as "JOB", out as "-o --out" }
 
 type Multiple = Int where 1 <= it <= 1_000_000
 
-const exit_incomplete: u8 = 1
-const exit_bad_input: u8 = 2
-const exit_output_lost: u8 = 3
+type Failure = bad_input(Text) | output_lost(Text)
+
+fn read_job(input: Path?, out: Path?) -> Job {
+  bytes = io.reader_or_stdin(input).read_all()
+  if input is some(job_path) and out is some(out_path) and io.is_same_file(job_path, out_path) {
+    fail Failure.bad_input("the drawing would overwrite the job")
+  }
+
+  text = bytes.utf8() else fail Failure.bad_input("the job isn't UTF-8 text")
+  job_file.parse(text) catch mistake {
+    fail Failure.bad_input("line {mistake.line_number}: {mistake.message}")
+  }
+}
+
+// The lists go to standard output, unless the drawing does.
+fn deliver(plan: Plan, out: Path?) {
+  io.save_or_print(out, add => add(drawing.svg(plan)))
+  lists = report.text(plan)
+  if out is none { io.print_error(lists.trim_end()) } else { io.write_stdout(lists) }
+}
+
+// Returns whether every wish was granted.
+fn run(options: Options) -> Bool {
+  out = options.out?.path()
+  job = read_job(options.job.path(), out) catch io.Error(e) { fail Failure.bad_input("{e}") }
+  plan = Plan(job, Budget.usual_times(options.effort))
+  deliver(plan, out) catch e { fail Failure.output_lost("{e}") }
+  plan.shortfalls.is_empty()
+}
 
 fn complain(exit_code: u8, message: Str) -> u8 {
   io.report(exit_code, "hookup: {system.unquoted_line(message)}")
@@ -26,16 +55,12 @@ fn complain(exit_code: u8, message: Str) -> u8 {
 
 fn main() -> u8 {
   options = cli.read<Options>("hookup") catch e { return cli.report(e) }
-  bytes = io.reader_or_stdin(options.job.path()).read_all() catch e {
-    return complain(exit_bad_input, "{e}")
+  is_complete = run(options) catch failure {
+    return match failure {
+      :bad_input(message) => complain(2, message)
+      :output_lost(message) => complain(3, message)
+    }
   }
 
-  text = bytes.utf8() else return complain(exit_bad_input, "the job isn't UTF-8 text")
-  job = job_file.parse(text) catch mistake {
-    return complain(exit_bad_input, "line {mistake.line_number}: {mistake.message}")
-  }
-
-  plan = Plan(job, Budget.usual_times(options.effort))
-  io.write_stdout(report.text(plan)) catch e { return complain(exit_output_lost, "{e}") }
-  if plan.shortfalls.is_empty() { 0 } else { exit_incomplete }
+  if is_complete { 0 } else { 1 }
 }

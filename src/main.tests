@@ -40,15 +40,18 @@ fn refusal(message: Str) -> CommandResult {
   CommandResult { exit_code: 2, stderr: "hookup: {message}\n" }
 }
 
-test "lists the cables, where the adapters stand, and what's left" with scenarios {
+test "saves or prints the drawing, and lists the cables and adapters" with scenarios {
   with_tool(() => {
-    expect run_command("job") == CommandResult { stdout: small_report }
+    expect run_command("job -o a.svg") == CommandResult { stdout: small_report }
+    sheet = scenarios.read_file("a.svg") else panic("the drawing wasn't saved")
+    expect sheet.starts_with("<svg ")
+    expect run_command("job") == CommandResult { stdout: sheet, stderr: small_report }
   })
 }
 
 test "a wish that's left over is listed, and the exit code is 1" with scenarios {
   with_tool(() => {
-    ran = run_command("-", input: small_job() + wanted("Old", "Hall", vga))
+    ran = run_command("- -o a.svg", input: small_job() + wanted("Old", "Hall", vga))
     expect ran.exit_code == 1
     expect ran.stdout.starts_with("Signal hookup: 1 of 2 wishes connected")
     expect ran.stdout.contains("\nNot connected\n  Player -> Old (picture): nothing in the crate")
@@ -64,6 +67,17 @@ test "a job that can't be read exits with 2" with scenarios {
     expect run_command("latin") == refusal("the job isn't UTF-8 text")
     expect run_command("job --effort 0").exit_code == 2
   })
+}
+
+test "the drawing never overwrites the job" with scenarios {
+  with_tool(() => {
+    expect run_command("job -o ./job") == refusal("the drawing would overwrite the job")
+    expect scenarios.read_file("job") == small_job()
+  })
+}
+
+test "a drawing that can't be saved exits with 3" with scenarios {
+  with_tool(() => { expect run_command("job -o nowhere/a.svg").exit_code == 3 })
 }
 
 test "a damaged job is refused or solved" (position: u16, new_byte: u8?) {

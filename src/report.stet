@@ -14,9 +14,6 @@ pub fn summary(plan: Plan) -> Text {
   "{connected}, with {cables} and {adapters}"
 }
 
-pub const unsettled_note =
-  "The search didn't try every arrangement, so a higher --effort may connect more."
-
 // Names the places that a cable passes on its way.
 fn places_passed(hookup: Hookup, cable: Cable) -> Text {
   site = hookup.job.site
@@ -64,14 +61,13 @@ fn spare_rows(hookup: Hookup) -> List<List<Text>> {
   rows
 }
 
-fn shortfall_rows(plan: Plan) -> List<List<Text>> {
-  var rows = List<List<Text>>()
-  for shortfall in plan.shortfalls {
-    rows.push(["{plan.hookup.job.describe(shortfall.wish)}: {shortfall.reason}"])
+pub fn shortfall_lines(plan: Plan) -> List<Text> {
+  var lines = plan.shortfalls.map(each => "{plan.hookup.job.describe(each.wish)}: {each.reason}")
+  if not plan.is_settled {
+    lines.push("The search didn't try every arrangement, so a higher --effort may connect more.")
   }
 
-  if not plan.is_settled { rows.push([unsettled_note]) }
-  rows
+  lines
 }
 
 fn section(heading: Str, rows: [List<Text>], alignments: [unicode.Align] = []) -> Text {
@@ -85,5 +81,5 @@ pub fn text(plan: Plan) -> Text {
     + section("Cables", cable_rows(plan.hookup), [:right, :left, :right])
     + section("Adapters", adapter_rows(plan.hookup))
     + section("Left in the crate", spare_rows(plan.hookup))
-    + section("Not connected", shortfall_rows(plan))
+    + section("Not connected", shortfall_lines(plan).map(line => [line]))
 }

@@ -27,12 +27,14 @@ device Screen: Hall
   in: HDMI/digital
 wish Player -> Screen: picture
 END
-expect_exit 0 "$PROGRAM" job
+expect_exit 0 "$PROGRAM" job -o job.svg
+expect_text job.svg '>8 m</text>'
 expect_text out '1  HDMI/digital  8 m  Player [HDMI]  -> Screen [HDMI]'
 
 sed 's/8 m/18 m/' job > far
 expect_exit 1 "$PROGRAM" far
-expect_text out "it's 18 m away, and the longest chain reaches 10 m"
+expect_text out '</svg>'
+expect_text err "it's 18 m away, and the longest chain reaches 10 m"
 
 expect_exit 2 "$PROGRAM" missing
 expect_text err 'no such file or folder'
