@@ -39,14 +39,23 @@ pub fn Draft.leg_from(self, origin: Origin) -> LegId? {
 
 pub fn Draft.has_leg_to(self, target: Target) -> Bool { @legs.any(leg => leg.target == target) }
 
+// Returns the legs that bring a wish from its source, last first. A missing wish has none.
+pub fn Draft.trail(self, wish: WishId) -> List<LegId> {
+  var trail = List<LegId>(), upstream = @last_legs[wish]
+  while upstream is some(leg) {
+    trail.push(leg)
+    upstream = if leg.origin is :fork(feed, _) { feed } else { none }
+  }
+
+  trail
+}
+
 // Returns the legs that leave a fork, in the order of the wishes that they serve.
 pub fn Draft.branches(self, fork: LegId) -> List<LegId> {
   var branches = List<LegId>()
-  for last in @last_legs.items {
-    var leg = last else continue
-    while leg.origin is :fork(feed, _) {
-      if feed == fork { branches.push_unique(leg) }
-      leg = feed
+  for wish in 0..@last_legs.items.size {
+    for leg in @trail(WishId(wish)) {
+      if leg.origin is :fork(feed, _) and feed == fork { branches.push_unique(leg) }
     }
   }
 
@@ -84,10 +93,8 @@ pub fn Draft.brings(self, problem: Problem, leg: LegId, wish: Wish) -> Bool {
 pub fn Draft.loads(self, job: Job) -> SideTable<LegId, Content?> {
   var loads = SideTable<LegId, Content?>.filled(@legs, none)
   for id: WishId, wish in job.wishes {
-    var upstream = @last_legs[id]
-    while upstream is some(leg) {
+    for leg in @trail(id) {
       loads[leg] = (loads[leg] else wish.content).plus(wish.content)
-      upstream = if leg.origin is :fork(feed, _) { feed } else { none }
     }
   }
 

@@ -17,9 +17,6 @@ pub type Plan {
   pub readonly is_settled: Bool,
 }
 
-// How many chains the catalog keeps between two kinds of cable.
-const catalog_room = 200
-
 pub fn Plan.new(job: Job, budget: Budget) -> Plan {
   claim identical(result.hookup.job, job)
 
@@ -27,7 +24,7 @@ pub fn Plan.new(job: Job, budget: Budget) -> Plan {
   claim result.shortfalls.map(each => each.wish)
     == job.wishes.filter(wish => not result.hookup.grants(wish))
 
-  problem = Problem { job, catalog: Catalog(job, catalog_room) }
+  problem = Problem { job, catalog: Catalog(job, budget.catalog_room) }
   var draft = search.improve(problem, Draft(job), budget)
   verdict = exhaustive.challenge(problem, draft, budget.steps)
   if verdict.better is some(better) { draft = search.improve(problem, better, budget) }

@@ -129,3 +129,18 @@ test "the fewest and smallest splitters are used" {
 }
 
 test "a job with no wishes has no cables" { expect plan_of([player()]).outline() == [] }
+
+test "a crate with nothing to spare serves four far rooms" {
+  var parts: List<Text> = [
+    player(),
+    extenders(4),
+    splitters(3, ways: 4),
+    splitters(1),
+    splitters(1, ways: 8),
+  ]
+  for (room, count) in [("North", 2), ("East", 4), ("South", 8), ("West", 4)] {
+    parts += ["distance Booth -- {room}: 95 m"] + screens(count, room)
+  }
+
+  expect Plan(job_of(parts), Budget { steps: 20_000_000, idle_rounds: 2000 }).shortfalls == []
+}

@@ -1,7 +1,7 @@
 // Improves a draft by unplugging some of its wishes and granting them again, in another order and
 // at other prices. Work is counted in steps and the seed is fixed, so a job has just one answer.
 import random
-import ./draft { Draft, Problem }
+import ./draft { Draft, LegId, Problem }
 import ./job { Job, WishId }
 import ./moves { Effort }
 import ./prices { Prices }
@@ -33,18 +33,29 @@ fn fill(problem: Problem, take draft: Draft) -> Draft {
 }
 
 // Picks all or some of the wishes of up to three sources.
-fn pick_wishes(job: Job, edit rng: random.Rng) -> List<WishId> {
+fn pick_by_source(job: Job, edit rng: random.Rng) -> List<WishId> {
   sources =
     rng.sample(job.wishes, min(1 + rng.below(3), job.wishes.size)).map(wish => wish.source.device)
   share = if rng.chance(0.3) { 1.0 } else { rng.float() }
   job.wish_ids().filter(wish => sources.has(wish.source.device) and rng.chance(share))
 }
 
+// Picks the wishes that depend on any of a few legs, which frees all the adapters below those.
+fn pick_by_branch(job: Job, draft: Draft, edit rng: random.Rng) -> List<WishId> {
+  legs = List.filled_by(1 + rng.below(6), _ => LegId(rng.below(draft.legs.size)))
+  job.wish_ids().filter(wish => draft.trail(wish).any(leg => legs.has(leg)))
+}
+
 // How many of the wishes that were already missing get another try in each round.
 const retries_per_round = 6
 
 fn rework(problem: Problem, draft: Draft, edit rng: random.Rng, edit effort: Effort) -> Draft {
-  var wishes = pick_wishes(problem.job, edit rng)
+  var wishes = if draft.legs.is_empty() or rng.chance(0.2) {
+    pick_by_source(problem.job, edit rng)
+  } else {
+    pick_by_branch(problem.job, draft, edit rng)
+  }
+
   var reworked = draft.without(problem, wishes)
   missing = draft.missing()
   for wish in rng.sample(missing, min(retries_per_round, missing.size)) { wishes.push_unique(wish) }
@@ -58,15 +69,26 @@ fn rework(problem: Problem, draft: Draft, edit rng: random.Rng, edit effort: Eff
   reworked
 }
 
-// When to stop: after so many steps in all, or so many rounds in a row that find nothing better.
-pub data Budget { steps: Int, idle_rounds: Int }
+pub data Budget {
+  // A search stops after so many steps, or so many rounds in a row that find nothing better.
+  steps: Int,
+  idle_rounds: Int,
+  // How many chains the catalog keeps between two kinds of cable. Its cost is the square of this.
+  catalog_room: Int = usual_catalog_room,
+}
+
+const usual_catalog_room = 200
 
 pub fn Budget.usual_times(multiple: Int) -> Budget {
-  Budget { steps: 50_000_000 * multiple, idle_rounds: 2000 * multiple }
+  Budget {
+    steps: 250_000_000 * multiple,
+    catalog_room: usual_catalog_room * multiple.isqrt(),
+    idle_rounds: 10_000 * multiple,
+  }
 }
 
 // The search may wander through untidier drafts, but goes back to the best this often.
-const rounds_per_walk = 25
+const rounds_per_walk = 250
 
 pub fn improve(problem: Problem, take start: Draft, budget: Budget) -> Draft {
   var best = fill(problem, start), best_score = Score(problem.job, best)
