@@ -8,7 +8,7 @@ fn svg_of(parts: [Text]) -> Text {
 test "the sheet numbers the cables, and lists what isn't connected" {
   sheet =
     svg_of([hall_at(18), player(), wanted("TV", "Hall"), wanted("Old", "Hall", vga), repeaters(2)])
-  shown = each("1", "2", "8 m", "10 m from Booth toward Hall", "Repeater: 1 of 2", "Not connected")
+  shown = each("1", "2", "9 m", "9 m from Booth toward Hall", "Repeater: 1 of 2", "Not connected")
   expect sheet.contains(">{shown}</text>")
   expect sheet.contains(">Player -&gt; Old (picture): nothing in the crate")
   expect not sheet.contains(">3</text>")

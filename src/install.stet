@@ -4,6 +4,14 @@ import ./hookup { Hookup, Jack, node_of }
 import ./job { DeviceId }
 import ./site { Metres, Site, Spot }
 
+// Returns one cable's part of a distance, in whole metres, if it and the later ones are to be
+// equally far from their limits.
+fn fair_share(distance: Metres, limit: Metres, later: [Metres]) -> Metres {
+  reach = limit + later.sum(each => each)
+  share = distance.mul_div_decimal(limit, reach, :half_up) else panic("a part is under the whole")
+  Metres(share.to_int(:half_up))
+}
+
 // Returns where the adapters stand between cables that have these limits. They go at named places
 // if they can, and the cable with the highest limit gets the long stretch.
 fn adapter_spots(site: Site, from: Spot, to: Spot, limits: [Metres]) -> List<Spot> {
@@ -15,12 +23,8 @@ fn adapter_spots(site: Site, from: Spot, to: Spot, limits: [Metres]) -> List<Spo
     nearest = max(gone, length - later.sum(each => each))
     farthest = min(length, gone + limit)
     within = stops.map(stop => stop.along).filter(along => nearest <= along <= farthest)
-    gone = if later.any(each => each > limit) {
-      within.first() else nearest
-    } else {
-      within.last() else farthest
-    }
-
+    named = if later.any(each => each > limit) { within.first() } else { within.last() }
+    gone = named else (gone + fair_share(length - gone, limit, later)).clamp(nearest, farthest)
     spots.push(site.spot_along(from, to, gone))
   }
 

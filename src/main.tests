@@ -19,12 +19,12 @@ const small_report = """
 
   Cables
     1  HDMI/digital   10 m  Player [HDMI]    -> Repeater #1 [HDMI], by way of Hall
-    2  HDMI/digital   10 m  Repeater #1 [1]  -> Repeater #2 [HDMI]
-    3  HDMI/digital  8.5 m  Repeater #2 [1]  -> Screen [HDMI]
+    2  HDMI/digital    9 m  Repeater #1 [1]  -> Repeater #2 [HDMI]
+    3  HDMI/digital  9.5 m  Repeater #2 [1]  -> Screen [HDMI]
 
   Adapters
     Repeater #1  4 m from Hall toward Apse
-    Repeater #2  14 m from Hall toward Apse
+    Repeater #2  13 m from Hall toward Apse
 
   Left in the crate
     1 × Repeater

@@ -36,7 +36,7 @@ test "an extender's halves stand at the two ends, and a converter by the output"
 test "a repeater stands at a named place if its route passes one, and otherwise along the run" {
   parts: List<Text> = [player(), wanted("Screen", "Hall"), repeaters(1)]
   expect plan_of(parts + [hall_at(18)]).outline()
-    == ["10 m to Repeater, 10 m from Booth toward Hall", "8 m to Screen, Hall"]
+    == ["9 m to Repeater, 9 m from Booth toward Hall", "9 m to Screen, Hall"]
   expect plan_of(parts + ["distance Booth -- Door: 9 m", "distance Door -- Hall: 9 m"]).outline()
     == ["9 m to Repeater, Door", "9 m to Screen, Hall"]
 }
