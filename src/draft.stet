@@ -50,6 +50,11 @@ pub fn Draft.trail(self, wish: WishId) -> List<LegId> {
   trail
 }
 
+// Returns how many forks there are between a leg and its source.
+pub fn Draft.depth(self, leg: LegId) -> Int {
+  if leg.origin is :fork(feed, _) { @depth(feed) + 1 } else { 0 }
+}
+
 // Returns the legs that leave a fork, in the order of the wishes that they serve.
 pub fn Draft.branches(self, fork: LegId) -> List<LegId> {
   var branches = List<LegId>()

@@ -89,9 +89,9 @@ pub fn each_move<E>(
   edit effort: Effort,
   visit: fn(Move) fails E,
 ) {
-  effort.steps += 1 + draft.legs.size
   var carriers = List<LegId>()
   for id: LegId, leg in draft.legs {
+    effort.steps += 1 + draft.depth(id)
     if not draft.brings(problem, id, wish) { continue }
     carriers.push(id)
     if leg.target is :output(device, socket) and wish.output.allows(device, socket) {

@@ -144,3 +144,9 @@ test "a crate with nothing to spare serves four far rooms" {
 
   expect Plan(job_of(parts), Budget { steps: 20_000_000, idle_rounds: 2000 }).shortfalls == []
 }
+
+test "splitters form a balanced tree, and not a cascade" {
+  outline = plan_of([player(), splitters(3)] + screens(4, "Booth")).outline()
+  expect outline.map(cable => cable.contains("Splitter"))
+    == [true, true, false, false, true, false, false]
+}

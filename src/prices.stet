@@ -1,7 +1,7 @@
 // Chooses among the moves for one wish, by what each costs in metres of cable.
 import random
 import ./chains { Stock }
-import ./draft { Draft, Leg, Move, Problem }
+import ./draft { Draft, Leg, LegId, Move, Problem }
 import ./job { AdapterId, Job, Wish }
 import ./moves { Effort }
 import ./site { PlaceId }
@@ -53,13 +53,19 @@ fn Prices.of_leg(self, problem: Problem, leg: Leg) -> F64 {
   F64(leg.length) + links + fork
 }
 
+// Breaks ties against a long cascade of splitters. A new fork goes as near the source as it can,
+// but not above another, which would make all the outputs below that one deeper.
+fn cascade_price(draft: Draft, cut: LegId) -> F64 {
+  0.001 * F64(if cut.target is :fork(_, _) { draft.legs.size } else { draft.depth(cut) })
+}
+
 fn Prices.of_move(self, problem: Problem, draft: Draft, move: Move) -> F64 {
   match move {
     :share(_) => 0.0
     :extend(leg) => @of_leg(problem, leg)
     :split(split) => {
       added = [split.feed, split.rest, split.branch].sum(leg => @of_leg(problem, leg))
-      added - @of_leg(problem, draft.legs[split.cut])
+      added - @of_leg(problem, draft.legs[split.cut]) + cascade_price(draft, split.cut)
     }
   }
 }

@@ -18,6 +18,8 @@ pub data Score {
   centimetres: Int,
   // This leaves a large splitter in the crate if a small one will do.
   adapter_sockets: Int,
+  // This prefers a balanced tree of splitters to a cascade.
+  total_depth: Int,
 }
 
 pub Score is Ordered
@@ -36,5 +38,6 @@ pub fn Score.new(job: Job, draft: Draft) -> Score {
     midway_forks: draft.legs.count(leg => leg.target is :fork(_, :on(_, _))),
     centimetres: draft.legs.sum(leg => leg.length.units),
     adapter_sockets,
+    total_depth: job.wish_ids().sum(wish => draft.trail(wish).size),
   }
 }
