@@ -14,6 +14,10 @@ test "the sheet numbers the cables, and lists what isn't connected" {
   expect not sheet.contains(">3</text>")
 }
 
+test "a cable within one place is called a patch" {
+  expect svg_of([player(), wanted("TV", "Booth")]).contains(">patch</text>")
+}
+
 test "names can't add markup" {
   sheet = svg_of(["title: <b>", player(), wanted("<script> & co", "Booth")])
   expect sheet.contains(">&lt;script&gt; &amp; co</text>")

@@ -1,7 +1,7 @@
 // Adapters out of the crate, and the cables between them. A Hookup that breaks one of the spec's
 // rules can't exist, and the drawing and the lists take their cables from nothing else.
 import ./job { AdapterId, DeviceId, Job, KindId, Socket, Wish }
-import ./site { Metres, Spot }
+import ./site { Metres, Spot, length_text }
 
 pub type Model = device(DeviceId) | adapter(AdapterId)
 
@@ -14,6 +14,11 @@ pub type NodeId = index of Hookup.nodes
 pub data Jack { node: NodeId, socket: Size }
 
 pub data Cable { from: Jack, to: Jack, kind: KindId, length: Metres }
+
+// Things that stand together take a patch cable.
+pub fn Cable.length_label(self) -> Text {
+  if @length == 0 { "patch" } else { length_text(@length) }
+}
 
 pub type Hookup {
   pub readonly job: Job,

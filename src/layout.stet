@@ -5,7 +5,6 @@ import ./hookup { Hookup, Jack, NodeId, node_of }
 import ./job { DeviceId, KindId, Wish }
 import ./lettering { Style }
 import ./plan { Plan }
-import ./site { length_text }
 
 pub const header_height = 42
 pub const padding = 12
@@ -121,7 +120,7 @@ fn Rows.add_cable(edit self, plan: Plan, index: Size, from: Anchor) {
   @add_wire(Wire {
     subject: :cable(index + 1, cable.kind),
     above: hookup.job.kinds[cable.kind].label(),
-    below: length_text(cable.length),
+    below: cable.length_label(),
     from,
     to,
   })

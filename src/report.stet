@@ -3,12 +3,12 @@ import unicode
 import ./hookup { Cable, Hookup, NodeId }
 import ./job { AdapterId }
 import ./plan { Plan }
-import ./site { length_text }
 
 pub fn summary(plan: Plan) -> Text {
   hookup = plan.hookup
   wishes = hookup.job.wishes.size
-  connected = "{wishes - plan.shortfalls.size} of {wishes.with_noun("wish", "wishes")} connected"
+  granted = wishes - plan.shortfalls.size
+  connected = "{granted.with_commas()} of {wishes.with_noun("wish", "wishes")} connected"
   cables = hookup.cables.size.with_noun("cable", "cables")
   adapters = (hookup.nodes.size - hookup.job.devices.size).with_noun("adapter", "adapters")
   "{connected}, with {cables} and {adapters}"
@@ -30,7 +30,7 @@ fn cable_rows(hookup: Hookup) -> List<List<Text>> {
     rows.push([
       "{index + 1}",
       hookup.job.kinds[cable.kind].label(),
-      length_text(cable.length),
+      cable.length_label(),
       "{hookup.label(from.node)} [{from.node.outputs[from.socket].name}]",
       "-> {hookup.label(to.node)} [{to.node.inputs[to.socket].name}]"
         + if passed.is_empty() { "" } else { ", by way of {passed}" },
