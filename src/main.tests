@@ -93,3 +93,22 @@ test "a damaged job is refused or solved" (position: u16, new_byte: u8?) {
   plan = Plan(job, Budget { steps: 100_000, idle_rounds: 10 })
   expect report.text(plan).contains(" connected, with ")
 }
+
+const pavilion: Str = embed "../examples/pavilion.txt"
+
+test "the example pavilion connects all but its garden projector" {
+  plan = Plan(job_file.parse(pavilion), Budget { ..Budget.usual_times(1), idle_rounds: 1000 })
+  expect report.summary(plan) == "8 of 9 wishes connected, with 18 cables and 10 adapters"
+  expect plan.shortfalls.map(each => plan.hookup.job.describe(each.wish))
+    == ["Film player -> Garden projector (picture)"]
+  expect plan.is_settled
+}
+
+test "the adapters that the example is said to be short of would complete it" {
+  topped_up =
+    pavilion.replace("HDMI splitter: 1", "HDMI splitter: 2").replace("repeater: 2", "repeater: 3")
+  budget = Budget { ..Budget.usual_times(1), idle_rounds: 1000 }
+  expect Plan(job_file.parse(pavilion), budget).shortfalls[0].reason
+    == "the crate is short of 1 × HDMI splitter and 1 × HDMI repeater"
+  expect Plan(job_file.parse(topped_up), budget).shortfalls == []
+}
