@@ -2,6 +2,8 @@
 
 ## Open questions
 - Does a length limit start again after a passive adapter, such as an HDMI to DVI plug? The spec limits each cable, so here it starts again after every adapter.
+- Can cables run out? The spec counts only adapters, so here there's enough cable of every listed kind.
+- Should the crate hold mixers or switchers? The spec names none, so an adapter has one in socket, and two sources never share a cable.
 
 ## Rules that must always hold
 1. Every cable joins an out socket to an in socket with the same connector and the same signal.
@@ -9,3 +11,14 @@
 3. No socket takes two plugs.
 4. The drawing never uses more of an adapter than the crate holds.
 5. Each wish either has unbroken cables from its source to its output, which carry the picture or the sound that I asked for, or is listed as not connected.
+
+## Other rules
+- A device never passes a signal on. Its out sockets play only its own content, so an amplifier is listed as an adapter.
+- Each out socket of an adapter has all that came in and that its kind of cable carries. To keep left and right apart, name the source's sockets in the wishes.
+- A wish for picture+sound needs both in one cable. Two separate wishes may take one cable or two.
+- Names match whatever their case and spacing, and can't contain a colon. A comment takes a whole line.
+- Lines may come in any order, except that sockets follow their device or adapter.
+- A job is refused if it lists something twice, or has a socket with no cable line for its kind. A missing distance only leaves the wishes that need it unconnected.
+- Lengths are in metres, to the centimetre, up to 1,000 km. No slack is added, and a patch cable counts as 0 m.
+- What the crate is "short of" would add that one wish to this drawing. It isn't a total for all the missing wishes.
+- A device that no wish names isn't drawn. One that's both a source and an output is drawn on both sides.
