@@ -27,6 +27,10 @@ pub type Hookup {
 }
   // A cable and the sockets at its ends are of one kind, so their connectors and signals match.
   claim every cable in @cables { has_sockets_for(@nodes, cable) }
+  // Every cable is long enough to reach.
+  claim every cable in @cables {
+    @job.site.distance(@nodes[cable.from.node].spot, @nodes[cable.to.node].spot) == cable.length
+  }
   // No cable is longer than its limit.
   claim every cable in @cables {
     Int(cable.kind) < @job.kinds.size and cable.length <= @job.kinds[cable.kind].limit
