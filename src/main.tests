@@ -1,5 +1,4 @@
 // These tests run the real main on a simulated machine.
-import tasks
 import server/scenarios { CommandResult, run_command }
 import ./samples { file_of, hall_at, player, repeaters, splitters, vga, wanted }
 
