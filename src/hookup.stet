@@ -187,3 +187,25 @@ pub fn Hookup.grants(self, wish: Wish) -> Bool {
 
   false
 }
+
+// Whether both sockets are empty, and a cable between them would fit, reach, and bring the wish's
+// output what it asks for.
+pub spec fn would_grant(hookup: Hookup, wish: Wish, from: Jack, to: Jack) -> Bool {
+  Int(to.node) == Int(wish.output.device)
+    and (wish.output.socket else to.socket) == to.socket
+    and hookup.cables.all(cable => cable.from != from and cable.to != to)
+    and hookup.nodes.get(Int(from.node)) is some(sender)
+    and hookup.nodes.get(Int(to.node)) is some(receiver)
+    and sender.outputs.get(from.socket) is some(output)
+    and receiver.inputs.get(to.socket) is some(input)
+    and output.kind == input.kind
+    and hookup.job.kinds.get(Int(output.kind)) is some(kind)
+    and (kind.carries == wish.content or kind.carries == :both)
+    and hookup.job.site.distance(sender.spot, receiver.spot) is some(length)
+    and length <= kind.limit
+    and match sender.model {
+      :device(id) =>
+        id == wish.source.device and (wish.source.socket else from.socket) == from.socket
+      :adapter(_) => is_fed(hookup, wish, Jack { node: from.node, socket: 0 }, hookup.cables.size)
+    }
+}

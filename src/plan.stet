@@ -2,7 +2,7 @@
 import ./chains { Catalog }
 import ./draft { Draft, Problem }
 import ./exhaustive
-import ./hookup { Hookup }
+import ./hookup { Hookup, Jack, would_grant }
 import ./install { install }
 import ./job { Job, Wish }
 import ./search { Budget }
@@ -23,6 +23,11 @@ pub fn Plan.new(job: Job, budget: Budget) -> Plan {
   // The wishes that are listed as not connected are exactly those that the cables don't grant.
   claim result.shortfalls.map(each => each.wish)
     == job.wishes.filter(wish => not result.hookup.grants(wish))
+
+  // None of them could be connected by one more cable.
+  claim every each in result.shortfalls {
+    every from: Jack, to: Jack { not would_grant(result.hookup, each.wish, from, to) }
+  }
 
   problem = Problem { job, catalog: Catalog(job, budget.catalog_room) }
   var draft = search.improve(problem, Draft(job), budget)

@@ -1,7 +1,11 @@
+import random
+import ./hookup { Jack, NodeId }
+import ./job_file
 import ./samples {
   converters, extenders, extractors, hall_at, job_of, player, repeaters, splitters, vga, wanted,
   xlr,
 }
+import ./site { Metres, PlaceId, Run, Site, Spot }
 
 fn plan_of(parts: [Text]) -> Plan {
   Plan(job_of(parts), Budget { steps: 1_000_000, idle_rounds: 300 })
@@ -149,4 +153,123 @@ test "splitters form a balanced tree, and not a cascade" {
   outline = plan_of([player(), splitters(3)] + screens(4, "Booth")).outline()
   expect outline.map(cable => cable.contains("Splitter"))
     == [true, true, false, false, true, false, false]
+}
+
+// Joins a few places, often in loops, so that some runs are on nobody's shortest way.
+fn draw_runs(edit rng: random.Rng, places: Int) -> List<Run> {
+  var runs = List<Run>()
+  for second in 1..places {
+    for first in 0..second {
+      if first < second - 1 and rng.chance(0.4) { continue }
+      length = Metres.units(rng.between(2, 4000))
+      runs.push(Run { first: PlaceId(first), second: PlaceId(second), length })
+    }
+  }
+
+  runs
+}
+
+// The cables and adapters of a hookup that a job is then written for.
+data Planted { limits: List<Metres>, lines: List<Text> = [] }
+
+// Covers a distance with up to three cables, and returns the kinds of the first and the last.
+fn Planted.add_row(edit self, edit rng: random.Rng, distance: Metres) -> (Int, Int) {
+  kinds = List.filled_by(rng.between(1, 3), _ => rng.below(@limits.size))
+  var left = distance
+  for index, kind in kinds {
+    length = if index == kinds.size - 1 { left } else { Metres.units(rng.between(0, left.units)) }
+    left -= length
+    @limits[kind] = max(@limits[kind], length)
+    if index > 0 {
+      @lines.push("adapter A{@lines.size}: 1\nin: K/{kinds[index - 1]}\nout: K/{kind}")
+    }
+  }
+
+  (kinds[0], kinds[kinds.size - 1])
+}
+
+// Stands a fork at any centimetre of a run, and joins it to a source and two outputs. The job has
+// just the adapters that this took, and limits that are just long enough.
+fn job_with_a_solution(seed: u32) -> Job {
+  var rng = random.new(seed)
+  places = List.filled_by(rng.between(2, 4), place => "{place}")
+  runs = draw_runs(edit rng, places.size)
+  site = Site(places, runs)
+  run = runs[rng.below(runs.size)]
+  fork = Spot.on(run, Metres.units(rng.between(1, run.length.units - 1)))
+
+  var planted = Planted { limits: List.filled(rng.between(3, 12), Metres(0)) }
+  var text = "adapter Fork: 1\n"
+  for device in ["Player", "Left", "Right"] {
+    place = rng.below(places.size)
+    distance = site.distance(:at(PlaceId(place)), fork) else panic("all places are joined")
+    (first, last) = planted.add_row(edit rng, distance)
+    is_source = device == "Player"
+    text.add(if is_source { "in: K/{last}\n" } else { "out {device}: K/{first}\n" })
+    socket = if is_source { "out: K/{first}" } else { "in: K/{last}" }
+    planted.lines.push("device {device}: {place}\n{socket}")
+  }
+
+  for kind, limit in planted.limits { text.add("cable K/{kind}: picture, {limit} m\n") }
+  for each in runs {
+    text.add("distance {Int(each.first)} -- {Int(each.second)}: {each.length} m\n")
+  }
+
+  text.add("wish Player -> Left: picture\nwish Player -> Right: picture\n")
+  job_file.parse(text + planted.lines.join("\n"))
+}
+
+fn expect_solution_is_found(seed: u32) {
+  plan = Plan(job_with_a_solution(seed), Budget { steps: 10_000_000, idle_rounds: 0 })
+  expect plan.granted() == [true, true]
+}
+
+test "two wishes are both connected if any arrangement connects them" (seed: u32) {
+  expect_solution_is_found(seed)
+}
+
+// The first wish takes a long row of splitters, whose empty sockets may be near later outputs.
+fn corridor_job(seed: u32) -> Job {
+  var rng = random.new(seed)
+  var parts: List<Text> = [
+    player(place: "0"),
+    wanted("Last", "4"),
+    converters(rng.below(2)),
+    extractors(rng.below(2)),
+  ]
+
+  for ways in 2..rng.between(3, 8) { parts.push(splitters(rng.between(1, 2), ways)) }
+  for place in 0..4 {
+    parts.push("distance {place} -- {place + 1}: {rng.below(30)} m")
+    kind = [samples.hdmi, samples.hdmi, vga, xlr][rng.below(4)]
+    parts.push(wanted("Output {place}", "{rng.below(5)}", kind))
+  }
+
+  job_of(parts)
+}
+
+// Really lays each cable that the finished hookup would take, and looks at what it grants then.
+fn expect_no_cable_is_missing(job: Job, budget: Budget) {
+  plan = Plan(job, budget)
+  var outs = List<Jack>(), ins = List<Jack>()
+  for id: NodeId, node in plan.hookup.nodes {
+    outs += List.filled_by(node.outputs.size, socket => Jack { node: id, socket })
+    ins += List.filled_by(node.inputs.size, socket => Jack { node: id, socket })
+  }
+
+  var extended = copy plan.hookup
+  for from in outs {
+    for to in ins {
+      extended.connect(from, to) catch _ { continue }
+      expect plan.shortfalls.filter(each => extended.grants(each.wish)) == []
+      extended = copy plan.hookup
+    }
+  }
+}
+
+// This leaves a small job as far from a full search as the usual budget leaves a large one.
+const starved = Budget { steps: 0, idle_rounds: 0, catalog_room: 0 }
+
+test "no wish that's listed as not connected lacks only a cable" (seed: u32) {
+  expect_no_cable_is_missing(each(corridor_job(seed), samples.random_job(seed)), starved)
 }
