@@ -2,12 +2,16 @@
 import ./chains { Stock }
 import ./draft { Draft, Leg, LegId, Move, Origin, Problem, Split, Target }
 import ./job { Adapter, AdapterId, Content, Job, KindId, Wish }
-import ./site { PlaceId, Spot }
+import ./site { Metres, PlaceId, Site, Spot }
+
+// Where a new fork is tried. There are several times as many spots in all as there are likely ones.
+pub type Spots = likely | all
 
 // How widely to look, and what the looking has come to so far.
 pub data Effort {
   // The most chains to try for each leg.
   breadth: Int = 4,
+  spots: Spots = :all,
   steps: Int = 0,
   has_skipped_chains: Bool = false,
 }
@@ -135,9 +139,9 @@ fn cut_out(problem: Problem, draft: Draft, leg: LegId, load: Content) -> Cut {
   }
 }
 
-// A fork may stand at any named place, or where one cable at full length ends, on the way between
-// two of the three spots that it joins.
-fn fork_spots(job: Job, cut: Cut, inlet: Inlet) -> List<Spot> {
+// Most forks can stand at a named place, or where one cable at full length ends, on the way between
+// two of the three spots that they join.
+fn likely_spots(job: Job, cut: Cut, inlet: Inlet) -> List<Spot> {
   var spots = List.filled_by(job.site.places.size, place => Spot.at(PlaceId(place)))
   ends = [
     (cut.outlet.spot, cut.outlet.kind),
@@ -156,6 +160,68 @@ fn fork_spots(job: Job, cut: Cut, inlet: Inlet) -> List<Spot> {
   spots
 }
 
+// One of the three spots that a fork joins, and how far each chain between them could reach.
+data Tether { anchor: Spot, reaches: List<Metres> }
+
+fn Tether.length_to(self, site: Site, spot: Spot) -> Metres {
+  site.distance(@anchor, spot) else panic("a spot within reach is joined to the anchor")
+}
+
+// A fork that fits anywhere on a run can slide along it, until it comes to a named place or one of
+// its chains is taut. So for one fork, these spots and the places stand for every centimetre.
+fn taut_spots(site: Site, tethers: [Tether]) -> List<Spot> {
+  var spots = tethers.flat_map(tether => site.spots_at(tether.anchor, tether.reaches))
+  spots.retain(spot => is_within_reach(site, tethers, spot) and not is_detour(site, tethers, spot))
+  spots
+}
+
+fn is_within_reach(site: Site, tethers: [Tether], spot: Spot) -> Bool {
+  tethers.all(tether => {
+    site.distance(tether.anchor, spot) is some(length)
+      and tether.reaches.any(reach => length <= reach)
+  })
+}
+
+// Whether a step to one side would shorten all of the fork's legs.
+fn is_detour(site: Site, tethers: [Tether], spot: Spot) -> Bool {
+  :on(run, offset) = spot else return false
+  [run.spot_at(offset - 0.01), run.spot_at(offset + 0.01)].any(beside => {
+    tethers.all(tether => tether.length_to(site, beside) < tether.length_to(site, spot))
+  })
+}
+
+// Returns the taut spots for each way to join a fork to both ends of the cut and to the inlet.
+fn Cut.taut_spots(
+  self,
+  problem: Problem,
+  inlet: Inlet,
+  fork: Adapter,
+  stock: Stock,
+  edit effort: Effort,
+) -> List<Spot> {
+  fork.distinct_output_pairs().flat_map(((onward, aside)) => {
+    sides = [
+      (@outlet.spot, @outlet.kind, fork.input.kind),
+      (@inlet.spot, fork.outputs[onward].kind, @inlet.kind),
+      (inlet.spot, fork.outputs[aside].kind, inlet.kind),
+    ]
+
+    tethers = sides.map(((anchor, start, end)) => {
+      chains = problem.catalog.between(start, end)
+      effort.steps += chains.size
+      var reaches = List<Metres>()
+      for id in chains {
+        chain = problem.chain(id)
+        if chain.is_in(stock) { reaches.push_unique(chain.reach) }
+      }
+
+      Tether { anchor, reaches }
+    })
+
+    taut_spots(problem.job.site, tethers)
+  })
+}
+
 fn each_split<E>(
   problem: Problem,
   cut: Cut,
@@ -163,13 +229,20 @@ fn each_split<E>(
   edit effort: Effort,
   visit: fn(Move) fails E,
 ) {
-  spots = fork_spots(problem.job, cut, inlet)
+  likely = likely_spots(problem.job, cut, inlet)
   content = cut.inlet.content.plus(inlet.content)
   var stock = copy cut.stock
   for id: AdapterId, adapter in problem.job.adapters {
     if adapter.outputs.size < 2 or stock[id] == 0 { continue }
     pairs = adapter.distinct_output_pairs()
     stock[id] -= 1
+    var spots = copy likely
+    if effort.spots == :all {
+      for spot in cut.taut_spots(problem, inlet, adapter, stock, edit effort) {
+        spots.push_unique(spot)
+      }
+    }
+
     for spot in spots {
       fork = Inlet { target: :fork(id, spot), kind: adapter.input.kind, spot, content }
       for (onward, aside) in pairs {

@@ -3,7 +3,7 @@
 import random
 import ./draft { Draft, LegId, Problem }
 import ./job { Job, WishId }
-import ./moves { Effort }
+import ./moves { Effort, Spots }
 import ./prices { Prices }
 import ./score { Score }
 
@@ -23,8 +23,8 @@ fn grant(
 }
 
 // Grants missing wishes in the order that they were listed, until no more fit.
-fn fill(problem: Problem, take draft: Draft) -> Draft {
-  var effort = Effort {}
+fn fill(problem: Problem, take draft: Draft, spots: Spots) -> Draft {
+  var effort = Effort { spots }
   loop {
     missing = draft.missing()
     grant(problem, edit draft, missing, Prices.usual(problem.job), edit effort)
@@ -90,10 +90,10 @@ pub fn Budget.usual_times(multiple: Int) -> Budget {
 // The search may wander through untidier drafts, but goes back to the best this often.
 const rounds_per_walk = 250
 
-pub fn improve(problem: Problem, take start: Draft, budget: Budget) -> Draft {
-  var best = fill(problem, start), best_score = Score(problem.job, best)
+fn wander(problem: Problem, take start: Draft, spots: Spots, budget: Budget) -> Draft {
+  var best = fill(problem, start, spots), best_score = Score(problem.job, best)
   var current = best, current_score = best_score
-  var rng = random.new(1), effort = Effort {}, idle_rounds = 0
+  var rng = random.new(1), effort = Effort { spots }, idle_rounds = 0
   while idle_rounds < budget.idle_rounds and effort.steps < budget.steps {
     draft = rework(problem, current, edit rng, edit effort)
     score = Score(problem.job, draft)
@@ -108,5 +108,20 @@ pub fn improve(problem: Problem, take start: Draft, budget: Budget) -> Draft {
     }
   }
 
-  fill(problem, best)
+  fill(problem, best, spots)
+}
+
+// Rounds that try all spots are slow and seldom needed, so they get one part in this many.
+const finishing_share = 20
+
+pub fn improve(problem: Problem, take start: Draft, budget: Budget) -> Draft {
+  rough = wander(problem, start, :likely, budget)
+  finished = wander(problem, rough, :all, Budget {
+    ..budget,
+    steps: budget.steps / finishing_share,
+    idle_rounds: budget.idle_rounds / finishing_share,
+  })
+
+  // In a tie no spot fitted another wish, so either draft is full.
+  if Score(problem.job, finished) < Score(problem.job, rough) { finished } else { rough }
 }

@@ -116,6 +116,18 @@ fn Run.offset_of(self, spot: Spot) -> Metres {
   }
 }
 
+pub fn Run.spot_at(self, offset: Metres) -> Spot {
+  require 0 <= offset <= @length
+
+  if offset == 0 {
+    :at(@first)
+  } else if offset == @length {
+    :at(@second)
+  } else {
+    :on(self, offset)
+  }
+}
+
 // Returns the run between two neighbouring stops of a route.
 fn Site.run_under(self, one: Spot, other: Spot) -> Run {
   match (one, other) {
@@ -135,6 +147,26 @@ pub fn Site.spot_along(self, from: Spot, to: Spot, along: Metres) -> Spot {
   start = run.offset_of(behind.spot)
   step = along - behind.along
   :on(run, if start < run.offset_of(ahead.spot) { start + step } else { start - step })
+}
+
+// Returns every spot between places whose distance from `from` is one of these.
+pub fn Site.spots_at(self, from: Spot, distances: [Metres]) -> List<Spot> {
+  var spots = List<Spot>()
+  for run in @runs {
+    to_first = @distance(from, :at(run.first)) else continue
+    to_second = @distance(from, :at(run.second)) else continue
+    for distance in distances {
+      var offsets: List<Metres> = [distance - to_first, run.length - (distance - to_second)]
+      if from is :on(own, start) and own == run { offsets += [start - distance, start + distance] }
+      for offset in offsets {
+        if 0 < offset < run.length and @distance(from, :on(run, offset)) == distance {
+          spots.push(:on(run, offset))
+        }
+      }
+    }
+  }
+
+  spots
 }
 
 pub fn Site.describe(self, spot: Spot) -> Text {

@@ -51,3 +51,24 @@ test "a spot along a route divides its length" (
   expect site.distance(spots[0], middle) == along
   expect site.distance(middle, spots[1]) == whole - along
 }
+
+// Returns a triangle whose sides are so many centimetres long, and every spot on it.
+fn small_triangle(sides: [Side; 3]) -> (Site, List<Spot>) {
+  runs = List.filled_by(3, i => run(i, (i + 1) % 3, Metres.units(sides[i])))
+  spots = runs.flat_map(side => {
+    List.filled_by(side.length.units, offset => side.spot_at(Metres.units(offset)))
+  })
+
+  (Site(["A", "B", "C"], runs), spots)
+}
+
+test "the spots at a distance are those found by measuring to every centimetre" (
+  sides: [Side; 3],
+  start: u8,
+  centimetres: Side,
+) {
+  (site, spots) = small_triangle(sides)
+  (from, distance) = (spots[Int(start) % spots.size], Metres.units(centimetres))
+  expect Set.of(site.spots_at(from, [distance]))
+    == Set.of(spots.filter(spot => spot is :on(_, _) and site.distance(from, spot) == distance))
+}
