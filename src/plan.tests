@@ -219,13 +219,25 @@ fn job_with_a_solution(seed: u32) -> Job {
   job_file.parse(text + planted.lines.join("\n"))
 }
 
-fn expect_solution_is_found(seed: u32) {
+test "two wishes are both connected if any arrangement connects them" (seed: u32) {
   plan = Plan(job_with_a_solution(seed), Budget { steps: 10_000_000, idle_rounds: 0 })
   expect plan.granted() == [true, true]
 }
 
-test "two wishes are both connected if any arrangement connects them" (seed: u32) {
-  expect_solution_is_found(seed)
+test "a fork on a loop may be farther from the source than any place is" {
+  plan = plan_of([
+    hall_at(30),
+    "distance Booth -- Apse: 30 m",
+    "distance Hall -- Apse: 20 m",
+    "device Player: Booth\nout: {vga}",
+    wanted("Left", "Hall"),
+    wanted("Right", "Apse"),
+    "adapter Booster: 2\nin: {vga}\nout: {vga}",
+    "adapter Scaler: 1\nin: {vga}\nout A, B: {samples.hdmi}",
+  ])
+
+  expect plan.granted() == [true, true]
+  expect plan.outline()[2].ends_with("to Scaler, 10 m from Hall toward Apse")
 }
 
 // The first wish takes a long row of splitters, whose empty sockets may be near later outputs.
