@@ -75,16 +75,25 @@ pub fn Site.distance(self, from: Spot, to: Spot) -> Metres? {
   @shortest_way(from, to)?.length
 }
 
-// Returns the greatest distance between two joined places.
+// Returns a distance that no two joined spots exceed. On a loop, those between places can be
+// farther apart than any places are.
 pub fn Site.span(self) -> Metres {
   var longest: Metres = 0
-  for from: PlaceId, _ in @places {
-    for to: PlaceId, _ in @places {
-      if @between_places(from, to) is some(length) { longest = max(longest, length) }
+  for one in @runs {
+    for other in @runs {
+      forward = @by_way_of(one, other.first, other.second) else continue
+      backward = @by_way_of(one, other.second, other.first) else continue
+      longest = max(longest, min(forward, backward) + other.length)
     }
   }
 
-  longest
+  // Two spots on a round trip are at most half of it apart.
+  Metres.units(longest.units / 2)
+}
+
+// Returns the length of the way from one place to another that takes in a whole run.
+fn Site.by_way_of(self, run: Run, from: PlaceId, to: PlaceId) -> Metres? {
+  (try @between_places(from, run.first)) + run.length + (try @between_places(run.second, to))
 }
 
 // Returns both ends of the shortest way between two joined spots, with the places that it passes.

@@ -72,3 +72,13 @@ test "the spots at a distance are those found by measuring to every centimetre" 
   expect Set.of(site.spots_at(from, [distance]))
     == Set.of(spots.filter(spot => spot is :on(_, _) and site.distance(from, spot) == distance))
 }
+
+test "no two spots are farther apart than the span" (sides: [Side; 3]) {
+  (site, spots) = small_triangle(sides)
+  distances = spots.flat_map(from => spots.filter_map(to => site.distance(from, to)))
+  expect distances.max() is some(longest) and longest <= site.span()
+}
+
+test "a site with no loops spans no more than its places do" {
+  expect Site(["A", "B", "C", "D"], [run(0, 1, 10), run(2, 1, 5.5), run(1, 3, 7)]).span() == 17
+}
