@@ -241,7 +241,7 @@ test "a fork on a loop may be farther from the source than any place is" {
 }
 
 // The first wish takes a long row of splitters, whose empty sockets may be near later outputs.
-fn corridor_job(seed: u32) -> Job {
+fn corridor(seed: u32) -> List<Text> {
   var rng = random.new(seed)
   var parts: List<Text> = [
     player(place: "0"),
@@ -257,7 +257,7 @@ fn corridor_job(seed: u32) -> Job {
     parts.push(wanted("Output {place}", "{rng.below(5)}", kind))
   }
 
-  job_of(parts)
+  parts
 }
 
 // Really lays each cable that the finished hookup would take, and looks at what it grants then.
@@ -283,5 +283,15 @@ fn expect_no_cable_is_missing(job: Job, budget: Budget) {
 const starved = Budget { steps: 0, idle_rounds: 0, catalog_room: 0 }
 
 test "no wish that's listed as not connected lacks only a cable" (seed: u32) {
-  expect_no_cable_is_missing(each(corridor_job(seed), samples.random_job(seed)), starved)
+  expect_no_cable_is_missing(each(job_of(corridor(seed)), samples.random_job(seed)), starved)
+}
+
+test "an empty socket that the search overlooked is used" {
+  expect_no_cable_is_missing(job_of(corridor(746)), starved)
+}
+
+test "an output that such a cable feeds is reported as taken" {
+  parts = corridor(746) + [player("Loop", "0"), "wish Loop -> Output 1: sound"]
+  expect Plan(job_of(parts), starved).shortfalls.last()?.reason
+    == "every suitable in socket of Output 1 is taken"
 }
