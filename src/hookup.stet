@@ -96,6 +96,8 @@ pub fn Hookup.used(self, adapter: AdapterId) -> Int {
   @nodes.count(node => node.model == :adapter(adapter))
 }
 
+pub fn Hookup.has_cable_to(self, to: Jack) -> Bool { @cables.any(cable => cable.to == to) }
+
 // Returns a node's name, with a number if several adapters share it.
 pub fn Hookup.label(self, id: NodeId) -> Text {
   if @nodes.count(node => node.model == id.model) == 1 { return id.name }
@@ -208,4 +210,80 @@ pub spec fn would_grant(hookup: Hookup, wish: Wish, from: Jack, to: Jack) -> Boo
         id == wish.source.device and (wish.source.socket else from.socket) == from.socket
       :adapter(_) => is_fed(hookup, wish, Jack { node: from.node, socket: 0 }, hookup.cables.size)
     }
+}
+
+// Whether what the wish asks for comes out of this socket.
+fn Hookup.offers(self, from: Jack, wish: Wish) -> Bool {
+  from.node.outputs[from.socket].kind.carries.includes(wish.content) and match from.node.model {
+    :device(id) => wish.source.allows(id, from.socket)
+    :adapter(_) => @traces_back(wish, Jack { node: from.node, socket: 0 })
+  }
+}
+
+// Returns an empty out socket from which a cable to this empty in socket would grant the wish.
+fn Hookup.spare_socket(self, wish: Wish, to: Jack) -> Jack? {
+  claim if result is none {
+    every from: Jack { not would_grant(self, wish, from, to) }
+  }
+
+  kind = to.node.inputs[to.socket].kind
+  for id: NodeId, node in @nodes {
+    invariant every from: Jack {
+      if would_grant(self, wish, from, to) { Int(from.node) >= Int(id) }
+    }
+
+    length = @job.site.distance(node.spot, to.node.spot) else continue
+    if length > kind.limit { continue }
+    for socket, output in node.outputs {
+      invariant every other: Jack {
+        if other.node == id and would_grant(self, wish, other, to) { other.socket >= socket }
+      }
+
+      from = Jack { node: id, socket }
+      if output.kind == kind and @cables.all(cable => cable.from != from) and @offers(from, wish) {
+        return from
+      }
+    }
+  }
+
+  none
+}
+
+// Returns the ends of one more cable that would grant the wish.
+fn Hookup.missing_cable(self, wish: Wish) -> (Jack, Jack)? {
+  claim if result is none {
+    every from: Jack, to: Jack { not would_grant(self, wish, from, to) }
+  }
+
+  node = node_of(wish.output.device)
+  for socket in 0..node.inputs.size {
+    to = Jack { node, socket }
+    if wish.output.allows(wish.output.device, socket)
+        and not @has_cable_to(to)
+        and @spare_socket(wish, to) is some(from) {
+      return (from, to)
+    }
+  }
+
+  none
+}
+
+fn Hookup.first_missing_cable(self) -> (Jack, Jack)? {
+  for wish in @job.wishes {
+    if not @grants(wish) and @missing_cable(wish) is some(ends) { return ends }
+  }
+
+  none
+}
+
+// Grants each wish that lacks only a cable, earliest first.
+pub fn Hookup.lay_missing_cables(edit self) {
+  claim identical(@job, old @job)
+  claim every wish in @job.wishes {
+    @grants(wish) or every from: Jack, to: Jack { not would_grant(self, wish, from, to) }
+  }
+
+  while @first_missing_cable() is some((from, to)) {
+    @connect(from, to) catch refusal { panic("a cable that fits was refused: {refusal}") }
+  }
 }

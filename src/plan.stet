@@ -34,14 +34,17 @@ pub fn Plan.new(job: Job, budget: Budget) -> Plan {
   verdict = exhaustive.challenge(problem, draft, budget.steps)
   if verdict.better is some(better) { draft = search.improve(problem, better, budget) }
 
+  // The search doesn't try every chain, so it can overlook an empty socket partway along one.
+  var hookup = install(problem, draft)
+  hookup.lay_missing_cables()
+
   // The cables themselves say which wishes are granted. The draft only helps to explain the rest.
-  hookup = install(problem, draft)
   missing = job.wishes.filter(wish => not hookup.grants(wish))
   Plan {
     hookup,
     shortfalls: missing.map(wish => Shortfall {
       wish,
-      reason: shortfall.explain(problem, draft, wish),
+      reason: shortfall.explain(problem, draft, hookup, wish),
     }),
     is_settled: verdict.is_final or missing.is_empty(),
   }

@@ -269,14 +269,16 @@ fn expect_no_cable_is_missing(job: Job, budget: Budget) {
     ins += List.filled_by(node.inputs.size, socket => Jack { node: id, socket })
   }
 
-  var extended = copy plan.hookup
+  var extended = copy plan.hookup, overlooked = List<Shortfall>()
   for from in outs {
     for to in ins {
       extended.connect(from, to) catch _ { continue }
-      expect plan.shortfalls.filter(each => extended.grants(each.wish)) == []
+      overlooked += plan.shortfalls.filter(each => extended.grants(each.wish))
       extended = copy plan.hookup
     }
   }
+
+  expect overlooked == []
 }
 
 // This leaves a small job as far from a full search as the usual budget leaves a large one.

@@ -1,5 +1,6 @@
 // Explains why a wish wasn't granted, in a way that tells the installers what to change.
 import ./draft { Draft, Problem }
+import ./hookup { Hookup, Jack, node_of }
 import ./job { AdapterId, End, Job, KindId, Socket, Wish }
 import ./moves { Effort }
 import ./prices { Prices }
@@ -18,7 +19,7 @@ fn usable_sockets(job: Job, wish: Wish, end: End, sockets: [Socket]) -> List<(Si
 }
 
 // Returns a reason that doesn't depend on the adapters that other wishes use.
-fn obstacle(problem: Problem, draft: Draft, wish: Wish) -> Text? {
+fn obstacle(problem: Problem, hookup: Hookup, wish: Wish) -> Text? {
   job = problem.job
   (source, output) = (job.devices[wish.source.device], job.devices[wish.output.device])
   content = wish.content.label
@@ -47,7 +48,8 @@ fn obstacle(problem: Problem, draft: Draft, wish: Wish) -> Text? {
     return "it's {length_text(distance)} away, and the longest chain reaches {length_text(reach)}"
   }
 
-  if ends.all(((socket, _)) => draft.has_leg_to(:output(wish.output.device, socket))) {
+  node = node_of(wish.output.device)
+  if ends.all(((socket, _)) => hookup.has_cable_to(Jack { node, socket })) {
     return "every suitable in socket of {output.name} is taken"
   }
 
@@ -88,8 +90,8 @@ fn shortage(problem: Problem, draft: Draft, wish: Wish) -> Text? {
   "the crate is short of {lacking.join(" and ")}"
 }
 
-pub fn explain(problem: Problem, draft: Draft, wish: Wish) -> Text {
-  obstacle(problem, draft, wish)
+pub fn explain(problem: Problem, draft: Draft, hookup: Hookup, wish: Wish) -> Text {
+  obstacle(problem, hookup, wish)
     else shortage(problem, draft, wish)
     else "other wishes take the sockets that it needs, and no splitter in the crate gets around that"
 }
