@@ -170,6 +170,7 @@ fn Tether.length_to(self, site: Site, spot: Spot) -> Metres {
 // A fork that fits anywhere on a run can slide along it, until it comes to a named place or one of
 // its chains is taut. So for one fork, these spots and the places stand for every centimetre.
 fn taut_spots(site: Site, tethers: [Tether]) -> List<Spot> {
+  if tethers.any(tether => tether.reaches.is_empty()) { return [] }
   var spots = tethers.flat_map(tether => site.spots_at(tether.anchor, tether.reaches))
   spots.retain(spot => is_within_reach(site, tethers, spot) and not is_detour(site, tethers, spot))
   spots

@@ -164,12 +164,17 @@ pub fn Site.spots_at(self, from: Spot, distances: [Metres]) -> List<Spot> {
   for run in @runs {
     to_first = @distance(from, :at(run.first)) else continue
     to_second = @distance(from, :at(run.second)) else continue
+
+    // Each offset at which a cable can enter the run, and how far it has come by then.
+    var entries: List<(Metres, Metres)> = [(0, to_first), (run.length, to_second)]
+    if from is :on(own, start) and own == run { entries.push((start, 0)) }
     for distance in distances {
-      var offsets: List<Metres> = [distance - to_first, run.length - (distance - to_second)]
-      if from is :on(own, start) and own == run { offsets += [start - distance, start + distance] }
-      for offset in offsets {
-        if 0 < offset < run.length and @distance(from, :on(run, offset)) == distance {
-          spots.push(:on(run, offset))
+      for (entry, gone) in entries {
+        if distance < gone { continue }
+        for offset in [entry - (distance - gone), entry + (distance - gone)] {
+          if 0 < offset < run.length and @distance(from, :on(run, offset)) == distance {
+            spots.push(:on(run, offset))
+          }
         }
       }
     }
