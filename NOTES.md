@@ -1,9 +1,7 @@
 # Notes
 
 ## Open questions
-- Does a length limit start again after a passive adapter, such as an HDMI to DVI plug? The spec limits each cable, so here it starts again after every adapter.
-- Can cables run out? The spec counts only adapters, so here there's enough cable of every listed kind.
-- Should the crate hold mixers or switchers? The spec names none, so an adapter has one in socket, and two sources never share a cable.
+None.
 
 ## Rules that must always hold
 1. Every cable joins an out socket to an in socket with the same connector and the same signal.
@@ -11,8 +9,13 @@
 3. No socket takes two plugs.
 4. The drawing never uses more of an adapter than the crate holds.
 5. Each wish either has unbroken cables from its source to its output, which carry the picture or the sound that I asked for, or is listed as not connected.
+6. A wish is never listed as not connected when one more cable, between empty sockets in the finished drawing, would connect it.
+7. In a job of two wishes, both are connected whenever some arrangement of the crate connects both, unless the lists say that the search didn't try everything.
 
 ## Other rules
+- A length limit starts again after every adapter, even a passive one such as an HDMI to DVI plug.
+- Cables don't run out.
+- There are no mixers or switchers. An adapter has one in socket, and two sources never share a cable.
 - A device never passes a signal on. Its out sockets play only its own content, so an amplifier is listed as an adapter.
 - Each out socket of an adapter has all that came in and that its kind of cable carries. To keep left and right apart, name the source's sockets in the wishes.
 - A wish for picture+sound needs both in one cable. Two separate wishes may take one cable or two.

@@ -50,7 +50,11 @@ Without `-o`, the drawing goes to standard output and the lists to standard erro
 
 It connects as many wishes as it can, and prefers earlier ones in a tie. Then it saves adapters, and then cable. The same job always gives the same drawing.
 
-If wishes are left over, it tries every arrangement that has its splitters at named places, and some with splitters between places. To have it try a splitter somewhere in particular, name that place. On a larger job it can't try them all, and says so. Then `--effort 10` searches up to ten times as long, and may connect more. That matters from about 40 wishes, if the crate has nothing to spare. A job of 50 wishes takes a second or two, and one of 1,000 takes 10 to 20 seconds.
+A splitter, or any adapter with several out sockets, may stand anywhere along the listed distances, to the centimetre. It's tried at every named place, and where the cables that lead to it, or on from it, are at their full length. In a job of two wishes that's enough: if any spot would do, one of those does.
+
+**With three or more wishes, some spots go untried.** Wishes are added one at a time. A splitter's spot is chosen for the three things that it joins when it goes in, and it isn't slid along for a later wish. So the search can miss an arrangement in which two splitters between places depend on each other's spots, or one between places feeds three or more branches. The lists don't warn of that. If you know of such a spot, name it as a place.
+
+If wishes are left over, it tries every arrangement of the crate over those spots. On a larger job it can't try them all, and says so. Then `--effort 10` searches up to ten times as long, and may connect more. That matters from about 40 wishes, if the crate has nothing to spare. A job of 50 wishes takes a second or two, and one of 1,000 takes 10 to 20 seconds.
 
 ## What's proved, and what isn't
 
@@ -61,6 +65,6 @@ The search only proposes. Each adapter and cable is checked, on every run, as it
 - No socket takes two plugs.
 - No more of an adapter are used than the crate holds.
 
-It's also proved that a wish counts as not connected exactly when no unbroken cables carry its picture or sound from its source to its output.
+It's also proved that a wish counts as not connected exactly when no unbroken cables carry its picture or sound from its source to its output. And no such wish could be connected by one more cable, from an empty out socket in the drawing to an empty in socket of its output.
 
-The rest is only tested: reading the job file, the reasons given, and that the drawing and the lists show the hookup faithfully, with no box hidden. On small random jobs, the search connects the same wishes as a model that tries every cable. Nothing guarantees that it finds the fewest adapters or the least cable.
+The rest is only tested: reading the job file, the reasons given, and that the drawing and the lists show the hookup faithfully, with no box hidden. On small random jobs, the search connects the same wishes as a model that tries every cable. That two wishes are both connected whenever they can be is tested on random jobs, each written around a known solution. Nothing guarantees that it finds the fewest adapters or the least cable.
