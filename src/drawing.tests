@@ -1,5 +1,9 @@
+import ./hookup { Jack, NodeId }
+import ./job_file
 import ./samples { hall_at, job_of, player, repeaters, vga, wanted }
 import ./search { Budget }
+import ./sheet_reader { Sheet, read_sheet }
+import ./wording
 
 fn svg_of(parts: [Text]) -> Text {
   svg(Plan(job_of(parts), Budget { steps: 100_000, idle_rounds: 10 }))
@@ -26,4 +30,135 @@ test "names can't add markup" {
 
 test "an empty job has a sheet with just a title" {
   expect svg_of([]).contains(">0 of 0 wishes connected, with 0 cables and 0 adapters</text>")
+}
+
+fn expect_wires(plan: Plan, sheet: Sheet) {
+  hookup = plan.hookup
+  solid = sheet.lines.filter(line => not line.is_dashed)
+  expect solid.size == hookup.cables.size
+  for index, cable in hookup.cables {
+    drawn = solid.filter(line => Set.of(line.tags) == Set.of(["{index + 1}"]))
+    expect drawn.map(line => [line.above, line.below, line.from, line.to]) == [
+      [
+        wording.kind(hookup.job, Int(cable.kind)),
+        wording.length(cable),
+        wording.out_socket(hookup, cable.from),
+        wording.in_socket(hookup, cable.to),
+      ],
+    ]
+  }
+
+  dashed = sheet.lines.filter(line => line.is_dashed)
+  expect dashed.all(line => Set.of(line.tags) == Set.of(["×"]) and line.below == "not connected")
+  unmet = plan.shortfalls.map(each => [
+    hookup.job.devices[each.wish.source.device].name,
+    hookup.job.devices[each.wish.output.device].name,
+    wording.content(each.wish),
+  ])
+
+  expect dashed.map(line => [line.from, line.to, line.above]).sorted() == unmet.sorted()
+}
+
+// A box's title and place, and the name of each in and out socket with whether it has a plug.
+type Outline = (Text, Text, List<(Text, Bool)>, List<(Text, Bool)>)
+
+fn outlines_of(plan: Plan) -> List<Outline> {
+  hookup = plan.hookup
+  var outlines = List<Outline>()
+  for id: NodeId, node in hookup.nodes {
+    (title, place) = (wording.title(hookup, id), wording.place(hookup.job, node.spot))
+    inputs = List
+      .filled_by(node.inputs.size, socket => {
+        (
+          node.inputs[socket].name,
+          hookup.cables.any(cable => cable.to == Jack { node: id, socket }),
+        )
+      })
+      .sorted()
+    outputs = List
+      .filled_by(node.outputs.size, socket => {
+        jack = Jack { node: id, socket }
+        (node.outputs[socket].name, hookup.cables.any(cable => cable.from == jack))
+      })
+      .sorted()
+
+    :device(device) = node.model else {
+      outlines.push((title, place, inputs, outputs))
+      continue
+    }
+
+    wishes = hookup.job.wishes
+    if wishes.any(wish => wish.source.device == device) {
+      outlines.push((title, place, [], outputs))
+    }
+
+    if wishes.any(wish => wish.output.device == device) {
+      outlines.push((title, place, inputs, []))
+    }
+  }
+
+  outlines
+}
+
+fn expect_boxes(plan: Plan, sheet: Sheet) {
+  drawn = sheet.frames.map(
+    frame => (
+      frame.title,
+      frame.place,
+      frame.inputs.map(socket => (socket.name, socket.is_filled)).sorted(),
+      frame.outputs.map(socket => (socket.name, socket.is_filled)).sorted(),
+    )
+  )
+
+  expect drawn.sorted() == outlines_of(plan).sorted()
+}
+
+// The Cables note is also the key to the colors of the wires, and of the sockets at their ends.
+fn expect_notes(plan: Plan, sheet: Sheet) {
+  job = plan.hookup.job
+  var cables = List<Text>(), adapters = List<Text>()
+  for index, kind in job.kinds {
+    name = wording.kind(job, index)
+    wires = sheet.lines.filter(line => line.above == name)
+    if wires.is_empty() { continue }
+    expect wires.all(line => line.color == sheet.notes["Cables"][cables.size].color)
+    cables.push("{wires.size} × {name}, limit {wording.metres(kind.limit)}")
+  }
+
+  for frame in sheet.frames {
+    for socket in frame.inputs + frame.outputs {
+      end = "{frame.title} [{socket.name}]"
+      wires = sheet.lines.filter(
+        line => end == if frame.inputs.has(socket) { line.to } else { line.from }
+      )
+      expect wires.all(line => line.color == socket.color)
+    }
+  }
+
+  for index, adapter in job.adapters {
+    taken = wording.taken(plan.hookup, index)
+    if taken > 0 { adapters.push("{adapter.name}: {taken} of {adapter.count}") }
+  }
+
+  expect sheet.heading == [job.title, wording.summary(plan.hookup)]
+  expect sheet.note("Cables") == cables
+  expect sheet.note("Taken from the crate") == adapters
+  expect sheet.note("Not connected") == wording.not_connected(plan)
+}
+
+fn expect_faithful_sheet(plan: Plan) {
+  sheet = read_sheet(svg(plan))
+  expect_wires(plan, sheet)
+  expect_boxes(plan, sheet)
+  expect_notes(plan, sheet)
+}
+
+test "what an installer reads off the sheet is the hookup" (seed: u32) {
+  expect_faithful_sheet(Plan(samples.random_job(seed), Budget { steps: 20_000, idle_rounds: 20 }))
+}
+
+const pavilion: Str = embed "../examples/pavilion.txt"
+
+test "so is what they read off the example pavilion's" {
+  expect_faithful_sheet(Plan(job_file.parse(pavilion), Budget { steps: 100_000, idle_rounds: 20 }))
 }
