@@ -3,8 +3,10 @@ import random
 import ./chains { Catalog }
 import ./job_file
 import ./plan { Plan }
+import ./report
 import ./samples
 import ./search { Budget }
+import ./wording
 
 // Places are 10 m apart along a corridor, and limits are multiples of that, so the model needn't
 // try any spot between places.
@@ -175,4 +177,44 @@ test "a sweep that runs out of steps doesn't call its answer final" {
   screens = List.filled_by(9, index => samples.wanted("Screen {index}", "Booth"))
   job = samples.job_of(screens + [samples.player(), samples.splitters(7)])
   expect not Plan(job, Budget { steps: 10_000, idle_rounds: 10 }).is_settled
+}
+
+// Each model of repeater makes one more chain that reaches the hall.
+fn hall_with_repeaters(models: Size) -> List<Text> {
+  [samples.hall_at(20)]
+    + List.filled_by(models, model => samples.repeaters(1).replace("Repeater", "Model {model}"))
+}
+
+fn is_warned_of(plan: Plan) -> Bool { report.text(plan).contains(wording.warning) }
+
+test "the lists warn if a leg has more chains than the sweep tries, and not otherwise" {
+  (models, is_too_many) = each((32, false), (33, true))
+  screens: List<Text> = [samples.player(), samples.wanted("A", "Hall"), samples.wanted("B", "Hall")]
+  job = samples.job_of(hall_with_repeaters(models) + screens)
+  budget = Budget { steps: 10_000_000, idle_rounds: 0 }
+  expect Catalog(job, budget.catalog_room).is_complete
+  expect is_warned_of(Plan(job, budget)) == is_too_many
+}
+
+test "the lists warn if a wish is missed because the catalog left out its chain" {
+  pairs = List.filled_by(9, index => {
+    "{samples.player("P{index}")}\n{samples.wanted("S{index}", "Hall", source: "P{index}")}"
+  })
+
+  job = samples.job_of(hall_with_repeaters(9) + pairs)
+  cramped = Plan(job, Budget { steps: 10_000_000, idle_rounds: 0, catalog_room: 0 })
+  expect cramped.shortfalls.size == 1 and is_warned_of(cramped)
+  roomy = Plan(job, Budget { steps: 10_000_000, idle_rounds: 0 })
+  expect roomy.shortfalls.size == 0 and not is_warned_of(roomy)
+}
+
+test "however little the search may try, it matches the model or the lists warn" (
+  seed: u32,
+  steps: u8,
+) {
+  world = draw_world(seed)
+  job = world.job()
+  plan = Plan(job, Budget { steps, idle_rounds: 0, catalog_room: 0 })
+  expect is_warned_of(plan)
+    or job.wishes.map(wish => not plan.hookup.grants(wish)) == world.fewest_missing()
 }
