@@ -1,3 +1,6 @@
+import random
+import ./tape { Tape, draw_tape }
+
 fn place(index: Int) -> Spot { :at(PlaceId(index)) }
 
 fn run(first: Int, second: Int, length: Measured) -> Run {
@@ -81,4 +84,61 @@ test "no two spots are farther apart than the span" (sides: [Side; 3]) {
 
 test "a site with no loops spans no more than its places do" {
   expect Site(["A", "B", "C", "D"], [run(0, 1, 10), run(2, 1, 5.5), run(1, 3, 7)]).span() == 17
+}
+
+// Returns a random site with a mark at every centimetre, and the spot that each mark stands for.
+fn marked_site(seed: u32) -> (Tape, Site, List<Spot>) {
+  var rng = random.new(seed)
+  tape = draw_tape(edit rng, 8)
+  runs = tape.stretches.map(each => run(each.first, each.second, Metres.units(each.steps)))
+  spots = tape.marks.map(mark => match mark {
+    :place(index) => place(index)
+    :between(stretch, steps) => Spot.on(runs[stretch], Metres.units(steps))
+  })
+
+  (tape, Site(List.filled_by(tape.places, index => "{index}"), runs), spots)
+}
+
+test "every distance is what counting centimetres gives, and is within the span" (seed: u32) {
+  (tape, site, spots) = marked_site(seed)
+  for start, from in spots {
+    expect spots.map(to => site.distance(from, to)?.units) == tape.gaps[start]
+    expect tape.gaps[start].all(gap => (gap else 0) <= site.span().units)
+  }
+}
+
+test "a route follows the runs, and each spot along it is on a shortest way" (
+  seed: u32,
+  start: u8,
+) {
+  (tape, site, spots) = marked_site(seed)
+  from = Int(start) % spots.size
+  for to, gap in tape.gaps[from] {
+    whole = gap else continue
+    stops = site.route(spots[from], spots[to])
+    expect stops[0].spot == spots[from] and stops.last()?.spot == spots[to]
+    expect stops[0].along == 0 and stops.last()?.along.units == whole
+    for index in 1..stops.size {
+      (behind, ahead) = (stops[index - 1], stops[index])
+      expect site.runs.any(each => {
+        each.passes(behind.spot)
+          and each.passes(ahead.spot)
+          and (each.offset_of(ahead.spot) - each.offset_of(behind.spot)).abs()
+            == ahead.along - behind.along
+      })
+    }
+
+    for along in 0..=whole {
+      spot = site.spot_along(spots[from], spots[to], Metres.units(along))
+      middle = spots.find(spot) else panic("the spot is on the site")
+      expect tape.gaps[from][middle] == along and tape.gaps[middle][to] == whole - along
+    }
+  }
+}
+
+fn Run.passes(self, spot: Spot) -> Bool {
+  match spot {
+    :at(end) => end == @first or end == @second
+    :on(under, _) => under == self
+  }
 }
