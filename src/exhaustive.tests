@@ -1,11 +1,13 @@
 // Compares the search with a model that plugs in one cable at a time, in every possible way.
 import random
+import ./brute_force
 import ./chains { Catalog }
 import ./job_file
 import ./plan { Plan }
 import ./report
 import ./samples
 import ./search { Budget }
+import ./small_job { SmallJob }
 import ./wording
 
 // Places are 10 m apart along a corridor, and limits are multiples of that, so the model needn't
@@ -217,4 +219,19 @@ test "however little the search may try, it matches the model or the lists warn"
   plan = Plan(job, Budget { steps, idle_rounds: 0, catalog_room: 0 })
   expect is_warned_of(plan)
     or job.wishes.map(wish => not plan.hookup.grants(wish)) == world.fewest_missing()
+}
+
+fn expect_plan_matches_brute_force(small: SmallJob) {
+  job = small.job()
+  plan = Plan(job, Budget { steps: 10_000_000, idle_rounds: 0 })
+  expect plan.is_settled
+  expect job.wishes.map(wish => not plan.hookup.grants(wish)) == brute_force.fewest_missing(small)
+}
+
+test "two wishes fare as well as with every adapter tried at every spot" (seed: u32) {
+  expect_plan_matches_brute_force(small_job.with_long_runs(seed, wishes: 2))
+}
+
+test "so do four wishes, if no adapter needs to stand between places" (seed: u32) {
+  expect_plan_matches_brute_force(small_job.with_short_runs(seed, wishes: 4))
 }

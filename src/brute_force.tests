@@ -1,0 +1,97 @@
+// Tries every way to cable a small job, with each adapter at any mark of the tape. Lengths are
+// whole steps, so an arrangement that fits between the marks also fits on them.
+import ./small_job { Signals, SmallJob, both }
+
+// What's been used and granted so far.
+data Bench { left: List<Int>, taken: List<(Int, Int)>, is_missing: List<Bool> }
+
+// An out socket, and the source's socket that feeds it.
+data Feed { gear: Size, socket: Size, lead: Size, signals: Signals }
+
+// One way to cable all that's beyond a socket, and each mark where that socket could then be.
+data Way { bench: Bench, marks: Set<Int> }
+
+fn SmallJob.anywhere(self) -> Set<Int> { Set.of(List.filled_by(@tape.marks.size, mark => mark)) }
+
+fn SmallJob.in_reach(self, lead: Size, ends: Set<Int>) -> Set<Int> {
+  @anywhere().filter(mark => {
+    ends.any(end => @tape.gaps[mark][end] is some(gap) and gap <= @leads[lead].limit)
+  })
+}
+
+// Returns the ways to plug a cable into this socket that grant something new.
+fn SmallJob.ways_from(self, feed: Feed, bench: Bench) -> List<Way> {
+  signals = feed.signals.shared_with(@leads[feed.lead].carries)
+  served = List.filled_by(@wants.size, wish => wish).filter(wish => {
+    want = @wants[wish]
+    bench.is_missing[wish]
+      and want.from.accepts(feed.gear, feed.socket)
+      and signals.covers(want.signals)
+  })
+
+  if served.is_empty() { return [] }
+  var ways = List<Way>()
+  for index, gear in @gear {
+    for socket, lead in gear.inputs {
+      if lead != feed.lead or bench.taken.has((index, socket)) { continue }
+      var next = Bench { ..bench, taken: (bench.taken + [(index, socket)]).sorted() }
+      for wish in served {
+        if @wants[wish].to.accepts(index, socket) { next.is_missing[wish] = false }
+      }
+
+      ways.push(Way { bench: next, marks: Set.of([Int(gear.place)]) })
+    }
+  }
+
+  for index, part in @crate {
+    if part.input != feed.lead or bench.left[index] == 0 { continue }
+    var next = copy bench
+    next.left[index] -= 1
+    feeds = part.outputs.map(lead => Feed { ..feed, lead, signals })
+    ways += @ways_from_all(feeds, Way { bench: next, marks: @anywhere() })
+  }
+
+  ways.retain(way => way.bench.is_missing != bench.is_missing)
+  ways.map(way => Way { ..way, marks: @in_reach(feed.lead, way.marks) })
+}
+
+// These sockets are on one box, and each is either left empty or cabled.
+fn SmallJob.ways_from_all(self, feeds: [Feed], start: Way) -> List<Way> {
+  var marks_by_bench = Map.of_pairs([(start.bench, start.marks)])
+  for feed in feeds {
+    for bench, marks in copy marks_by_bench {
+      for way in @ways_from(feed, bench) {
+        shared = marks.intersection(way.marks)
+        if not shared.is_empty() {
+          marks_by_bench.get_or_insert(way.bench, Set()).add_all(shared)
+        }
+      }
+    }
+  }
+
+  marks_by_bench.map((bench, marks) => Way { bench, marks })
+}
+
+// Says which wishes the best arrangement misses: as few as it can, and the last in a tie.
+pub fn fewest_missing(job: SmallJob) -> List<Bool> {
+  var benches: List<Bench> = [
+    Bench {
+      left: job.crate.map(part => part.count),
+      taken: [],
+      is_missing: job.wants.map(_ => true),
+    },
+  ]
+
+  for index, gear in job.gear {
+    feeds = List.filled_by(gear.outputs.size, socket => {
+      Feed { gear: index, socket, lead: gear.outputs[socket], signals: both }
+    })
+
+    benches = benches
+      .flat_map(bench => job.ways_from_all(feeds, Way { bench, marks: Set.of([Int(gear.place)]) }))
+      .map(way => way.bench)
+  }
+
+  outcomes = benches.map(bench => (bench.is_missing.count(each => each), bench.is_missing))
+  (outcomes.min() else panic("leaving every socket empty is a way")).1
+}
