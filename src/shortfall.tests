@@ -1,6 +1,8 @@
+import ./brute_force
 import ./plan { Plan }
 import ./samples { extenders, hall_at, job_of, player, repeaters, splitters, vga, wanted }
 import ./search { Budget }
+import ./small_job { Lead, Signals, SmallJob, Want, lead_name }
 
 fn reasons(parts: [Text]) -> List<Text> {
   plan = Plan(job_of(parts), Budget { steps: 1_000_000, idle_rounds: 10 })
@@ -48,4 +50,88 @@ test "a shortage names only what has run out" {
     extenders(1),
     splitters(1),
   ]) == ["the crate is short of 1 × Sender and 1 × Receiver"]
+}
+
+fn names_of(leads: [Size]) -> Text { Set.of(leads).map(lead => lead_name(lead)).join(" or ") }
+
+// Returns the reason that's due if the wish couldn't be connected even with the crate to itself.
+fn reason_alone(small: SmallJob, want: Want) -> Text? {
+  signals = want.signals.words()
+  (firsts, lasts) = (small.first_leads(want), small.last_leads(want))
+  (from, to) = (small.gear[want.from.gear].place, small.gear[want.to.gear].place)
+  if firsts.is_empty() {
+    return "D{want.from.gear} has no suitable out socket for {signals}"
+  }
+
+  if lasts.is_empty() {
+    return "D{want.to.gear} has no suitable in socket for {signals}"
+  }
+
+  gap = small.gap(want) else return "no listed distances lead from P{from} to P{to}"
+  reach = small.longest_row(want)
+    else return "nothing in the crate takes {signals} from {names_of(firsts)} to {names_of(lasts)}"
+  if reach >= gap { return none }
+  "it's {small.metres(gap)} away, and the longest chain reaches {small.metres(reach)}"
+}
+
+// Returns the job with a fresh crate, and only the sockets that the hookup left empty.
+fn with_empty_sockets(small: SmallJob, hookup: Hookup) -> SmallJob {
+  var rest = copy small
+  rest.leads.push(Lead { carries: Signals { picture: false, sound: false }, limit: 0 })
+  blocked = rest.leads.size - 1
+  for cable in hookup.cables {
+    if edit rest.gear.get(Int(cable.from.node)) is some(gear) {
+      gear.outputs[cable.from.socket] = blocked
+    }
+
+    if edit rest.gear.get(Int(cable.to.node)) is some(gear) {
+      gear.inputs[cable.to.socket] = blocked
+    }
+  }
+
+  rest
+}
+
+// Adds what a reason says that the crate is short of.
+fn topped_up(small: SmallJob, lacking: Str) -> SmallJob {
+  var more = copy small
+  for item in lacking.split_text(" and ") {
+    [count, index] = item.split_text(" × A").filter_map(digits => digits.to_int())
+      else panic("a shortage is a count and an adapter")
+    expect count > 0
+    more.crate[index].count += count
+  }
+
+  more
+}
+
+// `granted` is the wishes that the hookup connects.
+fn expect_true_reason(small: SmallJob, hookup: Hookup, granted: [Want], want: Want, reason: Str) {
+  if reason_alone(small, want) is some(due) {
+    expect reason == due
+    return
+  }
+
+  rest = with_empty_sockets(small, hookup)
+  if rest.last_leads(want).is_empty() {
+    expect reason == "every suitable in socket of D{want.to.gear} is taken"
+  } else if reason.strip_prefix("the crate is short of ") is some(lacking) {
+    more = SmallJob { ..topped_up(small, lacking), wants: granted + [want] }
+    expect not brute_force.fewest_missing(more).has(true)
+  } else {
+    expect reason.starts_with("other wishes take the sockets that it needs")
+    expect reason_alone(rest, want) is not none
+  }
+}
+
+test "each reason is true, and what the crate is short of would connect the wish" (seed: u32) {
+  small =
+    each(small_job.with_long_runs(seed, wishes: 3), small_job.with_short_runs(seed, wishes: 4))
+  job = small.job()
+  plan = Plan(job, Budget { steps: 10_000_000, idle_rounds: 0 })
+  want_of = Map.of_pairs(List.filled_by(job.wishes.size, at => (job.wishes[at], small.wants[at])))
+  granted = job.wishes.filter(wish => plan.hookup.grants(wish)).map(wish => want_of[wish])
+  for shortfall in plan.shortfalls {
+    expect_true_reason(small, plan.hookup, granted, want_of[shortfall.wish], shortfall.reason)
+  }
 }
