@@ -3,6 +3,7 @@ import ./job_file
 import ./samples { hall_at, job_of, player, repeaters, vga, wanted }
 import ./search { Budget }
 import ./sheet_reader { Sheet, read_sheet }
+import ./small_job
 import ./wording
 
 fn svg_of(parts: [Text]) -> Text {
@@ -154,7 +155,8 @@ fn expect_faithful_sheet(plan: Plan) {
 }
 
 test "what an installer reads off the sheet is the hookup" (seed: u32) {
-  expect_faithful_sheet(Plan(samples.random_job(seed), Budget { steps: 20_000, idle_rounds: 20 }))
+  job = each(samples.random_job(seed), small_job.with_long_runs(seed, wishes: 5).job())
+  expect_faithful_sheet(Plan(job, Budget { steps: 20_000, idle_rounds: 20 }))
 }
 
 const pavilion: Str = embed "../examples/pavilion.txt"

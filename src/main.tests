@@ -1,8 +1,9 @@
 // These tests run the real main on a simulated machine.
 import server/scenarios { CommandResult, run_command }
 import ./samples { file_of, hall_at, hdmi, player, repeaters, splitters, vga, wanted }
+import ./small_job
 
-fn small_job() -> Text {
+fn one_screen() -> Text {
   file_of([
     hall_at(6),
     "distance Hall -- Apse: 22.5 m",
@@ -32,7 +33,7 @@ const small_report = """
   """
 
 fn with_tool(scene: fn()) {
-  scenarios.run(main, autostart: false, files: [("job", small_job())], scene)
+  scenarios.run(main, autostart: false, files: [("job", one_screen())], scene)
 }
 
 fn refusal(message: Str) -> CommandResult {
@@ -50,7 +51,7 @@ test "saves or prints the drawing, and lists the cables and adapters" with scena
 
 test "a wish that's left over is listed, and the exit code is 1" with scenarios {
   with_tool(() => {
-    ran = run_command("- -o a.svg", input: small_job() + wanted("Old", "Hall", vga))
+    ran = run_command("- -o a.svg", input: one_screen() + wanted("Old", "Hall", vga))
     expect ran.exit_code == 1
     expect ran.stdout.starts_with("Signal hookup: 1 of 2 wishes connected")
     expect ran.stdout.contains("\nNot connected\n  Player -> Old (picture): nothing in the crate")
@@ -71,7 +72,7 @@ test "a job that can't be read exits with 2" with scenarios {
 test "the drawing never overwrites the job" with scenarios {
   with_tool(() => {
     expect run_command("job -o ./job") == refusal("the drawing would overwrite the job")
-    expect scenarios.read_file("job") == small_job()
+    expect scenarios.read_file("job") == one_screen()
   })
 }
 
@@ -80,7 +81,7 @@ test "a drawing that can't be saved exits with 3" with scenarios {
 }
 
 test "a damaged job is refused or solved" (position: u16, new_byte: u8?) {
-  var bytes = small_job().into_bytes()
+  var bytes = one_screen().into_bytes()
   index = Int(position) % bytes.size
   if new_byte is some(byte) { bytes[index] = byte } else { bytes.truncate(index) }
   text = bytes.utf8_lossy()
@@ -299,4 +300,15 @@ test "an extractor stands along a run, as a splitter does" with scenarios {
       Converter  6 m from Hall toward Apse
 
     """)
+}
+
+// The search, install and the reasons would each stop the program if they disagreed.
+test "a valid job always gets a drawing, however little the search may try" (
+  seed: u32,
+  rounds: u8,
+) {
+  job = small_job.crowded(seed).job()
+  budget = Budget { steps: 50_000, idle_rounds: rounds % 8, catalog_room: each(0, 20) }
+  plan = Plan(job, budget)
+  expect drawing.svg(plan).ends_with("</svg>\n") and report.text(plan).contains(" connected, with ")
 }

@@ -6,15 +6,33 @@ import ./hookup { Hookup, Jack, would_grant }
 import ./install { install }
 import ./job { Job, Wish }
 import ./search { Budget }
-import ./shortfall
+import ./shortfall { Shortages }
 
 pub data Shortfall { wish: Wish, reason: Text }
 
 pub type Plan {
   pub readonly hookup: Hookup,
   pub readonly shortfalls: List<Shortfall>,
-  // This is false if the search ran out of steps before it could rule out granting more wishes.
+  // This is false if the search ran out of steps or skipped chains, so more wishes may fit.
   pub readonly is_settled: Bool,
+}
+
+// The best draft that was found, and what the crate lacks for the wishes that it leaves out.
+data Found { draft: Draft, shortages: Shortages, is_final: Bool }
+
+fn find(problem: Problem, budget: Budget) -> Found {
+  var draft = search.improve(problem, Draft(problem.job), budget)
+  verdict = exhaustive.challenge(problem, draft, budget.steps)
+  if verdict.better is some(better) { draft = search.improve(problem, better, budget) }
+  loop {
+    match shortfall.take_stock(problem, draft) {
+      :short(shortages) => return Found { draft, shortages, is_final: verdict.is_final }
+      :overlooked(wish, move) => {
+        draft.apply(problem, wish, move)
+        draft = search.improve(problem, draft, budget)
+      }
+    }
+  }
 }
 
 pub fn Plan.new(job: Job, budget: Budget) -> Plan {
@@ -30,12 +48,10 @@ pub fn Plan.new(job: Job, budget: Budget) -> Plan {
   }
 
   problem = Problem { job, catalog: Catalog(job, budget.catalog_room) }
-  var draft = search.improve(problem, Draft(job), budget)
-  verdict = exhaustive.challenge(problem, draft, budget.steps)
-  if verdict.better is some(better) { draft = search.improve(problem, better, budget) }
+  found = find(problem, budget)
 
   // The search doesn't try every chain, so it can overlook an empty socket partway along one.
-  var hookup = install(problem, draft)
+  var hookup = install(problem, found.draft)
   hookup.lay_missing_cables()
 
   // The cables themselves say which wishes are granted. The draft only helps to explain the rest.
@@ -44,8 +60,8 @@ pub fn Plan.new(job: Job, budget: Budget) -> Plan {
     hookup,
     shortfalls: missing.map(wish => Shortfall {
       wish,
-      reason: shortfall.explain(problem, draft, hookup, wish),
+      reason: shortfall.explain(problem, found.shortages, hookup, wish),
     }),
-    is_settled: verdict.is_final or missing.is_empty(),
+    is_settled: found.is_final or missing.is_empty(),
   }
 }

@@ -1,5 +1,6 @@
 import ./samples
 import ./search { Budget }
+import ./small_job
 import ./wording
 
 // Returns the cells of each row under a heading. No name has two spaces in a row, so those part
@@ -47,5 +48,6 @@ fn expect_faithful_lists(plan: Plan) {
 }
 
 test "the lists show the hookup, row by row" (seed: u32) {
-  expect_faithful_lists(Plan(samples.random_job(seed), Budget { steps: 20_000, idle_rounds: 20 }))
+  job = each(samples.random_job(seed), small_job.with_long_runs(seed, wishes: 5).job())
+  expect_faithful_lists(Plan(job, Budget { steps: 20_000, idle_rounds: 20 }))
 }

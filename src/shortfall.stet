@@ -1,7 +1,7 @@
 // Explains why a wish wasn't granted, in a way that tells the installers what to change.
-import ./draft { Draft, Problem }
+import ./draft { Draft, Move, Problem }
 import ./hookup { Hookup, Jack, node_of }
-import ./job { AdapterId, End, Job, KindId, Socket, Wish }
+import ./job { AdapterId, End, Job, KindId, Socket, Wish, WishId }
 import ./moves { Effort }
 import ./prices { Prices }
 import ./site { Metres, length_text }
@@ -18,8 +18,8 @@ fn usable_sockets(job: Job, wish: Wish, end: End, sockets: [Socket]) -> List<(Si
   usable
 }
 
-// Returns a reason that doesn't depend on the adapters that other wishes use.
-fn obstacle(problem: Problem, hookup: Hookup, wish: Wish) -> Text? {
+// Returns a reason that doesn't depend on any other wish.
+fn obstacle(problem: Problem, wish: Wish) -> Text? {
   job = problem.job
   (source, output) = (job.devices[wish.source.device], job.devices[wish.output.device])
   content = wish.content.label
@@ -48,12 +48,15 @@ fn obstacle(problem: Problem, hookup: Hookup, wish: Wish) -> Text? {
     return "it's {length_text(distance)} away, and the longest chain reaches {length_text(reach)}"
   }
 
-  node = node_of(wish.output.device)
-  if ends.all(((socket, _)) => hookup.has_cable_to(Jack { node, socket })) {
-    return "every suitable in socket of {output.name} is taken"
-  }
-
   none
+}
+
+fn full_output(hookup: Hookup, wish: Wish) -> Text? {
+  output = hookup.job.devices[wish.output.device]
+  ends = usable_sockets(hookup.job, wish, wish.output, output.inputs)
+  node = node_of(wish.output.device)
+  if ends.any(((socket, _)) => not hookup.has_cable_to(Jack { node, socket })) { return none }
+  "every suitable in socket of {output.name} is taken"
 }
 
 fn longest_reach(problem: Problem, wish: Wish, starts: [KindId], ends: [KindId]) -> Metres? {
@@ -74,24 +77,37 @@ fn any_of(job: Job, kinds: [KindId]) -> Text {
   Set.of(kinds).map(kind => job.kinds[kind].label()).join(" or ")
 }
 
-// Returns the adapters that would add this wish to the draft, if the crate had more of them.
-fn shortage(problem: Problem, draft: Draft, wish: Wish) -> Text? {
+// For each wish that more adapters would add to a draft, a reason that names them.
+pub type Shortages = Map<Wish, Text>
+
+// A second crate has more chains, and so more spots to try. A move at one of those may turn out to
+// need nothing that the first crate lacks.
+pub type Stocktake = short(Shortages) | overlooked(WishId, Move)
+
+pub fn take_stock(problem: Problem, draft: Draft) -> Stocktake {
   job = problem.job
-  var effort = Effort {}
-  prices = Prices.favouring(job, draft.stock)
-  move = try prices.cheapest_move(problem, draft.with_second_crate(job), wish, edit effort)
-  stock = draft.stock_after(problem, move)
-  var lacking = List<Text>()
-  for id: AdapterId, adapter in job.adapters {
-    if stock[id] < 0 { lacking.push("{-stock[id]} × {adapter.name}") }
+  (prices, restocked) = (Prices.favouring(job, draft.stock), draft.with_second_crate(job))
+  var shortages = Shortages(), effort = Effort {}
+  for missing in draft.missing() {
+    wish = job.wishes[missing]
+    if obstacle(problem, wish) is not none { continue }
+    move = prices.cheapest_move(problem, restocked, wish, edit effort) else continue
+    stock = draft.stock_after(problem, move)
+    var lacking = List<Text>()
+    for id: AdapterId, adapter in job.adapters {
+      if stock[id] < 0 { lacking.push("{-stock[id]} × {adapter.name}") }
+    }
+
+    if lacking.is_empty() { return :overlooked(missing, move) }
+    shortages[wish] = "the crate is short of {lacking.join(" and ")}"
   }
 
-  if lacking.is_empty() { panic("the search leaves out no wish that fits") }
-  "the crate is short of {lacking.join(" and ")}"
+  :short(shortages)
 }
 
-pub fn explain(problem: Problem, draft: Draft, hookup: Hookup, wish: Wish) -> Text {
-  obstacle(problem, hookup, wish)
-    else shortage(problem, draft, wish)
+pub fn explain(problem: Problem, shortages: Shortages, hookup: Hookup, wish: Wish) -> Text {
+  obstacle(problem, wish)
+    else full_output(hookup, wish)
+    else shortages.get(wish)
     else "other wishes take the sockets that it needs, and no splitter in the crate gets around that"
 }

@@ -135,3 +135,43 @@ test "each reason is true, and what the crate is short of would connect the wish
     expect_true_reason(small, plan.hookup, granted, want_of[shortfall.wish], shortfall.reason)
   }
 }
+
+// Writes a row of adapters, one of each, from each kind of cable to the next.
+fn row(kinds: Str, model: Int = 0) -> List<Text> {
+  names = kinds.words().list()
+  List.filled_by(names.size - 1, at => {
+    "adapter {names[at]} to {names[at + 1]} {model}: 1\nin: K/{names[at]}\nout: K/{names[at + 1]}"
+  })
+}
+
+// The fork fits from 8 m to 12 m along the run. At either end of that, the first four chains that
+// reach all take the one `p to q`, which the last wish needs. Only a chain that the first wish has
+// used up is taut in between, so that spot isn't tried until the shortage is worked out.
+fn job_with_a_hidden_spot() -> List<Text> {
+  var parts: List<Text> = [
+    hall_at(20),
+    "device Loop: Booth\nout: K/source\ndevice Monitor: Booth\nin: K/fork",
+    "device Film: Booth\nout: K/source",
+    "device Left: Hall\nin: K/left\ndevice Right: Hall\nin: K/right",
+    "adapter Fork: 1\nin: K/fork\nout on: K/on\nout off: K/off",
+    "wish Loop -> Monitor: picture\nwish Film -> Left: picture\nwish Film -> Right: picture",
+  ]
+
+  for kind in "source fork on off left right p q a1 a2 a3 b1 b2 b3".words() {
+    parts.push("cable K/{kind}: picture, 0 m")
+  }
+
+  for kind in ["a12", "b12", "u8", "v8", "t10", "w20", "z20"] {
+    parts.push("cable K/{kind}: picture, {kind[1..]} m")
+  }
+
+  parts += row("source a12 a1 a2 a3 fork") + row("on b12 b1 b2 b3 left") + row("off w20 p q right")
+  parts += row("source t10 fork") + row("source u8 p") + row("on v8 p") + row("q z20 left")
+  for model in 0..4 { parts += row("q fork", model) + row("q left", model) }
+  parts
+}
+
+test "a wish that turns out to lack nothing is connected" {
+  expect Plan(job_of(job_with_a_hidden_spot()), Budget { steps: 0, idle_rounds: 0 }).shortfalls
+    == []
+}

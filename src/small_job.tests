@@ -56,6 +56,14 @@ fn draw_side(edit rng: random.Rng, gear: Size, sockets: [Size]) -> Side {
   Side { gear, socket: if rng.chance(0.3) { some(rng.below(sockets.size)) } else { none } }
 }
 
+fn draw_part(edit rng: random.Rng) -> Part {
+  Part {
+    count: if rng.chance(0.2) { 2 * rng.below(2) } else { 1 },
+    input: draw_sockets(edit rng, 1)[0],
+    outputs: draw_sockets(edit rng, 3),
+  }
+}
+
 fn draw_job(edit rng: random.Rng, take tape: Tape, longest_limit: Int, wishes: Int) -> SmallJob {
   leads = [0.9, 0.4, 0.2].map(chance => Lead {
     carries: draw_signals(edit rng, chance),
@@ -68,12 +76,7 @@ fn draw_job(edit rng: random.Rng, take tape: Tape, longest_limit: Int, wishes: I
     outputs: draw_sockets(edit rng, if rng.chance(0.7) { 1 } else { 2 }),
   })
 
-  crate = List.filled_by(3, _ => Part {
-    count: if rng.chance(0.2) { 2 * rng.below(2) } else { 1 },
-    input: draw_sockets(edit rng, 1)[0],
-    outputs: draw_sockets(edit rng, 3),
-  })
-
+  crate = List.filled_by(3, _ => draw_part(edit rng))
   step = Metres.units([1, 37, 100, 750][rng.below(4)])
   var job = SmallJob { step, tape, leads, gear, crate, wants: [] }
   while job.wants.size < wishes {
@@ -142,6 +145,15 @@ pub fn with_long_runs(seed: u32, wishes: Int) -> SmallJob {
 pub fn with_short_runs(seed: u32, wishes: Int) -> SmallJob {
   var rng = random.new(seed)
   draw_job(edit rng, draw_tape(edit rng, 1), 2, wishes)
+}
+
+// There are too many adapters for a brute force, and more chains than the search tries.
+pub fn crowded(seed: u32) -> SmallJob {
+  var rng = random.new(seed)
+  var job = draw_job(edit rng, draw_tape(edit rng, 8), 4, rng.between(2, 8))
+  for _ in 0..rng.between(2, 8) { job.crate.push(draw_part(edit rng)) }
+  for edit run in job.tape.stretches { run.steps *= 2 }
+  job
 }
 
 pub fn SmallJob.metres(self, steps: Int) -> Text { "{F64(@step * steps)} m" }
