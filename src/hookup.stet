@@ -27,6 +27,8 @@ pub type Hookup {
 }
   // A cable and the sockets at its ends are of one kind, so their connectors and signals match.
   claim every cable in @cables { has_sockets_for(@nodes, cable) }
+  // Every adapter stands on the site, so the distances to it are real ones.
+  claim every node in @nodes { node.model is :device(_) or @job.site.has(node.spot) }
   // Every cable is long enough to reach.
   claim every cable in @cables {
     @job.site.distance(@nodes[cable.from.node].spot, @nodes[cable.to.node].spot) == cable.length
@@ -90,7 +92,7 @@ pub fn Hookup.new(take job: Job) -> Hookup {
   Hookup { job, nodes }
 }
 
-pub type Refusal = none_left | mismatch | no_route | too_long | socket_taken
+pub type Refusal = none_left | off_site | mismatch | no_route | too_long | socket_taken
 
 pub fn Hookup.used(self, adapter: AdapterId) -> Int {
   @nodes.count(node => node.model == :adapter(adapter))
@@ -106,10 +108,11 @@ pub fn Hookup.label(self, id: NodeId) -> Text {
 
 // Takes an adapter out of the crate.
 pub fn Hookup.unpack(edit self, id: AdapterId, spot: Spot) -> NodeId {
-  claim fails == ((old self).used(id) >= @job.adapters[id].count)
+  claim fails == ((old self).used(id) >= @job.adapters[id].count or not @job.site.has(spot))
 
   adapter = @job.adapters[id]
   if @used(id) >= adapter.count { fail Refusal.none_left }
+  if not @job.site.has(spot) { fail Refusal.off_site }
   @nodes.push(Node {
     model: :adapter(id),
     name: adapter.name,

@@ -1,5 +1,5 @@
 import ./job_file
-import ./site { PlaceId }
+import ./site { PlaceId, Run }
 
 const sample = """
   cable HDMI/digital: picture+sound, 10 m
@@ -66,6 +66,22 @@ test "the crate runs out" {
   var hookup = bare()
   _ = hookup.unpack(AdapterId(0), hall)
   expect hookup.unpack(AdapterId(0), hall) fails :none_left
+}
+
+test "an adapter stands at a listed place, or strictly inside a listed run" {
+  listed = Run { first: PlaceId(0), second: PlaceId(1), length: 10 }
+  spot = each(
+    Spot.at(PlaceId(4)),
+    :on(listed, -1),
+    :on(listed, 0),
+    :on(listed, 10),
+    :on(Run { ..listed, length: 9 }, 5),
+    :on(Run { ..listed, second: PlaceId(3) }, 5),
+  )
+
+  var hookup = bare()
+  expect hookup.unpack(AdapterId(0), spot) fails :off_site
+  _ = hookup.unpack(AdapterId(0), :on(listed, each(0.01, 9.99)))
 }
 
 test "a wish needs unbroken cables that carry its content, between the sockets that it names" {

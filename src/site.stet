@@ -31,6 +31,14 @@ pub fn Site.new(take places: List<Text>, take runs: List<Run>) -> Site {
   Site { places, runs, paths_from }
 }
 
+// Whether the spot is a listed place, or strictly between the ends of a listed run.
+pub fn Site.has(self, spot: Spot) -> Bool {
+  match spot {
+    :at(place) => Int(place) < @places.size
+    :on(run, offset) => @runs.has(run) and 0 < offset < run.length
+  }
+}
+
 // A way from a spot to a named place.
 data Exit { place: PlaceId, length: Metres }
 
