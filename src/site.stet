@@ -1,6 +1,8 @@
 // The pavilion as a cable sees it: named places, and the measured runs between them.
 import graph
 
+part proofs/distance
+
 pub type Metres = Decimal(2)
 
 // A length that the installers wrote down. The bound keeps sums of lengths from overflowing.
@@ -9,7 +11,7 @@ pub type Measured = Metres where 0 <= it <= 1_000_000
 pub fn length_text(length: Metres) -> Text { "{length.text().without_trailing_zeros()} m" }
 
 pub type PlaceId = index of Site.places
-pub data Run { first: PlaceId, second: PlaceId, length: Measured }
+pub data Run { first: PlaceId, second: PlaceId, length: Measured } where first != second
 
 // Where something stands. On a run, it's strictly between the ends, and measured from the first.
 pub type Spot = at(PlaceId) | on(run: Run, offset: Metres)
@@ -22,12 +24,105 @@ pub type Site {
   runs: List<Run>,
   paths_from: List<graph.ShortestPaths>,
 }
+  claim @paths_from.size == @places.size
+  claim every run in @runs {
+    Int(run.first) < @places.size and Int(run.second) < @places.size
+  }
+  claim every start: PlaceId {
+    if Int(start) < @places.size {
+      are_shortest(@runs, @places.size, start, @paths_from[Int(start)])
+    }
+  }
+
+// How many centimetres a spot is from a run's first end, if it's on that run.
+spec fn Run.position(self, spot: Spot) -> Int? {
+  match spot {
+    :at(place) => if place == @first { 0 } else if place == @second { @length.units } else { none }
+    :on(run, offset) => if run == self and 0 < offset < @length { offset.units } else { none }
+  }
+}
+
+spec fn apart(one: Int, other: Int) -> Int { max(one - other, other - one) }
+
+// The length of the stretch between two spots on a run.
+spec fn stretch(run: Run, from: Spot, to: Spot) -> Int? {
+  apart(try run.position(to), try run.position(from))
+}
+
+// Whether exactly this many centimetres of cable can be laid from one spot to another, in at most
+// `hops` stretches that each follow one run.
+spec fn leads(runs: [Run], from: Spot, to: Spot, centimetres: Int, hops: Int) -> Bool {
+  decreases max(hops, 0)
+
+  (from == to and centimetres == 0)
+    or hops > 0 and any run in runs {
+      any via: Spot {
+        stretch(run, via, to) is some(step) and leads(runs, from, via, centimetres - step, hops - 1)
+      }
+    }
+}
+
+// Whether the paths get to one end of the run no later than they would by way of the other.
+fn Run.is_no_shortcut(self, paths: graph.ShortestPaths) -> Bool {
+  match (paths.cost(Int(@first)), paths.cost(Int(@second))) {
+    (some(one), some(other)) => (one - other).abs() <= @length.units
+    (one, other) => one == other
+  }
+}
+
+// Follows the path to a place run by run, and says whether it's as long as it's said to be.
+fn is_real_path(runs: [Run], start: PlaceId, end: PlaceId, path: graph.ShortestPath) -> Bool {
+  claim if result {
+    leads(runs, :at(start), :at(end), path.cost, path.edges.size)
+  }
+
+  var place = start, gone = 0
+  for hop, edge in path.edges {
+    invariant leads(runs, :at(start), :at(place), gone, hop)
+
+    run = runs[Int(edge)]
+    if place != run.first and place != run.second { return false }
+    next = if place == run.first { run.second } else { run.first }
+    proof one_more(runs, :at(start), :at(place), gone, hop, run, :at(next))
+    place = next
+    gone += run.length.units
+  }
+
+  place == end and gone == path.cost
+}
+
+fn check_paths(runs: [Run], places: Size, start: PlaceId, paths: graph.ShortestPaths) -> Bool {
+  claim if result { are_shortest(runs, places, start, paths) }
+
+  for index in 0..places {
+    invariant every place: PlaceId {
+      if Int(place) < index { is_reached(runs, places, start, paths, place) }
+    }
+
+    path = paths.path(index) else continue
+    if path.edges.size > places or not is_real_path(runs, start, PlaceId(index), path) {
+      return false
+    }
+
+    proof more_hops(runs, :at(start), :at(PlaceId(index)), path.cost, path.edges.size, places)
+  }
+
+  paths.cost(Int(start)) == 0 and runs.all(run => run.is_no_shortcut(paths))
+}
 
 pub fn Site.new(take places: List<Text>, take runs: List<Run>) -> Site {
+  claim result.places == places and result.runs == runs
+
   edges = runs.map(run => (Int(run.first), Int(run.second)))
   network = graph.Network.undirected(places.size, edges) else panic("runs join listed places")
   centimetres = runs.map(run => u32(run.length.units))
   paths_from = List.filled_by(places.size, place => network.shortest_paths([place], centimetres))
+  for start, paths in paths_from {
+    if not check_paths(runs, places.size, PlaceId(start), paths) {
+      panic("a path isn't the shortest")
+    }
+  }
+
   Site { places, runs, paths_from }
 }
 
@@ -60,6 +155,8 @@ fn Site.between_places(self, from: PlaceId, to: PlaceId) -> Metres? {
 data Way { length: Metres, exits: (Exit, Exit)? }
 
 fn Site.shortest_way(self, from: Spot, to: Spot) -> Way? {
+  claim if @has(from) and @has(to) { result?.length.units == least(self, from, to) }
+
   var best: Way? = none
   if from is :on(run, start) and to is :on(other_run, end) and run == other_run {
     best = Way { length: (end - start).abs(), exits: none }
@@ -79,6 +176,21 @@ fn Site.shortest_way(self, from: Spot, to: Spot) -> Way? {
 
 // Returns how much cable it takes to join two spots, or none if no runs lead from one to the other.
 pub fn Site.distance(self, from: Spot, to: Spot) -> Metres? {
+  // That much cable reaches.
+  claim if @has(from) and @has(to) and result is some(length) {
+    leads(@runs, from, to, length.units, @places.size + 2)
+  }
+
+  // No less would, however it was laid.
+  claim every centimetres: Int, hops: Int {
+    if @has(from) and @has(to) and leads(@runs, from, to, centimetres, hops) {
+      result is some(length) and length.units <= centimetres
+    }
+  } by {
+    least_is_shortest(self, from, to, centimetres, hops)
+  }
+
+  proof least_is_real(self, from, to)
   if from is :at(start) and to is :at(end) { return @between_places(start, end) }
   @shortest_way(from, to)?.length
 }

@@ -142,3 +142,20 @@ fn Run.passes(self, spot: Spot) -> Bool {
     :on(under, _) => under == self
   }
 }
+
+test "paths that were found on other runs don't get past the check" {
+  site = pavilion()
+  start = PlaceId(0)
+  expect check_paths(site.runs, 4, start, site.paths_from[0])
+  expect not check_paths(site.runs, 4, start, site.paths_from[1])
+
+  // The way through Hall isn't as it was, or it's no longer the shortest, or Shed can be reached.
+  runs: List<Run> = each(
+    [run(0, 1, 10.01), run(2, 1, 5.5), run(0, 2, 40)],
+    [run(0, 1, 10), run(2, 3, 5.5), run(0, 2, 40)],
+    [run(0, 1, 10), run(2, 1, 5.5), run(0, 2, 15.49)],
+    [run(0, 1, 10), run(2, 1, 5.5), run(0, 2, 40), run(0, 3, 1)],
+  )
+
+  expect not check_paths(runs, 4, start, site.paths_from[0])
+}
