@@ -27,8 +27,8 @@ pub type Hookup {
 }
   // A cable and the sockets at its ends are of one kind, so their connectors and signals match.
   claim every cable in @cables { has_sockets_for(@nodes, cable) }
-  // Every adapter stands on the site, so the distances to it are real ones.
-  claim every node in @nodes { node.model is :device(_) or @job.site.has(node.spot) }
+  // Everything stands on the site, so the distances to it are real ones.
+  claim every node in @nodes { @job.site.has(node.spot) }
   // Every cable is long enough to reach.
   claim every cable in @cables {
     @job.site.distance(@nodes[cable.from.node].spot, @nodes[cable.to.node].spot) == cable.length
@@ -49,7 +49,7 @@ pub type Hookup {
   }
   // Each device is there once, and every other node is an adapter. All have the sockets that the
   // installers listed, so the rules above can't be met by making up equipment.
-  claim @nodes.size >= @job.devices.size
+  claim @job.devices.size <= @nodes.size <= 1 << 32
   claim every index, node in @nodes { is_as_listed(@job, index, node) }
 
 spec fn has_sockets_for(nodes: [Node], cable: Cable) -> Bool {
@@ -124,8 +124,25 @@ pub fn Hookup.unpack(edit self, id: AdapterId, spot: Spot) -> NodeId {
   NodeId(@nodes.size - 1)
 }
 
+// Whether both sockets are empty, and a cable between them would fit and reach.
+spec fn would_fit(hookup: Hookup, from: Jack, to: Jack) -> Bool {
+  hookup.cables.all(cable => cable.from != from and cable.to != to)
+    and hookup.nodes.get(Int(from.node)) is some(sender)
+    and hookup.nodes.get(Int(to.node)) is some(receiver)
+    and sender.outputs.get(from.socket) is some(output)
+    and receiver.inputs.get(to.socket) is some(input)
+    and output.kind == input.kind
+    and hookup.job.kinds.get(Int(output.kind)) is some(kind)
+    and hookup.job.site.distance(sender.spot, receiver.spot) is some(length)
+    and length <= kind.limit
+}
+
 // Lays a cable from an out socket to an in socket.
 pub fn Hookup.connect(edit self, from: Jack, to: Jack) {
+  require Int(from.node) < @nodes.size and from.socket < @nodes[from.node].outputs.size
+  require Int(to.node) < @nodes.size and to.socket < @nodes[to.node].inputs.size
+
+  claim succeeds == would_fit(old self, from, to)
   claim if fails { @cables == old @cables }
   claim if succeeds {
     @cables.last() is some(cable)
@@ -179,6 +196,8 @@ fn Hookup.traces_back(self, wish: Wish, start: Jack) -> Bool {
 }
 
 pub fn Hookup.grants(self, wish: Wish) -> Bool {
+  require Int(wish.output.device) < @job.devices.size
+
   claim result == any socket in 0..@job.devices[wish.output.device].inputs.size {
     (wish.output.socket else socket) == socket
       and is_fed(self, wish, Jack { node: node_of(wish.output.device), socket }, @cables.size)
@@ -217,6 +236,8 @@ pub spec fn would_grant(hookup: Hookup, wish: Wish, from: Jack, to: Jack) -> Boo
 
 // Whether what the wish asks for comes out of this socket.
 fn Hookup.offers(self, from: Jack, wish: Wish) -> Bool {
+  proved require Int(from.node) < @nodes.size and from.socket < @nodes[from.node].outputs.size
+
   from.node.outputs[from.socket].kind.carries.includes(wish.content) and match from.node.model {
     :device(id) => wish.source.allows(id, from.socket)
     :adapter(_) => @traces_back(wish, Jack { node: from.node, socket: 0 })
@@ -228,6 +249,8 @@ fn Hookup.spare_socket(self, wish: Wish, to: Jack) -> Jack? {
   claim if result is none {
     every from: Jack { not would_grant(self, wish, from, to) }
   }
+
+  claim if result is some(from) and not @has_cable_to(to) { would_fit(self, from, to) }
 
   kind = to.node.inputs[to.socket].kind
   for id: NodeId, node in @nodes {
@@ -254,9 +277,13 @@ fn Hookup.spare_socket(self, wish: Wish, to: Jack) -> Jack? {
 
 // Returns the ends of one more cable that would grant the wish.
 fn Hookup.missing_cable(self, wish: Wish) -> (Jack, Jack)? {
+  require Int(wish.output.device) < @job.devices.size
+
   claim if result is none {
     every from: Jack, to: Jack { not would_grant(self, wish, from, to) }
   }
+
+  claim if result is some((from, to)) { would_fit(self, from, to) }
 
   node = node_of(wish.output.device)
   for socket in 0..node.inputs.size {
@@ -281,6 +308,13 @@ fn Hookup.first_missing_cable(self) -> (Jack, Jack)? {
 
 // Grants each wish that lacks only a cable, earliest first.
 pub fn Hookup.lay_missing_cables(edit self) {
+  // The exceptions are the lookups and sums inside Site.distance.
+  claim never panics except [
+    site.Site.between_places,
+    site.Site.shortest_way,
+    site.Spot.exits,
+    prelude.Int.abs,
+  ]
   claim identical(@job, old @job)
   claim every wish in @job.wishes {
     @grants(wish) or every from: Jack, to: Jack { not would_grant(self, wish, from, to) }

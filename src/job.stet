@@ -69,6 +69,14 @@ pub data Job {
   adapters: List<Adapter>,
   wishes: List<Wish>,
 }
+  where devices.all(device => Int(device.place) < site.places.size),
+    devices.all(device => are_listed(device.inputs, kinds) and are_listed(device.outputs, kinds)),
+    adapters.all(each => Int(each.input.kind) < kinds.size and are_listed(each.outputs, kinds)),
+    wishes.all(wish => Int(wish.output.device) < devices.size)
+
+fn are_listed(sockets: [Socket], kinds: [Kind]) -> Bool {
+  sockets.all(socket => Int(socket.kind) < kinds.size)
+}
 
 pub fn Job.wish_ids(self) -> List<WishId> { List.filled_by(@wishes.size, index => WishId(index)) }
 
