@@ -124,6 +124,13 @@ pub fn Hookup.unpack(edit self, id: AdapterId, spot: Spot) -> NodeId {
   NodeId(@nodes.size - 1)
 }
 
+// Whether every adapter has a plug in its in socket.
+pub spec fn feeds_every_adapter(hookup: Hookup) -> Bool {
+  every index in hookup.job.devices.size..hookup.nodes.size {
+    any cable in hookup.cables { Int(cable.to.node) == index and cable.to.socket == 0 }
+  }
+}
+
 // Whether both sockets are empty, and a cable between them would fit and reach.
 spec fn would_fit(hookup: Hookup, from: Jack, to: Jack) -> Bool {
   hookup.cables.all(cable => cable.from != from and cable.to != to)
@@ -316,6 +323,7 @@ pub fn Hookup.lay_missing_cables(edit self) {
     prelude.Int.abs,
   ]
   claim identical(@job, old @job)
+  claim if feeds_every_adapter(old self) { feeds_every_adapter(self) }
   claim every wish in @job.wishes {
     @grants(wish) or every from: Jack, to: Jack { not would_grant(self, wish, from, to) }
   }

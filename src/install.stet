@@ -1,7 +1,7 @@
 // Turns a draft into a hookup, by finding a spot for each adapter and laying the cables in order.
 import ./draft { Draft, LegId, Problem }
-import ./hookup { Hookup, Jack, node_of }
-import ./job { DeviceId }
+import ./hookup { Hookup, Jack, NodeId, feeds_every_adapter, node_of }
+import ./job { AdapterId, DeviceId }
 import ./site { Metres, Site, Spot }
 
 // Returns one cable's part of a distance, in whole metres, if it and the later ones are to be
@@ -31,8 +31,21 @@ fn adapter_spots(site: Site, from: Spot, to: Spot, limits: [Metres]) -> List<Spo
   spots
 }
 
+// Takes an adapter out of the crate, and lays a cable to it.
+fn plug_in(edit hookup: Hookup, from: Jack, adapter: AdapterId, spot: Spot) -> NodeId {
+  claim identical(hookup.job, old hookup.job)
+  claim if succeeds and feeds_every_adapter(old hookup) { feeds_every_adapter(hookup) }
+
+  node = hookup.unpack(adapter, spot)
+  hookup.connect(from, Jack { node, socket: 0 })
+  node
+}
+
 // Lays a leg and then all that it feeds, so that the cables' numbers follow the signal.
 fn lay(edit hookup: Hookup, problem: Problem, draft: Draft, id: LegId, start: Jack) {
+  claim identical(hookup.job, old hookup.job)
+  claim if succeeds and feeds_every_adapter(old hookup) { feeds_every_adapter(hookup) }
+
   job = problem.job
   leg = draft.legs[id]
   links = problem.catalog.links(leg.chain)
@@ -43,16 +56,14 @@ fn lay(edit hookup: Hookup, problem: Problem, draft: Draft, id: LegId, start: Ja
 
   var from = start
   for index, link in links {
-    node = hookup.unpack(link.adapter, spots[index])
-    hookup.connect(from, Jack { node, socket: 0 })
+    node = plug_in(edit hookup, from, link.adapter, spots[index])
     from = Jack { node, socket: link.socket }
   }
 
   match leg.target {
     :output(device, socket) => hookup.connect(from, Jack { node: node_of(device), socket })
     :fork(adapter, spot) => {
-      node = hookup.unpack(adapter, spot)
-      hookup.connect(from, Jack { node, socket: 0 })
+      node = plug_in(edit hookup, from, adapter, spot)
 
       // The search hands out sockets of one kind in any order, so they're handed out again here.
       var branches = draft.branches(id)
@@ -67,6 +78,9 @@ fn lay(edit hookup: Hookup, problem: Problem, draft: Draft, id: LegId, start: Ja
 }
 
 pub fn install(problem: Problem, draft: Draft) -> Hookup {
+  claim identical(result.job, problem.job)
+  claim feeds_every_adapter(result)
+
   var hookup = Hookup(problem.job)
   for id: DeviceId, device in problem.job.devices {
     for socket in 0..device.outputs.size {

@@ -2,7 +2,7 @@
 import ./chains { Catalog }
 import ./draft { Draft, Problem }
 import ./exhaustive
-import ./hookup { Hookup, Jack, would_grant }
+import ./hookup { Hookup, Jack, feeds_every_adapter, would_grant }
 import ./install { install }
 import ./job { Job, Wish }
 import ./search { Budget }
@@ -42,7 +42,9 @@ pub fn Plan.new(job: Job, budget: Budget) -> Plan {
   claim result.shortfalls.map(each => each.wish)
     == job.wishes.filter(wish => not result.hookup.grants(wish))
 
-  // None of them could be connected by one more cable.
+  // None of them could be connected by one more cable. It would have to go to the wish's output,
+  // since no adapter's in socket is empty.
+  claim feeds_every_adapter(result.hookup)
   claim every each in result.shortfalls {
     every from: Jack, to: Jack { not would_grant(result.hookup, each.wish, from, to) }
   }
