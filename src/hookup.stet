@@ -294,6 +294,11 @@ fn Hookup.missing_cable(self, wish: Wish) -> (Jack, Jack)? {
 
   node = node_of(wish.output.device)
   for socket in 0..node.inputs.size {
+    // The sockets before this one are ruled out.
+    invariant every from: Jack, other: Jack {
+      if would_grant(self, wish, from, other) { other.socket >= socket }
+    }
+
     to = Jack { node, socket }
     if wish.output.allows(wish.output.device, socket)
         and not @has_cable_to(to)
