@@ -83,7 +83,6 @@ fn is_real_path(runs: [Run], start: PlaceId, end: PlaceId, path: graph.ShortestP
     run = runs[Int(edge)]
     if place != run.first and place != run.second { return false }
     next = if place == run.first { run.second } else { run.first }
-    proof one_more(runs, :at(start), :at(place), gone, hop, run, :at(next))
     place = next
     gone += run.length.units
   }

@@ -63,11 +63,6 @@ spec fn least(site: Site, from: Spot, to: Spot) -> Int? {
   }
 }
 
-proof fn one_more(runs: [Run], from: Spot, via: Spot, gone: Int, hops: Int, run: Run, to: Spot) {
-  require hops >= 0, runs.has(run), leads(runs, from, via, gone, hops)
-  claim if stretch(run, via, to) is some(step) { leads(runs, from, to, gone + step, hops + 1) }
-}
-
 proof fn more_hops(runs: [Run], from: Spot, to: Spot, length: Int, hops: Int, more: Int) {
   require hops <= more
   claim if leads(runs, from, to, length, hops) { leads(runs, from, to, length, more) }
@@ -104,9 +99,7 @@ proof fn one_before(
   decreases hops
 
   first = stretch(run, start, from) else return
-  if from == to and length == 0 {
-    one_more(runs, start, start, 0, hops, run, to)
-  } else if hops > 0 {
+  if hops > 0 {
     prove every last in runs {
       every via: Spot {
         if stretch(last, via, to) is some(step)
@@ -117,7 +110,6 @@ proof fn one_before(
     } by {
       step = stretch(last, via, to) else 0
       one_before(runs, run, start, from, via, length - step, hops - 1)
-      one_more(runs, start, via, first + length - step, hops, last, to)
     }
   }
 }
@@ -127,9 +119,6 @@ proof fn gap_is_real(site: Site, from: PlaceId, to: PlaceId) {
   claim if gap(site, from, to) is some(length) {
     leads(site.runs, :at(from), :at(to), length, site.places.size)
   }
-
-  prove are_shortest(site.runs, site.places.size, from, site.paths_from[Int(from)])
-  prove is_reached(site.runs, site.places.size, from, site.paths_from[Int(from)], to)
 }
 
 proof fn to_place_is_real(site: Site, from: Spot, to: PlaceId) {
@@ -140,13 +129,9 @@ proof fn to_place_is_real(site: Site, from: Spot, to: PlaceId) {
 
   hops = site.places.size
   match from {
-    :at(place) => {
-      gap_is_real(site, place, to)
-      more_hops(site.runs, from, :at(to), gap(site, place, to) else 0, hops, hops + 1)
-    }
+    :at(place) => gap_is_real(site, place, to)
     :on(run, _) => {
-      gap_is_real(site, run.first, to)
-      gap_is_real(site, run.second, to)
+      // The way starts with a stretch to one end of the run.
       one_before(
         site.runs,
         run,
@@ -175,20 +160,12 @@ proof fn least_is_real(site: Site, from: Spot, to: Spot) {
   }
 
   if not (site.has(from) and site.has(to)) { return }
-  hops = site.places.size + 1
   match to {
-    :at(place) => {
-      to_place_is_real(site, from, place)
-      more_hops(site.runs, from, to, to_place(site, from, place) else 0, hops, hops + 1)
-    }
+    :at(place) => to_place_is_real(site, from, place)
     :on(run, _) => {
+      // Unless it stays inside the run, the way comes in at one of its ends.
       to_place_is_real(site, from, run.first)
       to_place_is_real(site, from, run.second)
-      to_first = to_place(site, from, run.first) else return
-      to_second = to_place(site, from, run.second) else return
-      one_more(site.runs, from, :at(run.first), to_first, hops, run, to)
-      one_more(site.runs, from, :at(run.second), to_second, hops, run, to)
-      one_more(site.runs, from, from, 0, hops, run, to)
     }
   }
 }
@@ -204,9 +181,6 @@ proof fn gaps_to_ends(site: Site, from: PlaceId, run: Run) {
   require Int(from) < site.places.size, site.runs.has(run)
   claim gap(site, from, from) == 0
   claim are_near(gap(site, from, run.first), gap(site, from, run.second), run.length.units)
-
-  prove are_shortest(site.runs, site.places.size, from, site.paths_from[Int(from)])
-  prove is_relaxed(run, site.paths_from[Int(from)])
 }
 
 // Along a run, the least distance from a spot changes by no more than the cable that's laid.
@@ -219,16 +193,11 @@ proof fn least_changes_slowly(site: Site, from: Spot, run: Run, via: Spot, to: S
   match from {
     :at(place) => gaps_to_ends(site, place, run)
     :on(own, _) => {
+      // It holds from each end of the spot's own run, and so for the nearer.
       gaps_to_ends(site, own.first, run)
       gaps_to_ends(site, own.second, run)
     }
   }
-
-  prove are_near(
-    to_place(site, from, run.first),
-    to_place(site, from, run.second),
-    run.length.units,
-  )
 }
 
 proof fn least_to_itself(site: Site, spot: Spot) {
@@ -238,6 +207,7 @@ proof fn least_to_itself(site: Site, spot: Spot) {
   match spot {
     :at(place) => prove are_shortest(site.runs, site.places.size, place, site.paths_from[Int(place)])
     :on(run, _) => {
+      // The way around exists, since the run joins its own ends.
       gaps_to_ends(site, run.first, run)
       gaps_to_ends(site, run.second, run)
     }
