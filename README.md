@@ -52,19 +52,35 @@ It connects as many wishes as it can, and prefers earlier ones in a tie. Then it
 
 A splitter, or any adapter with several out sockets, may stand anywhere along the listed distances, to the centimetre. It's tried at every named place, and where the cables that lead to it, or on from it, are at their full length. In a job of two wishes that's enough: if any spot would do, one of those does.
 
-**With three or more wishes, some spots go untried.** Wishes are added one at a time. A splitter's spot is chosen for the three things that it joins when it goes in, and it isn't slid along for a later wish. So the search can miss an arrangement in which two splitters between places depend on each other's spots, or one between places feeds three or more branches. The lists don't warn of that. If you know of such a spot, name it as a place.
+**With three or more wishes, some spots go untried.** Wishes are added one at a time. A splitter's spot is chosen for the three things that it joins when it goes in, and it isn't slid along for a later wish. So the search can miss an arrangement in which a splitter between places depends on another splitter's spot, or feeds three or more branches. The lists don't warn of that. If you know of such a spot, name it as a place.
 
 If wishes are left over, it tries every arrangement of the crate over those spots. On a larger job it can't try them all, and says so. Then `--effort 10` searches up to ten times as long, and may connect more. That matters from about 40 wishes, if the crate has nothing to spare. A job of 50 wishes takes a second or two, and one of 1,000 takes 10 to 20 seconds.
 
 ## What's proved, and what isn't
 
-The search only proposes. Each adapter and cable is checked, on every run, as it's added to the hookup, and a proposal that's refused would stop the program before it draws. It's proved that no hookup gets past those checks unless:
+### Checked on every run
+
+The search only proposes. Each adapter and cable is checked as it's added to the hookup, and so are the shortest ways between places. A proposal that's refused would stop the program before it draws. It's proved that no hookup gets past those checks unless:
 
 - Every cable joins an out socket to an in socket with the same connector and signal.
-- Every cable's length is the distance between its ends, and is within its limit. Working out that distance is only tested.
+- Every device and adapter stands at a listed place, or partway along a listed distance.
+- Every cable is within its limit, and is exactly as long as the shortest way between its ends along the listed distances.
 - No socket takes two plugs.
 - No more of an adapter are used than the crate holds.
 
-It's also proved that a wish counts as not connected exactly when no unbroken cables carry its picture or sound from its source to its output. And no such wish could be connected by one more cable, from an empty out socket in the drawing to an empty in socket of its output.
+### Proved
 
-The rest is only tested: reading the job file, the reasons given, and that the drawing and the lists show the hookup faithfully, with no box hidden. On small random jobs, the search connects the same wishes as a model that tries every cable. That two wishes are both connected whenever they can be is tested on random jobs, each written around a known solution. Nothing guarantees that it finds the fewest adapters or the least cable.
+- A wish counts as not connected exactly when no unbroken cables carry its picture or sound from its source to its output.
+- No such wish could be connected by one more cable. None would do it from an empty out socket to an empty in socket of its output, and no adapter's in socket is empty.
+- A cable that fits and reaches between two empty sockets is never refused. Laying those last cables can't crash, unless measuring a distance does.
+
+The proofs start from the job as it was read, and stop at the hookup and the list of wishes that aren't connected. They don't say that the program finishes.
+
+### Only tested
+
+- **Reading the job file,** on examples, on damaged copies of one, and as part of the random jobs below.
+- **The sheet and the lists.** On random jobs, the SVG is read back by where things are on the page. Its wires, boxes, sockets and notes have to match the hookup, and so does each row of the lists. No box is hidden.
+- **That the search connects what it can.** On small random jobs, it connects the same wishes as a brute force that tries every cable, with every adapter at every spot. Those have two wishes, or four or five where no adapter needs to stand between places. Other jobs of two wishes are written around a known solution. Nothing guarantees that it finds the fewest adapters or the least cable.
+- **The warning that it didn't try everything,** for running out of steps, and for having too many chains to keep or to try.
+- **The reasons.** On small random jobs, each is compared with a model's. With what the crate is "short of" added, the brute force has to connect that wish and all the connected ones. Nothing guarantees that less wouldn't do.
+- **That a valid job gets a drawing.** It isn't proved that the search's proposals always pass the checks, or that the search, measuring, the reasons and the drawing never crash. They're run on crowded random jobs, and on one of 1,000 screens.
