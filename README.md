@@ -80,7 +80,7 @@ The proofs start from the job as it was read, and stop at the hookup and the lis
 
 - **Reading the job file,** on examples, on damaged copies of one, and as part of the random jobs below.
 - **The sheet and the lists.** On random jobs, the SVG is read back by where things are on the page. Its wires, boxes, sockets and notes have to match the hookup, and so does each row of the lists. No box is hidden.
-- **That the search connects what it can.** On small random jobs, it connects the same wishes as a brute force that tries every cable, with every adapter at every spot. Those have two wishes, or four or five where no adapter needs to stand between places. Other jobs of two wishes are written around a known solution. Nothing guarantees that it finds the fewest adapters or the least cable.
+- **That the search connects what it can.** On small random jobs, it connects the same wishes as a brute force that tries every cable, with every adapter at every spot. Those have two wishes, or up to five where no adapter needs to stand between places. Other jobs of two wishes are written around a known solution. Nothing guarantees that it finds the fewest adapters or the least cable.
 - **The warning that it didn't try everything,** for running out of steps, and for having too many chains to keep or to try.
-- **The reasons.** On small random jobs, each is compared with a model's. With what the crate is "short of" added, the brute force has to connect that wish and all the connected ones. Nothing guarantees that less wouldn't do.
+- **The reasons.** On small random jobs, each is compared with a model's. With what the crate is "short of" added, the brute force has to connect that wish and all the connected ones. Nothing guarantees that less wouldn't do, and "no splitter in the crate gets around that" is only as sure as the search.
 - **That a valid job gets a drawing.** It isn't proved that the search's proposals always pass the checks, or that the search, measuring, the reasons and the drawing never crash. They're run on crowded random jobs, and on one of 1,000 screens.
