@@ -312,3 +312,24 @@ test "a valid job always gets a drawing, however little the search may try" (
   plan = Plan(job, budget)
   expect drawing.svg(plan).ends_with("</svg>\n") and report.text(plan).contains(" connected, with ")
 }
+
+test "a socket whose connector has a comma in its name takes one plug" with scenarios {
+  jack = "3,5 mm jack/line"
+  parts: List<Text> = [
+    "cable {jack}: sound, 10 m",
+    "device Player: Booth\nout: {jack}",
+    "device Left: Booth\nin aux: {jack}\nwish Player -> Left: sound",
+    "device Right: Booth\nin aux: {jack}\nwish Player -> Right: sound",
+  ]
+
+  expect_lists(parts, 1, """
+    Signal hookup: 1 of 2 wishes connected, with 1 cable and 0 adapters
+
+    Cables
+      1  3,5 mm jack/line  patch  Player [3,5 mm jack]  -> Left [aux]
+
+    Not connected
+      Player -> Right (sound): other wishes take the sockets that it needs, and no splitter in the crate gets around that
+
+    """)
+}
