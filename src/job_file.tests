@@ -1,3 +1,5 @@
+import random
+
 const sample = """
   # A wish may come before its devices.
   wish player [B] -> Projector #2: picture
@@ -82,4 +84,44 @@ test "impossible equipment is refused" {
   expect complaint("device A [1]: Hall") == "1: a device's name can't have `[` or `->` in it"
   expect complaint("distance A -- B: 1 m\nin: HDMI/digital")
     == "2: a socket has to follow its device or adapter"
+}
+
+const scraps = ["a", "Zoë", "3,5", ",", "1/4\"", " #2", " m", "[", "]", "--", "->", "+", " in"]
+
+// Draws a name that's full of the file's own punctuation, apart from what would end that name.
+fn draw_name(edit rng: random.Rng, first_word: Str, enders: [Str] = []) -> Text {
+  allowed = scraps.filter(scrap => not enders.any(ender => scrap.contains(ender)))
+  first_word + List.filled_by(rng.below(4), _ => allowed[rng.below(allowed.size)]).join("")
+}
+
+fn names_of(sockets: [Socket]) -> List<Text> { sockets.map(socket => socket.name) }
+
+test "a job has just the equipment that was written, whatever is in its names" (seed: u32) {
+  var rng = random.new(seed)
+  (connector, signal) = (draw_name(edit rng, "Plug", ["/"]), draw_name(edit rng, "signal"))
+  places = ["Booth", "Hall"].map(word => draw_name(edit rng, word, ["--"]))
+  devices = ["Player", "Screen"].map(word => draw_name(edit rng, word, ["[", "->"]))
+  sockets = ["left", "right"].map(word => draw_name(edit rng, word, [",", "->"]))
+  adapter = draw_name(edit rng, "Box")
+  kind = "{connector}/{signal}"
+  job = parse("""
+    cable {kind}: sound, 5 m
+    distance {places[0]} -- {places[1]}: 7 m
+    device {devices[0]}: {places[0]}
+    out {sockets[0]}, {sockets[1]}: {kind}
+    device {devices[1]}: {places[1]}
+    in: {kind}
+    adapter {adapter}: 3
+    in: {kind}
+    out: {kind}
+    wish {devices[0]} [{sockets[1]}] -> {devices[1]} [{connector}]: sound
+    """)
+
+  expect job.kinds == [Kind { connector, signal, carries: :sound, limit: 5 }]
+  expect job.site.places == places
+  expect job.devices.map(each => (each.name, names_of(each.inputs), names_of(each.outputs)))
+    == [(devices[0], [], sockets), (devices[1], [connector], [])]
+  expect job.adapters.map(each => (each.name, each.input.name, names_of(each.outputs)))
+    == [(adapter, connector, [connector])]
+  expect job.wishes.map(wish => (wish.source.socket, wish.output.socket)) == [(1, 0)]
 }
