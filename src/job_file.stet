@@ -158,8 +158,8 @@ fn read_sockets(owner: Line, direction: Keyword, kinds: [Kind]) -> List<Socket> 
     (connector, signal) = line.pair(line.value, "/")
     kind = find_kind(kinds, connector, signal)
       else fail line.mistake("no cable line gives a length limit for `{line.value}`")
-    names = if line.subject.is_empty() { connector } else { line.subject }
-    for written in names.split(',') {
+    names = if line.subject.is_empty() { [connector[..]] } else { line.subject.split(',').list() }
+    for written in names {
       name = written.trim()
       if name.is_empty() { fail line.malformed() }
       if sockets.any(socket => is_same_name(socket.name, name)) {
