@@ -125,3 +125,9 @@ test "a job has just the equipment that was written, whatever is in its names" (
     == [(adapter, connector, [connector])]
   expect job.wishes.map(wish => (wish.source.socket, wish.output.socket)) == [(1, 0)]
 }
+
+test "a line that ends in an unusual way isn't allowed to swallow the next" {
+  refusal = "1: the line has an unusual line break in it, so replace that with an ordinary one"
+  expect complaint("# The finale\u{2028}wish Player -> Projector #2: sound") == refusal
+  expect complaint(sample.replace("\n", "\r")) == refusal
+}
