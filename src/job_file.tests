@@ -131,3 +131,17 @@ test "a line that ends in an unusual way isn't allowed to swallow the next" {
   expect complaint("# The finale\u{2028}wish Player -> Projector #2: sound") == refusal
   expect complaint(sample.replace("\n", "\r")) == refusal
 }
+
+test "however a line is ended, the job is refused or the next line is read" {
+  ending = each("\n", "\r\n", "\r\r\n", "\r", "\u{b}", "\u{c}", "\u{85}", "\u{2028}", "\u{2029}")
+  lines = sample.lines()
+  at = each(1..lines.size)
+  job = parse(lines[..at].join("\n") + ending + lines[at..].join("\n")) catch _ {
+    expect not ending.ends_with("\n")
+    return
+  }
+
+  usual = parse(sample)
+  expect (job.title, job.kinds, job.devices, job.adapters, job.wishes)
+    == (usual.title, usual.kinds, usual.devices, usual.adapters, usual.wishes)
+}
