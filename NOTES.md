@@ -20,6 +20,7 @@ None.
 - Each out socket of an adapter has all that came in and that its kind of cable carries. To keep left and right apart, name the source's sockets in the wishes.
 - A wish for picture+sound needs both in one cable. Two separate wishes may take one cable or two.
 - Names match whatever their case and spacing, and can't contain a colon. A comment takes a whole line.
+- Lines end with LF or CR LF. A job with any other line break between two words is refused.
 - Lines may come in any order, except that sockets follow their device or adapter.
 - A job is refused if it lists something twice, or has a socket with no cable line for its kind. A missing distance only leaves the wishes that need it unconnected.
 - Lengths are in metres, to the centimetre, up to 1,000 km. No slack is added, and a patch cable counts as 0 m.

@@ -55,9 +55,21 @@ fn read_line(number: Int, text: Str) -> Line {
   line
 }
 
+// An editor may show these as the end of a line. As spaces, they'd let a comment hide a wish.
+fn is_line_break(char: Char) -> Bool {
+  char is '\r' | '\u{b}' | '\u{c}' | '\u{85}' | '\u{2028}' | '\u{2029}'
+}
+
 fn read_lines(text: Str) -> List<Line> {
   var lines = List<Line>()
   for index, written in text.trim_prefix("\u{feff}").lines() {
+    if unicode.trim(written).chars.any(is_line_break) {
+      fail Mistake {
+        line_number: index + 1,
+        message: "the line has an unusual line break in it, so replace that with an ordinary one",
+      }
+    }
+
     tidy = unicode.words(written).list().join(" ")
     if tidy.is_empty() or tidy.starts_with("#") { continue }
     line = read_line(index + 1, tidy)
