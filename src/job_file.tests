@@ -145,3 +145,14 @@ test "however a line is ended, the job is refused or the next line is read" {
   expect (job.title, job.kinds, job.devices, job.adapters, job.wishes)
     == (usual.title, usual.kinds, usual.devices, usual.adapters, usual.wishes)
 }
+
+test "two boxes can't go by one name in the drawing" {
+  sockets = "in: HDMI/digital\nout: HDMI/digital"
+  expect complaint("adapter player: 1\n{sockets}")
+    == "1: `player` would have the same name in the drawing as `Player`, so name them apart"
+  expect complaint("adapter Repeater #3: 1\n{sockets}")
+    == "1: `Repeater #3` would have the same name in the drawing as `Repeater`, so name them apart"
+  expect complaint("adapter Projector: 2\n{sockets}").starts_with("1: `Projector` would have the")
+  expect complaint("adapter Projector: 1\n{sockets}") == "accepted"
+  expect complaint("adapter Repeater #4: 1\n{sockets}") == "accepted"
+}
