@@ -1,3 +1,5 @@
+import random
+import unicode
 import ./job_file
 import ./site { PlaceId, Run }
 
@@ -93,4 +95,22 @@ test "a wish needs unbroken cables that carry its content, between the sockets t
   expect hookup.granted() == [true, false, false, false]
   hookup.connect(jack(player, 1), jack(near, 1))
   expect hookup.granted() == [true, true, true, true]
+}
+
+test "no two boxes have one label, however many come out of the crate" (seed: u32) {
+  var rng = random.new(seed), text = "cable A/b: sound, 1 m\ndevice Player: Hall\n"
+  names = ["Box", "box", "Box #1", "BOX #2", "Box #3", "Box #1 #2", "Box #02", "Amp", "Amp #2"]
+  for name in rng.sample(names, 3) {
+    line = if rng.chance(0.3) { "device {name}: Hall" } else { "adapter {name}: {rng.below(4)}" }
+    text.add("{line}\nin: A/b\nout: A/b\n")
+  }
+
+  job = job_file.parse(text) catch _ { return }
+  var hookup = Hookup(job)
+  for id: AdapterId, adapter in job.adapters {
+    for _ in 0..rng.between(0, adapter.count) { _ = hookup.unpack(id, :at(PlaceId(0))) }
+  }
+
+  labels = List.filled_by(hookup.nodes.size, id => unicode.lower(hookup.label(NodeId(id))))
+  expect Set.of(labels).keys() == labels
 }
