@@ -23,6 +23,7 @@ None.
 - Lines end with LF or CR LF. A job with any other line break between two words is refused.
 - Lines may come in any order, except that sockets follow their device or adapter.
 - A job is refused if it lists something twice, or has a socket with no cable line for its kind. A missing distance only leaves the wishes that need it unconnected.
+- No two boxes in the drawing have one name. So a job is refused if a device and an adapter share a name, or if one is called `Splitter #2` and the crate holds two or more of `Splitter`.
 - Lengths are in metres, to the centimetre, up to 1,000 km. No slack is added, and a patch cable counts as 0 m.
 - What the crate is "short of" would add that one wish to this drawing. It isn't a total for all the missing wishes. It's worked out before any last cable that rule 6 adds, so in that rare case it may count on the same socket.
 - A device that no wish names isn't drawn. One that's both a source and an output is drawn on both sides.

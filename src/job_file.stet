@@ -208,8 +208,23 @@ fn read_devices(lines: [Line], kinds: [Kind], edit places: List<Text>) -> List<D
   devices
 }
 
-fn read_adapters(lines: [Line], kinds: [Kind]) -> List<Adapter> {
+// A device or a model of adapter, and how many of it there may be in the drawing.
+data Equipment { name: Text, count: Size }
+
+// Several of one model are told apart by number, as in `Splitter #2`.
+fn Equipment.may_be_called(self, label: Str) -> Bool {
+  if is_same_name(@name, label) { return true }
+  number = label.cut_last('#').1?.to_int() else return false
+  @count > 1 and 1 <= number <= @count and is_same_name("{@name} #{number}", label)
+}
+
+fn Equipment.clashes_with(self, other: Equipment) -> Bool {
+  @may_be_called(other.name) or other.may_be_called(@name)
+}
+
+fn read_adapters(lines: [Line], kinds: [Kind], devices: [Device]) -> List<Adapter> {
   var adapters = List<Adapter>()
+  var listed = devices.map(device => Equipment { name: device.name, count: 1 })
   for line in lines.filter(each => each.keyword == :adapter) {
     name = line.subject
     if adapters.any(adapter => is_same_name(adapter.name, name)) {
@@ -218,6 +233,14 @@ fn read_adapters(lines: [Line], kinds: [Kind]) -> List<Adapter> {
 
     digits = line.value.parse_digits(10) else fail line.malformed()
     count = Size.of(digits) else fail line.malformed()
+    model = Equipment { name, count }
+    if listed.first_where(other => other.clashes_with(model)) is some(other) {
+      fail line.mistake(
+        "`{name}` would have the same name in the drawing as `{other.name}`, so name them apart"
+      )
+    }
+
+    listed.push(model)
     [input] = read_sockets(line, :input, kinds)
       else fail line.mistake("an adapter has exactly one in socket")
     outputs = read_sockets(line, :output, kinds)
@@ -277,7 +300,7 @@ pub fn parse(text: Str) -> Job {
   var places = List<Text>()
   runs = read_runs(lines, edit places)
   devices = read_devices(lines, kinds, edit places)
-  adapters = read_adapters(lines, kinds)
+  adapters = read_adapters(lines, kinds, devices)
   wishes = read_wishes(lines, devices)
   Job { title, site: Site(places, runs), kinds, devices, adapters, wishes }
 }
