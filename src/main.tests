@@ -76,6 +76,14 @@ test "the drawing never overwrites the job" with scenarios {
   })
 }
 
+test "nor does it when the job comes in on standard input" with scenarios {
+  with_tool(() => {
+    expect run_command("- -o job", input: one_screen())
+      == refusal("the drawing would overwrite the job")
+    expect scenarios.read_file("job") == one_screen()
+  })
+}
+
 test "a drawing that can't be saved exits with 3" with scenarios {
   with_tool(() => { expect run_command("job -o nowhere/a.svg").exit_code == 3 })
 }
