@@ -41,3 +41,21 @@ expect_text err 'no such file or folder'
 
 expect_exit 0 "$PROGRAM" --help
 expect_text out usage
+
+# However the job comes in, and whatever its file is called after -o, it's still there afterward.
+cp job original
+ln job hard
+ln -s job soft
+for out in job ./job "$PWD/job" hard soft; do
+  for feed in '"$0" job' '"$0" soft' '"$0" /dev/stdin < job' '"$0" - < job' 'cat job | "$0" -'; do
+    expect_exit 2 sh -c "$feed -o \"\$1\"" "$PROGRAM" "$out"
+    expect_text err 'the drawing would overwrite the job'
+    cmp original "$out"
+  done
+done
+
+# Any other file is replaced, even one that's just as long as the job.
+expect_exit 0 "$PROGRAM" job -o job.svg
+sed 's/8 m/9 m/' job > other
+expect_exit 0 "$PROGRAM" - -o other < job
+cmp job.svg other
