@@ -27,3 +27,4 @@ None.
 - Lengths are in metres, to the centimetre, up to 1,000 km. No slack is added, and a patch cable counts as 0 m.
 - What the crate is "short of" would add that one wish to this drawing. It isn't a total for all the missing wishes. It's worked out before any last cable that rule 6 adds, so in that rare case it may count on the same socket.
 - A device that no wish names isn't drawn. One that's both a source and an output is drawn on both sides.
+- The drawing replaces any file that `-o` names, except one that holds the job itself or an exact copy of it.

@@ -21,9 +21,15 @@ type Multiple = Int where 1 <= it <= 1_000_000
 
 type Failure = bad_input(Text) | output_lost(Text)
 
+// A job that's piped in has no path to compare, so its file is known by what's in it.
+fn holds_job(path: Path, job: [u8]) -> Bool {
+  stat = io.stat(path) else return false
+  not job.is_empty() and stat.kind is :file and stat.size == job.size and io.read(path) == job
+}
+
 fn read_job(input: Path?, out: Path?) -> Job {
   bytes = io.reader_or_stdin(input).read_all()
-  if input is some(job_path) and out is some(out_path) and io.is_same_file(job_path, out_path) {
+  if out is some(path) and (holds_job(path, bytes) catch e { fail Failure.output_lost("{e}") }) {
     fail Failure.bad_input("the drawing would overwrite the job")
   }
 
