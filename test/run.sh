@@ -59,3 +59,8 @@ expect_exit 0 "$PROGRAM" job -o job.svg
 sed 's/8 m/9 m/' job > other
 expect_exit 0 "$PROGRAM" - -o other < job
 cmp job.svg other
+
+# It's a failure to lose either the drawing or the lists, whichever stream it was going to.
+for lost in '> /dev/full' '2> /dev/full' '-o job.svg > /dev/full'; do
+  expect_exit 3 sh -c "\"\$0\" job $lost" "$PROGRAM"
+done
