@@ -43,7 +43,11 @@ fn read_job(input: Path?, out: Path?) -> Job {
 fn deliver(plan: Plan, out: Path?) {
   io.save_or_print(out, add => add(drawing.svg(plan)))
   lists = report.text(plan)
-  if out is none { io.print_error(lists.trim_end()) } else { io.write_stdout(lists) }
+  if out is not none {
+    io.write_stdout(lists)
+  } else if Stderr.write(lists) is :failed(reason) {
+    fail io.Error { path: "standard error", reason }
+  }
 }
 
 // Returns whether every wish was granted.
