@@ -174,6 +174,29 @@ test "a crate that's enough isn't called short" with scenarios {
   })
 }
 
+// With the Booth at 0 m, the splitters fit at 25 m and 45 m, and the converters at 35 m and 65 m.
+test "nor is one that's enough for five wishes, if each splitter feeds three" with scenarios {
+  parts: List<Text> = [
+    hdmi_and_vga,
+    hall_at(15),
+    "distance Hall -- Nave: 32 m\ndistance Nave -- Apse: 4 m\ndistance Apse -- Yard: 29 m",
+    player(),
+    wanted("Nave screen", "Nave"),
+    wanted("Apse screen", "Apse"),
+    wanted("Hall screen", "Hall"),
+    wanted("Nave projector", "Nave", vga),
+    wanted("Yard projector", "Yard", vga),
+    repeaters(4),
+    splitters(2, ways: 3),
+    hdmi_adapter("Converter", 2, "out: {vga}"),
+  ]
+
+  with_tool(() => {
+    ran = run_job(parts)
+    expect ran.stdout.starts_with("Signal hookup: 5 of 5 wishes connected") and ran.exit_code == 0
+  })
+}
+
 test "a splitter on the way to one output also feeds another" with scenarios {
   expect_lists(screen_on_the_way("23 m"), 0, """
     Signal hookup: 2 of 2 wishes connected, with 5 cables and 3 adapters
