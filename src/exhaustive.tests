@@ -235,3 +235,7 @@ test "two wishes fare as well as with every adapter tried at every spot" (seed: 
 test "so do four wishes, if no adapter needs to stand between places" (seed: u32) {
   expect_plan_matches_brute_force(small_job.with_short_runs(seed, wishes: 4))
 }
+
+test "and so do more wishes, wherever the adapters need to stand" (seed: u32) {
+  expect_plan_matches_brute_force(small_job.with_long_runs(seed, wishes: each(3, 4, 5)))
+}

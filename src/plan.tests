@@ -224,6 +224,49 @@ test "two wishes are both connected if any arrangement connects them" (seed: u32
   expect plan.granted() == [true, true]
 }
 
+// A hookup with several forks. Each cable is a kind of its own, whose limit is just long enough.
+data Grown { site: Site, runs: List<Run>, lines: List<Text> = [], wishes: List<Text> = [] }
+
+// Lays a cable from a spot to an output, or to a fork that serves several, and returns its kind.
+fn Grown.add_tree(edit self, edit rng: random.Rng, from: Spot, outputs: Int) -> Text {
+  place = rng.below(@site.places.size)
+  var to = Spot.at(PlaceId(place)), sockets = "", left = outputs
+  if outputs > 1 {
+    run = @runs[rng.below(@runs.size)]
+    to = :on(run, Metres.units(rng.between(1, run.length.units - 1)))
+    while left > 0 {
+      share = rng.between(1, min(left, outputs - 1))
+      sockets.add("\nout {left}: {@add_tree(edit rng, to, share)}")
+      left -= share
+    }
+  }
+
+  (name, kind) = ("Box {@lines.size}", "K/{@lines.size}")
+  length = @site.distance(from, to) else panic("all places are joined")
+  box = if outputs > 1 { "adapter {name}: 1" } else { "device {name}: {place}" }
+  @lines.push("cable {kind}: picture, {length} m\n{box}\nin: {kind}{sockets}")
+  if outputs == 1 { @wishes.push("wish Player -> {name}: picture") }
+  kind
+}
+
+fn job_with_a_tree(seed: u32, wishes: Int) -> Job {
+  var rng = random.new(seed)
+  places = List.filled_by(rng.between(2, 5), place => "{place}")
+  runs = draw_runs(edit rng, places.size)
+  var grown = Grown { site: Site(places, runs), runs }
+  kind = grown.add_tree(edit rng, :at(PlaceId(0)), wishes)
+  rng.shuffle(edit grown.wishes)
+  distances = runs.map(run => "distance {Int(run.first)} -- {Int(run.second)}: {run.length} m")
+  job_file.parse(
+    "device Player: 0\nout: {kind}\n" + (distances + grown.lines + grown.wishes).join("\n")
+  )
+}
+
+test "more wishes are too, however their forks' spots depend on each other" (seed: u32) {
+  job = job_with_a_tree(seed, wishes: each(3, 4, 6))
+  expect Plan(job, Budget { steps: 10_000_000, idle_rounds: 0 }).shortfalls == []
+}
+
 test "a fork on a loop may be farther from the source than any place is" {
   plan = plan_of([
     hall_at(30),
