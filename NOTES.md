@@ -13,6 +13,7 @@ None.
 7. In a job of two wishes, both are connected whenever some arrangement of the crate connects both, unless the lists say that the search didn't try everything.
 
 ## Other rules
+- Rule 7 extends to larger jobs: no arrangement connects more wishes than the drawing does, unless the lists say that the search didn't try everything.
 - A length limit starts again after every adapter, even a passive one such as an HDMI to DVI plug.
 - Cables don't run out.
 - There are no mixers or switchers. An adapter has one in socket, and two sources never share a cable.

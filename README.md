@@ -50,9 +50,7 @@ Without `-o`, the drawing goes to standard output and the lists to standard erro
 
 It connects as many wishes as it can, and prefers earlier ones in a tie. Then it saves adapters, and then cable. The same job always gives the same drawing.
 
-A splitter, or any adapter with several out sockets, may stand anywhere along the listed distances, to the centimetre. It's tried at every named place, and where the cables that lead to it, or on from it, are at their full length. In a job of two wishes that's enough: if any spot would do, one of those does.
-
-**With three or more wishes, some spots go untried.** Wishes are added one at a time. A splitter's spot is chosen for the three things that it joins when it goes in, and it isn't slid along for a later wish. So the search can miss an arrangement in which a splitter between places depends on another splitter's spot, or feeds three or more branches. The lists don't warn of that. If you know of such a spot, name it as a place.
+A splitter, or any adapter with several out sockets, may stand anywhere along the listed distances, to the centimetre. It's tried at every named place, and where the cables that lead to it, or on from it, are at their full length. With the wishes tried in every order, that's enough: if any spots would do, some of those do.
 
 If wishes are left over, it tries every arrangement of the crate over those spots. On a larger job it can't try them all, and says so. Then `--effort 10` searches up to ten times as long, and may connect more. That matters from about 40 wishes, if the crate has nothing to spare. A job of 50 wishes takes a second or two, and one of 1,000 takes 10 to 20 seconds.
 
@@ -80,7 +78,7 @@ The proofs start from the job as it was read, and stop at the hookup and the lis
 
 - **Reading the job file,** on examples, on damaged copies of one, and as part of the random jobs below.
 - **The sheet and the lists.** On random jobs, the SVG is read back by where things are on the page. Its wires, boxes, sockets and notes have to match the hookup, and so does each row of the lists. No box is hidden.
-- **That the search connects what it can.** On small random jobs, it connects the same wishes as a brute force that tries every cable, with every adapter at every spot. Those have two wishes, or up to five where no adapter needs to stand between places. Other jobs of two wishes are written around a known solution. Nothing guarantees that it finds the fewest adapters or the least cable.
+- **That the search connects what it can.** On small random jobs, it connects the same wishes as a brute force that tries every cable, with every adapter at every spot. Those have up to five wishes. Other jobs, of up to six, are written around a known solution. Nothing guarantees that it finds the fewest adapters or the least cable.
 - **The warning that it didn't try everything,** for running out of steps, and for having too many chains to keep or to try.
 - **The reasons.** On small random jobs, each is compared with a model's. With what the crate is "short of" added, the brute force has to connect that wish and all the connected ones. Nothing guarantees that less wouldn't do, and "no splitter in the crate gets around that" is only as sure as the search.
 - **That a valid job gets a drawing.** It isn't proved that the search's proposals always pass the checks, or that the search, measuring, the reasons and the drawing never crash. They're run on crowded random jobs, and on one of 1,000 screens.

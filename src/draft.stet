@@ -37,6 +37,10 @@ pub fn Draft.leg_from(self, origin: Origin) -> LegId? {
   LegId(try @legs.find_where(leg => leg.origin == origin))
 }
 
+pub fn Draft.has_leg_from(self, source: DeviceId) -> Bool {
+  @legs.any(leg => leg.origin is :source(device, _) and device == source)
+}
+
 pub fn Draft.has_leg_to(self, target: Target) -> Bool { @legs.any(leg => leg.target == target) }
 
 // Returns the legs that bring a wish from its source, last first. A missing wish has none.
@@ -65,6 +69,32 @@ pub fn Draft.branches(self, fork: LegId) -> List<LegId> {
   }
 
   branches
+}
+
+// One source's legs, and the last leg of each of its wishes, counted among those legs alone.
+pub data Trees { legs: List<Leg> = [], last_legs: List<Size?> = [] }
+
+// Returns the same trees whatever order the wishes were granted in. So the legs are numbered
+// afresh, and a fork's sockets are told apart only by their kinds, which its legs' chains give.
+pub fn Draft.trees_of(self, job: Job, source: DeviceId) -> Trees {
+  var trees = Trees {}, ids = List<LegId>()
+  for id: WishId, wish in job.wishes {
+    if wish.source.device != source { continue }
+    var above: Size? = none
+    for leg in @trail(id).reversed() {
+      if not ids.has(leg) {
+        origin = if above is some(feed) { :fork(LegId(feed), 0) } else { leg.origin }
+        trees.legs.push(Leg { ..@legs[leg], origin })
+        ids.push(leg)
+      }
+
+      above = ids.find(leg)
+    }
+
+    trees.last_legs.push(above)
+  }
+
+  trees
 }
 
 pub fn Target.spot(self, job: Job) -> Spot {

@@ -1,8 +1,8 @@
 // Tries every move for every wish, to find a draft that grants more or to show that there's none.
 // It can only finish on a small job, or where the shortage is confined to a few wishes.
-import ./draft { Draft, Problem, Target }
+import ./draft { Draft, Problem, Trees }
 import ./job { Job, WishId }
-import ./moves { Effort }
+import ./moves { Effort, Spots }
 import ./score { Outcome, Score }
 
 pub data Verdict { better: Draft?, is_final: Bool }
@@ -12,25 +12,49 @@ type OutOfSteps {}
 // How many chains are tried for each leg.
 const breadth = 32
 
-// All that one source's trees leave behind to affect the next source's.
-data Situation { done: Int, stock: List<Int>, taken: List<(Int, Int)>, is_missing: List<Bool> }
+// A fork's spot is chosen for the three things that it joins when it goes in, so the order of a
+// source's wishes matters. Granting them in turn is quick, and finds most drafts.
+//
+// Some order finds any draft. Its forks can slide until each is at a named place, or is held by a
+// taut leg to a device or to a fork that's already held. Then there's an order in which each fork
+// goes in after the one that holds it.
+table Pass  | spots: Spots {
+  in_turn   | :taut
+  any_order | :all
+}
+
+// All that affects the rest of a pass. Of an earlier source's trees, that's only what they took.
+data Situation {
+  due: List<WishId>,
+  trees: Trees,
+  stock: List<Int>,
+  taken: List<(Int, Int)>,
+  is_missing: List<Bool>,
+}
+
+// Remembering situations only saves time, so they're forgotten before they fill the memory.
+const most_situations = 100_000
 
 type Sweep {
   order: List<WishId>,
   to_beat: Outcome,
   steps_left: Int,
   has_skipped_chains: Bool,
+  pass: Pass = :in_turn,
   better: Draft? = none,
   seen: Set<Situation> = Set(),
 }
 
-fn is_possible_alone(problem: Problem, wish: WishId) -> Bool {
-  var effort = Effort {}, has_move = false
-  moves.each_move(problem, Draft(problem.job), problem.job.wishes[wish], edit effort, _ => {
-    has_move = true
-  })
+type FoundOne {}
 
-  has_move
+fn has_move(problem: Problem, draft: Draft, wish: WishId, edit effort: Effort) -> Bool {
+  moves.each_move(problem, draft, problem.job.wishes[wish], edit effort, _ => {
+    fail FoundOne {}
+  }) catch FoundOne(_) {
+    return true
+  }
+
+  false
 }
 
 // Groups wishes by source. The sources that fall short come first, so that dead ends show early.
@@ -39,57 +63,93 @@ fn sweep_order(job: Job, wishes: [WishId], rival: Draft) -> List<WishId> {
   wishes.sorted_by(wish => (not short.has(wish.source.device), Int(wish.source.device)))
 }
 
-fn Sweep.is_between_sources(self, job: Job, done: Int) -> Bool {
-  done > 0 and @order[done - 1].source.device != @order[done].source.device
+// With two wishes, a source has at most one fork, whose spot can't depend on their order.
+fn passes_for(job: Job, wishes: [WishId]) -> List<Pass> {
+  does_order_matter = wishes.any(wish => {
+    wishes.count(other => other.source.device == wish.source.device) > 2
+  })
+
+  if does_order_matter { [:in_turn, :any_order] } else { [:in_turn] }
 }
 
-fn situation(draft: Draft, done: Int, is_missing: [Bool]) -> Situation {
+// Returns the wishes that may be granted next, which all have one source.
+fn Sweep.due(self, job: Job, draft: Draft, is_missing: [Bool]) -> List<WishId> {
+  waiting = @order.filter(wish => not draft.grants(wish) and not is_missing[Int(wish)])
+  first = waiting.first() else return []
+  match @pass {
+    :in_turn => [first]
+    :any_order => waiting.filter(wish => wish.source.device == first.source.device)
+  }
+}
+
+// Whether the pass has come to this situation before, by another way. It remembers that it has now.
+fn Sweep.has_been_at(edit self, job: Job, draft: Draft, due: [WishId], is_missing: [Bool]) -> Bool {
+  source = job.wishes[due[0]].source.device
+
+  // With the wishes in turn, only one way leads to each of a source's trees.
+  if @pass == :in_turn and draft.has_leg_from(source) { return false }
+
   taken = draft.legs.filter_map(leg => {
     if leg.target is :output(device, socket) { some((Int(device), Int(socket))) } else { none }
   })
 
-  Situation { done, stock: draft.stock.items, taken: taken.sorted(), is_missing }
+  now = Situation {
+    due,
+    trees: draft.trees_of(job, source),
+    stock: draft.stock.items,
+    taken: taken.sorted(),
+    is_missing,
+  }
+
+  if @seen.size == most_situations { @seen = Set() }
+  not @seen.add(now)
 }
 
-// The first `done` wishes of the order are either granted by the draft or marked as missing.
-fn Sweep.explore(edit self, problem: Problem, draft: Draft, done: Int, is_missing: [Bool])
-    fails OutOfSteps {
+// Tries all that can be done with the wishes that are neither granted nor marked as missing.
+fn Sweep.explore(edit self, problem: Problem, draft: Draft, is_missing: [Bool]) fails OutOfSteps {
   @steps_left -= is_missing.size
   if @steps_left < 0 { fail OutOfSteps {} }
   at_best = Outcome(copy is_missing)
   if at_best >= @to_beat { return }
-  if done == @order.size {
+  due = @due(problem.job, draft, is_missing)
+  if due.is_empty() {
     @to_beat = at_best
     @better = copy draft
     return
   }
 
-  if @is_between_sources(problem.job, done) {
-    now = situation(draft, done, is_missing)
-    if @seen.has(now) { return }
-    @seen.add(now)
+  if @has_been_at(problem.job, draft, due, is_missing) { return }
+
+  // Any draft that grants a wish can be reached without ever leaving that wish with no move. So one
+  // that has none here is given up before the others are tried.
+  var effort = Effort { breadth, spots: @pass.spots }, stuck = List<WishId>()
+  if due.size > 1 {
+    stuck = due.filter(wish => not has_move(problem, draft, wish, edit effort))
   }
 
-  wish = @order[done]
-  var effort = Effort { breadth }
-  moves.each_move(problem, draft, problem.job.wishes[wish], edit effort, move => {
-    var next = copy draft
-    next.apply(problem, wish, move)
-    @explore(problem, next, done + 1, is_missing)
-  })
+  if stuck.is_empty() {
+    for wish in due {
+      moves.each_move(problem, draft, problem.job.wishes[wish], edit effort, move => {
+        var next = copy draft
+        next.apply(problem, wish, move)
+        @explore(problem, next, is_missing)
+      })
+    }
+  }
 
   @steps_left -= effort.steps
   if effort.has_skipped_chains { @has_skipped_chains = true }
 
-  var without_it = copy is_missing
-  without_it[Int(wish)] = true
-  @explore(problem, draft, done + 1, without_it)
+  var without_them = copy is_missing
+  for wish in if stuck.is_empty() { due } else { stuck } { without_them[Int(wish)] = true }
+  @explore(problem, draft, without_them)
 }
 
 // Looks for a draft with a better outcome than the rival's.
 pub fn challenge(problem: Problem, rival: Draft, steps: Int) -> Verdict {
   job = problem.job
-  is_hopeless = job.wish_ids().map(wish => not is_possible_alone(problem, wish))
+  var effort = Effort {}
+  is_hopeless = job.wish_ids().map(wish => not has_move(problem, Draft(job), wish, edit effort))
   var sweep = Sweep {
     order: sweep_order(job, job.wish_ids().filter(wish => not is_hopeless[Int(wish)]), rival),
     to_beat: Score(job, rival).outcome,
@@ -97,8 +157,11 @@ pub fn challenge(problem: Problem, rival: Draft, steps: Int) -> Verdict {
     has_skipped_chains: not problem.catalog.is_complete,
   }
 
-  sweep.explore(problem, Draft(job), 0, is_hopeless) catch OutOfSteps(_) {
-    return Verdict { better: sweep.better, is_final: false }
+  for pass in passes_for(job, sweep.order) {
+    (sweep.pass, sweep.seen) = (pass, Set())
+    sweep.explore(problem, Draft(job), is_hopeless) catch OutOfSteps(_) {
+      return Verdict { better: sweep.better, is_final: false }
+    }
   }
 
   Verdict { better: sweep.better, is_final: not sweep.has_skipped_chains }

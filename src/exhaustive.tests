@@ -223,7 +223,7 @@ test "however little the search may try, it matches the model or the lists warn"
 
 fn expect_plan_matches_brute_force(small: SmallJob) {
   job = small.job()
-  plan = Plan(job, Budget { steps: 10_000_000, idle_rounds: 0 })
+  plan = Plan(job, Budget { ..Budget.usual_times(1), idle_rounds: 0 })
   expect plan.is_settled
   expect job.wishes.map(wish => not plan.hookup.grants(wish)) == brute_force.fewest_missing(small)
 }
@@ -238,4 +238,8 @@ test "so do four wishes, if no adapter needs to stand between places" (seed: u32
 
 test "and so do more wishes, wherever the adapters need to stand" (seed: u32) {
   expect_plan_matches_brute_force(small_job.with_long_runs(seed, wishes: each(3, 4, 5)))
+}
+
+test "five wishes that take over ten million steps to settle" {
+  expect_plan_matches_brute_force(small_job.with_long_runs(10521, wishes: 5))
 }

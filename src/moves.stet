@@ -4,14 +4,15 @@ import ./draft { Draft, Leg, LegId, Move, Origin, Problem, Split, Target }
 import ./job { Adapter, AdapterId, Content, Job, KindId, Wish }
 import ./site { Metres, PlaceId, Site, Spot }
 
-// Where a new fork is tried. There are several times as many spots in all as there are likely ones.
-pub type Spots = likely | all
+// Where a new fork is tried. `taut` adds several times as many spots as there are likely ones.
+// `all` adds the detours, which are no use to the fork's own legs, but might be to a later wish.
+pub type Spots = likely | taut | all
 
 // How widely to look, and what the looking has come to so far.
 pub data Effort {
   // The most chains to try for each leg.
   breadth: Int = 4,
-  spots: Spots = :all,
+  spots: Spots = :taut,
   steps: Int = 0,
   has_skipped_chains: Bool = false,
 }
@@ -169,10 +170,11 @@ fn Tether.length_to(self, site: Site, spot: Spot) -> Metres {
 
 // A fork that fits anywhere on a run can slide along it, until it comes to a named place or one of
 // its chains is taut. So for one fork, these spots and the places stand for every centimetre.
-fn taut_spots(site: Site, tethers: [Tether]) -> List<Spot> {
+fn taut_spots(site: Site, tethers: [Tether], wanted: Spots) -> List<Spot> {
   if tethers.any(tether => tether.reaches.is_empty()) { return [] }
   var spots = tethers.flat_map(tether => site.spots_at(tether.anchor, tether.reaches))
-  spots.retain(spot => is_within_reach(site, tethers, spot) and not is_detour(site, tethers, spot))
+  spots.retain(spot => is_within_reach(site, tethers, spot))
+  if wanted != :all { spots.retain(spot => not is_detour(site, tethers, spot)) }
   spots
 }
 
@@ -219,7 +221,7 @@ fn Cut.taut_spots(
       Tether { anchor, reaches }
     })
 
-    taut_spots(problem.job.site, tethers)
+    taut_spots(problem.job.site, tethers, effort.spots)
   })
 }
 
@@ -238,7 +240,7 @@ fn each_split<E>(
     pairs = adapter.distinct_output_pairs()
     stock[id] -= 1
     var spots = copy likely
-    if effort.spots == :all {
+    if effort.spots != :likely {
       for spot in cut.taut_spots(problem, inlet, adapter, stock, edit effort) {
         spots.push_unique(spot)
       }

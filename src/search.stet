@@ -111,12 +111,12 @@ fn wander(problem: Problem, take start: Draft, spots: Spots, budget: Budget) -> 
   fill(problem, best, spots)
 }
 
-// Rounds that try all spots are slow and seldom needed, so they get one part in this many.
+// Rounds that try taut spots are slow and seldom needed, so they get one part in this many.
 const finishing_share = 20
 
 pub fn improve(problem: Problem, take start: Draft, budget: Budget) -> Draft {
   rough = wander(problem, start, :likely, budget)
-  finished = wander(problem, rough, :all, Budget {
+  finished = wander(problem, rough, :taut, Budget {
     ..budget,
     steps: budget.steps / finishing_share,
     idle_rounds: budget.idle_rounds / finishing_share,
