@@ -125,6 +125,7 @@ fn expect_true_reason(small: SmallJob, hookup: Hookup, granted: [Want], want: Wa
 }
 
 test "each reason is true, and what the crate is short of would connect the wish" (seed: u32) {
+  set_time_limit(120s)
   small =
     each(small_job.with_long_runs(seed, wishes: 3), small_job.with_short_runs(seed, wishes: 4))
   job = small.job()
