@@ -126,6 +126,58 @@ test "a job has just the equipment that was written, whatever is in its names" (
   expect job.wishes.map(wish => (wish.source.socket, wish.output.socket)) == [(1, 0)]
 }
 
+// Returns every text of at most this many characters.
+fn every_text(alphabet: Str, longest: Int) -> List<Text> {
+  shorter: List<Text> = if longest > 1 { every_text(alphabet, longest - 1) } else { [""] }
+  [Text("")] + alphabet.char_list().flat_map(char => shorter.map(rest => "{char}{rest}"))
+}
+
+// README.md's rule, word for word. Returns none if there's no connector or no signal.
+fn due_connector_and_signal(kind: Str) -> (Text, Text)? {
+  positions = List.filled_by(kind.size, at => at)
+  slashes = positions.filter(at => kind[at] == '/')
+  end = try slashes.first_where(slash => {
+    follows_number = positions[..slash].any(start => {
+      kind.bytes[start..slash].all(byte => byte.is_digit())
+        and (start == 0 or kind[start - 1] == ' ')
+    })
+
+    slash == slashes.last() or not (follows_number and kind[slash + 1].is_digit())
+  })
+
+  (connector, signal) = (kind[..end].trim(), kind[end + 1..].trim())
+  if connector.is_empty() or signal.is_empty() { none } else { (connector, signal) }
+}
+
+test "wherever its slashes are, a kind has one connector in cables, sockets and wishes" {
+  for kind in every_text(each("1a /", "09/ ", "5.é/"), 7) {
+    if kind.contains("  ") { continue }
+    cable = "cable {kind}: sound, 5 m"
+    (connector, signal) = due_connector_and_signal(kind) else {
+      expect parse(cable) fails Mistake { line_number: 1, .. }
+      continue
+    }
+
+    job = parse("""
+      {cable}
+      device Deck: Booth
+      in: {kind}
+      out: {kind}
+      out main: {kind}
+      adapter Box: 1
+      in: {kind}
+      out: {kind}
+      wish Deck [{connector}] -> Deck [{connector}]: sound
+      """)
+
+    (deck, box) = (job.devices[0], job.adapters[0])
+    expect job.kinds == [Kind { connector, signal, carries: :sound, limit: 5 }]
+    expect names_of(deck.inputs + deck.outputs) == [connector, connector, "main"]
+    expect names_of([box.input] + box.outputs) == [connector, connector]
+    expect job.wishes.map(wish => (wish.source.socket, wish.output.socket)) == [(0, 0)]
+  }
+}
+
 test "a line that ends in an unusual way isn't allowed to swallow the next" {
   refusal = "1: the line has an unusual line break in it, so replace that with an ordinary one"
   expect complaint("# The finale\u{2028}wish Player -> Projector #2: sound") == refusal
