@@ -3,7 +3,7 @@
 ## Open questions
 1. Should "the crate is short of" name the least that would do? It names what would add the wish to this drawing, which may be two splitters where one repeater and a different drawing would do. Finding the least would take another search for each missing wish.
 2. Should a reason be worded less surely when the search didn't try everything? With 16 models of adapter, it can say "the longest chain reaches 515 m" where one reaches 525 m. The warning follows it.
-3. Which slash ends the connector, if a kind of cable has two? The first does, which suits `RCA/S/PDIF`. But then an unnamed socket of `1/4 inch jack/line` is called `1`, which looks like a channel. Taking the last slash would spoil the other case, and refusing both would turn away jobs that work.
+3. Should a job be refused if it lists both `Cat 6/10G/PoE` and `Cat 6 / 10G/PoE`? By the rule for fractions their connectors are `Cat 6/10G` and `Cat 6`, so they're accepted as two kinds of cable. But the lists print both as `Cat 6/10G/PoE`.
 
 ## Rules that must always hold
 1. Every cable joins an out socket to an in socket with the same connector and the same signal.
@@ -13,6 +13,7 @@
 5. Each wish either has unbroken cables from its source to its output, which carry the picture or the sound that I asked for, or is listed as not connected.
 6. A wish is never listed as not connected when one more cable, between empty sockets in the finished drawing, would connect it.
 7. In a job of two wishes, both are connected whenever some arrangement of the crate connects both, unless the lists say that the search didn't try everything.
+8. A socket with no name is called after its whole connector, in the lists, on the sheet and in wishes.
 
 ## Other rules
 - Rule 7 extends to larger jobs: no arrangement connects more wishes than the drawing does, unless the lists say that the search didn't try everything.
@@ -23,6 +24,7 @@
 - Each out socket of an adapter has all that came in and that its kind of cable carries. To keep left and right apart, name the source's sockets in the wishes.
 - A wish for picture+sound needs both in one cable. Two separate wishes may take one cable or two.
 - Names match whatever their case, and however many spaces part their words, but `Hall 1` isn't `Hall1`. They can't contain a colon. A comment takes a whole line.
+- A wish's source ends at its first `->`, so a wish is refused if it names an out socket that has `->` in its name.
 - Lines end with LF or CR LF. A job with any other line break between two words is refused.
 - Lines may come in any order, except that sockets follow their device or adapter.
 - A job is refused if it lists something twice, or has a socket with no cable line for its kind. A missing distance only leaves the wishes that need it unconnected.

@@ -41,7 +41,10 @@ Without `-o`, the drawing goes to standard output and the lists to standard erro
     wish Player [main] -> Left screen: picture+sound
     wish Player [main] -> Right screen: picture
 
-- A socket with no name is called after its connector. Either end of a wish may name a socket in brackets. Otherwise any will do.
+- In cable lines and socket lines alike, the connector ends at the first slash that isn't in a fraction.
+  - A slash is in a fraction if a digit comes directly after it, and the digits directly before it (one or more) begin the connector or follow a space. The last slash is never in a fraction.
+  - So `1/4 inch jack/line` has the connector `1/4 inch jack`, and `Jack 1/4 / line` has `Jack 1/4`. `RCA/S/PDIF`, `RJ45/100BASE-T/PoE` and `Cat 6/10G` have `RCA`, `RJ45` and `Cat 6`.
+- A socket with no name is called after its whole connector. Either end of a wish may name a socket in brackets. Otherwise any will do.
 - An extender is two adapters, a sender and a receiver, with a kind of cable between them.
 - Cables follow the shortest way along the listed distances. Things at one place take a patch cable.
 - An adapter stands at a place, or along the way if it has to, as in "9 m from Booth toward Foyer".
@@ -78,7 +81,7 @@ The proofs start from the job as it was read, and stop at the hookup and the lis
 
 ### Only tested
 
-- **Reading the job file,** on examples, on damaged copies of one, on names that are full of punctuation, and as part of the random jobs below.
+- **Reading the job file,** on examples, on damaged copies of one, on names that are full of punctuation, on every short mix of digits, spaces and slashes as a kind of cable, and as part of the random jobs below.
 - **The sheet and the lists.** On random jobs, the SVG is read back by where things are on the page. Its wires, boxes, sockets and notes have to match the hookup, and so does each row of the lists. No box is hidden.
 - **That the search connects what it can.** On small random jobs, it connects the same wishes as a brute force that tries every cable, with every adapter at every spot. Those have up to five wishes. Other jobs, of up to six, are written around a known solution. Nothing guarantees that it finds the fewest adapters or the least cable.
 - **The warning that it didn't try everything,** for running out of steps, and for having too many chains to keep or to try.

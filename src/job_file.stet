@@ -88,11 +88,36 @@ fn read_lines(text: Str) -> List<Line> {
 // Names are matched whatever their case.
 fn is_same_name(one: Str, other: Str) -> Bool { unicode.name_key(one) == unicode.name_key(other) }
 
+// Trims two parts of the line, neither of which may be empty.
+fn Line.trimmed(self, first: Str, second: Str) -> (Text, Text) {
+  if first.is_blank() or second.is_blank() { fail @malformed() }
+  (first.trim(), second.trim())
+}
+
 // Splits a part of the line in two, neither of which is empty.
 fn Line.pair(self, text: Str, separator: Str) -> (Text, Text) {
   (first, some(second)) = text.cut_text(separator) else fail @malformed()
-  if first.is_blank() or second.is_blank() { fail @malformed() }
-  (first.trim(), second.trim())
+  @trimmed(first, second)
+}
+
+// Whether the slash between these is in a fraction, as in `1/4 inch jack/line`. The last never is.
+fn is_fraction(before: Str, after: Str) -> Bool {
+  numerator = before.cut_last(' ').1 else before
+  not numerator.is_empty()
+    and numerator.bytes.all(byte => byte.is_digit())
+    and after.has('/')
+    and after[0].is_digit()
+}
+
+// The connector ends at the first slash that isn't in a fraction.
+fn Line.connector_and_signal(self, kind: Str) -> (Text, Text) {
+  for at, byte in kind.bytes {
+    if byte != '/' { continue }
+    (before, after) = (kind[..at], kind[at + 1..])
+    if not is_fraction(before, after) { return @trimmed(before, after) }
+  }
+
+  fail @malformed()
 }
 
 fn Line.length(self, text: Str) -> Measured {
@@ -119,7 +144,7 @@ fn find_kind(kinds: [Kind], connector: Str, signal: Str) -> Size? {
 fn read_kinds(lines: [Line]) -> List<Kind> {
   var kinds = List<Kind>()
   for line in lines.filter(each => each.keyword == :cable) {
-    (connector, signal) = line.pair(line.subject, "/")
+    (connector, signal) = line.connector_and_signal(line.subject)
     (content, limit) = line.pair(line.value, ",")
     if find_kind(kinds, connector, signal) is not none {
       fail line.mistake("the cable `{line.subject}` is listed twice")
@@ -167,7 +192,7 @@ fn read_runs(lines: [Line], edit places: List<Text>) -> List<Run> {
 fn read_sockets(owner: Line, direction: Keyword, kinds: [Kind]) -> List<Socket> {
   var sockets = List<Socket>()
   for line in owner.sockets.filter(each => each.keyword == direction) {
-    (connector, signal) = line.pair(line.value, "/")
+    (connector, signal) = line.connector_and_signal(line.value)
     kind = find_kind(kinds, connector, signal)
       else fail line.mistake("no cable line gives a length limit for `{line.value}`")
     names = if line.subject.is_empty() { [connector[..]] } else { line.subject.split(',').list() }
