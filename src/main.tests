@@ -1,8 +1,9 @@
 // These tests run the real main on a simulated machine.
 import server/scenarios { CommandResult, run_command }
 import ./samples { file_of, hall_at, hdmi, player, repeaters, splitters, vga, wanted }
-import ./sheet_reader { read_sheet }
+import ./sheet_reader { Sheet, read_sheet }
 import ./small_job
+import ./wording
 
 fn one_screen() -> Text {
   file_of([
@@ -158,6 +159,10 @@ fn two_projectors(cables: Str, distance: Str, lead_in: Str) -> List<Text> {
 }
 
 fn run_job(parts: [Text]) -> CommandResult { run_command("- -o a.svg", input: parts.join("\n")) }
+
+fn saved_sheet() -> Sheet {
+  read_sheet(scenarios.read_file("a.svg") else panic("the drawing wasn't saved"))
+}
 
 fn expect_lists(parts: [Text], exit_code: u8, lists: Str) {
   with_tool(() => {
@@ -413,8 +418,7 @@ test "two sizes of jack are told apart in the lists, on the sheet and in wishes"
         """,
     }
 
-    sheet = read_sheet(scenarios.read_file("a.svg") else panic("the drawing wasn't saved"))
-    expect sheet.lines.map(line => [line.from, line.to])
+    expect saved_sheet().lines.map(line => [line.from, line.to])
       == [["Player [main]", "Speaker [1/4 inch jack]"]]
     expect run_job(two_sizes_of_jack("1"))
       == refusal("line 10: `Speaker` has no input socket called `1`")
@@ -482,5 +486,85 @@ test "two unnamed sockets of one size of jack are refused" with scenarios {
   with_tool(() => {
     expect run_job(parts)
       == refusal("line 7: `Speaker` has two sockets called `1/4 inch jack`, so name them apart")
+  })
+}
+
+// A player and a screen that are this far apart, with 4 each of some models of repeater.
+fn beyond_repeaters(metres: Int, models: Str) -> List<Text> {
+  ["cable {hdmi}: picture+sound, 10 m", hall_at(metres), player(), wanted("Screen", "Hall")]
+    + models.char_list().map(model => hdmi_adapter("Repeater {model}", 4, "out: {hdmi}"))
+}
+
+test "a reach is stated as a fact if the search tried everything" with scenarios {
+  expect_lists(beyond_repeaters(400, "AB"), 1, """
+    Signal hookup: 0 of 1 wish connected, with 0 cables and 0 adapters
+
+    Left in the crate
+      4 × Repeater A
+      4 × Repeater B
+
+    Not connected
+      Player -> Screen (picture): it's 400 m away, and the longest chain reaches 90 m
+
+    """)
+}
+
+test "under the warning, it's the reach of the longest chain that was found" with scenarios {
+  expect_lists(beyond_repeaters(400, "ABCDEFGHI"), 1, """
+    Signal hookup: 0 of 1 wish connected, with 0 cables and 0 adapters
+
+    Left in the crate
+      4 × Repeater A
+      4 × Repeater B
+      4 × Repeater C
+      4 × Repeater D
+      4 × Repeater E
+      4 × Repeater F
+      4 × Repeater G
+      4 × Repeater H
+      4 × Repeater I
+
+    Not connected
+      Player -> Screen (picture): it's 400 m away, and the longest chain that was found reaches 370 m
+      The search didn't try every arrangement, so a higher --effort may connect more.
+
+    """)
+}
+
+test "a chain that the search missed isn't denied, in the lists or on the sheet" with scenarios {
+  (sdi, hdbaset) = ("BNC/SDI", "RJ45/HDBaseT")
+  var parts: List<Text> = [
+    "cable {hdmi}: picture, 10 m\ncable {hdbaset}: picture, 70 m\ncable {sdi}: picture, 100 m",
+    hall_at(1000),
+    player(),
+    wanted("Screen", "Hall"),
+  ]
+
+  // Some of these reach 1,000 m.
+  crate = [
+    (4, sdi, hdbaset),
+    (2, hdbaset, hdbaset),
+    (4, hdbaset, hdbaset),
+    (2, hdmi, sdi),
+    (4, hdmi, hdbaset),
+    (3, sdi, hdmi),
+    (4, sdi, hdbaset),
+    (2, hdbaset, sdi),
+  ]
+
+  for model, (count, input, output) in crate {
+    parts.push("adapter Model {model}: {count}\nin: {input}\nout: {output}")
+  }
+
+  notes: List<Text> = [
+    "Player -> Screen (picture): it's 1000 m away, and the longest chain that was found reaches 850 m",
+    wording.warning,
+  ]
+
+  with_tool(() => {
+    ran = run_job(parts)
+    expect ran.exit_code == 1
+    expect ran.stdout.cut_text("\nNot connected\n").1 == "  {notes[0]}\n  {notes[1]}\n"
+    expect saved_sheet().note("Not connected") == notes
   })
 }
