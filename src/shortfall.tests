@@ -1,8 +1,10 @@
 import ./brute_force
 import ./plan { Plan }
+import ./report
 import ./samples { extenders, hall_at, job_of, player, repeaters, splitters, vga, wanted }
 import ./search { Budget }
 import ./small_job { Lead, Signals, SmallJob, Want, lead_name }
+import ./wording
 
 fn reasons(parts: [Text]) -> List<Text> {
   plan = Plan(job_of(parts), Budget { steps: 1_000_000, idle_rounds: 10 })
@@ -55,7 +57,7 @@ test "a shortage names only what has run out" {
 fn names_of(leads: [Size]) -> Text { Set.of(leads).map(lead => lead_name(lead)).join(" or ") }
 
 // Returns the reason that's due if the wish couldn't be connected even with the crate to itself.
-fn reason_alone(small: SmallJob, want: Want) -> Text? {
+fn reason_alone(small: SmallJob, want: Want, is_settled: Bool) -> Text? {
   signals = want.signals.words()
   (firsts, lasts) = (small.first_leads(want), small.last_leads(want))
   (from, to) = (small.gear[want.from.gear].place, small.gear[want.to.gear].place)
@@ -71,7 +73,8 @@ fn reason_alone(small: SmallJob, want: Want) -> Text? {
   reach = small.longest_row(want)
     else return "nothing in the crate takes {signals} from {names_of(firsts)} to {names_of(lasts)}"
   if reach >= gap { return none }
-  "it's {small.metres(gap)} away, and the longest chain reaches {small.metres(reach)}"
+  hedge = if is_settled { "" } else { " that was found" }
+  "it's {small.metres(gap)} away, and the longest chain{hedge} reaches {small.metres(reach)}"
 }
 
 // Returns the job with a fresh crate, and only the sockets that the hookup left empty.
@@ -105,14 +108,14 @@ fn topped_up(small: SmallJob, lacking: Str) -> SmallJob {
   more
 }
 
-// `granted` is the wishes that the hookup connects.
-fn expect_true_reason(small: SmallJob, hookup: Hookup, granted: [Want], want: Want, reason: Str) {
-  if reason_alone(small, want) is some(due) {
+// `granted` is the wishes that the plan connects.
+fn expect_true_reason(small: SmallJob, plan: Plan, granted: [Want], want: Want, reason: Str) {
+  if reason_alone(small, want, plan.is_settled) is some(due) {
     expect reason == due
     return
   }
 
-  rest = with_empty_sockets(small, hookup)
+  rest = with_empty_sockets(small, plan.hookup)
   if rest.last_leads(want).is_empty() {
     expect reason == "every suitable in socket of D{want.to.gear} is taken"
   } else if reason.strip_prefix("the crate is short of ") is some(lacking) {
@@ -120,7 +123,7 @@ fn expect_true_reason(small: SmallJob, hookup: Hookup, granted: [Want], want: Wa
     expect not brute_force.fewest_missing(more).has(true)
   } else {
     expect reason.starts_with("other wishes take the sockets that it needs")
-    expect reason_alone(rest, want) is not none
+    expect reason_alone(rest, want, plan.is_settled) is not none
   }
 }
 
@@ -133,8 +136,43 @@ test "each reason is true, and what the crate is short of would connect the wish
   want_of = Map.of_pairs(List.filled_by(job.wishes.size, at => (job.wishes[at], small.wants[at])))
   granted = job.wishes.filter(wish => plan.hookup.grants(wish)).map(wish => want_of[wish])
   for shortfall in plan.shortfalls {
-    expect_true_reason(small, plan.hookup, granted, want_of[shortfall.wish], shortfall.reason)
+    expect_true_reason(small, plan, granted, want_of[shortfall.wish], shortfall.reason)
   }
+}
+
+fn expect_honest_reaches(small: SmallJob, budget: Budget) {
+  job = small.job()
+  plan = Plan(job, budget)
+  is_warned_of = report.text(plan).contains(wording.warning)
+  for shortfall in plan.shortfalls {
+    want = small.wants[job.wishes.find(shortfall.wish) else panic("it's one of the job's wishes")]
+    if not shortfall.reason.contains("longest chain") { continue }
+    (some(gap), some(reach)) = (small.gap(want), small.longest_row(want))
+      else panic("a reach is only given if there's a way and a chain")
+    opening = "it's {small.metres(gap)} away, and the longest chain"
+    if shortfall.reason.contains("the longest chain reaches") {
+      expect shortfall.reason == "{opening} reaches {small.metres(reach)}"
+      expect not is_warned_of
+    } else {
+      found = List.filled_by(min(reach + 1, gap), steps => small.metres(steps))
+      expect found.any(length => shortfall.reason == "{opening} that was found reaches {length}")
+      expect is_warned_of
+    }
+  }
+}
+
+test "a reach is the farthest that any chain gets, or is hedged under the warning" (seed: u32) {
+  (steps, catalog_room) = each((100_000, 0), (100_000, 1000), (0, 1000))
+  expect_honest_reaches(small_job.with_many_chains(seed), Budget {
+    steps,
+    idle_rounds: 0,
+    catalog_room,
+  })
+}
+
+test "so it is where a cramped catalog leaves out the longest chain" {
+  budget = Budget { steps: 100_000, idle_rounds: 0, catalog_room: 0 }
+  expect_honest_reaches(small_job.with_many_chains(each(24, 106, 216)), budget)
 }
 
 // Writes a row of adapters, one of each, from each kind of cable to the next.

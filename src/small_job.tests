@@ -115,20 +115,34 @@ pub fn SmallJob.gap(self, want: Want) -> Int? {
 // Tries every row of adapters that would carry the wish, and returns how far the longest reaches.
 pub fn SmallJob.longest_row(self, want: Want) -> Int? {
   left = @crate.map(part => Int(part.count))
-  @first_leads(want).filter_map(lead => @longest_row_from(want, lead, left)).max()
+  var known = Reaches()
+  @first_leads(want).filter_map(lead => @longest_row_from(want, lead, left, edit known)).max()
 }
 
-fn SmallJob.longest_row_from(self, want: Want, lead: Size, left: [Int]) -> Int? {
+// How far a row reaches from a lead, with so many of each part left.
+type Reaches = Map<(Size, List<Int>), Int?>
+
+fn SmallJob.longest_row_from(
+  self,
+  want: Want,
+  lead: Size,
+  left: List<Int>,
+  edit known: Reaches,
+) -> Int? {
   if not @leads[lead].carries.covers(want.signals) { return none }
+  if known.has((lead, left)) { return known[(lead, left)] }
   var beyond: List<Int> = if @last_leads(want).has(lead) { [0] } else { [] }
   for index, part in @crate {
     if part.input != lead or left[index] == 0 { continue }
     var rest = copy left
     rest[index] -= 1
-    beyond += Set.of(part.outputs).filter_map(next => @longest_row_from(want, next, rest))
+    beyond += Set.of(part.outputs)
+      .filter_map(next => @longest_row_from(want, next, rest, edit known))
   }
 
-  @leads[lead].limit + try beyond.max()
+  reach = beyond.max().map(farthest => @leads[lead].limit + farthest)
+  known[(lead, left)] = reach
+  reach
 }
 
 fn SmallJob.is_in_reach(self, want: Want) -> Bool {
@@ -153,6 +167,23 @@ pub fn crowded(seed: u32) -> SmallJob {
   var job = draw_job(edit rng, draw_tape(edit rng, 8), 4, rng.between(2, 8))
   for _ in 0..rng.between(2, 8) { job.crate.push(draw_part(edit rng)) }
   for edit run in job.tape.stretches { run.steps *= 2 }
+  job
+}
+
+// One long run, and a crate with so many chains that a cramped catalog may leave out the longest.
+pub fn with_many_chains(seed: u32) -> SmallJob {
+  var rng = random.new(seed)
+  run = Stretch { first: 0, second: 1, steps: rng.between(10, 60) }
+  var job = draw_job(edit rng, Tape(2, [run]), 5, 2)
+  for edit lead in job.leads {
+    if rng.chance(0.8) { lead.carries = both }
+  }
+
+  for index, edit gear in job.gear { gear.place = index % 2 }
+  job.crate = List.filled_by(9, _ => {
+    Part { count: rng.between(1, 2), input: rng.below(3), outputs: [rng.below(3)] }
+  })
+
   job
 }
 
