@@ -2,8 +2,7 @@
 
 ## Open questions
 1. Should "the crate is short of" name the least that would do? It names what would add the wish to this drawing, which may be two splitters where one repeater and a different drawing would do. Finding the least would take another search for each missing wish.
-2. Should a reason be worded less surely when the search didn't try everything? With 16 models of adapter, it can say "the longest chain reaches 515 m" where one reaches 525 m. The warning follows it.
-3. Should a job be refused if it lists both `Cat 6/10G/PoE` and `Cat 6 / 10G/PoE`? By the rule for fractions their connectors are `Cat 6/10G` and `Cat 6`, so they're accepted as two kinds of cable. But the lists print both as `Cat 6/10G/PoE`.
+2. Should a job be refused if it lists both `Cat 6/10G/PoE` and `Cat 6 / 10G/PoE`? By the rule for fractions their connectors are `Cat 6/10G` and `Cat 6`, so they're accepted as two kinds of cable. But the lists print both as `Cat 6/10G/PoE`.
 
 ## Rules that must always hold
 1. Every cable joins an out socket to an in socket with the same connector and the same signal.
@@ -14,6 +13,7 @@
 6. A wish is never listed as not connected when one more cable, between empty sockets in the finished drawing, would connect it.
 7. In a job of two wishes, both are connected whenever some arrangement of the crate connects both, unless the lists say that the search didn't try everything.
 8. A socket with no name is called after its whole connector, in the lists, on the sheet and in wishes.
+9. Where a reason says "the longest chain reaches", no chain from the crate carries that wish any farther.
 
 ## Other rules
 - Rule 7 extends to larger jobs: no arrangement connects more wishes than the drawing does, unless the lists say that the search didn't try everything.

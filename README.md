@@ -57,6 +57,8 @@ A splitter, or any adapter with several out sockets, may stand anywhere along th
 
 If wishes are left over, it tries every arrangement of the crate over those spots. From about seven wishes, or with many models of adapter, it often can't try them all, and says so. Then `--effort 10` searches up to ten times as long, and may connect more. That matters from about 40 wishes, if the crate has nothing to spare.
 
+Under that warning, the reason for an output that's too far says "the longest chain that was found reaches", since a longer one may have been missed. Without it, the reason says "the longest chain reaches", and no chain from the crate carries that wish any farther.
+
 A job of up to 100 wishes usually takes a second or two, and up to 15 seconds if some are left over. One source with hundreds of outputs in many places is slower. Over 30 places, 300 outputs take half a minute, and 1,000 take several minutes.
 
 ## What's proved, and what isn't
@@ -85,5 +87,6 @@ The proofs start from the job as it was read, and stop at the hookup and the lis
 - **The sheet and the lists.** On random jobs, the SVG is read back by where things are on the page. Its wires, boxes, sockets and notes have to match the hookup, and so does each row of the lists. No box is hidden.
 - **That the search connects what it can.** On small random jobs, it connects the same wishes as a brute force that tries every cable, with every adapter at every spot. Those have up to five wishes. Other jobs, of up to six, are written around a known solution. Nothing guarantees that it finds the fewest adapters or the least cable.
 - **The warning that it didn't try everything,** for running out of steps, and for having too many chains to keep or to try.
-- **The reasons.** On small random jobs, each is compared with a model's. With what the crate is "short of" added, the brute force has to connect that wish and all the connected ones. Less may do, if the other wishes are hooked up differently. "No splitter in the crate gets around that" is only as sure as the search. So is "the longest chain reaches", which can be too low if the lists say that the search didn't try everything.
+- **The reasons.** On small random jobs, each is compared with a model's. With what the crate is "short of" added, the brute force has to connect that wish and all the connected ones. Less may do, if the other wishes are hooked up differently. "No splitter in the crate gets around that" is only as sure as the search.
+- **That no chain goes farther than "the longest chain reaches".** On random crates of up to nine models, that length is compared with the longest of all their rows of adapters.
 - **That a valid job gets a drawing.** It isn't proved that the search's proposals always pass the checks, or that the search, measuring, the reasons and the drawing never crash. They're run on crowded random jobs, and on one of 1,000 screens.

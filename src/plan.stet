@@ -58,12 +58,13 @@ pub fn Plan.new(job: Job, budget: Budget) -> Plan {
 
   // The cables themselves say which wishes are granted. The draft only helps to explain the rest.
   missing = job.wishes.filter(wish => not hookup.grants(wish))
+  is_settled = found.is_final or missing.is_empty()
   Plan {
     hookup,
     shortfalls: missing.map(wish => Shortfall {
       wish,
-      reason: shortfall.explain(problem, found.shortages, hookup, wish),
+      reason: shortfall.explain(problem, found.shortages, hookup, wish, is_settled),
     }),
-    is_settled: found.is_final or missing.is_empty(),
+    is_settled,
   }
 }

@@ -18,37 +18,46 @@ fn usable_sockets(job: Job, wish: Wish, end: End, sockets: [Socket]) -> List<(Si
   usable
 }
 
-// Returns a reason that doesn't depend on any other wish.
-fn obstacle(problem: Problem, wish: Wish) -> Text? {
+// A reason that doesn't depend on any other wish. `reach` is that of the catalog's longest chain.
+type Obstacle = too_far(distance: Metres, reach: Metres) | no_way(Text)
+
+// Only a settled search is sure to have had every chain in its catalog.
+fn Obstacle.reason(self, is_settled: Bool) -> Text {
+  match self {
+    :too_far(distance, reach) => {
+      chain = if is_settled { "the longest chain" } else { "the longest chain that was found" }
+      "it's {length_text(distance)} away, and {chain} reaches {length_text(reach)}"
+    }
+    :no_way(reason) => reason
+  }
+}
+
+fn obstacle(problem: Problem, wish: Wish) -> Obstacle? {
   job = problem.job
   (source, output) = (job.devices[wish.source.device], job.devices[wish.output.device])
   content = wish.content.label
   starts = usable_sockets(job, wish, wish.source, source.outputs)
   ends = usable_sockets(job, wish, wish.output, output.inputs)
   if starts.is_empty() {
-    return "{source.name} has no suitable out socket for {content}"
+    return :no_way("{source.name} has no suitable out socket for {content}")
   }
 
   if ends.is_empty() {
-    return "{output.name} has no suitable in socket for {content}"
+    return :no_way("{output.name} has no suitable in socket for {content}")
   }
 
   distance = job.site.distance(:at(source.place), :at(output.place)) else {
     (from, to) = (job.site.places[source.place], job.site.places[output.place])
-    return "no listed distances lead from {from} to {to}"
+    return :no_way("no listed distances lead from {from} to {to}")
   }
 
   (start_kinds, end_kinds) = (starts.map(each => each.1), ends.map(each => each.1))
   reach = longest_reach(problem, wish, start_kinds, end_kinds) else {
     (from, to) = (any_of(job, start_kinds), any_of(job, end_kinds))
-    return "nothing in the crate takes {content} from {from} to {to}"
+    return :no_way("nothing in the crate takes {content} from {from} to {to}")
   }
 
-  if reach < distance {
-    return "it's {length_text(distance)} away, and the longest chain reaches {length_text(reach)}"
-  }
-
-  none
+  if reach < distance { :too_far(distance, reach) } else { none }
 }
 
 fn full_output(hookup: Hookup, wish: Wish) -> Text? {
@@ -105,8 +114,14 @@ pub fn take_stock(problem: Problem, draft: Draft) -> Stocktake {
   :short(shortages)
 }
 
-pub fn explain(problem: Problem, shortages: Shortages, hookup: Hookup, wish: Wish) -> Text {
-  obstacle(problem, wish)
+pub fn explain(
+  problem: Problem,
+  shortages: Shortages,
+  hookup: Hookup,
+  wish: Wish,
+  is_settled: Bool,
+) -> Text {
+  obstacle(problem, wish)?.reason(is_settled)
     else full_output(hookup, wish)
     else shortages.get(wish)
     else "other wishes take the sockets that it needs, and no splitter in the crate gets around that"
