@@ -1,8 +1,7 @@
 # Notes
 
 ## Open questions
-1. Should "the crate is short of" name the least that would do? It names what would add the wish to this drawing, which may be two splitters where one repeater and a different drawing would do. Finding the least would take another search for each missing wish.
-2. Should a job be refused if it lists both `Cat 6/10G/PoE` and `Cat 6 / 10G/PoE`? By the rule for fractions their connectors are `Cat 6/10G` and `Cat 6`, so they're accepted as two kinds of cable. But the lists print both as `Cat 6/10G/PoE`.
+1. Should a job be refused if it lists both `Cat 6/10G/PoE` and `Cat 6 / 10G/PoE`? By the rule for fractions their connectors are `Cat 6/10G` and `Cat 6`, so they're accepted as two kinds of cable. But the lists print both as `Cat 6/10G/PoE`.
 
 ## Rules that must always hold
 1. Every cable joins an out socket to an in socket with the same connector and the same signal.
@@ -30,6 +29,7 @@
 - A job is refused if it lists something twice, or has a socket with no cable line for its kind. A missing distance only leaves the wishes that need it unconnected.
 - No two boxes in the drawing have one name. So a job is refused if a device and an adapter share a name, or if one is called `Splitter #2` and the crate holds two or more of `Splitter`.
 - Lengths are in metres, to the centimetre, up to 1,000 km. No slack is added, and a patch cable counts as 0 m.
-- What the crate is "short of" would add that one wish to this drawing. It isn't a total for all the missing wishes. It's worked out before any last cable that rule 6 adds, so in that rare case it may count on the same socket.
+- What the crate is "short of" would add that one wish to this drawing. It needn't be the least that would do, and it isn't a total for all the missing wishes. It's worked out before any last cable that rule 6 adds, so in that rare case it may count on the same socket.
+- One source with hundreds of outputs isn't a pavilion's job, so it needn't be fast.
 - A device that no wish names isn't drawn. One that's both a source and an output is drawn on both sides.
 - The drawing replaces any file that `-o` names, except one that holds the job itself or an exact copy of it.
