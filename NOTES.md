@@ -1,23 +1,25 @@
 # Notes
 
 ## Open questions
-1. Should a job be refused if it lists both `Cat 6/10G/PoE` and `Cat 6 / 10G/PoE`? By the rule for fractions their connectors are `Cat 6/10G` and `Cat 6`, so they're accepted as two kinds of cable. But the lists print both as `Cat 6/10G/PoE`.
+1. With stock, does "saves cable" mean the ways or the whole lengths? The preferences were to stay, so the search still goes by the ways, and whole lengths only break a tie.
 
 ## Rules that must always hold
 1. Every cable joins an out socket to an in socket with the same connector and the same signal.
-2. No cable is longer than the limit that I gave for its type, and each is long enough to reach.
+2. Each cable is long enough to reach. No cable, alone or joined to others by passive adapters, is over the least limit among their kinds, by whole lengths.
 3. No socket takes two plugs.
-4. The drawing never uses more of an adapter than the crate holds.
+4. The drawing never uses more of an adapter, or more cables of a kind and length, than the crate holds.
 5. Each wish either has unbroken cables from its source to its output, which carry the picture or the sound that I asked for, or is listed as not connected.
-6. A wish is never listed as not connected when one more cable, between empty sockets in the finished drawing, would connect it.
+6. A wish is never listed as not connected when one more cable, between empty sockets in the finished drawing, would connect it. That means a cable that we have, within the limits of rule 2.
 7. In a job of two wishes, both are connected whenever some arrangement of the crate connects both, unless the lists say that the search didn't try everything.
 8. A socket with no name is called after its whole connector, in the lists, on the sheet and in wishes.
 9. Where a reason says "the longest chain reaches", no chain from the crate carries that wish any farther.
+10. No cable is taken where a shorter one that's left in the crate would do.
+11. A job with no stock line and no passive adapter gets the same answer as before there were any, as quickly, unless two of its kinds of cable print alike.
 
 ## Other rules
-- Rule 7 extends to larger jobs: no arrangement connects more wishes than the drawing does, unless the lists say that the search didn't try everything.
-- A length limit starts again after every adapter, even a passive one such as an HDMI to DVI plug.
-- Cables don't run out.
+- Rule 7 extends to larger jobs: no arrangement of the crate's adapters and cables connects more wishes than the drawing does, unless the lists say that the search didn't try everything.
+- An adapter is passive only if its line says so. After any other, the length limit starts again.
+- A stock line may list a length that's over the limit. Such a cable is never taken, and the crate is never short of it.
 - There are no mixers or switchers. An adapter has one in socket, and two sources never share a cable.
 - A device never passes a signal on. Its out sockets play only its own content, so an amplifier is listed as an adapter.
 - Each out socket of an adapter has all that came in and that its kind of cable carries. To keep left and right apart, name the source's sockets in the wishes.
@@ -26,10 +28,11 @@
 - A wish's source ends at its first `->`, so a wish is refused if it names an out socket that has `->` in its name.
 - Lines end with LF or CR LF. A job with any other line break between two words is refused.
 - Lines may come in any order, except that sockets follow their device or adapter.
-- A job is refused if it lists something twice, or has a socket with no cable line for its kind. A missing distance only leaves the wishes that need it unconnected.
+- A job is refused if it lists something twice, has two kinds of cable that print alike, whatever their case, or has a socket with no cable line for its kind. A missing distance only leaves the wishes that need it unconnected.
 - No two boxes in the drawing have one name. So a job is refused if a device and an adapter share a name, or if one is called `Splitter #2` and the crate holds two or more of `Splitter`.
-- Lengths are in metres, to the centimetre, up to 1,000 km. No slack is added, and a patch cable counts as 0 m.
+- Lengths are in metres, to the centimetre, up to 1,000 km. No slack is added, and a patch cable that's made to length counts as 0 m.
 - What the crate is "short of" would add that one wish to this drawing. It needn't be the least that would do, and it isn't a total for all the missing wishes. It's worked out before any last cable that rule 6 adds, so in that rare case it may count on the same socket.
+- If more cables alone would add a wish, the reason names only cables, even if other wishes would have to be hooked up differently.
 - One source with hundreds of outputs isn't a pavilion's job, so it needn't be fast.
 - A device that no wish names isn't drawn. One that's both a source and an output is drawn on both sides.
 - The drawing replaces any file that `-o` names, except one that holds the job itself or an exact copy of it.
