@@ -150,12 +150,14 @@ fn read_kinds(lines: [Line]) -> List<Kind> {
       fail line.mistake("the cable `{line.subject}` is listed twice")
     }
 
-    kinds.push(Kind {
-      connector,
-      signal,
-      carries: line.content(content),
-      limit: line.length(limit),
-    })
+    kind = Kind { connector, signal, carries: line.content(content), limit: line.length(limit) }
+    if kinds.any(other => is_same_name(other.label(), kind.label())) {
+      fail line.mistake(
+        "two kinds of cable would both print as `{kind.label()}`, so name them apart"
+      )
+    }
+
+    kinds.push(kind)
   }
 
   kinds

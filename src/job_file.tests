@@ -208,3 +208,11 @@ test "two boxes can't go by one name in the drawing" {
   expect complaint("adapter Projector: 1\n{sockets}") == "accepted"
   expect complaint("adapter Repeater #4: 1\n{sockets}") == "accepted"
 }
+
+test "two kinds of cable can't print alike" {
+  first = "cable Cat 6/10G/PoE: picture, 50 m"
+  expect complaint("{first}\ncable Cat 6 / 10G/PoE: picture, 50 m")
+    == "2: two kinds of cable would both print as `Cat 6/10G/PoE`, so name them apart"
+  expect complaint("cable CAT 6 /10g/poe: sound, 5 m\n{first}").starts_with("2: two kinds of cable")
+  expect complaint("{first}\ncable Cat 6 / 10G / PoE: picture, 50 m") == "accepted"
+}
