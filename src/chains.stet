@@ -1,6 +1,6 @@
 // Works out the useful ways to put the crate's adapters in a row, from each kind of cable to each
 // other. A chain isn't tied to any place: it covers any distance up to the sum of its cables'
-// limits.
+// limits, where cables that passive adapters join count as one.
 import ./job { AdapterId, Content, Job, KindId }
 import ./site { Metres }
 
@@ -22,6 +22,8 @@ pub data Chain {
   end: KindId,
   carries: Content,
   reach: Metres,
+  // The limit of its last cable, together with any that are joined to that one.
+  last_limit: Metres,
   uses: List<Use> = [],
   // This chain without its last link, and that link. A bare cable has none.
   last: (ChainId, Link)? = none,
@@ -53,6 +55,11 @@ fn Chain.uses_no_more_than(self, other: Chain) -> Bool {
   })
 }
 
+// Whether this would still reach as far as the other, if passive adapters were added to both.
+fn Chain.goes_on_as_well_as(self, other: Chain, span: Metres) -> Bool {
+  @last_limit == other.last_limit and (@reach >= other.reach or @reach - @last_limit >= span)
+}
+
 pub type Catalog {
   pub readonly chains: List<Chain> = [],
   // This is false if the crate allows so many chains that some were left out.
@@ -80,10 +87,10 @@ pub fn Catalog.new(job: Job, room: Int) -> Catalog {
   span = job.site.span()
   for start: KindId, kind in job.kinds {
     var candidates: List<Chain> = [
-      Chain { start, end: start, carries: kind.carries, reach: kind.limit },
+      Chain { start, end: start, carries: kind.carries, reach: kind.limit, last_limit: kind.limit },
     ]
     while not candidates.is_empty() {
-      added = catalog.add_useful(candidates, span, room)
+      added = catalog.add_useful(job, candidates, span, room)
       candidates = added.flat_map(chain => catalog.extensions(job, chain))
     }
   }
@@ -104,11 +111,19 @@ fn Catalog.extensions(self, job: Job, chain: ChainId) -> List<Chain> {
       end = adapter.outputs[socket].kind
       carries = chain.carries.overlap(end.carries) else continue
       last = (chain, Link { adapter: id, socket })
+      prolonged: Metres = if adapter.is_passive { chain.last_limit } else { 0 }
+      last_limit: Metres = if adapter.is_passive {
+        min(chain.last_limit, end.limit)
+      } else {
+        end.limit
+      }
+
       longer.push(Chain {
         start: chain.start,
         end,
         carries,
-        reach: chain.reach + end.limit,
+        reach: chain.reach - prolonged + last_limit,
+        last_limit,
         uses,
         last,
       })
@@ -125,6 +140,7 @@ const kept_of_each_size = 8
 // site. One that reaches farther than any before it is always added.
 fn Catalog.add_useful(
   edit self,
+  job: Job,
   take candidates: List<Chain>,
   span: Metres,
   room: Int,
@@ -136,7 +152,11 @@ fn Catalog.add_useful(
       .filter(rival => rival.carries.includes(candidate.carries))
     thriftier = rivals.filter(rival => @chains[rival].uses_no_more_than(candidate))
     chain = Chain { ..candidate, wasteful_up_to: thriftier.map(rival => rival.reach).max() }
-    if chain.is_wasteful_at(min(chain.reach, span)) { continue }
+    if chain.is_wasteful_at(min(chain.reach, span))
+        and (not job.can_prolong(chain.end)
+          or thriftier.any(rival => @chains[rival].goes_on_as_well_as(chain, span))) {
+      continue
+    }
 
     if rivals.size >= room
         and added.count(other => other.end == chain.end) >= kept_of_each_size

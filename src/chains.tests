@@ -1,4 +1,6 @@
-import ./samples { converters, extenders, extractors, hall_at, job_of, repeaters, splitters }
+import ./samples {
+  converters, couplers, extenders, extractors, hall_at, job_of, repeaters, splitters,
+}
 
 const hdmi = KindId(0)
 const vga = KindId(2)
@@ -39,4 +41,16 @@ test "a catalog that leaves chains out says so, and keeps the longest" {
   catalog = Catalog(job, 100)
   expect not catalog.is_complete
   expect catalog.chains.map(chain => chain.reach).max() == 370
+}
+
+test "a coupler takes cables that are made to length no farther" {
+  job = job_of([hall_at(200), couplers(50), repeaters(1)])
+  expect choices(job, hdmi, 20) == ["Repeater"] and choices(job, hdmi, 20.01) == []
+}
+
+test "a chain that's a waste by itself is kept if a passive adapter needs it" {
+  plug = "adapter Plug: 1, passive\nin: HDMI/digital\nout: DVI/digital"
+  job = job_of([hall_at(8), "cable DVI/digital: picture, 5 m", plug, repeaters(1)])
+  expect choices(job, KindId(4), 5) == ["Plug"]
+  expect choices(job, KindId(4), 8) == ["Repeater, Plug"]
 }

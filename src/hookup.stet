@@ -1,19 +1,30 @@
 // Adapters out of the crate, and the cables between them. A Hookup that breaks one of the spec's
 // rules can't exist, and the drawing and the lists take their cables from nothing else.
 import ./job { AdapterId, DeviceId, Job, KindId, Socket, Wish }
-import ./site { Metres, Spot, length_text }
+import ./site { Measured, Metres, Spot, length_text }
 
 pub type Model = device(DeviceId) | adapter(AdapterId)
 
 // A device, or one adapter out of the crate.
-pub data Node { model: Model, name: Text, spot: Spot, inputs: List<Socket>, outputs: List<Socket> }
+pub data Node {
+  model: Model,
+  name: Text,
+  spot: Spot,
+  is_passive: Bool,
+  inputs: List<Socket>,
+  outputs: List<Socket>,
+}
 
 pub type NodeId = index of Hookup.nodes
 
 // One of a node's out sockets at the start of a cable, or one of its in sockets at the end.
 pub data Jack { node: NodeId, socket: Size }
 
-pub data Cable { from: Jack, to: Jack, kind: KindId, length: Metres }
+// A cable and those that passive adapters join it to on its way from the source: their lengths
+// added up, and the least of their limits.
+pub data Joined { length: Metres, limit: Metres }
+
+pub data Cable { from: Jack, to: Jack, kind: KindId, length: Metres, joined: Joined }
 
 // Things that stand together take a patch cable.
 pub fn Cable.length_label(self) -> Text {
@@ -33,9 +44,17 @@ pub type Hookup {
   claim every cable in @cables {
     @job.site.distance(@nodes[cable.from.node].spot, @nodes[cable.to.node].spot) == cable.length
   }
-  // No cable is longer than its limit.
+  // No cable is over its limit, alone or with those that passive adapters join it to.
   claim every cable in @cables {
-    Int(cable.kind) < @job.kinds.size and cable.length <= @job.kinds[cable.kind].limit
+    Int(cable.kind) < @job.kinds.size
+      and 0 <= cable.length <= cable.joined.length <= cable.joined.limit
+      and cable.joined.limit <= @job.kinds[cable.kind].limit
+  }
+  claim every feed in @cables, cable in @cables {
+    if leads_on(@nodes, feed, cable.from) {
+      cable.joined.length.units == feed.joined.length.units + cable.length.units
+        and cable.joined.limit == min(feed.joined.limit, @job.kinds[cable.kind].limit)
+    }
   }
   // No socket takes two plugs.
   claim every later in 0..@cables.size {
@@ -61,15 +80,22 @@ spec fn has_sockets_for(nodes: [Node], cable: Cable) -> Bool {
     and input.kind == cable.kind
 }
 
+// Whether the cable goes into a passive adapter, and this is that adapter's out socket.
+spec fn leads_on(nodes: [Node], feed: Cable, from: Jack) -> Bool {
+  feed.to.node == from.node and nodes.get(Int(from.node)) is some(node) and node.is_passive
+}
+
 spec fn is_as_listed(job: Job, index: Int, node: Node) -> Bool {
   match node.model {
     :device(id) => Int(id) == index
       and job.devices.get(index) is some(device)
       and node.spot == :at(device.place)
+      and not node.is_passive
       and node.inputs == device.inputs
       and node.outputs == device.outputs
     :adapter(id) => index >= job.devices.size
       and job.adapters.get(Int(id)) is some(adapter)
+      and node.is_passive == adapter.is_passive
       and node.inputs == [adapter.input]
       and node.outputs == adapter.outputs
   }
@@ -84,6 +110,7 @@ pub fn Hookup.new(take job: Job) -> Hookup {
       model: :device(id),
       name: device.name,
       spot: :at(device.place),
+      is_passive: false,
       inputs: device.inputs,
       outputs: device.outputs,
     })
@@ -92,7 +119,14 @@ pub fn Hookup.new(take job: Job) -> Hookup {
   Hookup { job, nodes }
 }
 
-pub type Refusal = none_left | off_site | mismatch | no_route | too_long | socket_taken
+pub type Refusal =
+  | none_left
+  | off_site
+  | mismatch
+  | no_route
+  | too_long
+  | socket_taken
+  | out_of_order
 
 pub fn Hookup.used(self, adapter: AdapterId) -> Int {
   @nodes.count(node => node.model == :adapter(adapter))
@@ -117,6 +151,7 @@ pub fn Hookup.unpack(edit self, id: AdapterId, spot: Spot) -> NodeId {
     model: :adapter(id),
     name: adapter.name,
     spot,
+    is_passive: adapter.is_passive,
     inputs: [adapter.input],
     outputs: adapter.outputs,
   })
@@ -131,7 +166,17 @@ pub spec fn feeds_every_adapter(hookup: Hookup) -> Bool {
   }
 }
 
-// Whether both sockets are empty, and a cable between them would fit and reach.
+// Whether a cable of this length and limit may start at this socket.
+spec fn is_within_limits(hookup: Hookup, from: Jack, length: Metres, limit: Metres) -> Bool {
+  length <= limit and every feed in hookup.cables {
+    if leads_on(hookup.nodes, feed, from) {
+      feed.joined.length.units + length.units <= min(feed.joined.limit, limit).units
+    }
+  }
+}
+
+// Whether both sockets are empty, and a cable between them would fit and reach. The cable into a
+// passive adapter has to be laid before the one out of it.
 spec fn would_fit(hookup: Hookup, from: Jack, to: Jack) -> Bool {
   hookup.cables.all(cable => cable.from != from and cable.to != to)
     and hookup.nodes.get(Int(from.node)) is some(sender)
@@ -141,7 +186,20 @@ spec fn would_fit(hookup: Hookup, from: Jack, to: Jack) -> Bool {
     and output.kind == input.kind
     and hookup.job.kinds.get(Int(output.kind)) is some(kind)
     and hookup.job.site.distance(sender.spot, receiver.spot) is some(length)
-    and length <= kind.limit
+    and is_within_limits(hookup, from, length, kind.limit)
+    and not (receiver.is_passive
+      and (from.node == to.node or hookup.cables.any(cable => cable.from.node == to.node)))
+}
+
+// Returns what a cable from this socket would come to, or none if that's over the limit.
+fn Hookup.joined_from(self, from: Jack, length: Metres, limit: Measured) -> Joined? {
+  var before = Joined { length: 0, limit }
+  if from.node.is_passive and @cables.first_where(each => each.to.node == from.node) is some(feed) {
+    before = Joined { length: feed.joined.length, limit: min(feed.joined.limit, limit) }
+  }
+
+  if length > before.limit - before.length { return none }
+  Joined { ..before, length: before.length + length }
 }
 
 // Lays a cable from an out socket to an in socket.
@@ -161,9 +219,14 @@ pub fn Hookup.connect(edit self, from: Jack, to: Jack) {
   kind = from.node.outputs[from.socket].kind
   if to.node.inputs[to.socket].kind != kind { fail Refusal.mismatch }
   length = @job.site.distance(from.node.spot, to.node.spot) else fail Refusal.no_route
-  if length > kind.limit { fail Refusal.too_long }
+  joined = @joined_from(from, length, kind.limit) else fail Refusal.too_long
   if @cables.any(cable => cable.from == from or cable.to == to) { fail Refusal.socket_taken }
-  @cables.push(Cable { from, to, kind, length })
+  if to.node.is_passive
+      and (from.node == to.node or @cables.any(cable => cable.from.node == to.node)) {
+    fail Refusal.out_of_order
+  }
+
+  @cables.push(Cable { from, to, kind, length, joined })
 }
 
 // Whether at most `hops` cables lead to `jack` from the wish's source, with only adapters between
@@ -233,7 +296,7 @@ pub spec fn would_grant(hookup: Hookup, wish: Wish, from: Jack, to: Jack) -> Boo
     and hookup.job.kinds.get(Int(output.kind)) is some(kind)
     and (kind.carries == wish.content or kind.carries == :both)
     and hookup.job.site.distance(sender.spot, receiver.spot) is some(length)
-    and length <= kind.limit
+    and is_within_limits(hookup, from, length, kind.limit)
     and match sender.model {
       :device(id) =>
         id == wish.source.device and (wish.source.socket else from.socket) == from.socket
@@ -273,7 +336,10 @@ fn Hookup.spare_socket(self, wish: Wish, to: Jack) -> Jack? {
       }
 
       from = Jack { node: id, socket }
-      if output.kind == kind and @cables.all(cable => cable.from != from) and @offers(from, wish) {
+      if output.kind == kind
+          and @cables.all(cable => cable.from != from)
+          and @offers(from, wish)
+          and @joined_from(from, length, kind.limit) is not none {
         return from
       }
     }

@@ -114,3 +114,16 @@ test "no two boxes have one label, however many come out of the crate" (seed: u3
   labels = List.filled_by(hookup.nodes.size, id => unicode.lower(hookup.label(NodeId(id))))
   expect Set.of(labels).keys() == labels
 }
+
+test "cables that a passive adapter joins are within the least of their limits together" {
+  var hookup = Hookup(job_file.parse(sample.replace("DVI: 1", "DVI: 2, passive")))
+  run = Run { first: PlaceId(0), second: PlaceId(1), length: 10 }
+  plug = hookup.unpack(AdapterId(0), :on(run, 6))
+  hookup.connect(jack(player), jack(plug))
+  expect hookup.connect(jack(plug), jack(near, 2)) fails :too_long
+
+  // The other way round, the cable out of it would have been judged alone.
+  other = hookup.unpack(AdapterId(0), :on(run, 6))
+  hookup.connect(jack(other), jack(near, 2))
+  expect hookup.connect(jack(player, 1), jack(other)) fails :out_of_order
+}

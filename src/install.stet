@@ -1,30 +1,55 @@
 // Turns a draft into a hookup, by finding a spot for each adapter and laying the cables in order.
+import ./chains { Link }
 import ./draft { Draft, LegId, Problem }
 import ./hookup { Hookup, Jack, NodeId, feeds_every_adapter, node_of }
-import ./job { AdapterId, DeviceId }
+import ./job { AdapterId, DeviceId, Job, KindId }
 import ./site { Metres, Site, Spot }
 
 // Returns one cable's part of a distance, in whole metres, if it and the later ones are to be
 // equally far from their limits.
-fn fair_share(distance: Metres, limit: Metres, later: [Metres]) -> Metres {
-  reach = limit + later.sum(each => each)
-  share = distance.mul_div_decimal(limit, reach, :half_up) else panic("a part is under the whole")
+fn fair_share(distance: Metres, limit: Metres, later: Metres) -> Metres {
+  share =
+    distance.mul_div_decimal(limit, limit + later, :half_up) else panic("a part is under the whole")
   Metres(share.to_int(:half_up))
 }
 
-// Returns where the adapters stand between cables that have these limits. They go at named places
-// if they can, and the cable with the highest limit gets the long stretch.
-fn adapter_spots(site: Site, from: Spot, to: Spot, limits: [Metres]) -> List<Spot> {
+// How far one of a leg's cables may go. Those that passive adapters join share one allowance, so
+// each hands what it leaves to its `heir`.
+data Allowance { limit: Metres, reach: Metres, heir: Size? = none }
+
+fn allowances(job: Job, start: KindId, links: [Link]) -> List<Allowance> {
+  var cables: List<Allowance> = [Allowance { limit: start.limit, reach: start.limit }], first = 0
+  for index, link in links {
+    limit = link.adapter.outputs[link.socket].kind.limit
+    if link.adapter.is_passive {
+      cables[first].reach = min(cables[first].reach, limit)
+      cables[index].heir = index + 1
+      cables.push(Allowance { limit, reach: 0 })
+    } else {
+      first = index + 1
+      cables.push(Allowance { limit, reach: limit })
+    }
+  }
+
+  cables
+}
+
+// Returns where the adapters stand between these cables. They go at named places if they can, and
+// the cable with the highest limit gets the long stretch.
+fn adapter_spots(site: Site, from: Spot, to: Spot, take cables: List<Allowance>) -> List<Spot> {
   stops = site.route(from, to)
   length = stops[stops.size - 1].along
   var spots = List<Spot>(), gone: Metres = 0
-  for index in 1..limits.size {
-    (limit, later) = (limits[index - 1], limits[index..])
-    nearest = max(gone, length - later.sum(each => each))
-    farthest = min(length, gone + limit)
+  for index in 1..cables.size {
+    (cable, later) = (cables[index - 1], cables[index..])
+    onward = later.sum(each => each.reach)
+    nearest = if cable.heir is none { max(gone, length - onward) } else { gone }
+    farthest = min(length, gone + cable.reach)
     within = stops.map(stop => stop.along).filter(along => nearest <= along <= farthest)
-    named = if later.any(each => each > limit) { within.first() } else { within.last() }
-    gone = named else (gone + fair_share(length - gone, limit, later)).clamp(nearest, farthest)
+    named = if later.any(each => each.limit > cable.limit) { within.first() } else { within.last() }
+    gone =
+      named else (gone + fair_share(length - gone, cable.reach, onward)).clamp(nearest, farthest)
+    if cable.heir is some(heir) { cables[heir].reach = farthest - gone }
     spots.push(site.spot_along(from, to, gone))
   }
 
@@ -49,10 +74,8 @@ fn lay(edit hookup: Hookup, problem: Problem, draft: Draft, id: LegId, start: Ja
   job = problem.job
   leg = draft.legs[id]
   links = problem.catalog.links(leg.chain)
-  kinds = [start.node.outputs[start.socket].kind]
-    + links.map(link => job.adapters[link.adapter].outputs[link.socket].kind)
-  limits = kinds.map(kind => Metres(job.kinds[kind].limit))
-  spots = adapter_spots(job.site, start.node.spot, leg.target.spot(job), limits)
+  cables = allowances(job, problem.chain(leg.chain).start, links)
+  spots = adapter_spots(job.site, start.node.spot, leg.target.spot(job), cables)
 
   var from = start
   for index, link in links {

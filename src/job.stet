@@ -32,7 +32,14 @@ pub data Socket { name: Text, kind: KindId }
 pub data Device { name: Text, place: PlaceId, inputs: List<Socket>, outputs: List<Socket> }
 
 // A model of splitter, converter or extender, and how many of them the crate holds.
-pub data Adapter { name: Text, count: Size, input: Socket, outputs: List<Socket> }
+pub data Adapter {
+  name: Text,
+  count: Size,
+  // The cables at both sides of a passive adapter count as one. It has just one out socket.
+  is_passive: Bool,
+  input: Socket,
+  outputs: List<Socket>,
+}
 
 // Returns the first free out socket of each kind, since those of one kind are interchangeable.
 pub fn Adapter.distinct_outputs(self, is_free: fn(Size) -> Bool) -> List<Size> {
@@ -81,6 +88,11 @@ fn are_listed(sockets: [Socket], kinds: [Kind]) -> Bool {
 pub fn Job.wish_ids(self) -> List<WishId> { List.filled_by(@wishes.size, index => WishId(index)) }
 
 pub fn Job.spot_of(self, device: DeviceId) -> Spot { :at(device.place) }
+
+// Whether the crate has a passive adapter that this kind of cable leads into.
+pub fn Job.can_prolong(self, kind: KindId) -> Bool {
+  @adapters.any(adapter => adapter.is_passive and adapter.count > 0 and adapter.input.kind == kind)
+}
 
 fn end_label(device: Str, sockets: [Socket], chosen: Size?) -> Text {
   if chosen is some(socket) { "{device} [{sockets[socket].name}]" } else { device }

@@ -130,6 +130,11 @@ fn Line.length(self, text: Str) -> Measured {
   fail @mistake("`{text}` isn't a length from 0 m to 1000000 m, such as `12.5 m` or `0.75 m`")
 }
 
+fn Line.count(self, text: Str) -> Size {
+  digits = text.trim().parse_digits(10) else fail @malformed()
+  Size.of(digits) else fail @malformed()
+}
+
 fn Line.content(self, text: Str) -> Content {
   Content.all.first_where(content => is_same_name(content.label, text.replace(" ", "")))
     else fail @mistake("`{text}` isn't picture, sound or picture+sound")
@@ -258,8 +263,10 @@ fn read_adapters(lines: [Line], kinds: [Kind], devices: [Device]) -> List<Adapte
       fail line.mistake("the adapter `{name}` is listed twice")
     }
 
-    digits = line.value.parse_digits(10) else fail line.malformed()
-    count = Size.of(digits) else fail line.malformed()
+    (number, remark) = line.value.cut(',')
+    count = line.count(number)
+    if remark is some(word) and not is_same_name(word.trim(), "passive") { fail line.malformed() }
+    is_passive = remark is not none
     model = Equipment { name, count }
     if listed.first_where(other => other.clashes_with(model)) is some(other) {
       fail line.mistake(
@@ -272,7 +279,11 @@ fn read_adapters(lines: [Line], kinds: [Kind], devices: [Device]) -> List<Adapte
       else fail line.mistake("an adapter has exactly one in socket")
     outputs = read_sockets(line, :output, kinds)
     if outputs.is_empty() { fail line.mistake("an adapter needs an out socket") }
-    adapters.push(Adapter { name, count, input, outputs })
+    if is_passive and outputs.size > 1 {
+      fail line.mistake("a passive adapter can't have more than one out socket")
+    }
+
+    adapters.push(Adapter { name, count, is_passive, input, outputs })
   }
 
   adapters

@@ -216,3 +216,14 @@ test "two kinds of cable can't print alike" {
   expect complaint("cable CAT 6 /10g/poe: sound, 5 m\n{first}").starts_with("2: two kinds of cable")
   expect complaint("{first}\ncable Cat 6 / 10G / PoE: picture, 50 m") == "accepted"
 }
+
+test "an adapter may be passive, if it has one out socket" {
+  sockets = "in: HDMI/digital\nout: HDMI/digital"
+  job = parse("{sample}\nadapter Coupler: {each("4, passive", "4 ,Passive")}\n{sockets}")
+  expect job.adapters.map(each => (each.count, each.is_passive)) == [(3, false), (4, true)]
+  expect complaint("adapter Y: 0, passive\n{sockets}\nout B: HDMI/digital")
+    == "1: a passive adapter can't have more than one out socket"
+  for value in ["passive", "1,", "1, active", "1 passive", "1, passive, passive"] {
+    expect complaint("adapter X: {value}\n{sockets}").starts_with("1: expected a line like")
+  }
+}

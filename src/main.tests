@@ -568,3 +568,53 @@ test "a chain that the search missed isn't denied, in the lists or on the sheet"
     expect saved_sheet().note("Not connected") == notes
   })
 }
+
+test "cables that a passive adapter joins share the least of their limits" with scenarios {
+  job = """
+    cable HDMI/digital: picture+sound, 10 m
+    cable DVI/digital: picture, 5 m
+    distance Booth -- Hall: 15 m
+    distance Booth -- Foyer: 15.01 m
+    device Titles: Booth
+      out: HDMI/digital
+    device Film: Booth
+      out: HDMI/digital
+    device Monitor: Foyer
+      in: DVI/digital
+    device Projector: Hall
+      in: DVI/digital
+    adapter Repeater: 1
+      in: HDMI/digital
+      out: HDMI/digital
+    adapter DVI plug: 1, passive
+      in: HDMI/digital
+      out: DVI/digital
+    wish Titles -> Monitor: picture
+    wish Film -> Projector: picture
+    """
+
+  expect_lists([job], 1, """
+    Signal hookup: 1 of 2 wishes connected, with 3 cables and 2 adapters
+
+    Cables
+      1  HDMI/digital   10 m  Film [HDMI]      -> Repeater [HDMI]
+      2  HDMI/digital    5 m  Repeater [HDMI]  -> DVI plug [HDMI]
+      3  DVI/digital   patch  DVI plug [DVI]   -> Projector [DVI]
+
+    Adapters
+      Repeater  10 m from Booth toward Hall
+      DVI plug  Hall
+
+    Not connected
+      Titles -> Monitor (picture): it's 15.01 m away, and the longest chain reaches 15 m
+
+    """)
+}
+
+test "a passive splitter is refused" with scenarios {
+  splitter = "adapter Splitter: 1, passive\nin: {hdmi}\nout A, B: {hdmi}"
+  with_tool(() => {
+    expect run_job([splitter, hdmi_and_vga, hall_at(8), player(), wanted("Left", "Hall")])
+      == refusal("line 1: a passive adapter can't have more than one out socket")
+  })
+}

@@ -26,6 +26,8 @@ pub fn splitters(count: Int, ways: Size = 2) -> Text {
 
 pub fn repeaters(count: Int) -> Text { adapter("Repeater", count, hdmi, [hdmi]) }
 
+pub fn couplers(count: Int) -> Text { "adapter Coupler: {count}, passive\nin: {hdmi}\nout: {hdmi}" }
+
 pub fn converters(count: Int) -> Text { adapter("Converter", count, hdmi, [vga]) }
 
 pub fn extractors(count: Int) -> Text { adapter("Extractor", count, hdmi, [hdmi, xlr]) }
