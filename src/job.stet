@@ -19,6 +19,7 @@ pub fn Content.plus(self, other: Content) -> Content {
 }
 
 pub type KindId = index of Job.kinds
+pub type LotId = index of Job.lots
 pub type DeviceId = index of Job.devices
 pub type AdapterId = index of Job.adapters
 pub type WishId = index of Job.wishes
@@ -27,6 +28,9 @@ pub type WishId = index of Job.wishes
 pub data Kind { connector: Text, signal: Text, carries: Content, limit: Measured }
 
 pub fn Kind.label(self) -> Text { "{@connector}/{@signal}" }
+
+// The crate's cables of one kind and length.
+pub data Lot { kind: KindId, length: Measured, count: Size }
 
 pub data Socket { name: Text, kind: KindId }
 pub data Device { name: Text, place: PlaceId, inputs: List<Socket>, outputs: List<Socket> }
@@ -72,6 +76,8 @@ pub data Job {
   title: Text,
   site: Site,
   kinds: List<Kind>,
+  // In the order of the stock lines, and then shortest first.
+  lots: List<Lot>,
   devices: List<Device>,
   adapters: List<Adapter>,
   wishes: List<Wish>,
@@ -79,7 +85,8 @@ pub data Job {
   where devices.all(device => Int(device.place) < site.places.size),
     devices.all(device => are_listed(device.inputs, kinds) and are_listed(device.outputs, kinds)),
     adapters.all(each => Int(each.input.kind) < kinds.size and are_listed(each.outputs, kinds)),
-    wishes.all(wish => Int(wish.output.device) < devices.size)
+    wishes.all(wish => Int(wish.output.device) < devices.size),
+    lots.all(lot => lots.count(other => other.kind == lot.kind and other.length == lot.length) == 1)
 
 fn are_listed(sockets: [Socket], kinds: [Kind]) -> Bool {
   sockets.all(socket => Int(socket.kind) < kinds.size)
@@ -88,6 +95,9 @@ fn are_listed(sockets: [Socket], kinds: [Kind]) -> Bool {
 pub fn Job.wish_ids(self) -> List<WishId> { List.filled_by(@wishes.size, index => WishId(index)) }
 
 pub fn Job.spot_of(self, device: DeviceId) -> Spot { :at(device.place) }
+
+// A kind that isn't stocked is made to length, and never runs out.
+pub fn Job.is_stocked(self, kind: KindId) -> Bool { @lots.any(lot => lot.kind == kind) }
 
 // Whether the crate has a passive adapter that this kind of cable leads into.
 pub fn Job.can_prolong(self, kind: KindId) -> Bool {

@@ -1,13 +1,14 @@
 // Reads a job file, in which every line is `keyword subject: value`. README.md has the format.
 import unicode
-import ./job { Adapter, Content, Device, DeviceId, End, Job, Kind, KindId, Socket, Wish }
-import ./site { Measured, Metres, PlaceId, Run, Site }
+import ./job { Adapter, Content, Device, DeviceId, End, Job, Kind, KindId, Lot, Socket, Wish }
+import ./site { Measured, Metres, PlaceId, Run, Site, length_text }
 
 pub data Mistake { line_number: Int, message: Text }
 
 table Keyword | example: Str {
   title       | "title: Tidal Rooms"
   cable       | "cable HDMI/digital: picture+sound, 10 m"
+  stock       | "stock HDMI/digital: 6 × 2 m, 1 × 10 m"
   distance    | "distance Booth -- Hall: 35 m"
   device      | "device Film player: Booth"
   adapter     | "adapter HDMI splitter: 2"
@@ -40,14 +41,14 @@ fn read_line(number: Int, text: Str) -> Line {
   (word, subject) = head.trim().cut(' ')
   keyword = keyword_of(word) else fail Mistake {
     line_number: number,
-    message: "a line begins with title, cable, distance, device, adapter, in, out or wish",
+    message: "a line begins with title, cable, stock, distance, device, adapter, in, out or wish",
   }
 
   line = Line { number, keyword, subject: subject else "", value: (value else "").trim() }
   is_well_formed = not line.value.is_empty() and match keyword {
     :title => subject is none
     :input | :output => not line.value.has(':')
-    :cable | :distance | :device | :adapter | :wish =>
+    :cable | :stock | :distance | :device | :adapter | :wish =>
       subject is not none and not line.value.has(':')
   }
 
@@ -166,6 +167,36 @@ fn read_kinds(lines: [Line]) -> List<Kind> {
   }
 
   kinds
+}
+
+// Reads `6 × 2 m` or `6 x 2 m`.
+fn Line.lot(self, kind: KindId, text: Str) -> Lot {
+  (count, length) = @pair(text, if text.contains("×") { "×" } else { "x" })
+  Lot { kind, count: @count(count), length: @length(length) }
+}
+
+fn read_lots(lines: [Line], kinds: [Kind]) -> List<Lot> {
+  var lots = List<Lot>()
+  for line in lines.filter(each => each.keyword == :stock) {
+    (connector, signal) = line.connector_and_signal(line.subject)
+    index = find_kind(kinds, connector, signal)
+      else fail line.mistake("no cable line gives a length limit for `{line.subject}`")
+    kind = KindId(index)
+    if lots.any(lot => lot.kind == kind) {
+      fail line.mistake("the stock of `{line.subject}` is listed twice")
+    }
+
+    listed = line.value.split(',').list().map(text => line.lot(kind, text))
+    for lot in listed.sorted_by(each => each.length.units) {
+      if lots.last() is some(before) and before.kind == kind and before.length == lot.length {
+        fail line.mistake("the length `{length_text(lot.length)}` is listed twice")
+      }
+
+      lots.push(lot)
+    }
+  }
+
+  lots
 }
 
 // A place exists as soon as a line names it.
@@ -335,10 +366,11 @@ pub fn parse(text: Str) -> Job {
   lines = read_lines(text)
   title = read_title(lines)
   kinds = read_kinds(lines)
+  lots = read_lots(lines, kinds)
   var places = List<Text>()
   runs = read_runs(lines, edit places)
   devices = read_devices(lines, kinds, edit places)
   adapters = read_adapters(lines, kinds, devices)
   wishes = read_wishes(lines, devices)
-  Job { title, site: Site(places, runs), kinds, devices, adapters, wishes }
+  Job { title, site: Site(places, runs), kinds, lots, devices, adapters, wishes }
 }

@@ -227,3 +227,32 @@ test "an adapter may be passive, if it has one out socket" {
     expect complaint("adapter X: {value}\n{sockets}").starts_with("1: expected a line like")
   }
 }
+
+test "reads stock lines in their order, and each one's lengths shortest first" {
+  job = parse("""
+    stock vga / Analog: 1 × 5 m
+    {sample}
+    stock HDMI/digital: 1 × 15 m, 6x2m,0 x 5 m , 3×0.5 m
+    cable VGA/analog: picture, 15 m
+    cable XLR/line: sound, 80 m
+    """)
+
+  expect job.lots.map(lot => "{lot.count} {job.kinds[lot.kind].connector} {F64(lot.length)}")
+    == ["1 VGA 5", "3 HDMI 0.5", "6 HDMI 2", "0 HDMI 5", "1 HDMI 15"]
+  expect [0, 1, 2].map(kind => job.is_stocked(KindId(kind))) == [true, true, false]
+}
+
+test "a stock line is refused if its kind isn't listed, or it says something twice" {
+  expect complaint("stock VGA/analog: 1 × 2 m")
+    == "1: no cable line gives a length limit for `VGA/analog`"
+  expect complaint("stock HDMI/digital: 0 × 2 m\nstock hdmi/digital: 1 × 5 m")
+    == "2: the stock of `hdmi/digital` is listed twice"
+  expect complaint("stock HDMI/digital: 1 × 2 m, 1 × 5 m, 0 × 2.00 m")
+    == "1: the length `2 m` is listed twice"
+}
+
+test "a malformed stock line is refused" {
+  value = each("", "2 m", "× 2 m", "1 ×", "-1 × 2 m", "1.5 × 2 m", "1 × 2 m,", "1 x 1 × 2 m")
+  expect complaint("stock HDMI/digital: {value}").starts_with("1: expected a line like `stock")
+  expect complaint("stock HDMI/digital: 1 × 2").starts_with("1: `2` isn't a length")
+}
