@@ -2,25 +2,50 @@
 // whole steps, so an arrangement that fits between the marks also fits on them.
 import ./small_job { Signals, SmallJob, both }
 
-// What's been used and granted so far.
-data Bench { left: List<Int>, taken: List<(Int, Int)>, is_missing: List<Bool> }
+// What's been used and granted so far. `spare` counts what's left of each lead's bundles.
+data Bench {
+  left: List<Int>,
+  spare: List<List<Int>>,
+  taken: List<(Int, Int)>,
+  is_missing: List<Bool>,
+}
 
-// An out socket, and the source's socket that feeds it.
-data Feed { gear: Size, socket: Size, lead: Size, signals: Signals }
+// An out socket, and the source's socket that feeds it. On a passive adapter, `joined` has the
+// whole length and the limit of each cable that leads up to it.
+data Feed { gear: Size, socket: Size, lead: Size, signals: Signals, joined: List<(Int, Int)> = [] }
 
 // One way to cable all that's beyond a socket, and each mark where that socket could then be.
 data Way { bench: Bench, marks: Set<Int> }
 
 fn SmallJob.anywhere(self) -> Set<Int> { Set.of(List.filled_by(@tape.marks.size, mark => mark)) }
 
-fn SmallJob.in_reach(self, lead: Size, ends: Set<Int>) -> Set<Int> {
-  @anywhere().filter(mark => {
-    ends.any(end => @tape.gaps[mark][end] is some(gap) and gap <= @leads[lead].limit)
-  })
+fn SmallJob.in_reach(self, length: Int, ends: Set<Int>) -> Set<Int> {
+  @anywhere().filter(mark => ends.any(end => @tape.gaps[mark][end] is some(gap) and gap <= length))
 }
 
-// Returns the ways to plug a cable into this socket that grant something new.
+// Returns the ways to plug a cable of any length into this socket that grant something new.
 fn SmallJob.ways_from(self, feed: Feed, bench: Bench) -> List<Way> {
+  lead = @leads[feed.lead]
+  var cables = List<(Int, Bench)>()
+  if lead.bundles.is_empty() {
+    may_join = @crate.any(part => part.is_passive and (part.outputs + [part.input]).has(feed.lead))
+    shortest = if may_join { 0 } else { lead.limit }
+    for length in shortest..=lead.limit { cables.push((length, bench)) }
+  }
+
+  for index, bundle in lead.bundles {
+    if bench.spare[feed.lead][index] == 0 { continue }
+    var next = copy bench
+    next.spare[feed.lead][index] -= 1
+    cables.push((bundle.length, next))
+  }
+
+  cables.flat_map(((length, next)) => @ways_with(feed, length, next))
+}
+
+fn SmallJob.ways_with(self, feed: Feed, length: Int, bench: Bench) -> List<Way> {
+  row = feed.joined + [(length, Int(@leads[feed.lead].limit))]
+  if row.any(((_, limit)) => row.sum(each => each.0) > limit) { return [] }
   signals = feed.signals.shared_with(@leads[feed.lead].carries)
   served = List.filled_by(@wants.size, wish => wish).filter(wish => {
     want = @wants[wish]
@@ -47,12 +72,13 @@ fn SmallJob.ways_from(self, feed: Feed, bench: Bench) -> List<Way> {
     if part.input != feed.lead or bench.left[index] == 0 { continue }
     var next = copy bench
     next.left[index] -= 1
-    feeds = part.outputs.map(lead => Feed { ..feed, lead, signals })
+    joined = row.first_items(if part.is_passive { row.size } else { 0 })
+    feeds = part.outputs.map(lead => Feed { ..feed, lead, signals, joined })
     ways += @ways_from_all(feeds, Way { bench: next, marks: @anywhere() })
   }
 
   ways.retain(way => way.bench.is_missing != bench.is_missing)
-  ways.map(way => Way { ..way, marks: @in_reach(feed.lead, way.marks) })
+  ways.map(way => Way { ..way, marks: @in_reach(length, way.marks) })
 }
 
 // These sockets are on one box, and each is either left empty or cabled.
@@ -77,6 +103,7 @@ pub fn fewest_missing(job: SmallJob) -> List<Bool> {
   var benches: List<Bench> = [
     Bench {
       left: job.crate.map(part => part.count),
+      spare: job.leads.map(lead => lead.bundles.map(bundle => Int(bundle.count))),
       taken: [],
       is_missing: job.wants.map(_ => true),
     },
@@ -90,6 +117,7 @@ pub fn fewest_missing(job: SmallJob) -> List<Bool> {
     benches = benches
       .flat_map(bench => job.ways_from_all(feeds, Way { bench, marks: Set.of([Int(gear.place)]) }))
       .map(way => way.bench)
+    benches = Set.of(benches).keys()
   }
 
   outcomes = benches.map(bench => (bench.is_missing.count(each => each), bench.is_missing))

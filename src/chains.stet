@@ -1,13 +1,20 @@
 // Works out the useful ways to put the crate's adapters in a row, from each kind of cable to each
 // other. A chain isn't tied to any place: it covers any distance up to the sum of its cables'
 // limits, where cables that passive adapters join count as one.
+import ./cabling { Cabling, bare_cable }
 import ./job { AdapterId, Content, Job, KindId }
+import ./shelf { Shelf }
 import ./site { Metres }
 
-// How many of each adapter are left in the crate.
-pub type Stock = SideTable<AdapterId, Int>
+// What's left in the crate.
+pub data Stock { adapters: SideTable<AdapterId, Int>, cables: Shelf }
 
-pub fn full_crate(job: Job) -> Stock { Stock.filled_by(job.adapters, adapter => adapter.count) }
+pub fn full_crate(job: Job) -> Stock {
+  Stock {
+    adapters: SideTable.filled_by(job.adapters, adapter => adapter.count),
+    cables: Shelf(job),
+  }
+}
 
 pub type ChainId = index of Catalog.chains
 
@@ -21,43 +28,50 @@ pub data Chain {
   start: KindId,
   end: KindId,
   carries: Content,
-  reach: Metres,
-  // The limit of its last cable, together with any that are joined to that one.
-  last_limit: Metres,
+  cabling: Cabling,
+  // How far it reaches with the whole crate's cables. If there aren't enough, this is none, and the
+  // chain is only kept to say what the crate is short of.
+  reach: Metres? = none,
   uses: List<Use> = [],
   // This chain without its last link, and that link. A bare cable has none.
   last: (ChainId, Link)? = none,
-  // Up to this distance, another chain does the same job with only some of this one's adapters.
+  // Up to this distance, another chain does the same job with only some of this one's parts.
   wasteful_up_to: Metres? = none,
 }
 
-pub fn Chain.is_in(self, stock: Stock) -> Bool { @uses.all(use => use.count <= stock[use.adapter]) }
+// These three are about its adapters. Its cables are picked for each leg.
+pub fn Chain.is_in(self, stock: Stock) -> Bool {
+  @uses.all(use => use.count <= stock.adapters[use.adapter])
+}
 
 pub fn Chain.take_from(self, edit stock: Stock) {
-  for use in @uses { stock[use.adapter] -= use.count }
+  for use in @uses { stock.adapters[use.adapter] -= use.count }
 }
 
 pub fn Chain.return_to(self, edit stock: Stock) {
-  for use in @uses { stock[use.adapter] += use.count }
+  for use in @uses { stock.adapters[use.adapter] += use.count }
 }
 
+pub fn Chain.is_stocked(self) -> Bool { @cabling.stocked_count() > 0 }
+
 pub fn Chain.suits(self, distance: Metres, content: Content) -> Bool {
-  distance <= @reach and @carries.includes(content) and not @is_wasteful_at(distance)
+  distance <= @cabling.reach and @carries.includes(content) and not @is_wasteful_at(distance)
 }
 
 fn Chain.is_wasteful_at(self, distance: Metres) -> Bool {
   @wasteful_up_to is some(covered) and distance <= covered
 }
 
-fn Chain.uses_no_more_than(self, other: Chain) -> Bool {
+pub fn Chain.uses_no_more_than(self, other: Chain) -> Bool {
   @uses.all(mine => {
     other.uses.any(theirs => theirs.adapter == mine.adapter and theirs.count >= mine.count)
   })
 }
 
-// Whether this would still reach as far as the other, if passive adapters were added to both.
-fn Chain.goes_on_as_well_as(self, other: Chain, span: Metres) -> Bool {
-  @last_limit == other.last_limit and (@reach >= other.reach or @reach - @last_limit >= span)
+// A chain that the crate has the cables for is only measured by what it reaches with those.
+fn Chain.reaches_as_far_as(self, other: Chain, span: Metres) -> Bool {
+  theirs = other.reach else return @cabling.reach >= min(other.cabling.reach, span)
+  @reach is some(mine) and (mine >= theirs or (other.is_stocked() and mine >= span))
 }
 
 pub type Catalog {
@@ -86,9 +100,8 @@ pub fn Catalog.new(job: Job, room: Int) -> Catalog {
   var catalog = Catalog { by_ends: SideTable.filled(job.kinds, no_chains) }
   span = job.site.span()
   for start: KindId, kind in job.kinds {
-    var candidates: List<Chain> = [
-      Chain { start, end: start, carries: kind.carries, reach: kind.limit, last_limit: kind.limit },
-    ]
+    cabling = bare_cable(job, start) else continue
+    var candidates: List<Chain> = [Chain { start, end: start, carries: kind.carries, cabling }]
     while not candidates.is_empty() {
       added = catalog.add_useful(job, candidates, span, room)
       candidates = added.flat_map(chain => catalog.extensions(job, chain))
@@ -110,23 +123,9 @@ fn Catalog.extensions(self, job: Job, chain: ChainId) -> List<Chain> {
     for socket in adapter.distinct_outputs(_ => true) {
       end = adapter.outputs[socket].kind
       carries = chain.carries.overlap(end.carries) else continue
+      cabling = chain.cabling.extended(job, adapter.is_passive, end) else continue
       last = (chain, Link { adapter: id, socket })
-      prolonged: Metres = if adapter.is_passive { chain.last_limit } else { 0 }
-      last_limit: Metres = if adapter.is_passive {
-        min(chain.last_limit, end.limit)
-      } else {
-        end.limit
-      }
-
-      longer.push(Chain {
-        start: chain.start,
-        end,
-        carries,
-        reach: chain.reach - prolonged + last_limit,
-        last_limit,
-        uses,
-        last,
-      })
+      longer.push(Chain { start: chain.start, end, carries, cabling, uses, last })
     }
   }
 
@@ -145,23 +144,33 @@ fn Catalog.add_useful(
   span: Metres,
   room: Int,
 ) -> List<ChainId> {
-  candidates.sort_by(chain => (chain.uses.size, -chain.reach.units, chain.carries != :both))
+  candidates.sort_by(chain => (chain.uses.size, -chain.cabling.reach.units, chain.carries != :both))
   var added = List<ChainId>()
   for candidate in take candidates {
     rivals = @between(candidate.start, candidate.end)
       .filter(rival => rival.carries.includes(candidate.carries))
     thriftier = rivals.filter(rival => @chains[rival].uses_no_more_than(candidate))
-    chain = Chain { ..candidate, wasteful_up_to: thriftier.map(rival => rival.reach).max() }
-    if chain.is_wasteful_at(min(chain.reach, span))
+    covered = thriftier.filter_map(rival => rival.cabling.replaces_up_to(candidate.cabling)).max()
+    var chain = Chain { ..candidate, wasteful_up_to: covered }
+    if chain.is_wasteful_at(min(chain.cabling.reach, span))
         and (not job.can_prolong(chain.end)
-          or thriftier.any(rival => @chains[rival].goes_on_as_well_as(chain, span))) {
+          or thriftier.any(rival => rival.cabling.goes_on_as_well_as(chain.cabling, span))) {
       continue
     }
 
-    if rivals.size >= room
-        and added.count(other => other.end == chain.end) >= kept_of_each_size
-        and rivals.any(rival => rival.reach >= chain.reach) {
-      @is_complete = false
+    hunt = chain.cabling.hunt(job, Shelf(job), :farthest, 0)
+    chain.reach = hunt.fits.last()?.reach
+    if hunt.is_cut_short { @is_complete = false }
+
+    // Chains that there are no cables for don't take the others' room.
+    peers = rivals.count(rival => (rival.reach is none) == (chain.reach is none))
+    new_peers = added.count(other => {
+      other.end == chain.end and (other.reach is none) == (chain.reach is none)
+    })
+
+    if ((peers >= room and new_peers >= kept_of_each_size) or chain.cabling.stocked_count() > room)
+        and rivals.any(rival => @chains[rival].reaches_as_far_as(chain, span)) {
+      if chain.reach is not none { @is_complete = false }
       continue
     }
 

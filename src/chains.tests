@@ -40,7 +40,7 @@ test "a catalog that leaves chains out says so, and keeps the longest" {
   job = job_of([hall_at(900)] + List.filled_by(9, index => splitters(4, ways: index + 2)))
   catalog = Catalog(job, 100)
   expect not catalog.is_complete
-  expect catalog.chains.map(chain => chain.reach).max() == 370
+  expect catalog.chains.filter_map(chain => chain.reach).max() == 370
 }
 
 test "a coupler takes cables that are made to length no farther" {

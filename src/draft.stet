@@ -2,6 +2,7 @@
 // chain of adapters, and legs meet at forks, which are adapters with several out sockets.
 import ./chains { Catalog, Chain, ChainId, Stock }
 import ./job { AdapterId, Content, DeviceId, Job, Wish, WishId }
+import ./shelf { Pick }
 import ./site { Metres, Spot }
 
 pub data Problem { job: Job, catalog: Catalog }
@@ -14,7 +15,14 @@ pub type LegId = index of Draft.legs
 pub type Origin = source(DeviceId, socket: Size) | fork(feed: LegId, socket: Size)
 pub type Target = output(DeviceId, socket: Size) | fork(AdapterId, Spot)
 
-pub data Leg { origin: Origin, chain: ChainId, target: Target, length: Metres }
+pub data Leg {
+  origin: Origin,
+  chain: ChainId,
+  target: Target,
+  length: Metres,
+  // One for each of the chain's stocked cables.
+  picks: List<Pick> = [],
+}
 
 pub type Draft {
   pub readonly legs: List<Leg> = [],
@@ -149,9 +157,20 @@ pub data Split { cut: LegId, feed: Leg, rest: Leg, branch: Leg }
 // A split's feed is added first, so this is what its other legs call their fork.
 pub fn Draft.next_leg(self) -> LegId { LegId(@legs.size) }
 
-fn Leg.take_from(self, problem: Problem, edit stock: Stock) {
+// Takes the leg's cables and the adapters between them, but not a fork at its end.
+pub fn Leg.take_chain(self, problem: Problem, edit stock: Stock) {
   problem.chain(@chain).take_from(edit stock)
-  if @target is :fork(adapter, _) { stock[adapter] -= 1 }
+  for pick in @picks { stock.cables.reserve(pick) }
+}
+
+pub fn Leg.return_chain(self, problem: Problem, edit stock: Stock) {
+  problem.chain(@chain).return_to(edit stock)
+  for pick in @picks { stock.cables.release(pick) }
+}
+
+fn Leg.take_from(self, problem: Problem, edit stock: Stock) {
+  @take_chain(problem, edit stock)
+  if @target is :fork(adapter, _) { stock.adapters[adapter] -= 1 }
 }
 
 pub fn Draft.stock_after(self, problem: Problem, move: Move) -> Stock {
@@ -160,8 +179,8 @@ pub fn Draft.stock_after(self, problem: Problem, move: Move) -> Stock {
     :share(_) => {}
     :extend(leg) => leg.take_from(problem, edit stock)
     :split(split) => {
-      problem.chain(split.cut.chain).return_to(edit stock)
-      problem.chain(split.rest.chain).take_from(edit stock)
+      @legs[split.cut].return_chain(problem, edit stock)
+      split.rest.take_chain(problem, edit stock)
       split.feed.take_from(problem, edit stock)
       split.branch.take_from(problem, edit stock)
     }
@@ -194,7 +213,7 @@ fn Draft.add(edit self, leg: Leg) -> LegId {
 // Returns this draft as if a second crate had arrived, with at least one of each adapter.
 pub fn Draft.with_second_crate(self, job: Job) -> Draft {
   var stock = @stock
-  for id: AdapterId, adapter in job.adapters { stock[id] += max(adapter.count, 1) }
+  for id: AdapterId, adapter in job.adapters { stock.adapters[id] += max(adapter.count, 1) }
   Draft { ..self, stock }
 }
 

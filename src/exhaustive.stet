@@ -1,5 +1,6 @@
 // Tries every move for every wish, to find a draft that grants more or to show that there's none.
 // It can only finish on a small job, or where the shortage is confined to a few wishes.
+import ./chains { Stock }
 import ./draft { Draft, Problem, Trees }
 import ./job { Job, WishId }
 import ./moves { Effort, Spots }
@@ -27,7 +28,7 @@ table Pass  | spots: Spots {
 data Situation {
   due: List<WishId>,
   trees: Trees,
-  stock: List<Int>,
+  stock: Stock,
   taken: List<(Int, Int)>,
   is_missing: List<Bool>,
 }
@@ -96,7 +97,7 @@ fn Sweep.has_been_at(edit self, job: Job, draft: Draft, due: [WishId], is_missin
   now = Situation {
     due,
     trees: draft.trees_of(job, source),
-    stock: draft.stock.items,
+    stock: draft.stock,
     taken: taken.sorted(),
     is_missing,
   }
@@ -122,7 +123,14 @@ fn Sweep.explore(edit self, problem: Problem, draft: Draft, is_missing: [Bool]) 
 
   // Any draft that grants a wish can be reached without ever leaving that wish with no move. So one
   // that has none here is given up before the others are tried.
-  var effort = Effort { breadth, spots: @pass.spots }, stuck = List<WishId>()
+  var effort = Effort {
+    breadth,
+    spots: @pass.spots,
+    tries_all_picks: true,
+    most_steps: @steps_left,
+  }
+
+  var stuck = List<WishId>()
   if due.size > 1 {
     stuck = due.filter(wish => not has_move(problem, draft, wish, edit effort))
   }
@@ -148,8 +156,11 @@ fn Sweep.explore(edit self, problem: Problem, draft: Draft, is_missing: [Bool]) 
 // Looks for a draft with a better outcome than the rival's.
 pub fn challenge(problem: Problem, rival: Draft, steps: Int) -> Verdict {
   job = problem.job
-  var effort = Effort {}
-  is_hopeless = job.wish_ids().map(wish => not has_move(problem, Draft(job), wish, edit effort))
+  is_hopeless = job.wish_ids().map(wish => {
+    var effort = Effort {}
+    not (has_move(problem, Draft(job), wish, edit effort) or effort.has_skipped_chains)
+  })
+
   var sweep = Sweep {
     order: sweep_order(job, job.wish_ids().filter(wish => not is_hopeless[Int(wish)]), rival),
     to_beat: Score(job, rival).outcome,

@@ -243,3 +243,13 @@ test "and so do more wishes, wherever the adapters need to stand" (seed: u32) {
 test "five wishes that take over ten million steps to settle" {
   expect_plan_matches_brute_force(small_job.with_long_runs(10521, wishes: 5))
 }
+
+test "with stocked cables and passive adapters, the sweep matches the brute force" (seed: u32) {
+  set_time_limit(120s)
+  small = small_job.with_long_runs(seed, wishes: each(2, 3, 4)).with_stock(seed)
+  job = small.job()
+  verdict = challenge(Problem { job, catalog: Catalog(job, 200) }, Draft(job), 250_000_000)
+  draft = verdict.better else Draft(job)
+  expect verdict.is_final
+  expect job.wish_ids().map(wish => not draft.grants(wish)) == brute_force.fewest_missing(small)
+}

@@ -3,6 +3,7 @@ import ./chains { Link }
 import ./draft { Draft, LegId, Problem }
 import ./hookup { Hookup, Jack, NodeId, feeds_every_adapter, node_of }
 import ./job { AdapterId, DeviceId, Job, KindId }
+import ./shelf { Pick }
 import ./site { Metres, Site, Spot }
 
 // Returns one cable's part of a distance, in whole metres, if it and the later ones are to be
@@ -13,22 +14,32 @@ fn fair_share(distance: Metres, limit: Metres, later: Metres) -> Metres {
   Metres(share.to_int(:half_up))
 }
 
-// How far one of a leg's cables may go. Those that passive adapters join share one allowance, so
-// each hands what it leaves to its `heir`.
-data Allowance { limit: Metres, reach: Metres, heir: Size? = none }
+// How far one of a leg's cables may go. Those that are made to length share one allowance if
+// passive adapters join them, so each hands what it leaves to its `heir`.
+data Allowance { limit: Metres, reach: Metres = 0, heir: Size? = none }
 
-fn allowances(job: Job, start: KindId, links: [Link]) -> List<Allowance> {
-  var cables: List<Allowance> = [Allowance { limit: start.limit, reach: start.limit }], first = 0
-  for index, link in links {
-    limit = link.adapter.outputs[link.socket].kind.limit
-    if link.adapter.is_passive {
-      cables[first].reach = min(cables[first].reach, limit)
-      cables[index].heir = index + 1
-      cables.push(Allowance { limit, reach: 0 })
-    } else {
-      first = index + 1
-      cables.push(Allowance { limit, reach: limit })
+fn allowances(job: Job, start: KindId, links: [Link], picks: [Pick]) -> List<Allowance> {
+  kinds = [start] + links.map(link => link.adapter.outputs[link.socket].kind)
+  var cables = kinds.map(kind => Allowance { limit: kind.limit }), first = 0, picked = 0
+  for end in 1..=kinds.size {
+    if links.get(end - 1) is some(link) and link.adapter.is_passive { continue }
+    var room = cables[first..end].map(cable => cable.limit).min() else panic("there's a cable")
+    var next_made: Size? = none
+    for index in reverse first..end {
+      if job.is_stocked(kinds[index]) { continue }
+      cables[index].heir = next_made
+      next_made = index
     }
+
+    for index in first..end {
+      if not job.is_stocked(kinds[index]) { continue }
+      cables[index].reach = picks[picked].lot.length
+      room -= cables[index].reach
+      picked += 1
+    }
+
+    if next_made is some(index) { cables[index].reach = room }
+    first = end
   }
 
   cables
@@ -74,7 +85,7 @@ fn lay(edit hookup: Hookup, problem: Problem, draft: Draft, id: LegId, start: Ja
   job = problem.job
   leg = draft.legs[id]
   links = problem.catalog.links(leg.chain)
-  cables = allowances(job, problem.chain(leg.chain).start, links)
+  cables = allowances(job, problem.chain(leg.chain).start, links, leg.picks)
   spots = adapter_spots(job.site, start.node.spot, leg.target.spot(job), cables)
 
   var from = start

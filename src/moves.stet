@@ -1,7 +1,9 @@
 // Finds the ways to add one wish to a draft.
-import ./chains { Stock }
+import ./cabling { Fit, Goal }
+import ./chains { Chain, Stock }
 import ./draft { Draft, Leg, LegId, Move, Origin, Problem, Split, Target }
 import ./job { Adapter, AdapterId, Content, Job, KindId, Wish }
+import ./shelf { Pick, lengths_of }
 import ./site { Metres, PlaceId, Site, Spot }
 
 // Where a new fork is tried. `taut` adds several times as many spots as there are likely ones.
@@ -13,6 +15,10 @@ pub data Effort {
   // The most chains to try for each leg.
   breadth: Int = 4,
   spots: Spots = :taut,
+  // Whether to try all the ways to pick stocked cables that could matter, and not just a few.
+  tries_all_picks: Bool = false,
+  // No more stocked cables are picked after so many steps.
+  most_steps: Int = Int.max_value(),
   steps: Int = 0,
   has_skipped_chains: Bool = false,
 }
@@ -32,21 +38,79 @@ fn legs_between(
 ) -> List<Leg> {
   effort.steps += 1
   length = problem.job.site.distance(outlet.spot, inlet.spot) else return []
-  var legs = List<Leg>()
+  var legs = List<Leg>(), tried = 0
   for id in problem.catalog.between(outlet.kind, inlet.kind) {
     effort.steps += 1
     chain = problem.chain(id)
     if not (chain.suits(length, inlet.content) and chain.is_in(stock)) { continue }
-    if legs.size == effort.breadth {
+    var ways = List<List<Pick>>()
+    if chain.is_stocked() {
+      ways = ways_to_pick(problem, chain, length, legs, stock, edit effort)
+      if ways.is_empty() { continue }
+    }
+
+    if tried == effort.breadth {
       effort.has_skipped_chains = true
       break
     }
 
-    legs.push(Leg { origin: outlet.origin, chain: id, target: inlet.target, length })
-    if chain.uses.is_empty() { break }  // Where a bare cable will do, every adapter is a waste.
+    tried += 1
+    leg = Leg { origin: outlet.origin, chain: id, target: inlet.target, length }
+    if ways.is_empty() { legs.push(leg) }
+    for picks in take ways { legs.push(Leg { ..leg, picks }) }
+
+    // Where a bare cable will do, every adapter is a waste, unless it spares a scarce cable.
+    if chain.uses.is_empty() and not (chain.is_stocked() and effort.tries_all_picks) { break }
   }
 
   legs
+}
+
+// How many ways to pick one chain's cables are tried, unless all of them are.
+const few_picks = 2
+
+// Returns the ways to pick a chain's cables that none of the `found` legs makes a waste.
+fn ways_to_pick(
+  problem: Problem,
+  chain: Chain,
+  length: Metres,
+  found: [Leg],
+  stock: Stock,
+  edit effort: Effort,
+) -> List<List<Pick>> {
+  if not (chain.reach is some(reach) and length <= reach) { return [] }
+  effort.steps += found.size
+  rivals = found.filter_map(leg => {
+    other = problem.chain(leg.chain)
+    is_rival = other.uses_no_more_than(chain) and other.carries.includes(chain.carries)
+    if is_rival { some(leg.picks) } else { none }
+  })
+
+  if not (effort.tries_all_picks or rivals.is_empty()) { return [] }
+  most = if effort.tries_all_picks { effort.breadth } else { few_picks }
+  fits_of(problem, chain, stock, :thriftiest(rivals), length, most, edit effort)
+    .map(fit => fit.picks)
+}
+
+fn fits_of(
+  problem: Problem,
+  chain: Chain,
+  stock: Stock,
+  take goal: Goal,
+  length: Metres,
+  most: Int,
+  edit effort: Effort,
+) -> List<Fit> {
+  if effort.is_spent() { return [] }
+  hunt = chain.cabling.hunt(problem.job, stock.cables, goal, length, most)
+  effort.steps += hunt.steps
+  if hunt.is_cut_short { effort.has_skipped_chains = true }
+  hunt.fits
+}
+
+fn Effort.is_spent(edit self) -> Bool {
+  if @steps > @most_steps { @has_skipped_chains = true }
+  @steps > @most_steps
 }
 
 // `carriers` are the legs that bring what the wish asks for.
@@ -130,7 +194,7 @@ fn cut_out(problem: Problem, draft: Draft, leg: LegId, load: Content) -> Cut {
   job = problem.job
   chain = problem.chain(leg.chain)
   var stock = draft.stock
-  chain.return_to(edit stock)
+  draft.legs[leg].return_chain(problem, edit stock)
   Cut {
     leg,
     outlet: Outlet { origin: leg.origin, kind: chain.start, spot: draft.spot_of(job, leg.origin) },
@@ -151,14 +215,21 @@ fn likely_spots(job: Job, cut: Cut, inlet: Inlet) -> List<Spot> {
   ]
 
   for (from, kind) in ends {
-    for (to, _) in ends {
-      if job.site.distance(from, to) is some(length) and length > kind.limit {
-        spots.push_unique(job.site.spot_along(from, to, kind.limit))
+    for reach in full_lengths(job, kind) {
+      for (to, _) in ends {
+        if job.site.distance(from, to) is some(length) and length > reach {
+          spots.push_unique(job.site.spot_along(from, to, reach))
+        }
       }
     }
   }
 
   spots
+}
+
+fn full_lengths(job: Job, kind: KindId) -> List<Metres> {
+  lengths = lengths_of(job, kind) else return [kind.limit]
+  job.lots[lengths.first..lengths.last + 1].map(lot => Metres(lot.length))
 }
 
 // One of the three spots that a fork joins, and how far each chain between them could reach.
@@ -193,6 +264,33 @@ fn is_detour(site: Site, tethers: [Tether], spot: Spot) -> Bool {
   })
 }
 
+fn reaches_between(
+  problem: Problem,
+  start: KindId,
+  end: KindId,
+  stock: Stock,
+  edit effort: Effort,
+) -> List<Metres> {
+  var reaches = List<Metres>()
+  for id in problem.catalog.between(start, end) {
+    effort.steps += 1
+    chain = problem.chain(id)
+    if not chain.is_in(stock) { continue }
+    if not chain.is_stocked() {
+      reaches.push_unique(chain.cabling.reach)
+      continue
+    }
+
+    goal: Goal = if effort.tries_all_picks { :every_mix } else { :farthest }
+    fits = fits_of(problem, chain, stock, goal, 0, Int.max_value(), edit effort)
+    for fit in if effort.tries_all_picks { fits[..] } else { fits.last_items(1) } {
+      reaches.push_unique(fit.reach)
+    }
+  }
+
+  reaches
+}
+
 // Returns the taut spots for each way to join a fork to both ends of the cut and to the inlet.
 fn Cut.taut_spots(
   self,
@@ -210,15 +308,7 @@ fn Cut.taut_spots(
     ]
 
     tethers = sides.map(((anchor, start, end)) => {
-      chains = problem.catalog.between(start, end)
-      effort.steps += chains.size
-      var reaches = List<Metres>()
-      for id in chains {
-        chain = problem.chain(id)
-        if chain.is_in(stock) { reaches.push_unique(chain.reach) }
-      }
-
-      Tether { anchor, reaches }
+      Tether { anchor, reaches: reaches_between(problem, start, end, stock, edit effort) }
     })
 
     taut_spots(problem.job.site, tethers, effort.spots)
@@ -236,9 +326,9 @@ fn each_split<E>(
   content = cut.inlet.content.plus(inlet.content)
   var stock = copy cut.stock
   for id: AdapterId, adapter in problem.job.adapters {
-    if adapter.outputs.size < 2 or stock[id] == 0 { continue }
+    if adapter.outputs.size < 2 or stock.adapters[id] == 0 { continue }
     pairs = adapter.distinct_output_pairs()
-    stock[id] -= 1
+    stock.adapters[id] -= 1
     var spots = copy likely
     if effort.spots != :likely {
       for spot in cut.taut_spots(problem, inlet, adapter, stock, edit effort) {
@@ -261,7 +351,7 @@ fn each_split<E>(
       }
     }
 
-    stock[id] += 1
+    stock.adapters[id] += 1
   }
 }
 
@@ -278,16 +368,16 @@ fn each_trio<E>(
   visit: fn(Leg, Leg, Leg) fails E,
 ) {
   for first in legs_between(problem, gaps[0].0, gaps[0].1, stock, edit effort) {
-    problem.chain(first.chain).take_from(edit stock)
+    first.take_chain(problem, edit stock)
     for second in legs_between(problem, gaps[1].0, gaps[1].1, stock, edit effort) {
-      problem.chain(second.chain).take_from(edit stock)
+      second.take_chain(problem, edit stock)
       for third in legs_between(problem, gaps[2].0, gaps[2].1, stock, edit effort) {
         visit(first, second, third)
       }
 
-      problem.chain(second.chain).return_to(edit stock)
+      second.return_chain(problem, edit stock)
     }
 
-    problem.chain(first.chain).return_to(edit stock)
+    first.return_chain(problem, edit stock)
   }
 }

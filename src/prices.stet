@@ -2,7 +2,7 @@
 import random
 import ./chains { Stock }
 import ./draft { Draft, Leg, LegId, Move, Problem }
-import ./job { AdapterId, Job, Wish }
+import ./job { AdapterId, Job, LotId, Wish }
 import ./moves { Effort }
 import ./site { PlaceId }
 
@@ -10,22 +10,27 @@ pub type Prices {
   adapters: SideTable<AdapterId, F64>,
   fork_at: SideTable<PlaceId, F64>,
   fork_midway: F64,
+  cables: SideTable<LotId, F64>,
 }
 
 const adapter_price = 1000.0
 const midway_price = 100.0
+
+// A stocked cable's whole length only breaks ties.
+const stocked_metre_price = 0.0001
 
 pub fn Prices.usual(job: Job) -> Prices {
   Prices {
     adapters: SideTable.filled(job.adapters, adapter_price),
     fork_at: SideTable.filled(job.site.places, 0.0),
     fork_midway: midway_price,
+    cables: SideTable.filled_by(job.lots, lot => stocked_metre_price * F64(lot.length)),
   }
 }
 
 // Makes the adapters that have run out far dearer than those that are left.
 pub fn Prices.favouring(job: Job, stock: Stock) -> Prices {
-  adapters = SideTable<AdapterId, F64>.filled_by(stock.items, left => {
+  adapters = SideTable<AdapterId, F64>.filled_by(stock.adapters.items, left => {
     if left > 0 { adapter_price } else { 100.0 * adapter_price }
   })
 
@@ -35,10 +40,17 @@ pub fn Prices.favouring(job: Job, stock: Stock) -> Prices {
 // The move that's cheapest now may shut out a later wish, so the search also tries other tastes.
 pub fn Prices.drawn(job: Job, edit rng: random.Rng) -> Prices {
   place_price = if rng.chance(0.5) { 0.0 } else { 3.0 * adapter_price * rng.float().powi(3) }
+  cable_price = if job.lots.is_empty() or rng.chance(0.5) {
+    0.0
+  } else {
+    adapter_price * rng.float()
+  }
+
   Prices {
     adapters: SideTable.filled_by(job.adapters, _ => adapter_price * (0.1 + rng.float().powi(2))),
     fork_at: SideTable.filled_by(job.site.places, _ => place_price * rng.float()),
     fork_midway: midway_price + place_price * rng.float(),
+    cables: SideTable.filled_by(job.lots, _ => cable_price * rng.float().powi(2)),
   }
 }
 
@@ -50,7 +62,7 @@ fn Prices.of_leg(self, problem: Problem, leg: Leg) -> F64 {
     :fork(adapter, :on(_, _)) => @adapters[adapter] + @fork_midway
   }
 
-  F64(leg.length) + links + fork
+  F64(leg.length) + links + fork + leg.picks.sum(pick => @cables[pick.lot])
 }
 
 // Breaks ties against a long cascade of splitters. A new fork goes as near the source as it can,

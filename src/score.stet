@@ -20,6 +20,8 @@ pub data Score {
   adapter_sockets: Int,
   // This prefers a balanced tree of splitters to a cascade.
   total_depth: Int,
+  // The whole lengths of the stocked cables.
+  stocked_centimetres: Int,
 }
 
 pub Score is Ordered
@@ -27,7 +29,7 @@ pub Score is Ordered
 pub fn Score.new(job: Job, draft: Draft) -> Score {
   var adapters = 0, adapter_sockets = 0
   for id: AdapterId, adapter in job.adapters {
-    used = adapter.count - draft.stock[id]
+    used = adapter.count - draft.stock.adapters[id]
     adapters += used
     adapter_sockets += used * adapter.outputs.size
   }
@@ -39,5 +41,6 @@ pub fn Score.new(job: Job, draft: Draft) -> Score {
     centimetres: draft.legs.sum(leg => leg.length.units),
     adapter_sockets,
     total_depth: job.wish_ids().sum(wish => draft.trail(wish).size),
+    stocked_centimetres: draft.legs.sum(leg => leg.picks.sum(pick => pick.lot.length.units)),
   }
 }

@@ -74,7 +74,9 @@ fn longest_reach(problem: Problem, wish: Wish, starts: [KindId], ends: [KindId])
     for end in ends {
       for id in problem.catalog.between(start, end) {
         chain = problem.chain(id)
-        if chain.carries.includes(wish.content) { reaches.push(chain.reach) }
+        if chain.carries.includes(wish.content) and chain.reach is some(reach) {
+          reaches.push(reach)
+        }
       }
     }
   }
@@ -104,7 +106,7 @@ pub fn take_stock(problem: Problem, draft: Draft) -> Stocktake {
     stock = draft.stock_after(problem, move)
     var lacking = List<Text>()
     for id: AdapterId, adapter in job.adapters {
-      if stock[id] < 0 { lacking.push("{-stock[id]} × {adapter.name}") }
+      if stock.adapters[id] < 0 { lacking.push("{-stock.adapters[id]} × {adapter.name}") }
     }
 
     if lacking.is_empty() { return :overlooked(missing, move) }

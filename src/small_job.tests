@@ -21,11 +21,13 @@ pub fn Signals.words(self) -> Str {
   if self == both { "picture+sound" } else if @picture { "picture" } else { "sound" }
 }
 
-pub data Lead { carries: Signals, limit: Size }
+// With no bundles, a lead is made to length.
+pub data Lead { carries: Signals, limit: Size, bundles: List<Bundle> = [] }
+pub data Bundle { length: Size, count: Size }
 
 // Each socket is the index of the lead that fits it.
 pub data Gear { place: Size, inputs: List<Size>, outputs: List<Size> }
-pub data Part { count: Size, input: Size, outputs: List<Size> }
+pub data Part { count: Size, input: Size, outputs: List<Size>, is_passive: Bool = false }
 
 pub data Side { gear: Size, socket: Size? }
 pub data Want { from: Side, to: Side, signals: Signals }
@@ -161,6 +163,21 @@ pub fn with_short_runs(seed: u32, wishes: Int) -> SmallJob {
   draw_job(edit rng, draw_tape(edit rng, 1), 2, wishes)
 }
 
+// Stocks most of the leads with a few cables, and makes some of the adapters passive.
+pub fn SmallJob.with_stock(self, seed: u32) -> SmallJob {
+  var rng = random.new(~seed), job = copy self
+  for edit lead in job.leads {
+    if rng.chance(0.25) { continue }
+    lengths = List.filled_by(lead.limit + 2, length => length)
+    lead.bundles = rng.sample(lengths, min(rng.between(1, 4), lengths.size))
+      .map(length => { Bundle { length, count: rng.below(4) } })
+  }
+
+  job.crate.push(Part { count: rng.below(3), input: 0, outputs: [0] })
+  for edit part in job.crate { part.is_passive = part.outputs.size == 1 and rng.chance(0.7) }
+  job
+}
+
 // There are too many adapters for a brute force, and more chains than the search tries.
 pub fn crowded(seed: u32) -> SmallJob {
   var rng = random.new(seed)
@@ -208,6 +225,8 @@ pub fn SmallJob.file(self) -> Text {
   var text = ""
   for index, lead in @leads {
     text.add("cable {lead_name(index)}: {lead.carries.words()}, {@metres(lead.limit)}\n")
+    bundles = lead.bundles.map(bundle => "{bundle.count} × {@metres(bundle.length)}")
+    if not bundles.is_empty() { text.add("stock {lead_name(index)}: {bundles.join(", ")}\n") }
   }
 
   for run in @tape.stretches {
@@ -220,7 +239,7 @@ pub fn SmallJob.file(self) -> Text {
   }
 
   for index, part in @crate {
-    text.add("adapter A{index}: {part.count}\n")
+    text.add("adapter A{index}: {part.count}{if part.is_passive { ", passive" } else { "" }}\n")
     text.add(socket_lines("in", [part.input]) + socket_lines("out", part.outputs))
   }
 
