@@ -1,7 +1,7 @@
 // Adapters out of the crate, and the cables between them. A Hookup that breaks one of the spec's
 // rules can't exist, and the drawing and the lists take their cables from nothing else.
-import ./job { AdapterId, DeviceId, Job, KindId, Socket, Wish }
-import ./site { Measured, Metres, Spot, length_text }
+import ./job { AdapterId, DeviceId, Job, KindId, Lot, Socket, Wish }
+import ./site { Metres, Spot, length_text }
 
 pub type Model = device(DeviceId) | adapter(AdapterId)
 
@@ -20,15 +20,21 @@ pub type NodeId = index of Hookup.nodes
 // One of a node's out sockets at the start of a cable, or one of its in sockets at the end.
 pub data Jack { node: NodeId, socket: Size }
 
-// A cable and those that passive adapters join it to on its way from the source: their lengths
-// added up, and the least of their limits.
+// A cable and those that passive adapters join it to on its way from the source: their whole
+// lengths added up, and the least of their limits.
 pub data Joined { length: Metres, limit: Metres }
 
-pub data Cable { from: Jack, to: Jack, kind: KindId, length: Metres, joined: Joined }
+// `length` is that of its way. If it's from no lot, it's made to that length.
+pub data Cable { from: Jack, to: Jack, kind: KindId, length: Metres, lot: Lot?, joined: Joined }
 
 // Things that stand together take a patch cable.
 pub fn Cable.length_label(self) -> Text {
-  if @length == 0 { "patch" } else { length_text(@length) }
+  way: Text = if @length == 0 { "patch" } else { length_text(@length) }
+  if @lot is some(lot) { "{way}, take {length_text(lot.length)}" } else { way }
+}
+
+spec fn whole_length(way: Metres, lot: Lot?) -> Metres {
+  if lot is some(stocked) { stocked.length } else { way }
 }
 
 pub type Hookup {
@@ -47,15 +53,20 @@ pub type Hookup {
   // No cable is over its limit, alone or with those that passive adapters join it to.
   claim every cable in @cables {
     Int(cable.kind) < @job.kinds.size
-      and 0 <= cable.length <= cable.joined.length <= cable.joined.limit
+      and 0 <= whole_length(cable.length, cable.lot) <= cable.joined.length <= cable.joined.limit
       and cable.joined.limit <= @job.kinds[cable.kind].limit
   }
   claim every feed in @cables, cable in @cables {
     if leads_on(@nodes, feed, cable.from) {
-      cable.joined.length.units == feed.joined.length.units + cable.length.units
+      cable.joined.length.units
+          == feed.joined.length.units + whole_length(cable.length, cable.lot).units
         and cable.joined.limit == min(feed.joined.limit, @job.kinds[cable.kind].limit)
     }
   }
+  // A cable of a stocked kind is one from the crate, and is at least as long as its way.
+  claim every cable in @cables { is_supplied(@job, cable.kind, cable.length, cable.lot) }
+  // No more cables of a kind and length are taken than the crate holds.
+  claim every lot in @job.lots { @cables.count(cable => cable.lot == lot) <= lot.count }
   // No socket takes two plugs.
   claim every later in 0..@cables.size {
     every earlier in 0..later {
@@ -78,6 +89,13 @@ spec fn has_sockets_for(nodes: [Node], cable: Cable) -> Bool {
     and receiver.inputs.get(cable.to.socket) is some(input)
     and output.kind == cable.kind
     and input.kind == cable.kind
+}
+
+spec fn is_supplied(job: Job, kind: KindId, way: Metres, lot: Lot?) -> Bool {
+  match lot {
+    some(stocked) => job.lots.has(stocked) and stocked.kind == kind and way <= stocked.length
+    none => job.lots.all(listed => listed.kind != kind)
+  }
 }
 
 // Whether the cable goes into a passive adapter, and this is that adapter's out socket.
@@ -124,9 +142,12 @@ pub type Refusal =
   | off_site
   | mismatch
   | no_route
+  | wrong_cable
   | too_long
   | socket_taken
   | out_of_order
+
+pub fn Hookup.taken(self, lot: Lot) -> Int { @cables.count(cable => cable.lot == lot) }
 
 pub fn Hookup.used(self, adapter: AdapterId) -> Int {
   @nodes.count(node => node.model == :adapter(adapter))
@@ -166,67 +187,87 @@ pub spec fn feeds_every_adapter(hookup: Hookup) -> Bool {
   }
 }
 
-// Whether a cable of this length and limit may start at this socket.
-spec fn is_within_limits(hookup: Hookup, from: Jack, length: Metres, limit: Metres) -> Bool {
-  length <= limit and every feed in hookup.cables {
-    if leads_on(hookup.nodes, feed, from) {
-      feed.joined.length.units + length.units <= min(feed.joined.limit, limit).units
+// Whether we have a cable from this lot, or made to length, that would cover the way from this
+// socket within the limits.
+spec fn would_do(hookup: Hookup, from: Jack, kind: KindId, way: Metres, lot: Lot?) -> Bool {
+  is_supplied(hookup.job, kind, way, lot)
+    and (if lot is some(stocked) {
+      hookup.cables.count(cable => cable.lot == stocked) < stocked.count
+    } else {
+      true
+    })
+    and hookup.job.kinds.get(Int(kind)) is some(listed)
+    and whole_length(way, lot) <= listed.limit
+    and every feed in hookup.cables {
+      if leads_on(hookup.nodes, feed, from) {
+        feed.joined.length.units + whole_length(way, lot).units
+          <= min(feed.joined.limit, listed.limit).units
+      }
     }
-  }
 }
 
 // Whether both sockets are empty, and a cable between them would fit and reach. The cable into a
 // passive adapter has to be laid before the one out of it.
-spec fn would_fit(hookup: Hookup, from: Jack, to: Jack) -> Bool {
+spec fn would_fit(hookup: Hookup, from: Jack, to: Jack, lot: Lot?) -> Bool {
   hookup.cables.all(cable => cable.from != from and cable.to != to)
     and hookup.nodes.get(Int(from.node)) is some(sender)
     and hookup.nodes.get(Int(to.node)) is some(receiver)
     and sender.outputs.get(from.socket) is some(output)
     and receiver.inputs.get(to.socket) is some(input)
     and output.kind == input.kind
-    and hookup.job.kinds.get(Int(output.kind)) is some(kind)
     and hookup.job.site.distance(sender.spot, receiver.spot) is some(length)
-    and is_within_limits(hookup, from, length, kind.limit)
+    and would_do(hookup, from, output.kind, length, lot)
     and not (receiver.is_passive
       and (from.node == to.node or hookup.cables.any(cable => cable.from.node == to.node)))
 }
 
 // Returns what a cable from this socket would come to, or none if that's over the limit.
-fn Hookup.joined_from(self, from: Jack, length: Metres, limit: Measured) -> Joined? {
-  var before = Joined { length: 0, limit }
+fn Hookup.joined_from(self, from: Jack, kind: KindId, way: Metres, lot: Lot?) -> Joined? {
+  var before = Joined { length: 0, limit: kind.limit }
   if from.node.is_passive and @cables.first_where(each => each.to.node == from.node) is some(feed) {
-    before = Joined { length: feed.joined.length, limit: min(feed.joined.limit, limit) }
+    before = Joined { length: feed.joined.length, limit: min(feed.joined.limit, kind.limit) }
   }
 
-  if length > before.limit - before.length { return none }
-  Joined { ..before, length: before.length + length }
+  whole = if lot is some(stocked) { Metres(stocked.length) } else { way }
+  if whole > before.limit - before.length { return none }
+  Joined { ..before, length: before.length + whole }
 }
 
-// Lays a cable from an out socket to an in socket.
-pub fn Hookup.connect(edit self, from: Jack, to: Jack) {
+// Whether there's still such a cable, and it covers the way.
+fn Hookup.can_supply(self, kind: KindId, way: Metres, lot: Lot?) -> Bool {
+  stocked = lot else return not @job.is_stocked(kind)
+  stocked.kind == kind
+    and way <= stocked.length
+    and @job.lots.has(stocked)
+    and @taken(stocked) < stocked.count
+}
+
+// Lays a cable from an out socket to an in socket. With no lot, it's made to length.
+pub fn Hookup.connect(edit self, from: Jack, to: Jack, lot: Lot? = none) {
   require Int(from.node) < @nodes.size and from.socket < @nodes[from.node].outputs.size
   require Int(to.node) < @nodes.size and to.socket < @nodes[to.node].inputs.size
 
-  claim succeeds == would_fit(old self, from, to)
+  claim succeeds == would_fit(old self, from, to, lot)
   claim if fails { @cables == old @cables }
   claim if succeeds {
     @cables.last() is some(cable)
       and @cables == old @cables + [cable]
-      and (cable.from, cable.to) == (from, to)
+      and (cable.from, cable.to, cable.lot) == (from, to, lot)
       and @job.site.distance(@nodes[from.node].spot, @nodes[to.node].spot) == cable.length
   }
 
   kind = from.node.outputs[from.socket].kind
   if to.node.inputs[to.socket].kind != kind { fail Refusal.mismatch }
   length = @job.site.distance(from.node.spot, to.node.spot) else fail Refusal.no_route
-  joined = @joined_from(from, length, kind.limit) else fail Refusal.too_long
+  if not @can_supply(kind, length, lot) { fail Refusal.wrong_cable }
+  joined = @joined_from(from, kind, length, lot) else fail Refusal.too_long
   if @cables.any(cable => cable.from == from or cable.to == to) { fail Refusal.socket_taken }
   if to.node.is_passive
       and (from.node == to.node or @cables.any(cable => cable.from.node == to.node)) {
     fail Refusal.out_of_order
   }
 
-  @cables.push(Cable { from, to, kind, length, joined })
+  @cables.push(Cable { from, to, kind, length, lot, joined })
 }
 
 // Whether at most `hops` cables lead to `jack` from the wish's source, with only adapters between
@@ -282,8 +323,8 @@ pub fn Hookup.grants(self, wish: Wish) -> Bool {
   false
 }
 
-// Whether both sockets are empty, and a cable between them would fit, reach, and bring the wish's
-// output what it asks for.
+// Whether both sockets are empty, and a cable that we have would fit between them, reach, and bring
+// the wish's output what it asks for.
 pub spec fn would_grant(hookup: Hookup, wish: Wish, from: Jack, to: Jack) -> Bool {
   Int(to.node) == Int(wish.output.device)
     and (wish.output.socket else to.socket) == to.socket
@@ -296,7 +337,8 @@ pub spec fn would_grant(hookup: Hookup, wish: Wish, from: Jack, to: Jack) -> Boo
     and hookup.job.kinds.get(Int(output.kind)) is some(kind)
     and (kind.carries == wish.content or kind.carries == :both)
     and hookup.job.site.distance(sender.spot, receiver.spot) is some(length)
-    and is_within_limits(hookup, from, length, kind.limit)
+    and (would_do(hookup, from, output.kind, length, none)
+      or hookup.job.lots.any(lot => would_do(hookup, from, output.kind, length, lot)))
     and match sender.model {
       :device(id) =>
         id == wish.source.device and (wish.source.socket else from.socket) == from.socket
@@ -314,13 +356,23 @@ fn Hookup.offers(self, from: Jack, wish: Wish) -> Bool {
   }
 }
 
-// Returns an empty out socket from which a cable to this empty in socket would grant the wish.
-fn Hookup.spare_socket(self, wish: Wish, to: Jack) -> Jack? {
+// A cable that's yet to be laid.
+data Planned { from: Jack, to: Jack, lot: Lot? }
+
+// Returns the shortest cable that's left of those that cover the way.
+fn Hookup.shortest_spare(self, kind: KindId, way: Metres) -> Lot? {
+  @job.lots.filter(lot => @can_supply(kind, way, lot)).min_by(lot => lot.length.units)
+}
+
+// Returns a cable from an empty out socket to this empty in socket that would grant the wish.
+fn Hookup.cable_to(self, wish: Wish, to: Jack) -> Planned? {
   claim if result is none {
     every from: Jack { not would_grant(self, wish, from, to) }
   }
 
-  claim if result is some(from) and not @has_cable_to(to) { would_fit(self, from, to) }
+  claim if result is some(cable) and not @has_cable_to(to) {
+    cable.to == to and would_fit(self, cable.from, to, cable.lot)
+  }
 
   kind = to.node.inputs[to.socket].kind
   for id: NodeId, node in @nodes {
@@ -329,7 +381,8 @@ fn Hookup.spare_socket(self, wish: Wish, to: Jack) -> Jack? {
     }
 
     length = @job.site.distance(node.spot, to.node.spot) else continue
-    if length > kind.limit { continue }
+    lot = @shortest_spare(kind, length)
+    if length > kind.limit or not @can_supply(kind, length, lot) { continue }
     for socket, output in node.outputs {
       invariant every other: Jack {
         if other.node == id and would_grant(self, wish, other, to) { other.socket >= socket }
@@ -339,8 +392,8 @@ fn Hookup.spare_socket(self, wish: Wish, to: Jack) -> Jack? {
       if output.kind == kind
           and @cables.all(cable => cable.from != from)
           and @offers(from, wish)
-          and @joined_from(from, length, kind.limit) is not none {
-        return from
+          and @joined_from(from, kind, length, lot) is not none {
+        return Planned { from, to, lot }
       }
     }
   }
@@ -348,15 +401,15 @@ fn Hookup.spare_socket(self, wish: Wish, to: Jack) -> Jack? {
   none
 }
 
-// Returns the ends of one more cable that would grant the wish.
-fn Hookup.missing_cable(self, wish: Wish) -> (Jack, Jack)? {
+// Returns one more cable that would grant the wish.
+fn Hookup.missing_cable(self, wish: Wish) -> Planned? {
   require Int(wish.output.device) < @job.devices.size
 
   claim if result is none {
     every from: Jack, to: Jack { not would_grant(self, wish, from, to) }
   }
 
-  claim if result is some((from, to)) { would_fit(self, from, to) }
+  claim if result is some(cable) { would_fit(self, cable.from, cable.to, cable.lot) }
 
   node = node_of(wish.output.device)
   for socket in 0..node.inputs.size {
@@ -368,17 +421,17 @@ fn Hookup.missing_cable(self, wish: Wish) -> (Jack, Jack)? {
     to = Jack { node, socket }
     if wish.output.allows(wish.output.device, socket)
         and not @has_cable_to(to)
-        and @spare_socket(wish, to) is some(from) {
-      return (from, to)
+        and @cable_to(wish, to) is some(cable) {
+      return cable
     }
   }
 
   none
 }
 
-fn Hookup.first_missing_cable(self) -> (Jack, Jack)? {
+fn Hookup.first_missing_cable(self) -> Planned? {
   for wish in @job.wishes {
-    if not @grants(wish) and @missing_cable(wish) is some(ends) { return ends }
+    if not @grants(wish) and @missing_cable(wish) is some(cable) { return cable }
   }
 
   none
@@ -399,7 +452,9 @@ pub fn Hookup.lay_missing_cables(edit self) {
     @grants(wish) or every from: Jack, to: Jack { not would_grant(self, wish, from, to) }
   }
 
-  while @first_missing_cable() is some((from, to)) {
-    @connect(from, to) catch refusal { panic("a cable that fits was refused: {refusal}") }
+  while @first_missing_cable() is some(cable) {
+    @connect(cable.from, cable.to, cable.lot) catch refusal {
+      panic("a cable that fits was refused: {refusal}")
+    }
   }
 }

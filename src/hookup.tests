@@ -127,3 +127,26 @@ test "cables that a passive adapter joins are within the least of their limits t
   hookup.connect(jack(other), jack(near, 2))
   expect hookup.connect(jack(player, 1), jack(other)) fails :out_of_order
 }
+
+test "a stocked cable is one that's left, that reaches, and whose whole length is within the limit" {
+  stock = "stock HDMI/digital: 1 × 9.99 m, 1 × 10 m, 1 × 10.01 m\nstock DVI/digital: 1 × 10 m"
+  var hookup = Hookup(job_file.parse("{sample}\n{stock}"))
+  [short, fitting, long, dvi] = hookup.job.lots else panic("four lengths are listed")
+  for lot in [none, some(short), some(dvi), some(Lot { ..fitting, count: 2 })] {
+    expect hookup.connect(jack(player), jack(near), lot) fails :wrong_cable
+  }
+
+  expect hookup.connect(jack(player), jack(near), long) fails :too_long
+  hookup.connect(jack(player), jack(near), fitting)
+  expect hookup.connect(jack(player, 1), jack(near, 1), fitting) fails :wrong_cable
+}
+
+test "a last cable is the shortest that's left, and isn't laid if none is" {
+  job = sample.replace("Hall: 10 m", "Hall: 3 m").replace("Near [B]", "Far")
+  var hookup = Hookup(job_file.parse("{job}\nstock HDMI/digital: 1 × 2 m, 1 × 9 m, 1 × 3 m"))
+  hookup.lay_missing_cables()
+  expect hookup.cables.map(cable => cable.length_label()) == ["3 m, take 3 m", "3 m, take 9 m"]
+  hookup = Hookup(job_file.parse("{job}\nstock HDMI/digital: 1 × 2 m, 1 × 11 m"))
+  hookup.lay_missing_cables()
+  expect hookup.cables == []
+}

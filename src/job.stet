@@ -1,5 +1,5 @@
 // What the installers have, and what the artist wishes for.
-import ./site { Measured, PlaceId, Site, Spot }
+import ./site { Measured, PlaceId, Site, Spot, length_text }
 
 pub table Content | label: Str {
   picture         | "picture"
@@ -95,6 +95,10 @@ fn are_listed(sockets: [Socket], kinds: [Kind]) -> Bool {
 pub fn Job.wish_ids(self) -> List<WishId> { List.filled_by(@wishes.size, index => WishId(index)) }
 
 pub fn Job.spot_of(self, device: DeviceId) -> Spot { :at(device.place) }
+
+pub fn Job.count_cables(self, count: Int, lot: Lot) -> Text {
+  "{count} × {length_text(lot.length)} {lot.kind.label()} cable"
+}
 
 // A kind that isn't stocked is made to length, and never runs out.
 pub fn Job.is_stocked(self, kind: KindId) -> Bool { @lots.any(lot => lot.kind == kind) }

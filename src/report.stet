@@ -58,6 +58,11 @@ fn spare_rows(hookup: Hookup) -> List<List<Text>> {
     if left > 0 { rows.push(["{left} × {adapter.name}"]) }
   }
 
+  for lot in hookup.job.lots {
+    left = lot.count - hookup.taken(lot)
+    if left > 0 { rows.push([hookup.job.count_cables(left, lot)]) }
+  }
+
   rows
 }
 

@@ -40,6 +40,11 @@ fn expect_faithful_lists(plan: Plan) {
     if left != 0 { spares.push(["{left} × {adapter.name}"]) }
   }
 
+  for index, lot in job.lots {
+    left = lot.count - wording.cables_taken(hookup, index)
+    if left != 0 { spares.push([wording.cables(job, left, index)]) }
+  }
+
   expect lists.lines()[0] == "{job.title}: {wording.summary(hookup)}"
   expect rows_under(lists, "Cables") == cables
   expect rows_under(lists, "Adapters") == adapters
@@ -48,6 +53,7 @@ fn expect_faithful_lists(plan: Plan) {
 }
 
 test "the lists show the hookup, row by row" (seed: u32) {
-  job = each(samples.random_job(seed), small_job.with_long_runs(seed, wishes: 5).job())
+  small = small_job.with_long_runs(seed, wishes: 5)
+  job = each(samples.random_job(seed), small.job(), small.with_stock(seed).job())
   expect_faithful_lists(Plan(job, Budget { steps: 20_000, idle_rounds: 20 }))
 }

@@ -37,7 +37,18 @@ pub fn kind(job: Job, index: Int) -> Text {
 }
 
 pub fn length(cable: Cable) -> Text {
-  if cable.length == 0 { "patch" } else { metres(cable.length) }
+  whole = cable.lot.map(lot => ", take {metres(lot.length)}") else ""
+  if cable.length == 0 { "patch{whole}" } else { metres(cable.length) + whole }
+}
+
+// Returns how many cables of the kind and length at this index are out of the crate.
+pub fn cables_taken(hookup: Hookup, index: Int) -> Int {
+  lot = hookup.job.lots[index]
+  hookup.cables.count(cable => cable.kind == lot.kind and cable.lot?.length == lot.length)
+}
+
+pub fn cables(job: Job, count: Int, index: Int) -> Text {
+  "{count} × {metres(job.lots[index].length)} {kind(job, Int(job.lots[index].kind))} cable"
 }
 
 pub fn content(wish: Wish) -> Text {
@@ -75,8 +86,8 @@ fn counted(count: Int, one: Str, many: Str) -> Text {
 
 pub fn summary(hookup: Hookup) -> Text {
   wishes = hookup.job.wishes
-  cables = counted(hookup.cables.size, "cable", "cables")
+  laid = counted(hookup.cables.size, "cable", "cables")
   adapters = counted(hookup.nodes.count(node => node.model is :adapter(_)), "adapter", "adapters")
   "{wishes.count(wish => hookup.grants(wish))} of {counted(wishes.size, "wish", "wishes")} connected"
-    + ", with {cables} and {adapters}"
+    + ", with {laid} and {adapters}"
 }
