@@ -168,7 +168,7 @@ const tries_per_slot = 1000
 pub fn Cabling.hunt(
   self,
   job: Job,
-  take shelf: Shelf,
+  shelf: Shelf,
   take goal: Goal,
   distance: Metres,
   most: Int = Int.max_value(),

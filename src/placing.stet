@@ -1,9 +1,9 @@
 // Finds a spot for each of a draft's adapters, and a cable from the crate for each stocked one.
 import ./chains { Link }
-import ./draft { Draft, LegId, Problem }
+import ./draft { Draft, Leg, LegId, Problem }
 import ./job { Job, KindId, LotId }
-import ./shelf { Pick }
-import ./site { Metres, Site, Spot }
+import ./shelf { Pick, Shelf }
+import ./site { Metres, Spot, Stop }
 
 // Returns one cable's part of a distance, in whole metres, if it and the later ones are to be
 // equally far from their limits.
@@ -45,12 +45,15 @@ fn allowances(job: Job, start: KindId, links: [Link], picks: [Pick]) -> List<All
   cables
 }
 
-// Returns where the adapters stand between these cables. They go at named places if they can, and
-// the cable with the highest limit gets the long stretch.
-fn adapter_spots(site: Site, from: Spot, to: Spot, take cables: List<Allowance>) -> List<Spot> {
-  stops = site.route(from, to)
+// Spreading adapters evenly suits most legs, but pushing each one on may bring a later one to a
+// named place.
+type Spacing = even | far
+
+// Returns how far along a route each cable ends. The adapters between them go at named places if
+// they can, and the cable with the highest limit gets the long stretch.
+fn cable_ends(stops: [Stop], take cables: List<Allowance>, spacing: Spacing) -> List<Metres> {
   length = stops[stops.size - 1].along
-  var spots = List<Spot>(), gone: Metres = 0
+  var ends = List<Metres>(), gone: Metres = 0
   for index in 1..cables.size {
     (cable, later) = (cables[index - 1], cables[index..])
     onward = later.sum(each => each.reach)
@@ -58,13 +61,82 @@ fn adapter_spots(site: Site, from: Spot, to: Spot, take cables: List<Allowance>)
     farthest = min(length, gone + cable.reach)
     within = stops.map(stop => stop.along).filter(along => nearest <= along <= farthest)
     named = if later.any(each => each.limit > cable.limit) { within.first() } else { within.last() }
-    gone =
-      named else (gone + fair_share(length - gone, cable.reach, onward)).clamp(nearest, farthest)
+    gone = match spacing {
+      :even =>
+        named else (gone + fair_share(length - gone, cable.reach, onward)).clamp(nearest, farthest)
+      :far => within.last() else farthest
+    }
+
     if cable.heir is some(heir) { cables[heir].reach = farthest - gone }
-    spots.push(site.spot_along(from, to, gone))
+    ends.push(gone)
   }
 
-  spots
+  ends + [length]
+}
+
+// Lower is better, and an earlier field outweighs all the rest.
+data Untidiness {
+  midway_adapters: Int,
+  stocked_centimetres: Int,
+  is_uneven: Bool,
+  // This gives the long stretch to the cable with the highest limit.
+  strain: i128,
+}
+
+Untidiness is Ordered
+
+// One way to lay a leg.
+data Laying { leg: Leg, cables: List<Allowance>, ends: List<Metres>, untidiness: Untidiness }
+
+fn laying_of(problem: Problem, take leg: Leg, stops: [Stop], spacing: Spacing) -> Laying {
+  job = problem.job
+  cables =
+    allowances(job, problem.chain(leg.chain).start, problem.catalog.links(leg.chain), leg.picks)
+  ends = cable_ends(stops, cables, spacing)
+  var strain: i128 = 0, gone: Metres = 0
+  for index, end in ends {
+    strain -= (end - gone).units * cables[index].limit.units
+    gone = end
+  }
+
+  untidiness = Untidiness {
+    midway_adapters: ends[..ends.size - 1].count(end => {
+      not stops.any(stop => stop.along == end and stop.spot is :at(_))
+    }),
+    stocked_centimetres: leg.picks.sum(pick => job.lots[pick.lot].length.units),
+    is_uneven: spacing != :even,
+    strain,
+  }
+
+  Laying { leg, cables, ends, untidiness }
+}
+
+// This is every way to pick six cables from four lengths.
+const most_fits = 4096
+
+// The search picks the shortest cables that reach, but others that it left may bring an adapter to
+// a named place. So may the same adapters in another order. The shelf has the leg's own cables too.
+fn tidiest_laying(problem: Problem, leg: Leg, stops: [Stop], shelf: Shelf) -> Laying {
+  own = problem.chain(leg.chain)
+  var best = laying_of(problem, leg, stops, :even)
+  if not own.is_stocked()
+      and not own.uses.any(use => problem.job.adapters[use.adapter].is_passive) {
+    return best
+  }
+
+  for id in problem.catalog.between(own.start, own.end) {
+    chain = problem.chain(id)
+    is_alike = chain.uses_no_more_than(own) and own.uses_no_more_than(chain)
+    if not (is_alike and chain.carries.includes(own.carries)) { continue }
+    for fit in chain.cabling.hunt(problem.job, shelf, :every_order, leg.length, most_fits).fits {
+      for spacing in Spacing.all {
+        laying = laying_of(problem, Leg { ..leg, chain: id, picks: fit.picks }, stops, spacing)
+        if laying.untidiness < best.untidiness { best = laying }
+      }
+    }
+  }
+
+  best
 }
 
 // A leg as it's to be laid. It has one more cable than it has adapters.
@@ -73,21 +145,25 @@ pub data Placed { links: List<Link>, spots: List<Spot>, cables: List<Need> }
 // A cable's way, and the lot that it's from unless it's made to length.
 pub data Need { way: Metres, lot: LotId? = none, is_joined: Bool = false }
 
-fn place_leg(problem: Problem, draft: Draft, id: LegId) -> Placed {
+fn place_leg(problem: Problem, draft: Draft, leg: Leg, edit shelf: Shelf) -> Placed {
   job = problem.job
-  leg = draft.legs[id]
   (from, to) = (draft.spot_of(job, leg.origin), leg.target.spot(job))
-  links = problem.catalog.links(leg.chain)
-  cables = allowances(job, problem.chain(leg.chain).start, links, leg.picks)
-  spots = adapter_spots(job.site, from, to, cables)
-  ends = [from] + spots + [to]
-  needs = List.filled_by(cables.size, index => Need {
-    way: job.site.distance(ends[index], ends[index + 1]) else panic("a leg's spots are joined"),
-    lot: cables[index].pick?.lot,
-    is_joined: cables[index].pick?.is_joined == true,
-  })
+  for pick in leg.picks { shelf.release(pick) }
+  laying = tidiest_laying(problem, leg, job.site.route(from, to), shelf)
+  for pick in laying.leg.picks { shelf.reserve(pick) }
 
-  Placed { links, spots, cables: needs }
+  var cables = List<Need>(), gone: Metres = 0
+  for index, end in laying.ends {
+    pick = laying.cables[index].pick
+    cables.push(Need { way: end - gone, lot: pick?.lot, is_joined: pick?.is_joined == true })
+    gone = end
+  }
+
+  Placed {
+    links: problem.catalog.links(laying.leg.chain),
+    spots: laying.ends[..cables.size - 1].map(along => job.site.spot_along(from, to, along)),
+    cables,
+  }
 }
 
 // How many cables of each lot are still in the crate.
@@ -144,8 +220,8 @@ fn shorten(job: Job, edit legs: [Placed], edit spares: Spares) -> Bool {
 }
 
 pub fn place(problem: Problem, draft: Draft) -> SideTable<LegId, Placed> {
-  var legs = SideTable<LegId, Placed>()
-  for id: LegId, _ in draft.legs { legs.push(place_leg(problem, draft, id)) }
+  var legs = SideTable<LegId, Placed>(), shelf = copy draft.stock.cables
+  for leg in draft.legs { legs.push(place_leg(problem, draft, leg, edit shelf)) }
   var spares = hand_out(problem.job, edit legs.items)
   while shorten(problem.job, edit legs.items, edit spares) {}
   legs

@@ -1,0 +1,74 @@
+import random
+import ./plan { Plan }
+import ./samples { converters, couplers, hall_at, job_of, player, repeaters, vga, wanted }
+import ./search { Budget }
+import ./wording
+
+// Gives each cable's length and where it ends.
+fn outline(parts: [Text]) -> List<Text> {
+  hookup = Plan(job_of(parts + [player()]), Budget { steps: 1_000_000, idle_rounds: 10 }).hookup
+  hookup.cables.map(cable => {
+    "{wording.length(cable)}: {wording.place(hookup.job, hookup.nodes[cable.to.node].spot)}"
+  })
+}
+
+fn door_at(first: Int, second: Int) -> Text {
+  "distance Booth -- Door: {first} m\ndistance Door -- Hall: {second} m"
+}
+
+test "a longer cable is taken if that brings an adapter to a named place" {
+  parts: List<Text> = [door_at(6, 6), wanted("TV", "Hall"), repeaters(1)]
+  expect outline(parts + ["stock HDMI/digital: 5 × 2 m, 2 × 10 m"])
+    == ["6 m, take 10 m: Door", "6 m, take 10 m: Hall"]
+  expect outline(parts + ["stock HDMI/digital: 5 × 2 m, 1 × 10 m"])
+    == ["10 m, take 10 m: 4 m from Door toward Hall", "2 m, take 2 m: Hall"]
+}
+
+test "an adapter that has to stand along the way takes the least cable" {
+  expect outline([
+    hall_at(12),
+    wanted("TV", "Hall"),
+    repeaters(1),
+    "stock HDMI/digital: 9 × 2 m, 9 × 8 m, 9 × 10 m",
+  ]) == ["10 m, take 10 m: 10 m from Booth toward Hall", "2 m, take 2 m: Hall"]
+}
+
+test "the cable with the highest limit still gets the long stretch" {
+  stock = "stock HDMI/digital: 1 × 1 m, 1 × 10 m\nstock VGA/analog: 1 × 1 m, 1 × 10 m"
+  expect outline([hall_at(8), wanted("Old", "Hall", vga), converters(1), stock])
+    == ["patch, take 1 m: Booth", "8 m, take 10 m: Hall"]
+}
+
+test "a coupler and a repeater go in the order that puts both at named places" {
+  lengths = each([5, 5, 10], [10, 5, 5])
+  route = "distance Booth -- Door: {lengths[0]} m\ndistance Door -- Nave: {lengths[1]} m"
+  expect outline([
+    "{route}\ndistance Nave -- Hall: {lengths[2]} m",
+    wanted("TV", "Hall"),
+    repeaters(1),
+    couplers(1),
+    "stock HDMI/digital: 2 × 5 m, 1 × 10 m",
+  ])
+      .map(line => Text(line.cut_text(": ").1 else ""))
+      .join(" ")
+    == "Door Nave Hall"
+}
+
+test "an adapter along the way is pushed on if that brings the next to a named place" {
+  stock = "stock HDMI/digital: 3 × 10 m"
+  expect outline([door_at(19, 6), wanted("TV", "Hall"), repeaters(2), stock])[1]
+    == "9 m, take 10 m: Door"
+}
+
+test "one repeater stands at a named place whenever two of the cables let it" (seed: u32) {
+  var rng = random.new(seed)
+  (first, second) = (rng.between(1, 11), rng.between(1, 11))
+  lengths = rng.sample([1, 2, 3, 5, 7, 8, 10], 3)
+  stock = "stock HDMI/digital: {lengths.map(length => "1 × {length} m").join(", ")}"
+  cables = outline([door_at(first, second), wanted("TV", "Hall"), repeaters(1), stock])
+  can_stand_there = lengths.any(one => {
+    lengths.any(other => one != other and one >= first and other >= second)
+  })
+
+  if cables.size == 2 { expect cables[0].ends_with(": Door") == can_stand_there }
+}
