@@ -217,6 +217,13 @@ pub fn Draft.with_second_crate(self, job: Job) -> Draft {
   Draft { ..self, stock }
 }
 
+// Returns this draft with or without leave to take more cables than the crate holds.
+pub fn Draft.ordering_cables(self, can_order: Bool) -> Draft {
+  var stock = @stock
+  stock.cables.can_order = can_order
+  Draft { ..self, stock }
+}
+
 // Returns this draft without some of its wishes, and without the legs that only they needed.
 pub fn Draft.without(self, problem: Problem, dropped: [WishId]) -> Draft {
   var thinned = copy self
@@ -224,6 +231,7 @@ pub fn Draft.without(self, problem: Problem, dropped: [WishId]) -> Draft {
   loads = thinned.loads(problem.job)
 
   var kept = Draft(problem.job), new_ids = Map<LegId, LegId>()
+  kept.stock.cables.can_order = @stock.cables.can_order
   for id: LegId, leg in @legs {
     if loads[id] is none { continue }
     leg.take_from(problem, edit kept.stock)

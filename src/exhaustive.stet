@@ -126,7 +126,7 @@ fn Sweep.explore(edit self, problem: Problem, draft: Draft, is_missing: [Bool]) 
   var effort = Effort {
     breadth,
     spots: @pass.spots,
-    tries_all_picks: true,
+    tries_all_picks: not draft.stock.cables.can_order,
     most_steps: @steps_left,
   }
 
@@ -153,6 +153,17 @@ fn Sweep.explore(edit self, problem: Problem, draft: Draft, is_missing: [Bool]) 
   @explore(problem, draft, without_them)
 }
 
+fn Sweep.run(edit self, problem: Problem, start: Draft, is_missing: [Bool]) -> Verdict {
+  for pass in passes_for(problem.job, @order) {
+    (@pass, @seen) = (pass, Set())
+    @explore(problem, start, is_missing) catch OutOfSteps(_) {
+      return Verdict { better: @better, is_final: false }
+    }
+  }
+
+  Verdict { better: @better, is_final: not @has_skipped_chains }
+}
+
 // Looks for a draft with a better outcome than the rival's.
 pub fn challenge(problem: Problem, rival: Draft, steps: Int) -> Verdict {
   job = problem.job
@@ -168,12 +179,19 @@ pub fn challenge(problem: Problem, rival: Draft, steps: Int) -> Verdict {
     has_skipped_chains: not problem.catalog.is_complete,
   }
 
-  for pass in passes_for(job, sweep.order) {
-    (sweep.pass, sweep.seen) = (pass, Set())
-    sweep.explore(problem, Draft(job), is_hopeless) catch OutOfSteps(_) {
-      return Verdict { better: sweep.better, is_final: false }
-    }
+  sweep.run(problem, Draft(job), is_hopeless)
+}
+
+// Looks for a way to add all of these wishes to a draft.
+pub fn complete(problem: Problem, start: Draft, wishes: [WishId], steps: Int) -> Draft? {
+  is_missing = problem.job.wish_ids().map(wish => not start.grants(wish) and not wishes.has(wish))
+  var sweep = Sweep {
+    order: sweep_order(problem.job, wishes, start),
+    // Any draft that misses just those others beats this, and none that misses one more does.
+    to_beat: Outcome { missing_count: is_missing.count(each => each) + 1, is_missing: [] },
+    steps_left: steps,
+    has_skipped_chains: false,
   }
 
-  Verdict { better: sweep.better, is_final: not sweep.has_skipped_chains }
+  sweep.run(problem, start, is_missing).better
 }

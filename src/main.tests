@@ -805,3 +805,36 @@ test "whole lengths count against the limit of joined cables" with scenarios {
 
     """)
 }
+
+test "the crate may be short of cables" with scenarios {
+  job = """
+    cable HDMI/digital: picture+sound, 10 m
+    stock HDMI/digital: 1 × 10 m
+    distance Booth -- Hall: 8 m
+    device Player: Booth
+      out: HDMI/digital
+    device Left: Hall
+      in: HDMI/digital
+    device Right: Hall
+      in: HDMI/digital
+    adapter Splitter: 1
+      in: HDMI/digital
+      out A, B: HDMI/digital
+    wish Player -> Left: picture
+    wish Player -> Right: picture
+    """
+
+  expect_lists([job], 1, """
+    Signal hookup: 1 of 2 wishes connected, with 1 cable and 0 adapters
+
+    Cables
+      1  HDMI/digital  8 m, take 10 m  Player [HDMI]  -> Left [HDMI]
+
+    Left in the crate
+      1 × Splitter
+
+    Not connected
+      Player -> Right (picture): the crate is short of 2 × 10 m HDMI/digital cable
+
+    """)
+}

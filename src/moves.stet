@@ -78,7 +78,8 @@ fn ways_to_pick(
   stock: Stock,
   edit effort: Effort,
 ) -> List<List<Pick>> {
-  if not (chain.reach is some(reach) and length <= reach) { return [] }
+  shelf = stock.cables
+  if not (shelf.can_order or (chain.reach is some(reach) and length <= reach)) { return [] }
   effort.steps += found.size
   rivals = found.filter_map(leg => {
     other = problem.chain(leg.chain)
@@ -87,9 +88,13 @@ fn ways_to_pick(
   })
 
   if not (effort.tries_all_picks or rivals.is_empty()) { return [] }
-  most = if effort.tries_all_picks { effort.breadth } else { few_picks }
-  fits_of(problem, chain, stock, :thriftiest(rivals), length, most, edit effort)
-    .map(fit => fit.picks)
+  most = if effort.tries_all_picks or shelf.can_order { effort.breadth } else { few_picks }
+  fits = fits_of(problem, chain, stock, :thriftiest(rivals), length, most, edit effort)
+  ways = fits.map(fit => fit.picks)
+  if not shelf.can_order { return ways }
+
+  // Any of them would serve, since no other leg is left without.
+  ways.sorted_by(picks => shelf.lack_count_with(problem.job, picks)).first_items(1)
 }
 
 fn fits_of(

@@ -20,17 +20,17 @@ pub type Plan {
 // The best draft that was found, and what the crate lacks for the wishes that it leaves out.
 data Found { draft: Draft, shortages: Shortages, is_final: Bool }
 
+// Working out the shortages gets one part in this many of the steps.
+const rewiring_share = 4
+
 fn find(problem: Problem, budget: Budget) -> Found {
   var draft = search.improve(problem, Draft(problem.job), budget)
   verdict = exhaustive.challenge(problem, draft, budget.steps)
   if verdict.better is some(better) { draft = search.improve(problem, better, budget) }
   loop {
-    match shortfall.take_stock(problem, draft) {
+    match shortfall.take_stock(problem, draft, budget.steps / rewiring_share) {
       :short(shortages) => return Found { draft, shortages, is_final: verdict.is_final }
-      :overlooked(wish, move) => {
-        draft.apply(problem, wish, move)
-        draft = search.improve(problem, draft, budget)
-      }
+      :overlooked(larger) => draft = search.improve(problem, larger, budget)
     }
   }
 }

@@ -15,6 +15,7 @@ pub type Prices {
 
 const adapter_price = 1000.0
 const midway_price = 100.0
+const lacking_cable_price = 10.0 * adapter_price
 
 // A stocked cable's whole length only breaks ties.
 const stocked_metre_price = 0.0001
@@ -91,7 +92,12 @@ pub fn Prices.cheapest_move(
 ) -> Move? {
   var cheapest: Move? = none, lowest = F64.infinity()
   moves.each_move(problem, draft, wish, edit effort, move => {
-    cost = @of_move(problem, draft, move)
+    var cost = @of_move(problem, draft, move)
+    if draft.stock.cables.can_order {
+      lacking = draft.stock_after(problem, move).cables.lack_count(problem.job)
+      cost += lacking_cable_price * F64(lacking)
+    }
+
     if cost < lowest {
       cheapest = move
       lowest = cost

@@ -79,6 +79,12 @@ pub fn Shelf.lack_count(self, job: Job) -> Int {
   total
 }
 
+pub fn Shelf.lack_count_with(self, job: Job, picks: [Pick]) -> Int {
+  var after = copy self
+  for pick in picks { after.reserve(pick) }
+  after.lack_count(job)
+}
+
 // Whether the first picks could always be had in place of the second.
 pub fn needs_no_more(job: Job, picks: [Pick], others: [Pick]) -> Bool {
   picks.all(pick => {

@@ -1,5 +1,7 @@
 // Explains why a wish wasn't granted, in a way that tells the installers what to change.
-import ./draft { Draft, Move, Problem }
+import ./chains { Stock }
+import ./draft { Draft, Problem }
+import ./exhaustive
 import ./hookup { Hookup, Jack, node_of }
 import ./job { AdapterId, End, Job, KindId, Socket, Wish, WishId }
 import ./moves { Effort }
@@ -88,29 +90,88 @@ fn any_of(job: Job, kinds: [KindId]) -> Text {
   Set.of(kinds).map(kind => job.kinds[kind].label()).join(" or ")
 }
 
-// For each wish that more adapters would add to a draft, a reason that names them.
-pub type Shortages = Map<Wish, Text>
+// A reason that names the adapters and cables that would add a wish. `rewires` is true if other
+// wishes would be hooked up differently, so it doesn't matter which sockets they have now.
+pub data Shortage { reason: Text, rewires: Bool }
+
+pub type Shortages = Map<Wish, Shortage>
 
 // A second crate has more chains, and so more spots to try. A move at one of those may turn out to
 // need nothing that the first crate lacks.
-pub type Stocktake = short(Shortages) | overlooked(WishId, Move)
+pub type Stocktake = short(Shortages) | overlooked(Draft)
 
-pub fn take_stock(problem: Problem, draft: Draft) -> Stocktake {
-  job = problem.job
-  (prices, restocked) = (Prices.favouring(job, draft.stock), draft.with_second_crate(job))
-  var shortages = Shortages(), effort = Effort {}
-  for missing in draft.missing() {
-    wish = job.wishes[missing]
-    if obstacle(problem, wish) is not none { continue }
-    move = prices.cheapest_move(problem, restocked, wish, edit effort) else continue
-    stock = draft.stock_after(problem, move)
-    var lacking = List<Text>()
-    for id: AdapterId, adapter in job.adapters {
-      if stock.adapters[id] < 0 { lacking.push("{-stock.adapters[id]} × {adapter.name}") }
+// Returns the draft with one more wish, by the move that's cheapest with the `supplied` stock.
+fn with_wish(problem: Problem, draft: Draft, supplied: Draft, wish: WishId) -> Draft? {
+  var effort = Effort {}
+  prices = Prices.favouring(problem.job, draft.stock)
+  move = try prices.cheapest_move(problem, supplied, problem.job.wishes[wish], edit effort)
+  var added = copy draft
+  added.apply(problem, wish, move)
+  added
+}
+
+// A lack of cables may have driven other wishes to the sockets or adapters that this one needs. So
+// this hooks them up again with it: first those that share a device with it, and then all.
+fn rewired(problem: Problem, draft: Draft, wish: WishId, steps: Int) -> Draft? {
+  added = problem.job.wishes[wish]
+  granted = problem.job.wish_ids().filter(other => draft.grants(other))
+  neighbours = granted.filter(other => {
+    theirs = problem.job.wishes[other]
+    theirs.source.device == added.source.device or theirs.output.device == added.output.device
+  })
+
+  for moved in [neighbours, granted] {
+    start = draft.without(problem, moved)
+    var best = exhaustive.complete(problem, start, moved + [wish], steps / 2) else continue
+
+    // The sweep took the first way that it found, however many cables that lacks.
+    for other in moved + [wish] {
+      rest = best.without(problem, [other])
+      again = with_wish(problem, rest, rest, other) else continue
+      if again.stock.cables.lack_count(problem.job) < best.stock.cables.lack_count(problem.job) {
+        best = again
+      }
     }
 
-    if lacking.is_empty() { return :overlooked(missing, move) }
-    shortages[wish] = "the crate is short of {lacking.join(" and ")}"
+    return best
+  }
+
+  none
+}
+
+fn lacking_parts(job: Job, stock: Stock) -> List<Text> {
+  var adapters = List<Text>(), cables = List<Text>()
+  for id: AdapterId, adapter in job.adapters {
+    if stock.adapters[id] < 0 { adapters.push("{-stock.adapters[id]} × {adapter.name}") }
+  }
+
+  stock.cables.each_lack(job, (lot, count) => cables.push(job.count_cables(count, job.lots[lot])))
+  adapters + cables.reversed()
+}
+
+// `steps` is for hooking other wishes up differently. Adapters are only asked for if cables alone
+// wouldn't do.
+pub fn take_stock(problem: Problem, found: Draft, steps: Int) -> Stocktake {
+  job = problem.job
+  draft = found.ordering_cables(not job.lots.is_empty())
+  restocked = draft.with_second_crate(job)
+  wanting = draft.missing().filter(wish => obstacle(problem, job.wishes[wish]) is none)
+  var shortages = Shortages()
+  for wish in wanting {
+    var added: Draft? = none, rewires = false
+    if draft.stock.cables.can_order {
+      added = with_wish(problem, draft, draft, wish)
+      if added is none {
+        added = rewired(problem, draft, wish, steps / wanting.size)
+        rewires = added is not none
+      }
+    }
+
+    larger = added else with_wish(problem, draft, restocked, wish) else continue
+    lacking = lacking_parts(job, larger.stock)
+    if lacking.is_empty() { return :overlooked(larger.ordering_cables(false)) }
+    reason = "the crate is short of {lacking.join(" and ")}"
+    shortages[job.wishes[wish]] = Shortage { reason, rewires }
   }
 
   :short(shortages)
@@ -123,8 +184,10 @@ pub fn explain(
   wish: Wish,
   is_settled: Bool,
 ) -> Text {
+  shortage = shortages.get(wish)
+  if shortage is some(known) and known.rewires { return known.reason }
   obstacle(problem, wish)?.reason(is_settled)
     else full_output(hookup, wish)
-    else shortages.get(wish)
+    else shortage?.reason
     else "other wishes take the sockets that it needs, and no splitter in the crate gets around that"
 }

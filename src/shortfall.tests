@@ -3,7 +3,7 @@ import ./plan { Plan }
 import ./report
 import ./samples { extenders, hall_at, job_of, player, repeaters, splitters, vga, wanted }
 import ./search { Budget }
-import ./small_job { Lead, Signals, SmallJob, Want, lead_name }
+import ./small_job { Bundle, Lead, Signals, SmallJob, Want, lead_name }
 import ./wording
 
 fn reasons(parts: [Text]) -> List<Text> {
@@ -54,6 +54,36 @@ test "a shortage names only what has run out" {
   ]) == ["the crate is short of 1 × Sender and 1 × Receiver"]
 }
 
+test "a shortage names cables after adapters, in the order of the stock lines and shortest first" {
+  expect reasons([
+    "stock VGA/analog: 1 × 1 m\nstock HDMI/digital: 1 × 10 m, 1 × 1 m",
+    hall_at(12),
+    player("Film") + "\n" + wanted("A", "Hall", vga, source: "Film"),
+    player("Loop") + "\n" + wanted("B", "Hall", vga, source: "Loop"),
+    repeaters(2),
+    samples.converters(1),
+  ])
+    == [
+      "the crate is short of 1 × Converter and 1 × 1 m VGA/analog cable"
+        + " and 1 × 1 m HDMI/digital cable and 1 × 10 m HDMI/digital cable",
+    ]
+}
+
+test "an output isn't called taken if one more cable would free its socket" {
+  expect reasons([
+    "stock VGA/analog: 0 × 2 m",
+    "{player()}\nout: {vga}",
+    player("Loop"),
+    "device TV: Booth\nin: {samples.hdmi}\nin: {vga}",
+    "wish Player -> TV: picture\nwish Loop -> TV: picture",
+  ]) == ["the crate is short of 1 × 2 m VGA/analog cable"]
+}
+
+test "nothing takes a picture if no cable of its kind is in the crate and within the limit" {
+  expect reasons(["stock HDMI/digital: 0 × 2 m, 3 × 11 m", player(), wanted("TV", "Booth")])
+    == ["nothing in the crate takes picture from HDMI/digital to HDMI/digital"]
+}
+
 fn names_of(leads: [Size]) -> Text { Set.of(leads).map(lead => lead_name(lead)).join(" or ") }
 
 // Returns the reason that's due if the wish couldn't be connected even with the crate to itself.
@@ -99,10 +129,36 @@ fn with_empty_sockets(small: SmallJob, hookup: Hookup) -> SmallJob {
 fn topped_up(small: SmallJob, lacking: Str) -> SmallJob {
   var more = copy small
   for item in lacking.split_text(" and ") {
-    [count, index] = item.split_text(" × A").filter_map(digits => digits.to_int())
-      else panic("a shortage is a count and an adapter")
+    (digits, some(name)) = item.cut_text(" × ") else panic("a shortage is a count and a name")
+    count = digits.to_int() else panic("a count is a number")
     expect count > 0
-    more.crate[index].count += count
+    if name.strip_prefix("A")?.to_int() is some(index) {
+      more.crate[index].count += count
+      continue
+    }
+
+    var matches = 0
+    for index, edit lead in more.leads {
+      for edit bundle in lead.bundles {
+        if name != "{small.metres(bundle.length)} {lead_name(index)} cable" { continue }
+        bundle.count += count
+        matches += 1
+      }
+    }
+
+    expect matches == 1
+  }
+
+  more
+}
+
+// No small job has this many in sockets.
+const ample = 20
+
+fn with_ample_cables(small: SmallJob) -> SmallJob {
+  var more = copy small
+  for edit lead in more.leads {
+    lead.bundles = lead.bundles.map(bundle => Bundle { ..bundle, count: ample })
   }
 
   more
@@ -115,8 +171,16 @@ fn expect_true_reason(small: SmallJob, plan: Plan, granted: [Want], want: Want, 
     return
   }
 
-  rest = with_empty_sockets(small, plan.hookup)
-  if rest.last_leads(want).is_empty() {
+  rest = with_empty_sockets(with_ample_cables(small), plan.hookup)
+  all_of_them = SmallJob { ..with_ample_cables(small), wants: granted + [want] }
+  lacks_only_cables = small.leads.any(lead => not lead.bundles.is_empty())
+    and not brute_force.fewest_missing(all_of_them).has(true)
+  if lacks_only_cables {
+    expect reason.starts_with("the crate is short of ")
+    expect reason.split_text(" and ").all(item => item.ends_with(" cable"))
+  }
+
+  if rest.last_leads(want).is_empty() and not lacks_only_cables {
     expect reason == "every suitable in socket of D{want.to.gear} is taken"
   } else if reason.strip_prefix("the crate is short of ") is some(lacking) {
     more = SmallJob { ..topped_up(small, lacking), wants: granted + [want] }
@@ -127,10 +191,7 @@ fn expect_true_reason(small: SmallJob, plan: Plan, granted: [Want], want: Want, 
   }
 }
 
-test "each reason is true, and what the crate is short of would connect the wish" (seed: u32) {
-  set_time_limit(120s)
-  small =
-    each(small_job.with_long_runs(seed, wishes: 3), small_job.with_short_runs(seed, wishes: 4))
+fn expect_true_reasons(small: SmallJob) {
   job = small.job()
   plan = Plan(job, Budget { steps: 10_000_000, idle_rounds: 0 })
   want_of = Map.of_pairs(List.filled_by(job.wishes.size, at => (job.wishes[at], small.wants[at])))
@@ -138,6 +199,18 @@ test "each reason is true, and what the crate is short of would connect the wish
   for shortfall in plan.shortfalls {
     expect_true_reason(small, plan, granted, want_of[shortfall.wish], shortfall.reason)
   }
+}
+
+test "each reason is true, and what the crate is short of would connect the wish" (seed: u32) {
+  set_time_limit(120s)
+  expect_true_reasons(
+    each(small_job.with_long_runs(seed, wishes: 3), small_job.with_short_runs(seed, wishes: 4))
+  )
+}
+
+test "so it is with stocked cables, and a lack of those is never blamed on sockets" (seed: u32) {
+  set_time_limit(120s)
+  expect_true_reasons(small_job.with_long_runs(seed, wishes: each(2, 3)).with_stock(seed))
 }
 
 fn expect_honest_reaches(small: SmallJob, budget: Budget) {

@@ -114,37 +114,64 @@ pub fn SmallJob.gap(self, want: Want) -> Int? {
   @tape.gaps[@gear[want.from.gear].place][@gear[want.to.gear].place]
 }
 
-// Tries every row of adapters that would carry the wish, and returns how far the longest reaches.
+// Tries every row of adapters and cables that would carry the wish, and returns how far the longest
+// reaches.
 pub fn SmallJob.longest_row(self, want: Want) -> Int? {
   left = @crate.map(part => Int(part.count))
+  spare = @leads.map(lead => lead.bundles.map(bundle => Int(bundle.count)))
   var known = Reaches()
-  @first_leads(want).filter_map(lead => @longest_row_from(want, lead, left, edit known)).max()
+  @first_leads(want)
+    .filter_map(lead => @longest_row_from(want, Row { lead, left, spare }, edit known))
+    .max()
 }
 
-// How far a row reaches from a lead, with so many of each part left.
-type Reaches = Map<(Size, List<Int>), Int?>
+// The next lead of a row, and what's left of each part and bundle. Behind a passive adapter,
+// `joined` has the total length and the least limit of the cables that lead up to it.
+data Row { lead: Size, left: List<Int>, spare: List<List<Int>>, joined: (Int, Int)? = none }
 
-fn SmallJob.longest_row_from(
-  self,
-  want: Want,
-  lead: Size,
-  left: List<Int>,
-  edit known: Reaches,
-) -> Int? {
-  if not @leads[lead].carries.covers(want.signals) { return none }
-  if known.has((lead, left)) { return known[(lead, left)] }
-  var beyond: List<Int> = if @last_leads(want).has(lead) { [0] } else { [] }
-  for index, part in @crate {
-    if part.input != lead or left[index] == 0 { continue }
-    var rest = copy left
-    rest[index] -= 1
-    beyond += Set.of(part.outputs)
-      .filter_map(next => @longest_row_from(want, next, rest, edit known))
+// How much farther a row reaches.
+type Reaches = Map<Row, Int?>
+
+fn SmallJob.longest_row_from(self, want: Want, row: Row, edit known: Reaches) -> Int? {
+  lead = @leads[row.lead]
+  if not lead.carries.covers(want.signals) { return none }
+  if known.has(row) { return known[row] }
+  var cables = List<(Int, Row)>()
+  if lead.bundles.is_empty() {
+    cables = List.filled_by(lead.limit + 1, length => (Int(length), row))
   }
 
-  reach = beyond.max().map(farthest => @leads[lead].limit + farthest)
-  known[(lead, left)] = reach
-  reach
+  for index, bundle in lead.bundles {
+    var rest = copy row
+    rest.spare[row.lead][index] -= 1
+    if rest.spare[row.lead][index] >= 0 { cables.push((bundle.length, rest)) }
+  }
+
+  (before, least) = row.joined else (0, Int(lead.limit))
+  limit = min(least, lead.limit)
+  var reaches = List<Int>()
+  for (length, rest) in cables {
+    if before + length > limit { continue }
+    if @last_leads(want).has(row.lead) { reaches.push(length) }
+    for index, part in @crate {
+      if part.input != row.lead or row.left[index] == 0 { continue }
+      var next = Row {
+        ..rest,
+        joined: if part.is_passive { some((before + length, limit)) } else { none },
+      }
+
+      next.left[index] -= 1
+      for output in Set.of(part.outputs) {
+        next.lead = output
+        if @longest_row_from(want, next, edit known) is some(beyond) {
+          reaches.push(length + beyond)
+        }
+      }
+    }
+  }
+
+  known[row] = reaches.max()
+  reaches.max()
 }
 
 fn SmallJob.is_in_reach(self, want: Want) -> Bool {
