@@ -4,7 +4,7 @@ import ./chains { Stock }
 import ./draft { Draft, Problem, Trees }
 import ./job { Job, WishId }
 import ./moves { Effort, Spots }
-import ./score { Outcome, Score }
+import ./score { Outcome, outcome_of }
 
 pub data Verdict { better: Draft?, is_final: Bool }
 
@@ -174,7 +174,7 @@ pub fn challenge(problem: Problem, rival: Draft, steps: Int) -> Verdict {
 
   var sweep = Sweep {
     order: sweep_order(job, job.wish_ids().filter(wish => not is_hopeless[Int(wish)]), rival),
-    to_beat: Score(job, rival).outcome,
+    to_beat: outcome_of(rival),
     steps_left: steps,
     has_skipped_chains: not problem.catalog.is_complete,
   }

@@ -838,3 +838,21 @@ test "the crate may be short of cables" with scenarios {
 
     """)
 }
+
+const plenty = """
+  stock HDMI/digital: 20 × 1 m, 20 × 2 m, 20 × 5 m, 20 × 10 m
+  stock RJ45/HDBaseT: 20 × 5 m, 20 × 20 m, 20 × 40 m, 20 × 70 m
+  stock VGA/analog: 20 × 2 m, 20 × 5 m, 20 × 10 m, 20 × 15 m
+  stock RCA/line: 20 × 0.5 m, 20 × 1 m, 20 × 3 m, 20 × 5 m
+  stock XLR/balanced: 20 × 1 m, 20 × 10 m, 20 × 30 m, 20 × 80 m
+  """
+
+test "plenty of cables leave the example as it was, and as settled" {
+  set_time_limit(120s)
+  plan =
+    Plan(job_file.parse(pavilion + plenty), Budget { ..Budget.usual_times(1), idle_rounds: 1000 })
+  expect report.summary(plan) == "8 of 9 wishes connected, with 18 cables and 10 adapters"
+  expect plan.is_settled
+  expect plan.shortfalls[0].reason
+    == "the crate is short of 1 × HDMI splitter and 1 × HDMI repeater"
+}

@@ -97,6 +97,10 @@ fn ways_to_pick(
   ways.sorted_by(picks => shelf.lack_count_with(problem.job, picks)).first_items(1)
 }
 
+// A step should take about as long with stocked cables as without.
+const steps_per_hunt = 10
+const steps_per_stocked_length = 20
+
 fn fits_of(
   problem: Problem,
   chain: Chain,
@@ -108,7 +112,7 @@ fn fits_of(
 ) -> List<Fit> {
   if effort.is_spent() { return [] }
   hunt = chain.cabling.hunt(problem.job, stock.cables, goal, length, most)
-  effort.steps += hunt.steps
+  effort.steps += steps_per_hunt + 2 * hunt.steps
   if hunt.is_cut_short { effort.has_skipped_chains = true }
   hunt.fits
 }
@@ -211,7 +215,7 @@ fn cut_out(problem: Problem, draft: Draft, leg: LegId, load: Content) -> Cut {
 
 // Most forks can stand at a named place, or where one cable at full length ends, on the way between
 // two of the three spots that they join.
-fn likely_spots(job: Job, cut: Cut, inlet: Inlet) -> List<Spot> {
+fn likely_spots(job: Job, cut: Cut, inlet: Inlet, edit effort: Effort) -> List<Spot> {
   var spots = List.filled_by(job.site.places.size, place => Spot.at(PlaceId(place)))
   ends = [
     (cut.outlet.spot, cut.outlet.kind),
@@ -220,7 +224,7 @@ fn likely_spots(job: Job, cut: Cut, inlet: Inlet) -> List<Spot> {
   ]
 
   for (from, kind) in ends {
-    for reach in full_lengths(job, kind) {
+    for reach in full_lengths(job, kind, edit effort) {
       for (to, _) in ends {
         if job.site.distance(from, to) is some(length) and length > reach {
           spots.push_unique(job.site.spot_along(from, to, reach))
@@ -232,8 +236,9 @@ fn likely_spots(job: Job, cut: Cut, inlet: Inlet) -> List<Spot> {
   spots
 }
 
-fn full_lengths(job: Job, kind: KindId) -> List<Metres> {
+fn full_lengths(job: Job, kind: KindId, edit effort: Effort) -> List<Metres> {
   lengths = lengths_of(job, kind) else return [kind.limit]
+  effort.steps += steps_per_stocked_length * (lengths.last + 1 - lengths.first)
   job.lots[lengths.first..lengths.last + 1].map(lot => Metres(lot.length))
 }
 
@@ -327,11 +332,12 @@ fn each_split<E>(
   edit effort: Effort,
   visit: fn(Move) fails E,
 ) {
-  likely = likely_spots(problem.job, cut, inlet)
+  var likely = List<Spot>()
   content = cut.inlet.content.plus(inlet.content)
   var stock = copy cut.stock
   for id: AdapterId, adapter in problem.job.adapters {
     if adapter.outputs.size < 2 or stock.adapters[id] == 0 { continue }
+    if likely.is_empty() { likely = likely_spots(problem.job, cut, inlet, edit effort) }
     pairs = adapter.distinct_output_pairs()
     stock.adapters[id] -= 1
     var spots = copy likely

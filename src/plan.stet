@@ -1,7 +1,7 @@
 // Solves a job.
 import ./chains { Catalog }
 import ./draft { Draft, Problem }
-import ./exhaustive
+import ./exhaustive { Verdict }
 import ./hookup { Hookup, Jack, feeds_every_adapter, would_grant }
 import ./install { install }
 import ./job { Job, Wish }
@@ -20,15 +20,32 @@ pub type Plan {
 // The best draft that was found, and what the crate lacks for the wishes that it leaves out.
 data Found { draft: Draft, shortages: Shortages, is_final: Bool }
 
+// Stocked cables can do nothing that cables made to length can't, and those are far quicker to
+// sweep. The reasons rely on the real catalog, so that has to be complete too.
+fn is_best_with_any_cables(problem: Problem, draft: Draft, budget: Budget) -> Bool {
+  if problem.job.lots.is_empty() or not problem.catalog.is_complete { return false }
+  job = Job { ..problem.job, lots: [] }
+  unstocked = Problem { job, catalog: Catalog(job, budget.catalog_room) }
+  verdict = exhaustive.challenge(unstocked, draft, budget.steps / 2)
+  verdict.is_final and verdict.better is none
+}
+
 // Working out the shortages gets one part in this many of the steps.
 const rewiring_share = 4
 
 fn find(problem: Problem, budget: Budget) -> Found {
   var draft = search.improve(problem, Draft(problem.job), budget)
-  verdict = exhaustive.challenge(problem, draft, budget.steps)
+  is_best = is_best_with_any_cables(problem, draft, budget)
+  verdict = if is_best {
+    Verdict { better: none, is_final: true }
+  } else {
+    exhaustive.challenge(problem, draft, budget.steps)
+  }
+
+  rewiring_steps = if is_best { 0 } else { budget.steps / rewiring_share }
   if verdict.better is some(better) { draft = search.improve(problem, better, budget) }
   loop {
-    match shortfall.take_stock(problem, draft, budget.steps / rewiring_share) {
+    match shortfall.take_stock(problem, draft, rewiring_steps) {
       :short(shortages) => return Found { draft, shortages, is_final: verdict.is_final }
       :overlooked(larger) => draft = search.improve(problem, larger, budget)
     }

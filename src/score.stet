@@ -11,6 +11,10 @@ pub fn Outcome.new(take is_missing: List<Bool>) -> Outcome {
   Outcome { missing_count: is_missing.count(each => each), is_missing }
 }
 
+pub fn outcome_of(draft: Draft) -> Outcome {
+  Outcome(draft.last_legs.items.map(leg => leg is none))
+}
+
 pub data Score {
   outcome: Outcome,
   adapters: Int,
@@ -35,7 +39,7 @@ pub fn Score.new(job: Job, draft: Draft) -> Score {
   }
 
   Score {
-    outcome: Outcome(draft.last_legs.items.map(leg => leg is none)),
+    outcome: outcome_of(draft),
     adapters,
     midway_forks: draft.legs.count(leg => leg.target is :fork(_, :on(_, _))),
     centimetres: draft.legs.sum(leg => leg.length.units),
