@@ -134,6 +134,13 @@ fn cable_note(plan: Plan) -> Note {
     count = plan.hookup.cables.count(cable => cable.kind == id)
     text = "{count} × {kind.label()}, limit {length_text(kind.limit)}"
     if count > 0 { note.entries.push(Entry { text, color: color_of(id) }) }
+    for lot in plan.hookup.job.lots.filter(each => each.kind == id) {
+      taken = plan.hookup.taken(lot)
+      share = "of which {plan.hookup.job.count_cables(taken, lot)}"
+      if taken > 0 {
+        note.entries.push(Entry { text: share, color: color_of(id) })
+      }
+    }
   }
 
   note

@@ -23,6 +23,25 @@ test "a cable within one place is called a patch" {
   expect svg_of([player(), wanted("TV", "Booth")]).contains(">patch</text>")
 }
 
+test "the sheet says which cable to take, and its key counts them" {
+  sheet = read_sheet(svg_of([
+    "stock HDMI/digital: 3 × 10 m, 1 × 5 m, 2 × 2 m",
+    "distance Booth -- Hall: 8.5 m",
+    player(),
+    wanted("Left", "Hall"),
+    wanted("Right", "Hall"),
+    samples.splitters(1),
+  ]))
+
+  expect sheet.lines.map(line => line.below).sorted()
+    == ["8.5 m, take 10 m", "patch, take 2 m", "patch, take 2 m"]
+  expect sheet.note("Cables") == [
+    "3 × HDMI/digital, limit 10 m",
+    "of which 2 × 2 m HDMI/digital cable",
+    "of which 1 × 10 m HDMI/digital cable",
+  ]
+}
+
 test "names can't add markup" {
   sheet = svg_of(["title: <b>", player(), wanted("<script> & co", "Booth")])
   expect sheet.contains(">&lt;script&gt; &amp; co</text>")
@@ -124,6 +143,12 @@ fn expect_notes(plan: Plan, sheet: Sheet) {
     if wires.is_empty() { continue }
     expect wires.all(line => line.color == sheet.notes["Cables"][cables.size].color)
     cables.push("{wires.size} × {name}, limit {wording.metres(kind.limit)}")
+    for at, lot in job.lots {
+      taken = wires.count(line => line.below.ends_with(", take {wording.metres(lot.length)}"))
+      if Int(lot.kind) == index and taken > 0 {
+        cables.push("of which {wording.cables(job, taken, at)}")
+      }
+    }
   }
 
   for frame in sheet.frames {
@@ -155,7 +180,13 @@ fn expect_faithful_sheet(plan: Plan) {
 }
 
 test "what an installer reads off the sheet is the hookup" (seed: u32) {
-  job = each(samples.random_job(seed), small_job.with_long_runs(seed, wishes: 5).job())
+  small = small_job.with_long_runs(seed, wishes: 5)
+  job = each(
+    samples.random_job(seed),
+    small.job(),
+    samples.random_job(seed, samples.stock),
+    small.with_stock(seed).job(),
+  )
   expect_faithful_sheet(Plan(job, Budget { steps: 20_000, idle_rounds: 20 }))
 }
 

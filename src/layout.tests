@@ -53,6 +53,25 @@ test "nothing hides a block, no wire runs along another, and all is on the page"
   }
 }
 
+// Where drawing.stet sets the words above and below each wire.
+fn Layout.label_areas(self) -> List<Area> {
+  @wires.flat_map(wire => {
+    column = @column(wire.from.role)
+    middle = (column.right + column.end) / 2
+    [(wire.above, wire.from.y - 16), (wire.below, wire.from.y + 24)].map(((text, baseline)) => {
+      half = Style.small.width(text).ceil_div(2)
+      Area { left: middle - half, right: middle + half, top: baseline - 11, bottom: baseline + 3 }
+    })
+  })
+}
+
+test "no label hides another, or is hidden by a block or a wire" (seed: u32) {
+  job = samples.random_job(seed, each("", samples.stock))
+  layout = Layout(Plan(job, Budget { steps: 20_000, idle_rounds: 20 }))
+  (labels, (level, upright)) = (layout.label_areas(), layout.wire_areas())
+  expect are_apart(labels + layout.block_areas() + level) and are_apart(labels + upright)
+}
+
 // Names each block that has a socket in use at this anchor, with the socket.
 fn Layout.sockets_at(self, anchor: Anchor, is_input: Bool) -> List<(Text, Text)> {
   @blocks.filter(block => block.role == anchor.role).flat_map(block => {

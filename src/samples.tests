@@ -54,8 +54,17 @@ pub fn file_of(parts: [Text]) -> Text { "{cables}\n{parts.join("\n")}\n" }
 
 pub fn job_of(parts: [Text]) -> Job { job_file.parse(file_of(parts)) }
 
+// Lengths that make long labels, and that a busy job may run out of.
+pub const stock = """
+  stock HDMI/digital: 4 × 0.75 m, 3 × 4.25 m, 6 × 9.99 m
+  stock XLR/line: 2 × 12.25 m, 2 × 99.99 m
+  adapter Coupler: 2, passive
+  in: HDMI/digital
+  out: HDMI/digital
+  """
+
 // A busy job, in which some outputs take several cables and some wishes can't be granted.
-pub fn random_job(seed: u32) -> Job {
+pub fn random_job(seed: u32, more_lines: Str = "") -> Job {
   var rng = random.new(seed)
   places = ["Booth", "Hall", "Apse"]
   var parts: List<Text> = [
@@ -81,5 +90,5 @@ pub fn random_job(seed: u32) -> Job {
     parts.push_unique("wish D{rng.below(3)} -> D{rng.below(5)}: {content}")
   }
 
-  job_of(parts)
+  job_of(parts + [Text(more_lines)])
 }
