@@ -2,6 +2,9 @@
 // whole steps, so an arrangement that fits between the marks also fits on them.
 import ./small_job { Signals, SmallJob, both }
 
+// No small job could use up this many cables, so they needn't be counted.
+pub const ample = 20
+
 // What's been used and granted so far. `spare` counts what's left of each lead's bundles.
 data Bench {
   left: List<Int>,
@@ -11,11 +14,13 @@ data Bench {
 }
 
 // An out socket, and the source's socket that feeds it. On a passive adapter, `joined` has the
-// whole length and the limit of each cable that leads up to it.
-data Feed { gear: Size, socket: Size, lead: Size, signals: Signals, joined: List<(Int, Int)> = [] }
+// total length and the least limit of the cables that lead up to it.
+data Feed { gear: Size, socket: Size, lead: Size, signals: Signals, joined: (Int, Int)? = none }
 
 // One way to cable all that's beyond a socket, and each mark where that socket could then be.
 data Way { bench: Bench, marks: Set<Int> }
+
+type Known = Map<(Feed, Bench), List<Way>>
 
 fn SmallJob.anywhere(self) -> Set<Int> { Set.of(List.filled_by(@tape.marks.size, mark => mark)) }
 
@@ -24,7 +29,8 @@ fn SmallJob.in_reach(self, length: Int, ends: Set<Int>) -> Set<Int> {
 }
 
 // Returns the ways to plug a cable of any length into this socket that grant something new.
-fn SmallJob.ways_from(self, feed: Feed, bench: Bench) -> List<Way> {
+fn SmallJob.ways_from(self, feed: Feed, bench: Bench, edit known: Known) -> List<Way> {
+  if known.get((feed, bench)) is some(ways) { return ways }
   lead = @leads[feed.lead]
   var cables = List<(Int, Bench)>()
   if lead.bundles.is_empty() {
@@ -36,16 +42,25 @@ fn SmallJob.ways_from(self, feed: Feed, bench: Bench) -> List<Way> {
   for index, bundle in lead.bundles {
     if bench.spare[feed.lead][index] == 0 { continue }
     var next = copy bench
-    next.spare[feed.lead][index] -= 1
+    if bundle.count < ample { next.spare[feed.lead][index] -= 1 }
     cables.push((bundle.length, next))
   }
 
-  cables.flat_map(((length, next)) => @ways_with(feed, length, next))
+  var marks_by_bench = Map<Bench, Set<Int>>()
+  for (length, next) in cables {
+    for way in @ways_with(feed, length, next, edit known) {
+      marks_by_bench.get_or_insert(way.bench, Set()).add_all(way.marks)
+    }
+  }
+
+  known[(feed, bench)] = marks_by_bench.map((after, marks) => Way { bench: after, marks })
+  known[(feed, bench)]
 }
 
-fn SmallJob.ways_with(self, feed: Feed, length: Int, bench: Bench) -> List<Way> {
-  row = feed.joined + [(length, Int(@leads[feed.lead].limit))]
-  if row.any(((_, limit)) => row.sum(each => each.0) > limit) { return [] }
+fn SmallJob.ways_with(self, feed: Feed, length: Int, bench: Bench, edit known: Known) -> List<Way> {
+  (before, least) = feed.joined else (0, Int.max_value())
+  row = (before + length, min(least, @leads[feed.lead].limit))
+  if row.0 > row.1 { return [] }
   signals = feed.signals.shared_with(@leads[feed.lead].carries)
   served = List.filled_by(@wants.size, wish => wish).filter(wish => {
     want = @wants[wish]
@@ -72,9 +87,9 @@ fn SmallJob.ways_with(self, feed: Feed, length: Int, bench: Bench) -> List<Way> 
     if part.input != feed.lead or bench.left[index] == 0 { continue }
     var next = copy bench
     next.left[index] -= 1
-    joined = row.first_items(if part.is_passive { row.size } else { 0 })
+    joined = if part.is_passive { some(row) } else { none }
     feeds = part.outputs.map(lead => Feed { ..feed, lead, signals, joined })
-    ways += @ways_from_all(feeds, Way { bench: next, marks: @anywhere() })
+    ways += @ways_from_all(feeds, Way { bench: next, marks: @anywhere() }, edit known)
   }
 
   ways.retain(way => way.bench.is_missing != bench.is_missing)
@@ -82,11 +97,11 @@ fn SmallJob.ways_with(self, feed: Feed, length: Int, bench: Bench) -> List<Way> 
 }
 
 // These sockets are on one box, and each is either left empty or cabled.
-fn SmallJob.ways_from_all(self, feeds: [Feed], start: Way) -> List<Way> {
+fn SmallJob.ways_from_all(self, feeds: [Feed], start: Way, edit known: Known) -> List<Way> {
   var marks_by_bench = Map.of_pairs([(start.bench, start.marks)])
   for feed in feeds {
     for bench, marks in copy marks_by_bench {
-      for way in @ways_from(feed, bench) {
+      for way in @ways_from(feed, bench, edit known) {
         shared = marks.intersection(way.marks)
         if not shared.is_empty() {
           marks_by_bench.get_or_insert(way.bench, Set()).add_all(shared)
@@ -109,13 +124,20 @@ pub fn fewest_missing(job: SmallJob) -> List<Bool> {
     },
   ]
 
+  var known = Known()
   for index, gear in job.gear {
     feeds = List.filled_by(gear.outputs.size, socket => {
       Feed { gear: index, socket, lead: gear.outputs[socket], signals: both }
     })
 
     benches = benches
-      .flat_map(bench => job.ways_from_all(feeds, Way { bench, marks: Set.of([Int(gear.place)]) }))
+      .flat_map(
+        bench => job.ways_from_all(
+          feeds,
+          Way { bench, marks: Set.of([Int(gear.place)]) },
+          edit known,
+        )
+      )
       .map(way => way.bench)
     benches = Set.of(benches).keys()
   }

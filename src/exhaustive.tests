@@ -253,3 +253,17 @@ test "with stocked cables and passive adapters, the sweep matches the brute forc
   expect verdict.is_final
   expect job.wish_ids().map(wish => not draft.grants(wish)) == brute_force.fewest_missing(small)
 }
+
+test "so does the finished hookup" (seed: u32) {
+  set_time_limit(120s)
+  expect_plan_matches_brute_force(small_job.with_long_runs(seed, wishes: 3).with_stock(seed))
+}
+
+test "however little the search may try with stock, it matches or the lists warn" (seed: u32) {
+  small = small_job.with_long_runs(seed, wishes: 3).with_stock(seed)
+  job = small.job()
+  (steps, catalog_room) = each((300, 200), (3000, 200), (100_000, 1))
+  plan = Plan(job, Budget { steps, idle_rounds: 0, catalog_room })
+  expect is_warned_of(plan)
+    or job.wishes.map(wish => not plan.hookup.grants(wish)) == brute_force.fewest_missing(small)
+}

@@ -1,10 +1,11 @@
 import random
-import ./hookup { Jack, NodeId }
+import ./hookup { Cable, Jack, NodeId }
 import ./job_file
 import ./samples {
   converters, extenders, extractors, hall_at, job_of, player, repeaters, splitters, vga, wanted,
   xlr,
 }
+import ./small_job
 import ./site { Metres, PlaceId, Run, Site, Spot }
 
 fn plan_of(parts: [Text]) -> Plan {
@@ -312,12 +313,15 @@ fn expect_no_cable_is_missing(job: Job, budget: Budget) {
     ins += List.filled_by(node.inputs.size, socket => Jack { node: id, socket })
   }
 
+  lots = job.lots.map(lot => some(lot)) + [none]
   var extended = copy plan.hookup, overlooked = List<Shortfall>()
   for from in outs {
     for to in ins {
-      extended.connect(from, to) catch _ { continue }
-      overlooked += plan.shortfalls.filter(each => extended.grants(each.wish))
-      extended = copy plan.hookup
+      for lot in lots {
+        extended.connect(from, to, lot) catch _ { continue }
+        overlooked += plan.shortfalls.filter(each => extended.grants(each.wish))
+        extended = copy plan.hookup
+      }
     }
   }
 
@@ -331,6 +335,11 @@ test "no wish that's listed as not connected lacks only a cable" (seed: u32) {
   expect_no_cable_is_missing(each(job_of(corridor(seed)), samples.random_job(seed)), starved)
 }
 
+test "nor does one lack only a stocked cable that's left" (seed: u32) {
+  stocked = job_of(corridor(seed) + [Text(samples.stock)])
+  expect_no_cable_is_missing(each(stocked, samples.random_job(seed, samples.stock)), starved)
+}
+
 test "an empty socket that the search overlooked is used" {
   expect_no_cable_is_missing(job_of(corridor(746)), starved)
 }
@@ -339,4 +348,106 @@ test "an output that such a cable feeds is reported as taken" {
   parts = corridor(746) + [player("Loop", "0"), "wish Loop -> Output 1: sound"]
   expect Plan(job_of(parts), starved).shortfalls.last()?.reason
     == "every suitable in socket of Output 1 is taken"
+}
+
+// Goes through the cables as an installer would at the crate, trusting none of the hookup's sums.
+fn expect_cables_can_be_laid(plan: Plan) {
+  (hookup, job) = (plan.hookup, plan.hookup.job)
+  left = job.lots.map(lot => {
+    lot.count
+      - hookup.cables.count(cable => cable.kind == lot.kind and cable.lot?.length == lot.length)
+  })
+
+  expect left.all(count => count >= 0)
+  for cable in hookup.cables {
+    whole = cable.lot?.length else cable.length
+    expect job.site.distance(hookup.nodes[cable.from.node].spot, hookup.nodes[cable.to.node].spot)
+        is some(way)
+      and way == cable.length
+      and way <= whole
+    expect job.lots.any(lot => lot.kind == cable.kind and lot.length == cable.lot?.length)
+      or job.lots.all(lot => lot.kind != cable.kind)
+    for index, lot in job.lots {
+      if lot.kind == cable.kind and cable.length <= lot.length < whole { expect left[index] == 0 }
+    }
+
+    var row: List<Cable> = [cable]
+    while hookup.nodes[row[0].from.node].model is :adapter(id) and job.adapters[id].is_passive {
+      feed = hookup.cables.first_where(each => each.to.node == row[0].from.node)
+      row.insert(0, feed else panic("every adapter is fed"))
+    }
+
+    total = row.sum(each => Metres(each.lot?.length else each.length))
+    expect row.all(each => total <= job.kinds[each.kind].limit)
+  }
+}
+
+test "the cables are in the crate, reach, are within their limits, and are the shortest left" (
+  seed: u32,
+  rounds: u8,
+) {
+  set_time_limit(120s)
+  job = each(
+    small_job.crowded(seed).with_stock(seed).job(),
+    small_job.with_long_runs(seed, wishes: 5).with_stock(seed).job(),
+    samples.random_job(seed, samples.stock),
+  )
+
+  budget = Budget { steps: 50_000, idle_rounds: rounds % 8, catalog_room: each(0, 20) }
+  expect_cables_can_be_laid(Plan(job, budget))
+}
+
+// The cables and the adapters between them, in a hookup that a job is then written for.
+data Laid {
+  lengths: Map<Metres, Int> = Map(),
+  limit: Metres = 0,
+  couplers: Int = 0,
+  repeaters: Int = 0,
+}
+
+// Covers a distance with one cable, or with two and a coupler or a repeater.
+fn Laid.add_leg(edit self, edit rng: random.Rng, distance: Metres) {
+  first = if rng.chance(0.5) { distance } else { Metres.units(rng.between(0, distance.units)) }
+  @lengths.increment(first)
+  @limit = max(@limit, first)
+  if first == distance { return }
+  @lengths.increment(distance - first)
+  is_coupled = rng.chance(0.5)
+  @limit = max(@limit, if is_coupled { distance } else { distance - first })
+  if is_coupled { @couplers += 1 } else { @repeaters += 1 }
+}
+
+// Stands a splitter at any centimetre of a run. The crate has just the cables that this took.
+fn job_with_just_enough_cables(seed: u32) -> Job {
+  var rng = random.new(seed), laid = Laid {}
+  places = List.filled_by(rng.between(2, 4), place => "{place}")
+  runs = draw_runs(edit rng, places.size)
+  site = Site(places, runs)
+  run = runs[rng.below(runs.size)]
+  fork = Spot.on(run, Metres.units(rng.between(1, run.length.units - 1)))
+  var lines = runs.map(each => "distance {Int(each.first)} -- {Int(each.second)}: {each.length} m")
+  for device in ["Player", "Left", "Right"] {
+    place = rng.below(places.size)
+    laid.add_leg(edit rng, site.distance(:at(PlaceId(place)), fork) else panic("all are joined"))
+    lines.push(
+      if device == "Player" { player(place: "{place}") } else { wanted(device, "{place}") }
+    )
+  }
+
+  lots = laid.lengths.map((length, count) => "{count} × {length} m").join(", ")
+  lines += [
+    "cable {samples.hdmi}: picture, {laid.limit} m\nstock {samples.hdmi}: {lots}",
+    splitters(1),
+    repeaters(laid.repeaters),
+    samples.couplers(laid.couplers),
+  ]
+
+  job_file.parse(lines.join("\n"))
+}
+
+test "a crate with not a centimetre of cable to spare connects both wishes" (seed: u32) {
+  set_time_limit(120s)
+  plan = Plan(job_with_just_enough_cables(seed), Budget { ..Budget.usual_times(1), idle_rounds: 0 })
+  expect plan.granted() == [true, true]
+  expect_cables_can_be_laid(plan)
 }

@@ -152,13 +152,10 @@ fn topped_up(small: SmallJob, lacking: Str) -> SmallJob {
   more
 }
 
-// No small job has this many in sockets.
-const ample = 20
-
 fn with_ample_cables(small: SmallJob) -> SmallJob {
   var more = copy small
   for edit lead in more.leads {
-    lead.bundles = lead.bundles.map(bundle => Bundle { ..bundle, count: ample })
+    lead.bundles = lead.bundles.map(bundle => Bundle { ..bundle, count: brute_force.ample })
   }
 
   more
@@ -240,6 +237,17 @@ test "a reach is the farthest that any chain gets, or is hedged under the warnin
     steps,
     idle_rounds: 0,
     catalog_room,
+  })
+}
+
+test "so it is with stocked cables and passive adapters" (seed: u32) {
+  set_time_limit(120s)
+  many = small_job.with_many_chains(seed)
+  small = SmallJob { ..many, crate: many.crate[..5] }.with_stock(seed)
+  expect_honest_reaches(small, Budget {
+    steps: 100_000,
+    idle_rounds: 0,
+    catalog_room: each(0, 1000),
   })
 }
 
