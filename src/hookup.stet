@@ -63,6 +63,13 @@ pub type Hookup {
         and cable.joined.limit == min(feed.joined.limit, @job.kinds[cable.kind].limit)
     }
   }
+  claim every cable in @cables {
+    @nodes[cable.from.node].is_passive
+      or cable.joined == Joined {
+        length: whole_length(cable.length, cable.lot),
+        limit: @job.kinds[cable.kind].limit,
+      }
+  }
   // A cable of a stocked kind is one from the crate, and is at least as long as its way.
   claim every cable in @cables { is_supplied(@job, cable.kind, cable.length, cable.lot) }
   // No more cables of a kind and length are taken than the crate holds.
@@ -101,6 +108,33 @@ spec fn is_supplied(job: Job, kind: KindId, way: Metres, lot: Lot?) -> Bool {
 // Whether the cable goes into a passive adapter, and this is that adapter's out socket.
 spec fn leads_on(nodes: [Node], feed: Cable, from: Jack) -> Bool {
   feed.to.node == from.node and nodes.get(Int(from.node)) is some(node) and node.is_passive
+}
+
+// The sums that each cable carries are the real ones: in any row of cables that passive adapters
+// join, the whole lengths add up to no more than the limit of each one's kind.
+pub proof fn rows_are_within_limits(hookup: Hookup, row: [Cable]) {
+  require every cable in row { hookup.cables.has(cable) }
+  require every at in 1..row.size { leads_on(hookup.nodes, row[at - 1], row[at].from) }
+
+  claim every cable in row {
+    row.sum(each => whole_length(each.length, each.lot).units)
+      <= hookup.job.kinds[cable.kind].limit.units
+  }
+
+  if not row.is_empty() { last_has_the_sums(hookup, row) }
+}
+
+proof fn last_has_the_sums(hookup: Hookup, row: [Cable]) {
+  require row.size > 0 and every cable in row { hookup.cables.has(cable) }
+  require every at in 1..row.size { leads_on(hookup.nodes, row[at - 1], row[at].from) }
+
+  claim row.sum(each => whole_length(each.length, each.lot).units)
+    <= row[row.size - 1].joined.length.units
+  claim every cable in row {
+    row[row.size - 1].joined.limit <= hookup.job.kinds[cable.kind].limit
+  }
+
+  if row.size > 1 { last_has_the_sums(hookup, row[..row.size - 1]) }
 }
 
 spec fn is_as_listed(job: Job, index: Int, node: Node) -> Bool {
@@ -191,11 +225,7 @@ pub spec fn feeds_every_adapter(hookup: Hookup) -> Bool {
 // socket within the limits.
 spec fn would_do(hookup: Hookup, from: Jack, kind: KindId, way: Metres, lot: Lot?) -> Bool {
   is_supplied(hookup.job, kind, way, lot)
-    and (if lot is some(stocked) {
-      hookup.cables.count(cable => cable.lot == stocked) < stocked.count
-    } else {
-      true
-    })
+    and (lot is none or hookup.cables.count(cable => cable.lot == lot) < (lot?.count else 0))
     and hookup.job.kinds.get(Int(kind)) is some(listed)
     and whole_length(way, lot) <= listed.limit
     and every feed in hookup.cables {
@@ -366,6 +396,8 @@ fn Hookup.shortest_spare(self, kind: KindId, way: Metres) -> Lot? {
 
 // Returns a cable from an empty out socket to this empty in socket that would grant the wish.
 fn Hookup.cable_to(self, wish: Wish, to: Jack) -> Planned? {
+  require Int(to.node) < @job.devices.size and to.socket < @nodes[to.node].inputs.size
+
   claim if result is none {
     every from: Jack { not would_grant(self, wish, from, to) }
   }

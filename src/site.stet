@@ -180,6 +180,10 @@ pub fn Site.distance(self, from: Spot, to: Spot) -> Metres? {
     leads(@runs, from, to, length.units, @places.size + 2)
   }
 
+  claim if @has(from) and @has(to) and result is some(length) { length >= 0 } by {
+    no_way_is_negative(@runs, from, to, (result else 0).units, @places.size + 2)
+  }
+
   // No less would, however it was laid.
   claim every centimetres: Int, hops: Int {
     if @has(from) and @has(to) and leads(@runs, from, to, centimetres, hops) {

@@ -238,3 +238,20 @@ proof fn least_is_shortest(site: Site, from: Spot, to: Spot, length: Int, hops: 
     }
   }
 }
+
+proof fn no_way_is_negative(runs: [Run], from: Spot, to: Spot, length: Int, hops: Int) {
+  claim if leads(runs, from, to, length, hops) { length >= 0 }
+  decreases max(hops, 0)
+
+  if hops > 0 {
+    prove every run in runs {
+      every via: Spot {
+        if stretch(run, via, to) is some(step) and leads(runs, from, via, length - step, hops - 1) {
+          length >= 0
+        }
+      }
+    } by {
+      no_way_is_negative(runs, from, via, length - (stretch(run, via, to) else 0), hops - 1)
+    }
+  }
+}
