@@ -74,6 +74,14 @@ fn Chain.reaches_as_far_as(self, other: Chain, span: Metres) -> Bool {
   @reach is some(mine) and (mine >= theirs or (other.is_stocked() and mine >= span))
 }
 
+// What a chain is kept for. Each purpose has room of its own in the catalog.
+type Purpose = legs | prolonging | shortage
+
+fn Chain.purpose(self, span: Metres) -> Purpose {
+  if @reach is none { return :shortage }
+  if @is_wasteful_at(min(@cabling.reach, span)) { :prolonging } else { :legs }
+}
+
 pub type Catalog {
   pub readonly chains: List<Chain> = [],
   // This is false if the crate allows so many chains that some were left out.
@@ -144,33 +152,44 @@ fn Catalog.add_useful(
   span: Metres,
   room: Int,
 ) -> List<ChainId> {
-  candidates.sort_by(chain => (chain.uses.size, -chain.cabling.reach.units, chain.carries != :both))
+  for edit chain in candidates {
+    hunt = chain.cabling.hunt(job, Shelf(job), :farthest, 0)
+    chain.reach = hunt.fits.last()?.reach
+    if hunt.is_cut_short { @is_complete = false }
+  }
+
+  // A chain only grows at its end, so passive adapters that weren't used early can't be made up
+  // for.
+  candidates.sort_by(
+    chain => (
+      chain.uses.size,
+      -(chain.reach else 0).units,
+      chain.uses.sum(use => if use.adapter.is_passive { 0 } else { use.count }),
+      -chain.cabling.reach.units,
+      chain.carries != :both,
+    )
+  )
+
   var added = List<ChainId>()
   for candidate in take candidates {
     rivals = @between(candidate.start, candidate.end)
       .filter(rival => rival.carries.includes(candidate.carries))
     thriftier = rivals.filter(rival => @chains[rival].uses_no_more_than(candidate))
     covered = thriftier.filter_map(rival => rival.cabling.replaces_up_to(candidate.cabling)).max()
-    var chain = Chain { ..candidate, wasteful_up_to: covered }
+    chain = Chain { ..candidate, wasteful_up_to: covered }
     if chain.is_wasteful_at(min(chain.cabling.reach, span))
         and (not job.can_prolong(chain.end)
           or thriftier.any(rival => rival.cabling.goes_on_as_well_as(chain.cabling, span))) {
       continue
     }
 
-    hunt = chain.cabling.hunt(job, Shelf(job), :farthest, 0)
-    chain.reach = hunt.fits.last()?.reach
-    if hunt.is_cut_short { @is_complete = false }
-
-    // Chains that there are no cables for don't take the others' room.
-    peers = rivals.count(rival => (rival.reach is none) == (chain.reach is none))
-    new_peers = added.count(other => {
-      other.end == chain.end and (other.reach is none) == (chain.reach is none)
-    })
-
+    purpose = chain.purpose(span)
+    peers = rivals.count(rival => @chains[rival].purpose(span) == purpose)
+    new_peers =
+      added.count(other => other.end == chain.end and @chains[other].purpose(span) == purpose)
     if ((peers >= room and new_peers >= kept_of_each_size) or chain.cabling.stocked_count() > room)
         and rivals.any(rival => @chains[rival].reaches_as_far_as(chain, span)) {
-      if chain.reach is not none { @is_complete = false }
+      if purpose != :shortage { @is_complete = false }
       continue
     }
 

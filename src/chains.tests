@@ -54,3 +54,13 @@ test "a chain that's a waste by itself is kept if a passive adapter needs it" {
   expect choices(job, KindId(4), 5) == ["Plug"]
   expect choices(job, KindId(4), 8) == ["Repeater, Plug"]
 }
+
+test "couplers are spread among the repeaters, even if there are too many chains to keep" {
+  stock = "stock HDMI/digital: 6 × 1 m, 6 × 2 m, 40 × 5 m, 1 × 10 m"
+  catalog = Catalog(job_of([hall_at(200), stock, repeaters(8), couplers(8)]), 20)
+  expect not catalog.is_complete
+  expect catalog.chains
+      .filter_map(chain => if chain.end == hdmi { chain.reach } else { none })
+      .max()
+    == 90
+}
