@@ -86,7 +86,15 @@ data Untidiness {
 Untidiness is Ordered
 
 // One way to lay a leg.
-data Laying { leg: Leg, cables: List<Allowance>, ends: List<Metres>, untidiness: Untidiness }
+data Laying {
+  leg: Leg,
+  stops: List<Stop>,
+  cables: List<Allowance>,
+  ends: List<Metres>,
+  untidiness: Untidiness,
+}
+
+fn Laying.midway(self) -> Int { @untidiness.midway_adapters }
 
 fn laying_of(problem: Problem, take leg: Leg, stops: [Stop], spacing: Spacing) -> Laying {
   job = problem.job
@@ -108,35 +116,100 @@ fn laying_of(problem: Problem, take leg: Leg, stops: [Stop], spacing: Spacing) -
     strain,
   }
 
-  Laying { leg, cables, ends, untidiness }
+  Laying { leg, stops, cables, ends, untidiness }
 }
 
 // This is every way to pick six cables from four lengths.
 const most_fits = 4096
 
-// The search picks the shortest cables that reach, but others that it left may bring an adapter to
-// a named place. So may the same adapters in another order. The shelf has the leg's own cables too.
-fn tidiest_laying(problem: Problem, leg: Leg, stops: [Stop], shelf: Shelf) -> Laying {
-  own = problem.chain(leg.chain)
-  var best = laying_of(problem, leg, stops, :even)
-  if not own.is_stocked()
-      and not own.uses.any(use => problem.job.adapters[use.adapter].is_passive) {
-    return best
-  }
+// Tries the cables on this shelf, and the leg's adapters in any order that the catalog has.
+fn Laying.tidiest(self, problem: Problem, shelf: Shelf) -> Laying? {
+  own = problem.chain(@leg.chain)
+  has_passive = own.uses.any(use => problem.job.adapters[use.adapter].is_passive)
+  if not (own.is_stocked() or has_passive) { return self }
 
+  var best: Laying? = none
   for id in problem.catalog.between(own.start, own.end) {
     chain = problem.chain(id)
     is_alike = chain.uses_no_more_than(own) and own.uses_no_more_than(chain)
     if not (is_alike and chain.carries.includes(own.carries)) { continue }
-    for fit in chain.cabling.hunt(problem.job, shelf, :every_order, leg.length, most_fits).fits {
+    for fit in chain.cabling.hunt(problem.job, shelf, :every_order, @leg.length, most_fits).fits {
       for spacing in Spacing.all {
-        laying = laying_of(problem, Leg { ..leg, chain: id, picks: fit.picks }, stops, spacing)
-        if laying.untidiness < best.untidiness { best = laying }
+        laying = laying_of(problem, Leg { ..@leg, chain: id, picks: fit.picks }, @stops, spacing)
+        if best is some(rival) and rival.untidiness <= laying.untidiness { continue }
+        best = laying
       }
     }
   }
 
   best
+}
+
+// Each leg's laying, and the cables that they leave.
+type Floor { layings: List<Laying>, shelf: Shelf }
+
+fn Floor.shelf_without(self, legs: [Int]) -> Shelf {
+  var shelf = copy @shelf
+  for index in legs {
+    for pick in @layings[index].leg.picks { shelf.release(pick) }
+  }
+
+  shelf
+}
+
+fn Floor.replace(edit self, index: Int, take laying: Laying) {
+  @shelf = @shelf_without([index])
+  for pick in laying.leg.picks { @shelf.reserve(pick) }
+  @layings[index] = laying
+}
+
+// The search picks the shortest cables that reach, but others may bring an adapter to a named
+// place. Those may be spare, or be had from another leg that can do without. Returns whether any
+// helped.
+fn Floor.tidy(edit self, problem: Problem, index: Int) -> Bool {
+  current = copy @layings[index]
+  if current.tidiest(problem, @shelf_without([index])) is some(better)
+      and better.untidiness < current.untidiness {
+    @replace(index, better)
+    return true
+  }
+
+  if current.midway() == 0 { return false }
+  ideal = current.tidiest(problem, Shelf(problem.job)) else return false
+  if ideal.midway() >= current.midway() { return false }
+  for other in 0..@layings.size {
+    if other == index or @layings[other].cables.size == 1 { continue }
+    var shelf = @shelf_without([index, other])
+    mine = current.tidiest(problem, shelf) else continue
+    if mine.midway() >= current.midway() { continue }
+    for pick in mine.leg.picks { shelf.reserve(pick) }
+    theirs = @layings[other].tidiest(problem, shelf) else continue
+    if mine.midway() + theirs.midway() < current.midway() + @layings[other].midway() {
+      @replace(index, mine)
+      @replace(other, theirs)
+      return true
+    }
+  }
+
+  false
+}
+
+fn tidy_layings(problem: Problem, draft: Draft) -> List<Laying> {
+  job = problem.job
+  layings = draft.legs.map(leg => {
+    stops = job.site.route(draft.spot_of(job, leg.origin), leg.target.spot(job))
+    laying_of(problem, leg, stops, :even)
+  })
+
+  var floor = Floor { layings, shelf: draft.stock.cables }
+  loop {
+    var has_changed = false
+    for index in 0..draft.legs.size {
+      if floor.tidy(problem, index) { has_changed = true }
+    }
+
+    if not has_changed { return floor.layings }
+  }
 }
 
 // A leg as it's to be laid. It has one more cable than it has adapters.
@@ -145,23 +218,19 @@ pub data Placed { links: List<Link>, spots: List<Spot>, cables: List<Need> }
 // A cable's way, and the lot that it's from unless it's made to length.
 pub data Need { way: Metres, lot: LotId? = none, is_joined: Bool = false }
 
-fn place_leg(problem: Problem, draft: Draft, leg: Leg, edit shelf: Shelf) -> Placed {
+fn Laying.placed(self, problem: Problem, draft: Draft) -> Placed {
   job = problem.job
-  (from, to) = (draft.spot_of(job, leg.origin), leg.target.spot(job))
-  for pick in leg.picks { shelf.release(pick) }
-  laying = tidiest_laying(problem, leg, job.site.route(from, to), shelf)
-  for pick in laying.leg.picks { shelf.reserve(pick) }
-
+  (from, to) = (draft.spot_of(job, @leg.origin), @leg.target.spot(job))
   var cables = List<Need>(), gone: Metres = 0
-  for index, end in laying.ends {
-    pick = laying.cables[index].pick
+  for index, end in @ends {
+    pick = @cables[index].pick
     cables.push(Need { way: end - gone, lot: pick?.lot, is_joined: pick?.is_joined == true })
     gone = end
   }
 
   Placed {
-    links: problem.catalog.links(laying.leg.chain),
-    spots: laying.ends[..cables.size - 1].map(along => job.site.spot_along(from, to, along)),
+    links: problem.catalog.links(@leg.chain),
+    spots: @ends[..cables.size - 1].map(along => job.site.spot_along(from, to, along)),
     cables,
   }
 }
@@ -220,8 +289,8 @@ fn shorten(job: Job, edit legs: [Placed], edit spares: Spares) -> Bool {
 }
 
 pub fn place(problem: Problem, draft: Draft) -> SideTable<LegId, Placed> {
-  var legs = SideTable<LegId, Placed>(), shelf = copy draft.stock.cables
-  for leg in draft.legs { legs.push(place_leg(problem, draft, leg, edit shelf)) }
+  layings = tidy_layings(problem, draft)
+  var legs = SideTable<LegId, Placed>.filled_by(layings, laying => laying.placed(problem, draft))
   var spares = hand_out(problem.job, edit legs.items)
   while shorten(problem.job, edit legs.items, edit spares) {}
   legs

@@ -72,3 +72,18 @@ test "one repeater stands at a named place whenever two of the cables let it" (s
 
   if cables.size == 2 { expect cables[0].ends_with(": Door") == can_stand_there }
 }
+
+test "two legs trade cables if that brings an adapter to a named place" {
+  wishes = [wanted("TV", "Hall"), wanted("Sign", "Yard", source: "Loop")]
+  first = each(0, 1)
+  cables = outline([
+    "stock HDMI/digital: 1 × 2 m, 2 × 7 m, 1 × 10 m",
+    "{door_at(6, 6)}\ndistance Booth -- Yard: 12 m",
+    player("Loop"),
+    wishes[first],
+    wishes[1 - first],
+    repeaters(2),
+  ])
+
+  expect cables.size == 4 and cables.has("6 m, take 7 m: Door")
+}
