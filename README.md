@@ -21,6 +21,9 @@ Without `-o`, the drawing goes to standard output and the lists to standard erro
     # Each kind of cable: connector/signal, what it carries, and its length limit.
     cable HDMI/digital: picture+sound, 10 m
 
+    # All the crate's cables of a kind. With no such line, a kind is made to length.
+    stock HDMI/digital: 6 × 2 m, 2 × 5 m, 1 × 10 m
+
     # Distances between places, as the cable runs.
     distance Booth -- Hall: 8.5 m
 
@@ -36,6 +39,9 @@ Without `-o`, the drawing goes to standard output and the lists to standard erro
     adapter Splitter: 1
       in: HDMI/digital
       out A, B: HDMI/digital
+    adapter Coupler: 4, passive
+      in: HDMI/digital
+      out: HDMI/digital
 
     # The wishes, most important first, each for picture, sound or picture+sound.
     wish Player [main] -> Left screen: picture+sound
@@ -45,6 +51,9 @@ Without `-o`, the drawing goes to standard output and the lists to standard erro
   - A slash is in a fraction if a digit comes directly after it, and the digits directly before it (one or more) begin the connector or follow a space. The last slash is never in a fraction.
   - So `1/4 inch jack/line` has the connector `1/4 inch jack`, and `Jack 1/4 / line` has `Jack 1/4`. `RCA/S/PDIF`, `RJ45/100BASE-T/PoE` and `Cat 6/10G` have `RCA`, `RJ45` and `Cat 6`.
 - A socket with no name is called after its whole connector. Either end of a wish may name a socket in brackets. Otherwise any will do.
+- Each cable of a stocked kind, even a patch, is one from the crate, and reads like `8.5 m, take 10 m`. Its whole length counts against the limit, so one that's over the limit is never taken. In a stock line, `x` may stand for `×`, and a count may be 0.
+- Cables that passive adapters join count as one. Their whole lengths add up, and have to be within the least limit among their kinds. Any other adapter starts the limit again.
+- For now, a passive adapter has just one out socket. A job with a passive splitter is refused.
 - An extender is two adapters, a sender and a receiver, with a kind of cable between them.
 - Cables follow the shortest way along the listed distances. Things at one place take a patch cable.
 - An adapter stands at a place, or along the way if it has to, as in "9 m from Booth toward Foyer".
@@ -53,13 +62,15 @@ Without `-o`, the drawing goes to standard output and the lists to standard erro
 
 It connects as many wishes as it can, and prefers earlier ones in a tie. Then it saves adapters, then keeps splitters at named places, and then saves cable. The same job always gives the same drawing.
 
+With stock, it moves adapters or takes other chains when that connects more wishes. It takes longer cables if that lets an adapter stand at a named place on its way, but never one where a shorter one that's left would do. "The crate is short of" names cables too, of the lengths that are listed, so list a length with a count of 0 if you could get it.
+
 A splitter, or any adapter with several out sockets, may stand anywhere along the listed distances, to the centimetre. It's tried at every named place, and where the cables that lead to it, or on from it, are at their full length. With the wishes tried in every order, that's enough: if any spots would do, some of those do.
 
-If wishes are left over, it tries every arrangement of the crate over those spots. From about seven wishes, or with many models of adapter, it often can't try them all, and says so. Then `--effort 10` searches up to ten times as long, and may connect more. That matters from about 40 wishes, if the crate has nothing to spare.
+If wishes are left over, it tries every arrangement of the crate over those spots. From about seven wishes, or with many models of adapter or many couplers, it often can't try them all, and says so. Then `--effort 10` searches up to ten times as long, and may connect more. That matters from about 40 wishes if the crate has no adapters to spare, and from about 20 if it has no cables to spare.
 
 Under that warning, the reason for an output that's too far says "the longest chain that was found reaches", since a longer one may have been missed. Without it, the reason says "the longest chain reaches", and no chain from the crate carries that wish any farther.
 
-A job of up to 100 wishes usually takes a second or two, and up to 15 seconds if some are left over. One source with hundreds of outputs in many places is slower. Over 30 places, 300 outputs take half a minute, and 1,000 take several minutes.
+A job of up to 100 wishes usually takes a second or two, or about five with stock, and up to 15 seconds if some are left over. One source with hundreds of outputs in many places is slower. Over 30 places, 300 outputs take half a minute, and 1,000 take several minutes.
 
 ## What's proved, and what isn't
 
@@ -69,24 +80,26 @@ The search only proposes. Each adapter and cable is checked as it's added to the
 
 - Every cable joins an out socket to an in socket with the same connector and signal.
 - Every device and adapter stands at a listed place, or partway along a listed distance.
-- Every cable is within its limit, and is exactly as long as the shortest way between its ends along the listed distances.
+- Every cable's way is exactly the shortest one between its ends along the listed distances. A cable of a stocked kind is of a listed length, and is at least as long as its way.
+- No cable, alone or joined to others by passive adapters, is over its limit by whole lengths.
 - No socket takes two plugs.
-- No more of an adapter are used than the crate holds.
+- No more of an adapter, or of the cables of one kind and length, are used than the crate holds.
 
 ### Proved
 
 - A wish counts as not connected exactly when no unbroken cables carry its picture or sound from its source to its output.
-- No such wish could be connected by one more cable. None would do it from an empty out socket to an empty in socket of its output, and no adapter's in socket is empty.
-- A cable that fits and reaches between two empty sockets is never refused. Laying those last cables can't crash, unless measuring a distance does.
+- No such wish could be connected by one more cable that we have, within those limits. None would do it from an empty out socket to an empty in socket of its output, and no adapter's in socket is empty.
+- A cable that we have, and that fits and reaches between two empty sockets within those limits, is never refused, so long as a passive adapter gets its in cable first. Laying those last cables can't crash, unless measuring a distance does.
 
 The proofs start from the job as it was read, and stop at the hookup and the list of wishes that aren't connected. They don't say that the program finishes.
 
 ### Only tested
 
 - **Reading the job file,** on examples, on damaged copies of one, on names that are full of punctuation, on every short mix of digits, spaces and slashes as a kind of cable, and as part of the random jobs below.
-- **The sheet and the lists.** On random jobs, the SVG is read back by where things are on the page. Its wires, boxes, sockets and notes have to match the hookup, and so does each row of the lists. No box is hidden.
-- **That the search connects what it can.** On small random jobs, it connects the same wishes as a brute force that tries every cable, with every adapter at every spot. Those have up to five wishes. Other jobs, of up to six, are written around a known solution. Nothing guarantees that it finds the fewest adapters or the least cable.
+- **The sheet and the lists.** On random jobs, the SVG is read back by where things are on the page. Its wires, boxes, sockets and notes have to match the hookup, and so does each row of the lists. No box or cable label is hidden.
+- **That the search connects what it can.** On small random jobs, it connects the same wishes as a brute force that tries every cable, with every adapter at every spot. Those have up to five wishes, or four with stock and passive adapters. Other jobs, of up to six, are written around a known solution. Nothing guarantees that it finds the fewest adapters or the least cable.
+- **Which stocked cables are taken.** On random jobs, none is taken where a shorter one that's left would reach. That adapters stand at named places is tested on small jobs. It only trades cables between two chains at a time, and doesn't try every choice for a long one.
 - **The warning that it didn't try everything,** for running out of steps, and for having too many chains to keep or to try.
-- **The reasons.** On small random jobs, each is compared with a model's. With what the crate is "short of" added, the brute force has to connect that wish and all the connected ones. Less may do, if the other wishes are hooked up differently. "No splitter in the crate gets around that" is only as sure as the search.
-- **That no chain goes farther than "the longest chain reaches".** On random crates of up to nine models, that length is compared with the longest of all their rows of adapters.
+- **The reasons.** On small random jobs, each is compared with a model's. With what the crate is "short of" added, the brute force has to connect that wish and all the connected ones. Less may do, if the other wishes are hooked up differently. Where more cables alone would do, the reason has to name only cables. On a large job, the search for that may give up. "No splitter in the crate gets around that" is only as sure as the search.
+- **That no chain goes farther than "the longest chain reaches".** On random crates of up to nine models, that length is compared with the longest of all their rows of adapters, and of stocked cables on crates of up to six.
 - **That a valid job gets a drawing.** It isn't proved that the search's proposals always pass the checks, or that the search, measuring, the reasons and the drawing never crash. They're run on crowded random jobs, and on one of 1,000 screens.
