@@ -87,6 +87,8 @@ pub type Catalog {
   // This is false if the crate allows so many chains that some were left out.
   pub readonly is_complete: Bool = true,
   by_ends: SideTable<KindId, SideTable<KindId, List<ChainId>>>,
+  // The ways that two legs can leave each adapter, which the search asks for at every cut.
+  pub readonly output_pairs: SideTable<AdapterId, List<(Size, Size)>>,
 }
 
 // Returns the chains that begin and end with these kinds of cable, with the fewest adapters first.
@@ -105,7 +107,11 @@ pub fn Catalog.links(self, chain: ChainId) -> List<Link> {
 // `room` is how many chains between two kinds are kept before the catalog starts to choose.
 pub fn Catalog.new(job: Job, room: Int) -> Catalog {
   no_chains = SideTable<KindId, List<ChainId>>.filled(job.kinds, [])
-  var catalog = Catalog { by_ends: SideTable.filled(job.kinds, no_chains) }
+  var catalog = Catalog {
+    by_ends: SideTable.filled(job.kinds, no_chains),
+    output_pairs: SideTable.filled_by(job.adapters, adapter => adapter.distinct_output_pairs()),
+  }
+
   span = job.site.span()
   for start: KindId, kind in job.kinds {
     cabling = bare_cable(job, start) else continue

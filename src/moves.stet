@@ -338,7 +338,7 @@ fn each_split<E>(
   for id: AdapterId, adapter in problem.job.adapters {
     if adapter.outputs.size < 2 or stock.adapters[id] == 0 { continue }
     if likely.is_empty() { likely = likely_spots(problem.job, cut, inlet, edit effort) }
-    pairs = adapter.distinct_output_pairs()
+    pairs = problem.catalog.output_pairs[id]
     stock.adapters[id] -= 1
     var spots = copy likely
     if effort.spots != :likely {
