@@ -70,7 +70,7 @@ If wishes are left over, it tries every arrangement of the crate over those spot
 
 Under that warning, the reason for an output that's too far says "the longest chain that was found reaches", since a longer one may have been missed. Without it, the reason says "the longest chain reaches", and no chain from the crate carries that wish any farther.
 
-A job of up to 100 wishes usually takes a second or two, or about five with stock, and up to 15 seconds if some are left over. One source with hundreds of outputs in many places is slower. Over 30 places, 300 outputs take half a minute, and 1,000 take several minutes.
+A job of up to 100 wishes usually takes a second or two, or about five with stock, and up to 15 seconds if some are left over. One source with hundreds of outputs in many places is slower. Over 30 places, 300 outputs take half a minute, and 1,000 take several minutes. Stock makes that two to five times as long.
 
 ## What's proved, and what isn't
 
