@@ -1,11 +1,11 @@
 # Notes
 
 ## Open questions
-1. With stock, does "saves cable" mean the ways or the whole lengths? The preferences were to stay, so the search still goes by the ways, and whole lengths only break a tie.
+None.
 
 ## Rules that must always hold
 1. Every cable joins an out socket to an in socket with the same connector and the same signal.
-2. Each cable is long enough to reach. No cable, alone or joined to others by passive adapters, is over the least limit among their kinds, by whole lengths.
+2. Every cable but a patch is at least as long as its way plus the slack. No cable, alone or joined to others by passive adapters, is over the least limit among their kinds, by whole lengths.
 3. No socket takes two plugs.
 4. The drawing never uses more of an adapter, or more cables of a kind and length, than the crate holds.
 5. Each wish either has unbroken cables from its source to its output, which carry the picture or the sound that I asked for, or is listed as not connected.
@@ -15,8 +15,13 @@
 9. Where a reason says "the longest chain reaches", no chain from the crate carries that wish any farther.
 10. No cable is taken where a shorter one that's left in the crate would do.
 11. A job with no stock line and no passive adapter gets the same answer as before there were any, as quickly, unless two of its kinds of cable print alike.
+12. A valid job with no slack, or a slack of 0 m, gets the same lists and sheet as before there was any, as quickly.
 
 ## Other rules
+- "Saves cable" goes by the ways, with or without slack. The whole lengths of stocked cables only break a tie.
+- Slack is part of a cable's whole length, so it counts against the limit. Each cable that a passive adapter joins has its own, unless it's a patch.
+- A patch is any cable whose way is 0 m, even between two places that are listed as 0 m apart.
+- The sheet gives the slack even if no cable on it needs any.
 - Rule 7 extends to larger jobs: no arrangement of the crate's adapters and cables connects more wishes than the drawing does, unless the lists say that the search didn't try everything.
 - An adapter is passive only if its line says so. After any other, the length limit starts again.
 - A stock line may list a length that's over the limit. Such a cable is never taken, and the crate is never short of it.
@@ -30,7 +35,7 @@
 - Lines may come in any order, except that sockets follow their device or adapter.
 - A job is refused if it lists something twice, has two kinds of cable that print alike, whatever their case, or has a socket with no cable line for its kind. A missing distance only leaves the wishes that need it unconnected.
 - No two boxes in the drawing have one name. So a job is refused if a device and an adapter share a name, or if one is called `Splitter #2` and the crate holds two or more of `Splitter`.
-- Lengths are in metres, to the centimetre, up to 1,000 km. No slack is added, and a patch cable that's made to length counts as 0 m.
+- Lengths are in metres, to the centimetre, up to 1,000 km. A patch cable that's made to length counts as 0 m.
 - What the crate is "short of" would add that one wish to this drawing. It needn't be the least that would do, and it isn't a total for all the missing wishes. It's worked out before any last cable that rule 6 adds, so in that rare case it may count on the same socket or the same cable.
 - If more cables alone would add a wish, the reason names only cables, even if other wishes would have to be hooked up differently.
 - One source with hundreds of outputs isn't a pavilion's job, so it needn't be fast.
