@@ -74,6 +74,8 @@ pub data Wish { source: End, output: End, content: Content }
 
 pub data Job {
   title: Text,
+  // How much longer than its way every cable but a patch has to be.
+  slack: Measured,
   site: Site,
   kinds: List<Kind>,
   // In the order of the stock lines, and then shortest first.

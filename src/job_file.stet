@@ -9,6 +9,7 @@ table Keyword | example: Str {
   title       | "title: Tidal Rooms"
   cable       | "cable HDMI/digital: picture+sound, 10 m"
   stock       | "stock HDMI/digital: 6 × 2 m, 1 × 10 m"
+  slack       | "slack: 0.5 m"
   distance    | "distance Booth -- Hall: 35 m"
   device      | "device Film player: Booth"
   adapter     | "adapter HDMI splitter: 2"
@@ -41,12 +42,12 @@ fn read_line(number: Int, text: Str) -> Line {
   (word, subject) = head.trim().cut(' ')
   keyword = keyword_of(word) else fail Mistake {
     line_number: number,
-    message: "a line begins with title, cable, stock, distance, device, adapter, in, out or wish",
+    message: "a line begins with title, cable, stock, slack, distance, device, adapter, in, out or wish",
   }
 
   line = Line { number, keyword, subject: subject else "", value: (value else "").trim() }
   is_well_formed = not line.value.is_empty() and match keyword {
-    :title => subject is none
+    :title | :slack => subject is none
     :input | :output => not line.value.has(':')
     :cable | :stock | :distance | :device | :adapter | :wish =>
       subject is not none and not line.value.has(':')
@@ -362,9 +363,18 @@ fn read_title(lines: [Line]) -> Text {
   }
 }
 
+fn read_slack(lines: [Line]) -> Measured {
+  match lines.filter(each => each.keyword == :slack) {
+    [] => 0
+    [line] => line.length(line.value)
+    [_, second, ..] => fail second.mistake("the slack is listed twice")
+  }
+}
+
 pub fn parse(text: Str) -> Job {
   lines = read_lines(text)
   title = read_title(lines)
+  slack = read_slack(lines)
   kinds = read_kinds(lines)
   lots = read_lots(lines, kinds)
   var places = List<Text>()
@@ -372,5 +382,5 @@ pub fn parse(text: Str) -> Job {
   devices = read_devices(lines, kinds, edit places)
   adapters = read_adapters(lines, kinds, devices)
   wishes = read_wishes(lines, devices)
-  Job { title, site: Site(places, runs), kinds, lots, devices, adapters, wishes }
+  Job { title, slack, site: Site(places, runs), kinds, lots, devices, adapters, wishes }
 }

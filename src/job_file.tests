@@ -256,3 +256,19 @@ test "a malformed stock line is refused" {
   expect complaint("stock HDMI/digital: {value}").starts_with("1: expected a line like `stock")
   expect complaint("stock HDMI/digital: 1 × 2").starts_with("1: `2` isn't a length")
 }
+
+test "the slack is written like any other length, and is 0 m with no line" {
+  expect parse(sample).slack == 0
+  (written, slack) = each(("0.5 m", Metres(0.5)), ("1.25m", Metres(1.25)), ("0 m", Metres(0)))
+  expect parse("slack: {written}\n{sample}").slack == slack
+  expect parse("{sample}\nslack : {written}").slack == slack
+}
+
+test "a slack line is refused if it's the second, or isn't a length" {
+  expect complaint("slack: 0 m\nslack: {each("0 m", "1 m")}") == "2: the slack is listed twice"
+  expect complaint(each("slack", "slack:", "slack HDMI/digital: 1 m"))
+    == "1: expected a line like `slack: 0.5 m`"
+  for length in ["10%", "0.5", "-1 m", "50 cm", "0.001 m", "1000000.01 m"] {
+    expect complaint("slack: {length}").starts_with("1: `{length}` isn't a length")
+  }
+}
