@@ -4,7 +4,8 @@ import ./shelf { Lengths, Pick, Shelf, lengths_of, needs_no_more }
 import ./site { Metres }
 
 // Cables that passive adapters join, or one cable by itself. If one of them is made to length, it
-// can be as long as the others leave room for, so they reach their limit whichever are picked.
+// takes all the room that the others leave, and any more that are made to length are patches. So
+// they reach their limit, less the slack, and less what the stocked ones don't turn into reach.
 data Section { limit: Metres, stocked: List<KindId> = [], has_made: Bool = false }
 
 fn Section.with_cable(self, job: Job, kind: KindId) -> Section {
@@ -23,7 +24,8 @@ data Slot {
   // Its section's limit, and whether it's that section's first stocked cable.
   limit: Metres,
   is_first: Bool,
-  adds_reach: Bool,
+  // Whether a cable that's made to length takes the rest of that limit.
+  has_made: Bool,
   // No picks for the later sections add more reach than this.
   later_reach: Metres = 0,
   // An earlier slot that this one could swap with, and so needn't be longer than.
@@ -38,7 +40,7 @@ pub type Cabling {
   // The rest is worked out from those.
   tally: Map<Section, Int> = Map(),
   slots: List<Slot> = [],
-  // What it reaches before any picks are counted.
+  // The most that the sections with a cable that's made to length can reach.
   base_reach: Metres,
   // However it's picked from the listed lengths, its reach is between these.
   least_reach: Metres,
@@ -68,28 +70,30 @@ fn cabling_of(job: Job, take earlier: List<Section>, made: Metres, last: Section
 
 // `twin` is the first slot of the last section that was just like this one.
 fn Cabling.add(edit self, job: Job, section: Section, twin: Size?) -> Bool {
-  var slots = List<Slot>(), least: Metres = 0, most: Metres = 0
+  var slots = List<Slot>(), shortest: Metres = 0, least: Metres = 0, most: Metres = 0
   for index, kind in section.stocked {
     lengths = lengths_of(job, kind) else return false
-    least += job.lots[lengths.first].length
-    most += job.lots[lengths.last].length
+    shortest += job.lots[lengths.first].length
+    least += job.reach_of(job.lots[lengths.first].length)
+    most += job.reach_of(job.lots[lengths.last].length)
     alike = section.stocked[..index].find_last_where(other => other == kind)
     slots.push(Slot {
       lengths,
       is_joined: section.has_made or section.stocked.size > 1,
       limit: section.limit,
       is_first: index == 0,
-      adds_reach: not section.has_made,
+      has_made: section.has_made,
       twin: if index == 0 { twin } else { alike.map(at => @slots.size + at) },
     })
   }
 
-  if least > section.limit { return false }
+  if shortest > section.limit { return false }
   if section.has_made {
-    (least, most) = (section.limit, section.limit)
-    @base_reach += section.limit
+    most = job.reach_of(section.limit)
+    least = max(most - job.slack * slots.size, 0)
+    @base_reach += most
   } else {
-    most = min(most, section.limit)
+    most = min(most, job.reach_of(section.limit))
     for edit slot in @slots { slot.later_reach += most }
   }
 
@@ -112,7 +116,7 @@ pub fn Cabling.extended(self, job: Job, is_passive: Bool, kind: KindId) -> Cabli
 
   next = Section { limit: kind.limit }.with_cable(job, kind)
   if @last.stocked.is_empty() {
-    cabling_of(job, @earlier, @made_reach + @last.limit, next)
+    cabling_of(job, @earlier, @made_reach + job.reach_of(@last.limit), next)
   } else {
     cabling_of(job, @earlier + [@last], @made_reach, next)
   }
@@ -189,7 +193,8 @@ fn Hunt.go_on(edit self, job: Job, slots: [Slot], at: Progress) {
   if @is_outdone(job) { return }
   slot = slots.get(at.slot) else return @record(at.reach)
   used: Metres = if slot.is_first { 0 } else { at.used }
-  if at.reach + slot.limit - used + slot.later_reach < @distance { return }
+  room = slot.limit - used
+  if at.reach + job.reach_of(room) + slot.later_reach < @distance { return }
   choices = @choices_from(slots, at.slot)
   most = longest_total(job, choices, edit @shelf) else return
   if at.reach + most < @distance { return }
@@ -198,7 +203,7 @@ fn Hunt.go_on(edit self, job: Job, slots: [Slot], at: Progress) {
   top = min(choices[0].cap, @shelf.longest_free(slot.lengths) else panic("there's a total"))
   for offset in 0..=top - bottom {
     lot = LotId(if @goal is :thriftiest(_) { bottom + offset } else { top - offset })
-    if used + lot.length > slot.limit or (slot.is_joined and not @shelf.can_join(lot)) { continue }
+    if lot.length > room or (slot.is_joined and not @shelf.can_join(lot)) { continue }
     if @tries_left == 0 or @fits.size == @most {
       @is_cut_short = true
       break
@@ -206,7 +211,11 @@ fn Hunt.go_on(edit self, job: Job, slots: [Slot], at: Progress) {
 
     @tries_left -= 1
     pick = Pick { lot, is_joined: slot.is_joined }
-    reach = if slot.adds_reach { at.reach + lot.length } else { at.reach }
+    var reach = at.reach + job.reach_of(lot.length)
+    if slot.has_made {
+      reach -= job.reach_of(room) - job.reach_of(room - lot.length)
+    }
+
     @picks[at.slot] = pick
     @shelf.reserve(pick)
     @go_on(job, slots, Progress { slot: at.slot + 1, reach, used: used + lot.length })
@@ -247,7 +256,7 @@ fn Hunt.choices_from(self, slots: [Slot], next: Size) -> List<Choice> {
   choices
 }
 
-// Returns the most that picks from these choices add up to, or none if the cables run out.
+// Returns the most that picks from these choices reach together, or none if the cables run out.
 fn longest_total(job: Job, choices: [Choice], edit shelf: Shelf) -> Metres? {
   var picks = List<Pick>()
   for choice in choices.sorted_by(each => -each.cap) {
@@ -257,5 +266,5 @@ fn longest_total(job: Job, choices: [Choice], edit shelf: Shelf) -> Metres? {
   }
 
   for pick in picks { shelf.release(pick) }
-  if picks.size == choices.size { picks.sum(pick => Metres(pick.lot.length)) } else { none }
+  if picks.size == choices.size { picks.sum(pick => job.reach_of(pick.lot.length)) } else { none }
 }

@@ -6,8 +6,8 @@ import ./job_file
 data Row { job: Job, kinds: List<KindId>, is_joined: List<Bool> }
 
 // The last kind is made to length.
-fn draw_row(edit rng: random.Rng) -> Row {
-  var text = ""
+fn draw_row(edit rng: random.Rng, slack: Metres) -> Row {
+  var text = "slack: {slack} m\n"
   for kind in 0..3 {
     text.add("cable K/{kind}: picture, {rng.between(3, 12)} m\n")
     lots = rng.sample([0, 1, 2, 3, 5, 7, 10], 3).map(length => "{rng.below(4)} × {length} m")
@@ -40,7 +40,9 @@ fn Row.reach_with(self, lots: [LotId?]) -> Metres? {
     total =
       lots[start..end].sum(lot => if lot is some(id) { Metres(@job.lots[id].length) } else { 0 })
     if total > limit { return none }
-    reach += if lots[start..end].has(none) { limit } else { total }
+    var wholes = lots[start..end].filter_map(lot => lot.map(id => Metres(@job.lots[id].length)))
+    if lots[start..end].has(none) { wholes.push(limit - total) }
+    reach += wholes.sum(whole => if whole > @job.slack { whole - @job.slack } else { 0 })
     start = end
   }
 
@@ -83,9 +85,9 @@ fn Row.fits(self, goal: Goal, distance: Metres) -> List<Fit> {
   hunt.fits
 }
 
-fn expect_hunts_match_model(seed: u32) {
+fn expect_hunts_match_model(seed: u32, slack: Metres = 0) {
   var rng = random.new(seed)
-  row = draw_row(edit rng)
+  row = draw_row(edit rng, slack)
   distance = Metres(rng.below(4 * row.kinds.size + 1))
   ways = row.ways([]).filter(way => way.reach >= distance)
   expect row.fits(:farthest, distance).last()?.reach == ways.map(way => way.reach).max()
@@ -100,6 +102,15 @@ fn expect_hunts_match_model(seed: u32) {
 }
 
 test "each hunt finds what the model does" (seed: u32) { expect_hunts_match_model(seed) }
+
+test "so it does with slack" (seed: u32) { expect_hunts_match_model(seed, each(0.5, 1, 2.5, 4)) }
+
+test "however a row is picked, its reach is between the least and the most" (seed: u32) {
+  var rng = random.new(seed)
+  row = draw_row(edit rng, each(0, 0.5, 2.5))
+  cabling = row.cabling() else return
+  expect row.ways([]).all(way => cabling.least_reach <= way.reach <= cabling.reach)
+}
 
 test "a hunt that stops early says so" {
   job = job_file.parse("cable K/a: picture, 9 m\nstock K/a: 1 × 1 m, 1 × 2 m, 1 × 3 m")

@@ -1,6 +1,6 @@
 // Works out the useful ways to put the crate's adapters in a row, from each kind of cable to each
 // other. A chain isn't tied to any place: it covers any distance up to the sum of its cables'
-// limits, where cables that passive adapters join count as one.
+// limits less their slack, where cables that passive adapters join share one limit.
 import ./cabling { Cabling, bare_cable }
 import ./job { AdapterId, Content, Job, KindId }
 import ./shelf { Shelf }

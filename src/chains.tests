@@ -64,3 +64,9 @@ test "couplers are spread among the repeaters, even if there are too many chains
       .max()
     == 90
 }
+
+test "each cable of a chain loses the slack from its reach" {
+  job = job_of(["slack: 0.5 m", hall_at(200), couplers(2), repeaters(1)])
+  expect choices(job, hdmi, 9.5) == [""] and choices(job, hdmi, 9.51) == ["Repeater"]
+  expect choices(job, hdmi, 19) == ["Repeater"] and choices(job, hdmi, 19.01) == []
+}

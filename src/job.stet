@@ -1,5 +1,5 @@
 // What the installers have, and what the artist wishes for.
-import ./site { Measured, PlaceId, Site, Spot, length_text }
+import ./site { Measured, Metres, PlaceId, Site, Spot, length_text }
 
 pub table Content | label: Str {
   picture         | "picture"
@@ -104,6 +104,10 @@ pub fn Job.count_cables(self, count: Int, lot: Lot) -> Text {
 
 // A kind that isn't stocked is made to length, and never runs out.
 pub fn Job.is_stocked(self, kind: KindId) -> Bool { @lots.any(lot => lot.kind == kind) }
+
+// Returns the longest way that a cable of this length covers. One that's no longer than the slack
+// can only be a patch.
+pub fn Job.reach_of(self, length: Metres) -> Metres { max(length - @slack, 0) }
 
 // Whether the crate has a passive adapter that this kind of cable leads into.
 pub fn Job.can_prolong(self, kind: KindId) -> Bool {

@@ -224,7 +224,7 @@ fn likely_spots(job: Job, cut: Cut, inlet: Inlet, edit effort: Effort) -> List<S
   ]
 
   for (from, kind) in ends {
-    for reach in full_lengths(job, kind, edit effort) {
+    for reach in full_reaches(job, kind, edit effort) {
       for (to, _) in ends {
         if job.site.distance(from, to) is some(length) and length > reach {
           spots.push_unique(job.site.spot_along(from, to, reach))
@@ -236,10 +236,10 @@ fn likely_spots(job: Job, cut: Cut, inlet: Inlet, edit effort: Effort) -> List<S
   spots
 }
 
-fn full_lengths(job: Job, kind: KindId, edit effort: Effort) -> List<Metres> {
-  lengths = lengths_of(job, kind) else return [kind.limit]
+fn full_reaches(job: Job, kind: KindId, edit effort: Effort) -> List<Metres> {
+  lengths = lengths_of(job, kind) else return [job.reach_of(kind.limit)]
   effort.steps += steps_per_stocked_length * (lengths.last + 1 - lengths.first)
-  job.lots[lengths.first..lengths.last + 1].map(lot => Metres(lot.length))
+  job.lots[lengths.first..lengths.last + 1].map(lot => job.reach_of(lot.length))
 }
 
 // One of the three spots that a fork joins, and how far each chain between them could reach.

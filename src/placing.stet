@@ -32,13 +32,13 @@ fn allowances(job: Job, start: KindId, links: [Link], picks: [Pick]) -> List<All
 
     for index in first..end {
       if not job.is_stocked(kinds[index]) { continue }
-      cables[index].reach = picks[picked].lot.length
+      cables[index].reach = job.reach_of(picks[picked].lot.length)
       cables[index].pick = picks[picked]
-      room -= cables[index].reach
+      room -= picks[picked].lot.length
       picked += 1
     }
 
-    if next_made is some(index) { cables[index].reach = room }
+    if next_made is some(index) { cables[index].reach = job.reach_of(room) }
     first = end
   }
 
@@ -51,15 +51,26 @@ type Spacing = even | far
 
 // Returns how far along a route each cable ends. The adapters between them go at named places if
 // they can, and the cable with the highest limit gets the long stretch.
-fn cable_ends(stops: [Stop], take cables: List<Allowance>, spacing: Spacing) -> List<Metres> {
+fn cable_ends(
+  stops: [Stop],
+  take cables: List<Allowance>,
+  slack: Metres,
+  spacing: Spacing,
+) -> List<Metres> {
   length = stops[stops.size - 1].along
   var ends = List<Metres>(), gone: Metres = 0
   for index in 1..cables.size {
     (cable, later) = (cables[index - 1], cables[index..])
     onward = later.sum(each => each.reach)
-    nearest = if cable.heir is none { max(gone, length - onward) } else { gone }
-    farthest = min(length, gone + cable.reach)
-    within = stops.map(stop => stop.along).filter(along => nearest <= along <= farthest)
+    (start, full) = (gone, gone + cable.reach)
+
+    // A patch leaves its heir the whole allowance, but any other cable takes its slack out of that.
+    can_share = cable.heir is not none and full - slack + onward >= length
+    nearest = if can_share { start } else { max(start, length - onward) }
+    farthest = min(length, full)
+    within = stops
+      .map(stop => stop.along)
+      .filter(along => nearest <= along <= farthest or (along == start and cable.heir is not none))
     named = if later.any(each => each.limit > cable.limit) { within.first() } else { within.last() }
     gone = match spacing {
       :even =>
@@ -67,7 +78,11 @@ fn cable_ends(stops: [Stop], take cables: List<Allowance>, spacing: Spacing) -> 
       :far => within.last() else farthest
     }
 
-    if cable.heir is some(heir) { cables[heir].reach = farthest - gone }
+    if cable.heir is some(heir) {
+      heirs_end = min(length, if gone == start { full } else { full - slack })
+      cables[heir].reach = max(heirs_end - gone, 0)
+    }
+
     ends.push(gone)
   }
 
@@ -100,7 +115,7 @@ fn laying_of(problem: Problem, take leg: Leg, stops: [Stop], spacing: Spacing) -
   job = problem.job
   cables =
     allowances(job, problem.chain(leg.chain).start, problem.catalog.links(leg.chain), leg.picks)
-  ends = cable_ends(stops, cables, spacing)
+  ends = cable_ends(stops, cables, job.slack, spacing)
   var strain: i128 = 0, gone: Metres = 0
   for index, end in ends {
     strain -= (end - gone).units * cables[index].limit.units
@@ -240,7 +255,7 @@ type Spares = SideTable<LotId, Int>
 
 fn shortest_spare(job: Job, spares: Spares, kind: KindId, way: Metres) -> LotId? {
   for id: LotId, lot in job.lots {
-    if lot.kind == kind and lot.length >= way and spares[id] > 0 { return id }
+    if lot.kind == kind and job.reach_of(lot.length) >= way and spares[id] > 0 { return id }
   }
 
   none

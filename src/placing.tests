@@ -101,3 +101,30 @@ test "a joined cable is swapped for a shorter one, and so is one that can then t
   expect legs[0].cables.map(cable => cable.lot) == [LotId(1), LotId(0)]
     and spares.items == [0, 0, 1]
 }
+
+// Two passive plugs, which join three cables that are made to length and share a limit of 10 m.
+const plugs = """
+  cable DVI/digital: picture, 10 m
+  adapter Plug: 1, passive
+  in: HDMI/digital
+  out: DVI/digital
+  adapter Plug back: 1, passive
+  in: DVI/digital
+  out: VGA/analog
+  """
+
+// Gives the way of each cable.
+fn ways(parts: [Text]) -> List<Metres> {
+  plan = Plan(job_of(parts + [player()]), Budget { steps: 1_000_000, idle_rounds: 10 })
+  plan.hookup.cables.map(cable => cable.length)
+}
+
+test "joined cables that have room for just one slack are all patches but one" {
+  parts: List<Text> = [door_at(4, 5), wanted("Old", "Hall", vga), plugs, "slack: 1 m"]
+  expect ways(parts).sorted() == [0, 0, 9]
+}
+
+test "an adapter doesn't stand at a named place that would leave a cable no slack" {
+  parts: List<Text> = [door_at(10, 6), wanted("TV", "Hall"), repeaters(1)]
+  expect ways(parts) == [10, 6] and ways(parts + ["slack: 0.5 m"]) == [8, 8]
+}
