@@ -61,7 +61,7 @@ fn expect_wires(plan: Plan, sheet: Sheet) {
     expect drawn.map(line => [line.above, line.below, line.from, line.to]) == [
       [
         wording.kind(hookup.job, Int(cable.kind)),
-        wording.length(cable),
+        wording.length(hookup.job, cable),
         wording.out_socket(hookup, cable.from),
         wording.in_socket(hookup, cable.to),
       ],

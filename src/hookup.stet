@@ -1,7 +1,7 @@
 // Adapters out of the crate, and the cables between them. A Hookup that breaks one of the spec's
 // rules can't exist, and the drawing and the lists take their cables from nothing else.
 import ./job { AdapterId, DeviceId, Job, KindId, Lot, Socket, Wish }
-import ./site { Metres, Spot, length_text }
+import ./site { Measured, Metres, Spot, length_text }
 
 pub type Model = device(DeviceId) | adapter(AdapterId)
 
@@ -24,17 +24,33 @@ pub data Jack { node: NodeId, socket: Size }
 // lengths added up, and the least of their limits.
 pub data Joined { length: Metres, limit: Metres }
 
-// `length` is that of its way. If it's from no lot, it's made to that length.
-pub data Cable { from: Jack, to: Jack, kind: KindId, length: Metres, lot: Lot?, joined: Joined }
+// `length` is that of its way, and `whole` is from plug to plug. If it's from no lot, it's cut to
+// that.
+pub data Cable {
+  from: Jack,
+  to: Jack,
+  kind: KindId,
+  length: Metres,
+  whole: Metres,
+  lot: Lot?,
+  joined: Joined,
+}
 
 // Things that stand together take a patch cable.
 pub fn Cable.length_label(self) -> Text {
   way: Text = if @length == 0 { "patch" } else { length_text(@length) }
-  if @lot is some(lot) { "{way}, take {length_text(lot.length)}" } else { way }
+  if @lot is not none { return "{way}, take {length_text(@whole)}" }
+  if @whole == @length { way } else { "{way}, cut {length_text(@whole)}" }
 }
 
-spec fn whole_length(way: Metres, lot: Lot?) -> Metres {
-  if lot is some(stocked) { stocked.length } else { way }
+// The least that a cable for this way may measure, in centimetres.
+spec fn needed(job: Job, way: Metres) -> Int {
+  if way == 0 { 0 } else { way.units + job.slack.units }
+}
+
+// What it does measure, in centimetres.
+spec fn whole_length(job: Job, way: Metres, lot: Lot?) -> Int {
+  if lot is some(stocked) { stocked.length.units } else { needed(job, way) }
 }
 
 pub type Hookup {
@@ -46,31 +62,35 @@ pub type Hookup {
   claim every cable in @cables { has_sockets_for(@nodes, cable) }
   // Everything stands on the site, so the distances to it are real ones.
   claim every node in @nodes { @job.site.has(node.spot) }
-  // Every cable is long enough to reach.
+  // Every cable's way is the distance between its ends.
   claim every cable in @cables {
     @job.site.distance(@nodes[cable.from.node].spot, @nodes[cable.to.node].spot) == cable.length
+  }
+  // Every cable but a patch is at least as long as its way plus the slack.
+  claim every cable in @cables {
+    cable.length == 0 or cable.whole.units >= cable.length.units + @job.slack.units
+  }
+  // One that's made to length is exactly that long, and a stocked one is as long as its lot says.
+  claim every cable in @cables {
+    cable.whole.units == whole_length(@job, cable.length, cable.lot)
   }
   // No cable is over its limit, alone or with those that passive adapters join it to.
   claim every cable in @cables {
     Int(cable.kind) < @job.kinds.size
-      and 0 <= whole_length(cable.length, cable.lot) <= cable.joined.length <= cable.joined.limit
+      and 0 <= cable.whole <= cable.joined.length <= cable.joined.limit
       and cable.joined.limit <= @job.kinds[cable.kind].limit
   }
   claim every feed in @cables, cable in @cables {
     if leads_on(@nodes, feed, cable.from) {
-      cable.joined.length.units
-          == feed.joined.length.units + whole_length(cable.length, cable.lot).units
+      cable.joined.length.units == feed.joined.length.units + cable.whole.units
         and cable.joined.limit == min(feed.joined.limit, @job.kinds[cable.kind].limit)
     }
   }
   claim every cable in @cables {
     @nodes[cable.from.node].is_passive
-      or cable.joined == Joined {
-        length: whole_length(cable.length, cable.lot),
-        limit: @job.kinds[cable.kind].limit,
-      }
+      or cable.joined == Joined { length: cable.whole, limit: @job.kinds[cable.kind].limit }
   }
-  // A cable of a stocked kind is one from the crate, and is at least as long as its way.
+  // A cable of a stocked kind is one from the crate, and is long enough.
   claim every cable in @cables { is_supplied(@job, cable.kind, cable.length, cable.lot) }
   // No more cables of a kind and length are taken than the crate holds.
   claim every lot in @job.lots { @cables.count(cable => cable.lot == lot) <= lot.count }
@@ -100,7 +120,8 @@ spec fn has_sockets_for(nodes: [Node], cable: Cable) -> Bool {
 
 spec fn is_supplied(job: Job, kind: KindId, way: Metres, lot: Lot?) -> Bool {
   match lot {
-    some(stocked) => job.lots.has(stocked) and stocked.kind == kind and way <= stocked.length
+    some(stocked) =>
+      job.lots.has(stocked) and stocked.kind == kind and needed(job, way) <= stocked.length.units
     none => job.lots.all(listed => listed.kind != kind)
   }
 }
@@ -117,8 +138,7 @@ pub proof fn rows_are_within_limits(hookup: Hookup, row: [Cable]) {
   require every at in 1..row.size { leads_on(hookup.nodes, row[at - 1], row[at].from) }
 
   claim every cable in row {
-    row.sum(each => whole_length(each.length, each.lot).units)
-      <= hookup.job.kinds[cable.kind].limit.units
+    row.sum(each => each.whole.units) <= hookup.job.kinds[cable.kind].limit.units
   }
 
   if not row.is_empty() { last_has_the_sums(hookup, row) }
@@ -128,8 +148,7 @@ proof fn last_has_the_sums(hookup: Hookup, row: [Cable]) {
   require row.size > 0 and every cable in row { hookup.cables.has(cable) }
   require every at in 1..row.size { leads_on(hookup.nodes, row[at - 1], row[at].from) }
 
-  claim row.sum(each => whole_length(each.length, each.lot).units)
-    <= row[row.size - 1].joined.length.units
+  claim row.sum(each => each.whole.units) <= row[row.size - 1].joined.length.units
   claim every cable in row {
     row[row.size - 1].joined.limit <= hookup.job.kinds[cable.kind].limit
   }
@@ -227,10 +246,10 @@ spec fn would_do(hookup: Hookup, from: Jack, kind: KindId, way: Metres, lot: Lot
   is_supplied(hookup.job, kind, way, lot)
     and (lot is none or hookup.cables.count(cable => cable.lot == lot) < (lot?.count else 0))
     and hookup.job.kinds.get(Int(kind)) is some(listed)
-    and whole_length(way, lot) <= listed.limit
+    and whole_length(hookup.job, way, lot) <= listed.limit.units
     and every feed in hookup.cables {
       if leads_on(hookup.nodes, feed, from) {
-        feed.joined.length.units + whole_length(way, lot).units
+        feed.joined.length.units + whole_length(hookup.job, way, lot)
           <= min(feed.joined.limit, listed.limit).units
       }
     }
@@ -251,23 +270,28 @@ spec fn would_fit(hookup: Hookup, from: Jack, to: Jack, lot: Lot?) -> Bool {
       and (from.node == to.node or hookup.cables.any(cable => cable.from.node == to.node)))
 }
 
+// Returns how long a cable is from plug to plug. With no lot, it's made to length.
+fn Hookup.whole_for(self, way: Measured, lot: Lot?) -> Metres {
+  if lot is some(stocked) { return stocked.length }
+  if way == 0 { 0 } else { way + @job.slack }
+}
+
 // Returns what a cable from this socket would come to, or none if that's over the limit.
-fn Hookup.joined_from(self, from: Jack, kind: KindId, way: Metres, lot: Lot?) -> Joined? {
+fn Hookup.joined_from(self, from: Jack, kind: KindId, whole: Metres) -> Joined? {
   var before = Joined { length: 0, limit: kind.limit }
   if from.node.is_passive and @cables.first_where(each => each.to.node == from.node) is some(feed) {
     before = Joined { length: feed.joined.length, limit: min(feed.joined.limit, kind.limit) }
   }
 
-  whole = if lot is some(stocked) { Metres(stocked.length) } else { way }
   if whole > before.limit - before.length { return none }
   Joined { ..before, length: before.length + whole }
 }
 
-// Whether there's still such a cable, and it covers the way.
+// Whether there's still such a cable, and it covers the way with its slack.
 fn Hookup.can_supply(self, kind: KindId, way: Metres, lot: Lot?) -> Bool {
   stocked = lot else return not @job.is_stocked(kind)
   stocked.kind == kind
-    and way <= stocked.length
+    and way <= @job.reach_of(stocked.length)
     and @job.lots.has(stocked)
     and @taken(stocked) < stocked.count
 }
@@ -290,14 +314,16 @@ pub fn Hookup.connect(edit self, from: Jack, to: Jack, lot: Lot? = none) {
   if to.node.inputs[to.socket].kind != kind { fail Refusal.mismatch }
   length = @job.site.distance(from.node.spot, to.node.spot) else fail Refusal.no_route
   if not @can_supply(kind, length, lot) { fail Refusal.wrong_cable }
-  joined = @joined_from(from, kind, length, lot) else fail Refusal.too_long
+  if length > kind.limit { fail Refusal.too_long }
+  whole = @whole_for(length, lot)
+  joined = @joined_from(from, kind, whole) else fail Refusal.too_long
   if @cables.any(cable => cable.from == from or cable.to == to) { fail Refusal.socket_taken }
   if to.node.is_passive
       and (from.node == to.node or @cables.any(cable => cable.from.node == to.node)) {
     fail Refusal.out_of_order
   }
 
-  @cables.push(Cable { from, to, kind, length, lot, joined })
+  @cables.push(Cable { from, to, kind, length, whole, lot, joined })
 }
 
 // Whether at most `hops` cables lead to `jack` from the wish's source, with only adapters between
@@ -424,7 +450,7 @@ fn Hookup.cable_to(self, wish: Wish, to: Jack) -> Planned? {
       if output.kind == kind
           and @cables.all(cable => cable.from != from)
           and @offers(from, wish)
-          and @joined_from(from, kind, length, lot) is not none {
+          and @joined_from(from, kind, @whole_for(length, lot)) is not none {
         return Planned { from, to, lot }
       }
     }

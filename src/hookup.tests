@@ -150,3 +150,34 @@ test "a last cable is the shortest that's left, and isn't laid if none is" {
   hookup.lay_missing_cables()
   expect hookup.cables == []
 }
+
+fn Hookup.length_labels(self) -> List<Text> { @cables.map(cable => cable.length_label()) }
+
+test "slack counts against the limit" {
+  job = sample.replace("Hall: 10 m", "Hall: 9.5 m")
+  var hookup = Hookup(job_file.parse("{job}\nslack: 0.5 m"))
+  expect hookup.connect(jack(player), jack(far)) fails :too_long
+  hookup.connect(jack(player), jack(near))
+  expect hookup.length_labels() == ["9.5 m, cut 10 m"]
+}
+
+test "each joined cable has its own slack, unless it's a patch" {
+  job = sample.replace("DVI: 1", "DVI: 2, passive").replace("Hall: 10 m", "Hall: 4 m")
+  var hookup = Hookup(job_file.parse("{job}\nslack: 1 m"))
+  run = Run { first: PlaceId(0), second: PlaceId(1), length: 4 }
+  (midway, at_end) = (hookup.unpack(AdapterId(0), :on(run, 2)), hookup.unpack(AdapterId(0), hall))
+  hookup.connect(jack(player), jack(midway))
+  expect hookup.connect(jack(midway), jack(near, 2)) fails :too_long
+  hookup.connect(jack(player, 1), jack(at_end))
+  hookup.connect(jack(at_end), jack(near, 2))
+  expect hookup.length_labels() == ["2 m, cut 3 m", "4 m, cut 5 m", "patch"]
+}
+
+test "a stocked cable has to have the slack to spare, even if it's a last one" {
+  job = sample.replace("Hall: 10 m", "Hall: 3 m")
+  stock = "stock HDMI/digital: 1 × 3.49 m, 1 × 3.5 m"
+  var hookup = Hookup(job_file.parse("{job}\n{stock}\nslack: 0.5 m"))
+  expect hookup.connect(jack(player), jack(near), hookup.job.lots[0]) fails :wrong_cable
+  hookup.lay_missing_cables()
+  expect hookup.length_labels() == ["3 m, take 3.5 m"]
+}

@@ -8,7 +8,7 @@ import ./wording
 fn outline(parts: [Text]) -> List<Text> {
   hookup = Plan(job_of(parts + [player()]), Budget { steps: 1_000_000, idle_rounds: 10 }).hookup
   hookup.cables.map(cable => {
-    "{wording.length(cable)}: {wording.place(hookup.job, hookup.nodes[cable.to.node].spot)}"
+    "{wording.length(hookup.job, cable)}: {wording.place(hookup.job, hookup.nodes[cable.to.node].spot)}"
   })
 }
 

@@ -19,7 +19,7 @@ fn expected_row(hookup: Hookup, number: Int, cable: Cable) -> List<Text> {
   [
     "{number}",
     wording.kind(hookup.job, Int(cable.kind)),
-    wording.length(cable),
+    wording.length(hookup.job, cable),
     wording.out_socket(hookup, cable.from),
     "-> {wording.in_socket(hookup, cable.to)}" + if way == "" { "" } else { ", by way of {way}" },
   ]

@@ -36,8 +36,14 @@ pub fn kind(job: Job, index: Int) -> Text {
   "{job.kinds[index].connector}/{job.kinds[index].signal}"
 }
 
-pub fn length(cable: Cable) -> Text {
-  whole = cable.lot.map(lot => ", take {metres(lot.length)}") else ""
+pub fn length(job: Job, cable: Cable) -> Text {
+  cut = if job.slack > 0 and cable.length > 0 {
+    ", cut {metres(cable.length + job.slack)}"
+  } else {
+    ""
+  }
+
+  whole = cable.lot.map(lot => ", take {metres(lot.length)}") else cut
   if cable.length == 0 { "patch{whole}" } else { metres(cable.length) + whole }
 }
 
