@@ -143,6 +143,11 @@ fn cable_note(plan: Plan) -> Note {
     }
   }
 
+  slack = plan.hookup.job.slack
+  if slack > 0 {
+    note.entries.push(Entry { text: "Slack: {length_text(slack)} on every cable but a patch" })
+  }
+
   note
 }
 

@@ -42,6 +42,25 @@ test "the sheet says which cable to take, and its key counts them" {
   ]
 }
 
+test "the sheet says what to cut, and gives the slack once" {
+  parts: List<Text> = [hall_at(8), player(), wanted("Left", "Hall"), wanted("Right", "Hall")]
+  drawn = svg_of(parts + ["slack: 0.50 m", samples.splitters(1)])
+  sheet = read_sheet(drawn)
+  expect sheet.lines.map(line => line.below).sorted() == ["8 m, cut 8.5 m", "patch", "patch"]
+  expect sheet.note("Cables").last() == "Slack: 0.5 m on every cable but a patch"
+  expect drawn.count("Slack") == 1
+}
+
+test "it gives the slack even if it has no cables" {
+  expect read_sheet(svg_of(["slack: 2 m"])).note("Cables")
+    == ["Slack: 2 m on every cable but a patch"]
+}
+
+test "a slack of 0 m leaves the sheet as it is" {
+  parts: List<Text> = [hall_at(18), player(), wanted("TV", "Hall"), repeaters(1)]
+  expect svg_of(parts + ["slack: 0 m"]) == svg_of(parts)
+}
+
 test "names can't add markup" {
   sheet = svg_of(["title: <b>", player(), wanted("<script> & co", "Booth")])
   expect sheet.contains(">&lt;script&gt; &amp; co</text>")
@@ -149,6 +168,10 @@ fn expect_notes(plan: Plan, sheet: Sheet) {
         cables.push("of which {wording.cables(job, taken, at)}")
       }
     }
+  }
+
+  if job.slack != 0 {
+    cables.push("Slack: {wording.metres(job.slack)} on every cable but a patch")
   }
 
   for frame in sheet.frames {
