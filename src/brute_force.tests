@@ -25,7 +25,9 @@ type Known = Map<(Feed, Bench), List<Way>>
 fn SmallJob.anywhere(self) -> Set<Int> { Set.of(List.filled_by(@tape.marks.size, mark => mark)) }
 
 fn SmallJob.in_reach(self, length: Int, ends: Set<Int>) -> Set<Int> {
-  @anywhere().filter(mark => ends.any(end => @tape.gaps[mark][end] is some(gap) and gap <= length))
+  @anywhere().filter(
+    mark => ends.any(end => @tape.gaps[mark][end] is some(gap) and @is_long_enough(length, gap))
+  )
 }
 
 // Returns the ways to plug a cable of any length into this socket that grant something new.

@@ -209,6 +209,7 @@ test "what an installer reads off the sheet is the hookup" (seed: u32) {
     small.job(),
     samples.random_job(seed, samples.stock),
     small.with_stock(seed).job(),
+    samples.random_job(seed, "{samples.stock}\nslack: 0.75 m"),
   )
   expect_faithful_sheet(Plan(job, Budget { steps: 20_000, idle_rounds: 20 }))
 }

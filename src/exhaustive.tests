@@ -267,3 +267,9 @@ test "however little the search may try with stock, it matches or the lists warn
   expect is_warned_of(plan)
     or job.wishes.map(wish => not plan.hookup.grants(wish)) == brute_force.fewest_missing(small)
 }
+
+test "with slack, the hookup still matches the brute force" (seed: u32) {
+  set_time_limit(120s)
+  small = small_job.with_long_runs(seed, wishes: each(2, 3)).with_slack(seed)
+  expect_plan_matches_brute_force(each(small, small.with_stock(seed)))
+}

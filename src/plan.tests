@@ -340,6 +340,11 @@ test "nor does one lack only a stocked cable that's left" (seed: u32) {
   expect_no_cable_is_missing(each(stocked, samples.random_job(seed, samples.stock)), starved)
 }
 
+test "nor does one lack only a cable that has its slack" (seed: u32) {
+  more = each("slack: 0.75 m", "slack: 0.75 m\n{samples.stock}")
+  expect_no_cable_is_missing(job_of(corridor(seed) + [Text(more)]), starved)
+}
+
 test "an empty socket that the search overlooked is used" {
   expect_no_cable_is_missing(job_of(corridor(746)), starved)
 }
@@ -348,6 +353,10 @@ test "an output that such a cable feeds is reported as taken" {
   parts = corridor(746) + [player("Loop", "0"), "wish Loop -> Output 1: sound"]
   expect Plan(job_of(parts), starved).shortfalls.last()?.reason
     == "every suitable in socket of Output 1 is taken"
+}
+
+fn with_slack(way: Metres, slack: Metres) -> Metres {
+  if way > 0 { way + slack } else { way }
 }
 
 // Goes through the cables as an installer would at the crate, trusting none of the hookup's sums.
@@ -360,15 +369,16 @@ fn expect_cables_can_be_laid(plan: Plan) {
 
   expect left.all(count => count >= 0)
   for cable in hookup.cables {
-    whole = cable.lot?.length else cable.length
+    needed = with_slack(cable.length, job.slack)
+    whole = cable.lot?.length else needed
     expect job.site.distance(hookup.nodes[cable.from.node].spot, hookup.nodes[cable.to.node].spot)
         is some(way)
       and way == cable.length
-      and way <= whole
+      and needed <= whole
     expect job.lots.any(lot => lot.kind == cable.kind and lot.length == cable.lot?.length)
       or job.lots.all(lot => lot.kind != cable.kind)
     for index, lot in job.lots {
-      if lot.kind == cable.kind and cable.length <= lot.length < whole { expect left[index] == 0 }
+      if lot.kind == cable.kind and needed <= lot.length < whole { expect left[index] == 0 }
     }
 
     var row: List<Cable> = [cable]
@@ -377,7 +387,7 @@ fn expect_cables_can_be_laid(plan: Plan) {
       row.insert(0, feed else panic("every adapter is fed"))
     }
 
-    total = row.sum(each => Metres(each.lot?.length else each.length))
+    total = row.sum(each => Metres(each.lot?.length else with_slack(each.length, job.slack)))
     expect row.all(each => total <= job.kinds[each.kind].limit)
   }
 }
@@ -397,8 +407,66 @@ test "the cables are in the crate, reach, are within their limits, and are the s
   expect_cables_can_be_laid(Plan(job, budget))
 }
 
+test "so they are with slack" (seed: u32, rounds: u8) {
+  set_time_limit(120s)
+  job = each(
+    small_job.crowded(seed).with_slack(seed).with_stock(seed).job(),
+    samples.random_job(seed, "{samples.stock}\nslack: 0.75 m"),
+  )
+
+  budget = Budget { steps: 50_000, idle_rounds: rounds % 8, catalog_room: each(0, 20) }
+  expect_cables_can_be_laid(Plan(job, budget))
+}
+
+// One row of cables, each of its own kind, along a route that passes several named places. Most of
+// its adapters are passive, and its limits leave little or nothing to spare.
+fn job_with_a_row(seed: u32) -> Job {
+  var rng = random.new(seed)
+  (slack, count) = (Metres.units(50 * rng.between(1, 4)), rng.between(2, 6))
+  var lines: List<Text> = ["slack: {slack} m"], left = 0, first = 0, total: Metres = 0
+  for kind in 0..count {
+    way = if rng.chance(0.4) { 0 } else { rng.between(1, 6) }
+    var whole = with_slack(Metres(way), slack)
+    if rng.chance(0.35) {
+      whole += Metres.units(50 * rng.below(3))
+      lines.push("stock K/{kind}: 1 × {whole} m, 1 × {whole + Metres(rng.between(1, 4))} m")
+    }
+
+    (left, total) = (left + way, total + whole)
+    is_passive = kind + 1 < count and rng.chance(0.7)
+    if kind + 1 < count {
+      remark = if is_passive { ", passive" } else { "" }
+      lines.push("adapter A{kind}: 1{remark}\nin: K/{kind}\nout: K/{kind + 1}")
+    }
+
+    if is_passive { continue }
+    for joined in first..=kind {
+      lines.push("cable K/{joined}: picture, {total + Metres(rng.below(3))} m")
+    }
+
+    (first, total) = (kind + 1, 0)
+  }
+
+  var place = 0
+  while left > 0 {
+    run = rng.between(0, min(left, 5))
+    lines.push("distance {place} -- {place + 1}: {run} m")
+    (place, left) = (place + 1, left - run)
+  }
+
+  lines.push("device Player: 0\nout: K/0\n" + wanted("Screen", "{place}", "K/{count - 1}"))
+  job_file.parse(lines.join("\n"))
+}
+
+test "joined cables share their limit so that each has its slack" (seed: u32) {
+  plan = Plan(job_with_a_row(seed), Budget { steps: 1_000_000, idle_rounds: 0 })
+  expect plan.granted() == [true]
+  expect_cables_can_be_laid(plan)
+}
+
 // The cables and the adapters between them, in a hookup that a job is then written for.
 data Laid {
+  slack: Metres,
   lengths: Map<Metres, Int> = Map(),
   limit: Metres = 0,
   couplers: Int = 0,
@@ -408,18 +476,19 @@ data Laid {
 // Covers a distance with one cable, or with two and a coupler or a repeater.
 fn Laid.add_leg(edit self, edit rng: random.Rng, distance: Metres) {
   first = if rng.chance(0.5) { distance } else { Metres.units(rng.between(0, distance.units)) }
-  @lengths.increment(first)
-  @limit = max(@limit, first)
+  (one, other) = (with_slack(first, @slack), with_slack(distance - first, @slack))
+  @lengths.increment(one)
+  @limit = max(@limit, one)
   if first == distance { return }
-  @lengths.increment(distance - first)
+  @lengths.increment(other)
   is_coupled = rng.chance(0.5)
-  @limit = max(@limit, if is_coupled { distance } else { distance - first })
+  @limit = max(@limit, if is_coupled { one + other } else { other })
   if is_coupled { @couplers += 1 } else { @repeaters += 1 }
 }
 
 // Stands a splitter at any centimetre of a run. The crate has just the cables that this took.
-fn job_with_just_enough_cables(seed: u32) -> Job {
-  var rng = random.new(seed), laid = Laid {}
+fn job_with_just_enough_cables(seed: u32, slack: Metres) -> Job {
+  var rng = random.new(seed), laid = Laid { slack }
   places = List.filled_by(rng.between(2, 4), place => "{place}")
   runs = draw_runs(edit rng, places.size)
   site = Site(places, runs)
@@ -437,6 +506,7 @@ fn job_with_just_enough_cables(seed: u32) -> Job {
   lots = laid.lengths.map((length, count) => "{count} × {length} m").join(", ")
   lines += [
     "cable {samples.hdmi}: picture, {laid.limit} m\nstock {samples.hdmi}: {lots}",
+    "slack: {slack} m",
     splitters(1),
     repeaters(laid.repeaters),
     samples.couplers(laid.couplers),
@@ -447,7 +517,11 @@ fn job_with_just_enough_cables(seed: u32) -> Job {
 
 test "a crate with not a centimetre of cable to spare connects both wishes" (seed: u32) {
   set_time_limit(120s)
-  plan = Plan(job_with_just_enough_cables(seed), Budget { ..Budget.usual_times(1), idle_rounds: 0 })
+  plan = Plan(job_with_just_enough_cables(seed, slack: each(0, 0.75)), Budget {
+    ..Budget.usual_times(1),
+    idle_rounds: 0,
+  })
+
   expect plan.granted() == [true, true]
   expect_cables_can_be_laid(plan)
 }

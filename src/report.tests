@@ -54,6 +54,11 @@ fn expect_faithful_lists(plan: Plan) {
 
 test "the lists show the hookup, row by row" (seed: u32) {
   small = small_job.with_long_runs(seed, wishes: 5)
-  job = each(samples.random_job(seed), small.job(), small.with_stock(seed).job())
+  job = each(
+    samples.random_job(seed),
+    small.job(),
+    small.with_stock(seed).job(),
+    small.with_slack(seed).with_stock(seed).job(),
+  )
   expect_faithful_lists(Plan(job, Budget { steps: 20_000, idle_rounds: 20 }))
 }

@@ -210,6 +210,12 @@ test "so it is with stocked cables, and a lack of those is never blamed on socke
   expect_true_reasons(small_job.with_long_runs(seed, wishes: each(2, 3)).with_stock(seed))
 }
 
+test "so it is with slack" (seed: u32) {
+  set_time_limit(120s)
+  small = small_job.with_long_runs(seed, wishes: 3).with_slack(seed)
+  expect_true_reasons(each(small, small.with_stock(seed)))
+}
+
 fn expect_honest_reaches(small: SmallJob, budget: Budget) {
   job = small.job()
   plan = Plan(job, budget)
@@ -249,6 +255,13 @@ test "so it is with stocked cables and passive adapters" (seed: u32) {
     idle_rounds: 0,
     catalog_room: each(0, 1000),
   })
+}
+
+test "so it is when each cable of the chain needs slack" (seed: u32) {
+  set_time_limit(120s)
+  many = small_job.with_many_chains(seed).with_slack(seed)
+  small = each(many, SmallJob { ..many, crate: many.crate[..5] }.with_stock(seed))
+  expect_honest_reaches(small, Budget { steps: 100_000, idle_rounds: 0, catalog_room: 1000 })
 }
 
 test "so it is where a cramped catalog leaves out the longest chain" {

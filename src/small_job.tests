@@ -43,6 +43,12 @@ pub data SmallJob {
   gear: List<Gear>,
   crate: List<Part>,
   wants: List<Want>,
+  slack: Size = 0,
+}
+
+// Whether a cable of this length will do for a way of so many steps.
+pub fn SmallJob.is_long_enough(self, length: Int, way: Int) -> Bool {
+  way == 0 or length >= way + @slack
 }
 
 // The first lead is the commonest, so that sockets often match.
@@ -152,7 +158,9 @@ fn SmallJob.longest_row_from(self, want: Want, row: Row, edit known: Reaches) ->
   var reaches = List<Int>()
   for (length, rest) in cables {
     if before + length > limit { continue }
-    if @last_leads(want).has(row.lead) { reaches.push(length) }
+    var way = length
+    while not @is_long_enough(length, way) { way -= 1 }
+    if @last_leads(want).has(row.lead) { reaches.push(way) }
     for index, part in @crate {
       if part.input != row.lead or row.left[index] == 0 { continue }
       var next = Row {
@@ -163,9 +171,7 @@ fn SmallJob.longest_row_from(self, want: Want, row: Row, edit known: Reaches) ->
       next.left[index] -= 1
       for output in Set.of(part.outputs) {
         next.lead = output
-        if @longest_row_from(want, next, edit known) is some(beyond) {
-          reaches.push(length + beyond)
-        }
+        if @longest_row_from(want, next, edit known) is some(beyond) { reaches.push(way + beyond) }
       }
     }
   }
@@ -188,6 +194,17 @@ pub fn with_long_runs(seed: u32, wishes: Int) -> SmallJob {
 pub fn with_short_runs(seed: u32, wishes: Int) -> SmallJob {
   var rng = random.new(seed)
   draw_job(edit rng, draw_tape(edit rng, 1), 2, wishes)
+}
+
+// Asks for slack, and raises most of the limits to match, so that wishes still compete.
+pub fn SmallJob.with_slack(self, seed: u32) -> SmallJob {
+  var rng = random.new(seed ^ 0x51ac), job = copy self
+  job.slack = rng.between(1, 2)
+  for edit lead in job.leads {
+    if rng.chance(0.8) { lead.limit += job.slack }
+  }
+
+  job
 }
 
 // Stocks most of the leads with a few cables, and makes some of the adapters passive.
@@ -250,6 +267,7 @@ fn Side.text(self, direction: Str) -> Text {
 
 pub fn SmallJob.file(self) -> Text {
   var text = ""
+  if @slack > 0 { text.add("slack: {@metres(@slack)}\n") }
   for index, lead in @leads {
     text.add("cable {lead_name(index)}: {lead.carries.words()}, {@metres(lead.limit)}\n")
     bundles = lead.bundles.map(bundle => "{bundle.count} × {@metres(bundle.length)}")
