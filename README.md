@@ -24,6 +24,9 @@ Without `-o`, the drawing goes to standard output and the lists to standard erro
     # All the crate's cables of a kind. With no such line, a kind is made to length.
     stock HDMI/digital: 6 × 2 m, 2 × 5 m, 1 × 10 m
 
+    # How much longer than its way every cable but a patch has to be. With no such line, it's 0 m.
+    slack: 0.5 m
+
     # Distances between places, as the cable runs.
     distance Booth -- Hall: 8.5 m
 
@@ -52,7 +55,9 @@ Without `-o`, the drawing goes to standard output and the lists to standard erro
   - So `1/4 inch jack/line` has the connector `1/4 inch jack`, and `Jack 1/4 / line` has `Jack 1/4`. `RCA/S/PDIF`, `RJ45/100BASE-T/PoE` and `Cat 6/10G` have `RCA`, `RJ45` and `Cat 6`.
 - A socket with no name is called after its whole connector. Either end of a wish may name a socket in brackets. Otherwise any will do.
 - Each cable of a stocked kind, even a patch, is one from the crate, and reads like `8.5 m, take 10 m`. Its whole length counts against the limit, so one that's over the limit is never taken. In a stock line, `x` may stand for `×`, and a count may be 0.
-- Cables that passive adapters join count as one. Their whole lengths add up, and have to be within the least limit among their kinds. Any other adapter starts the limit again.
+- With slack, a cable that's made to length is its way plus the slack, and reads like `8.5 m, cut 9 m`. A stocked one is at least that long. The slack is added once for each cable but a patch, and counts against the limit, so a limit of 10 m reaches 9.5 m.
+- Slack covers no ground. Ways, adapters' spots and the lengths in "the longest chain reaches" are measured along the listed distances.
+- Cables that passive adapters join count as one. Their whole lengths add up, each with its own slack, and have to be within the least limit among their kinds. Any other adapter starts the limit again.
 - For now, a passive adapter has just one out socket. A job with a passive splitter is refused.
 - An extender is two adapters, a sender and a receiver, with a kind of cable between them.
 - Cables follow the shortest way along the listed distances. Things at one place take a patch cable.
@@ -60,7 +65,7 @@ Without `-o`, the drawing goes to standard output and the lists to standard erro
 
 ## What it looks for
 
-It connects as many wishes as it can, and prefers earlier ones in a tie. Then it saves adapters, then keeps splitters at named places, and then saves cable. The same job always gives the same drawing.
+It connects as many wishes as it can, and prefers earlier ones in a tie. Then it saves adapters, then keeps splitters at named places, and then saves cable, going by the ways. The same job always gives the same drawing.
 
 With stock, it moves adapters or takes other chains when that connects more wishes. It takes longer cables if that lets an adapter stand at a named place on its way, but never one where a shorter one that's left would do. "The crate is short of" names cables too, of the lengths that are listed, so list a length with a count of 0 if you could get it.
 
@@ -80,7 +85,8 @@ The search only proposes. Each adapter and cable is checked as it's added to the
 
 - Every cable joins an out socket to an in socket with the same connector and signal.
 - Every device and adapter stands at a listed place, or partway along a listed distance.
-- Every cable's way is exactly the shortest one between its ends along the listed distances. A cable of a stocked kind is of a listed length, and is at least as long as its way.
+- Every cable's way is exactly the shortest one between its ends along the listed distances.
+- Every cable but a patch is at least as long as its way plus the slack, and one that's made to length is exactly that long. A cable of a stocked kind is of a listed length.
 - No cable, alone or joined to others by passive adapters, is over its limit by whole lengths.
 - No socket takes two plugs.
 - No more of an adapter, or of the cables of one kind and length, are used than the crate holds.
@@ -97,7 +103,7 @@ The proofs start from the job as it was read, and stop at the hookup and the lis
 
 - **Reading the job file,** on examples, on damaged copies of one, on names that are full of punctuation, on every short mix of digits, spaces and slashes as a kind of cable, and as part of the random jobs below.
 - **The sheet and the lists.** On random jobs, the SVG is read back by where things are on the page. Its wires, boxes, sockets and notes have to match the hookup, and so does each row of the lists. No box or cable label is hidden.
-- **That the search connects what it can.** On small random jobs, it connects the same wishes as a brute force that tries every cable, with every adapter at every spot. Those have up to five wishes, or four with stock and passive adapters. Other jobs, of up to six, are written around a known solution. Nothing guarantees that it finds the fewest adapters or the least cable.
+- **That the search connects what it can.** On small random jobs, it connects the same wishes as a brute force that tries every cable, with every adapter at every spot. Those have up to five wishes, or four with stock and passive adapters, or three with slack. Other jobs, of up to six, are written around a known solution. Nothing guarantees that it finds the fewest adapters or the least cable.
 - **Which stocked cables are taken.** On random jobs, none is taken where a shorter one that's left would reach. That adapters stand at named places is tested on small jobs. It only trades cables between two chains at a time, and doesn't try every choice for a long one.
 - **The warning that it didn't try everything,** for running out of steps, and for having too many chains to keep or to try.
 - **The reasons.** On small random jobs, each is compared with a model's. With what the crate is "short of" added, the brute force has to connect that wish and all the connected ones. Less may do, if the other wishes are hooked up differently. Where more cables alone would do, the reason has to name only cables. On a large job, the search for that may give up. "No splitter in the crate gets around that" is only as sure as the search.
