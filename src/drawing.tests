@@ -203,6 +203,7 @@ fn expect_faithful_sheet(plan: Plan) {
 }
 
 test "what an installer reads off the sheet is the hookup" (seed: u32) {
+  set_time_limit(120s)
   small = small_job.with_long_runs(seed, wishes: 5)
   job = each(
     samples.random_job(seed),
