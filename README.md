@@ -79,6 +79,10 @@ A job of up to 100 wishes usually takes a second or two, or about five with stoc
 
 ## What's proved, and what isn't
 
+The hookup is the adapters and cables that the program chose. A cable's way is the distance that it covers, and its whole length is from plug to plug. A patch is a cable whose way is 0 m.
+
+The proofs start from the job as it was read, and stop at the hookup and the list of wishes that aren't connected. They don't say that the search connects all that it could, or that the program finishes.
+
 ### Checked on every run
 
 The search only proposes. Each adapter and cable is checked as it's added to the hookup, and so are the shortest ways between places. A proposal that's refused would stop the program before it draws. It's proved that no hookup gets past those checks unless:
@@ -94,17 +98,18 @@ The search only proposes. Each adapter and cable is checked as it's added to the
 ### Proved
 
 - A wish counts as not connected exactly when no unbroken cables carry its picture or sound from its source to its output.
-- No such wish could be connected by one more cable that we have, within those limits. None would do it from an empty out socket to an empty in socket of its output, and no adapter's in socket is empty.
-- A cable that we have, and that fits and reaches between two empty sockets within those limits, is never refused, so long as a passive adapter gets its in cable first. Laying those last cables can't crash, unless measuring a distance does.
-
-The proofs start from the job as it was read, and stop at the hookup and the list of wishes that aren't connected. They don't say that the program finishes.
+- No wish is left out if just one more cable, between two empty sockets, would connect it. That means a cable that's left in the crate or is made to length, and that keeps the rules above.
+- Every adapter in the hookup has a cable in its in socket.
+- The checks never refuse a cable that keeps those rules, so long as the cable into a passive adapter is laid before the one out of it.
+- After the search, a last step connects any wish that lacks only a cable. That step can't crash, unless measuring a distance does.
 
 ### Only tested
 
 - **Reading the job file,** on examples, on damaged copies of one, on names that are full of punctuation, on every short mix of digits, spaces and slashes as a kind of cable, and as part of the random jobs below.
 - **The sheet and the lists.** On random jobs, the SVG is read back by where things are on the page. Its wires, boxes, sockets and notes have to match the hookup, and so does each row of the lists. No box or cable label is hidden.
 - **That the search connects what it can.** On small random jobs, it connects the same wishes as a brute force that tries every cable, with every adapter at every spot. Those have up to five wishes, or four with stock and passive adapters, or three with slack. Other jobs, of up to six, are written around a known solution. Nothing guarantees that it finds the fewest adapters or the least cable.
-- **Which stocked cables are taken.** On random jobs, none is taken where a shorter one that's left would reach. That adapters stand at named places is tested on small jobs. It only trades cables between two chains at a time, and doesn't try every choice for a long one.
+- **Which stocked cables are taken.** On random jobs, none is taken where a shorter one that's left would reach.
+- **That adapters stand at named places where they can.** This is tested on small jobs, and doesn't always hold, even for two adapters with no stock. With stock, the program only trades cables between two chains at a time, and doesn't try every choice for a long one.
 - **The warning that it didn't try everything,** for running out of steps, and for having too many chains to keep or to try.
 - **The reasons.** On small random jobs, each is compared with a model's. With what the crate is "short of" added, the brute force has to connect that wish and all the connected ones. Less may do, if the other wishes are hooked up differently. Where more cables alone would do, the reason has to name only cables. On a large job, the search for that may give up. "No splitter in the crate gets around that" is only as sure as the search.
 - **That no chain goes farther than "the longest chain reaches".** On random crates of up to nine models, that length is compared with the longest of all their rows of adapters, and of stocked cables on crates of up to six.
