@@ -91,3 +91,73 @@
 2. **A length with a count of 0 isn't always asked for.** README.md says to list one "if you could get it". But with `stock HDMI/digital: 1 x 5 m, 0 x 10 m` and one screen 8.5 m away, the reason is "the longest chain reaches 5 m", and the 10 m cable isn't named. That follows the ticket on stock, though an installer may give up on a wish that one cable would connect.
 3. **Under the warning, "the crate is short of" is stated as a fact, and may be false.** Of the jobs built around a solution, 62 left a wish out under the warning, and one of those had just three wishes. It was told that it lacked two cables, yet `--effort 10` connected all three from the same crate. Should this reason be hedged, as "the longest chain that was found" is?
 4. **`-o` replaces another job file without asking,** as NOTES.md says. Only the job that's being read is protected.
+
+## 2027-01-08, a second look
+
+The program is unchanged since the review above, so its two bugs and four questions are still open.
+
+### What was tried
+- **Rule 9,** on 30,000 one-wish jobs with slack, stock and passive adapters, against a separate model that tries every row of adapters and cables. Apart from 61 that gave the warning, each had the model's reach, or was connected with the model's fewest adapters. None of the 61 left out a wish that could be connected.
+- **Rules 11 and 12,** on about 130 jobs each, of up to 16 wishes, against builds from before stock and from before slack. The lists and sheets were the same to the byte. For the times, see question 6.
+- About 29,000 jobs of two to four wishes, with named sockets, shared outputs and devices that are both a source and an output. No later wish was preferred in a tie, and no reason blamed sockets or adapters where more cables would do. Four blamed sockets where more adapters would do, as in question 1. One of those said "every suitable in socket is taken", so that question covers this reason too.
+- About 700 jobs of up to 100 wishes, with up to 30 places, loops among the distances, nine kinds of cable and 24 models of adapter. None crashed, but some were slow, which led to bug 3. In 225 more with no stock, no adapter fed nothing, or stood where one cable would do.
+- Odd ways to write a length, huge counts, and names with markup, emoji or invisible characters, whose sheets were all well-formed XML. One sheet with Cyrillic and Hebrew names was looked at in a browser.
+- `-o` naming a pipe, a folder, a dangling link or standard output, six runs saving one file at once, a job given twice over or in UTF-16, and a job cut short.
+
+### Bug 3: with stock, a dozen of each adapter can take over a minute, and so can a crate with no couplers
+This is bug 1's symptom on other crates. Mending that job's 50 couplers may not be enough, so try these too.
+
+**A dozen of each:**
+
+    cable HDMI/digital: picture+sound, 15 m
+    cable DVI/digital: picture, 5 m
+    cable BNC/SDI: picture+sound, 100 m
+    stock HDMI/digital: 10 x 1 m, 10 x 2 m, 10 x 3 m, 10 x 5 m, 10 x 10 m
+    stock DVI/digital: 10 x 1 m, 10 x 2 m, 10 x 3 m, 10 x 5 m
+    stock BNC/SDI: 10 x 1 m, 10 x 5 m, 10 x 10 m, 10 x 25 m, 10 x 50 m
+    distance Booth -- Hall: 8 m
+    distance Booth -- Garden: 150 m
+    device Player: Booth
+      out: HDMI/digital
+    device Screen: Hall
+      in: HDMI/digital
+    adapter Repeater: 12
+      in: HDMI/digital
+      out: HDMI/digital
+    adapter HDMI to SDI: 12
+      in: HDMI/digital
+      out: BNC/SDI
+    adapter SDI to HDMI: 12
+      in: BNC/SDI
+      out: HDMI/digital
+    adapter HDMI coupler: 12, passive
+      in: HDMI/digital
+      out: HDMI/digital
+    adapter BNC barrel: 12, passive
+      in: BNC/SDI
+      out: BNC/SDI
+    adapter HDMI to DVI: 12, passive
+      in: HDMI/digital
+      out: DVI/digital
+    adapter DVI to HDMI: 12, passive
+      in: DVI/digital
+      out: HDMI/digital
+    wish Player -> Screen: picture
+
+**No passive adapter at all.** This is README.md's example with 99 of each adapter, as someone might write for "plenty", and 13 lengths of each cable:
+
+    sed -E 's/^(adapter .*): [0-9]+/\1: 99/' examples/pavilion.txt
+    for kind in HDMI/digital RJ45/HDBaseT VGA/analog RCA/line XLR/balanced; do
+      echo "stock $kind: $(printf '20 x %s m, ' 0.5 1 1.5 2 3 5 7.5 10 15 20 25 30)20 x 50 m"
+    done
+
+**Right answer:** one cable for the first job, and all nine wishes for the second, within seconds. README.md says that a job of up to 100 wishes usually takes about five with stock, and up to 15 if some are left over.
+
+**What it did:** it connected every wish, but slowly, with nothing printed meanwhile. Up to four jobs were running at once, on four cores.
+- The first job took 79 s. With 10 of each adapter it took 20 s, and with 5 it took 0.2 s.
+- The second took 8 minutes. With 50 of each it took 87 s, with 30 it took 35 s, and with 10 it took 3 s. With 99 and no stock lines, it took 1 s.
+- Of 102 random jobs with 10 to 30 places and at most 12 of any adapter, 15 took over 20 s, and 8 of those over a minute. All 15 had stock. One of 12 wishes took 141 s.
+
+### For the owner to decide
+5. **A job with no wishes counts as a success.** Cut examples/pavilion.txt off before its first wish, and the program says "0 of 0 wishes connected", exits with 0, and replaces the drawing that `-o` names with an empty sheet. Should a job with no wishes be refused?
+6. **Is a fifth to a third slower still "as quickly", in rule 11?** The 131 jobs with no stock or passive adapter took 177 s in all, against 136 s before there was stock. Twenty of them, run one at a time, took 17.9 s of processor time against 14.8 s, and none lost more than about a second. Slack made no difference that I could measure (rule 12).
