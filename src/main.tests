@@ -86,6 +86,16 @@ test "nor does it when the job comes in on standard input" with scenarios {
   })
 }
 
+test "a job with no wishes is refused, and the old drawing stays" with scenarios {
+  job = each("", one_screen().cut_text("wish ").0)
+  with_tool(() => {
+    scenarios.write_file("a.svg", "the old drawing")
+    expect run_command("- -o a.svg", input: job) == refusal("the job has no wishes")
+    expect run_command("-", input: job) == refusal("the job has no wishes")
+    expect scenarios.read_file("a.svg") == "the old drawing"
+  })
+}
+
 test "a drawing that can't be saved exits with 3" with scenarios {
   with_tool(() => { expect run_command("job -o nowhere/a.svg").exit_code == 3 })
 }
