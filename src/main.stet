@@ -52,6 +52,10 @@ fn deliver(plan: Plan, out: Path?) {
 
 // Returns whether every wish was granted.
 fn run(options: Options) -> Bool {
+  // Nothing is written for a job with no wishes, so an empty sheet never replaces a drawing.
+  claim before deliver(drawn, _) { not drawn.hookup.job.wishes.is_empty() }
+  claim never uses files except [read_job, deliver]
+
   out = options.out?.path()
   job = read_job(options.job.path(), out) catch io.Error(e) { fail Failure.bad_input("{e}") }
   plan = Plan(job, Budget.usual_times(options.effort))
