@@ -12,7 +12,7 @@ That saves the drawing, and prints the cables, where each adapter stands, and wh
     Not connected
       Film player -> Garden projector (picture): the crate is short of 1 × HDMI splitter and 1 × HDMI repeater
 
-Without `-o`, the drawing goes to standard output and the lists to standard error. A job of `-` is read from standard input. The exit code is 0 if every wish is connected, 1 if some aren't, 2 if the job or the command line is wrong, and 3 if the output couldn't be written.
+Without `-o`, the drawing goes to standard output and the lists to standard error. A job of `-` is read from standard input. The exit code is 0 if every wish is connected, 1 if some aren't, 2 if the job or the command line is wrong, and 3 if the output couldn't be written. A job with no wishes is wrong, so nothing is written for it.
 
 ## The job file
 
@@ -100,6 +100,7 @@ The search only proposes. Each adapter and cable is checked as it's added to the
 - A wish counts as not connected exactly when no unbroken cables carry its picture or sound from its source to its output.
 - No wish is left out if just one more cable, between two empty sockets, would connect it. That means a cable that's left in the crate or is made to length, and that keeps the rules above.
 - Every adapter in the hookup has a cable in its in socket.
+- No drawing is saved or printed for a job with no wishes.
 - The checks never refuse a cable that keeps those rules, so long as the cable into a passive adapter is laid before the one out of it.
 - After the search, a last step connects any wish that lacks only a cable. That step can't crash, unless measuring a distance does.
 

@@ -58,6 +58,7 @@ fn run(options: Options) -> Bool {
 
   out = options.out?.path()
   job = read_job(options.job.path(), out) catch io.Error(e) { fail Failure.bad_input("{e}") }
+  if job.wishes.is_empty() { fail Failure.bad_input("the job has no wishes") }
   plan = Plan(job, Budget.usual_times(options.effort))
   deliver(plan, out) catch e { fail Failure.output_lost("{e}") }
   plan.shortfalls.is_empty()
