@@ -541,6 +541,36 @@ test "under the warning, it's the reach of the longest chain that was found" wit
     """)
 }
 
+test "under the warning, neither the crate nor its splitters are blamed" with scenarios {
+  (splitter, reason) = each(
+    (
+      "adapter VGA splitter: 0\nin: {vga}\nout A, B: {vga}",
+      "the hookup that was found is short of 1 × VGA splitter",
+    ),
+    ("", "other wishes take the sockets that it needs, and no way around that was found"),
+  )
+
+  parts = beyond_repeaters(400, "ABCDEFGHI") + [
+    "cable {vga}: picture, 15 m\ndevice Titles: Booth\nout: {vga}",
+    wanted("Left", "Booth", vga, source: "Titles"),
+    wanted("Right", "Booth", vga, source: "Titles"),
+    splitter,
+  ]
+
+  notes: List<Text> = [
+    "Player -> Screen (picture): it's 400 m away, and the longest chain that was found reaches 370 m",
+    "Titles -> Right (picture): {reason}",
+    wording.warning,
+  ]
+
+  with_tool(() => {
+    ran = run_job(parts)
+    expect ran.exit_code == 1 and ran.stdout.starts_with("Signal hookup: 1 of 3 wishes connected")
+    expect ran.stdout.cut_text("\nNot connected\n").1 == "  {notes.join("\n  ")}\n"
+    expect saved_sheet().note("Not connected") == notes
+  })
+}
+
 test "a chain that the search missed isn't denied, in the lists or on the sheet" with scenarios {
   (sdi, hdbaset) = ("BNC/SDI", "RJ45/HDBaseT")
   var parts: List<Text> = [
