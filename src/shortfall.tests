@@ -161,6 +161,12 @@ fn with_ample_cables(small: SmallJob) -> SmallJob {
   more
 }
 
+// How two of the reasons are worded without the warning, and with it.
+const facts: (Text, Text) = ("the crate is short of ", "no splitter in the crate gets around that")
+
+const hedges: (Text, Text) =
+  ("the hookup that was found is short of ", "no way around that was found")
+
 // `granted` is the wishes that the plan connects.
 fn expect_true_reason(small: SmallJob, plan: Plan, granted: [Want], want: Want, reason: Str) {
   if reason_alone(small, want, plan.is_settled) is some(due) {
@@ -170,20 +176,21 @@ fn expect_true_reason(small: SmallJob, plan: Plan, granted: [Want], want: Want, 
 
   rest = with_empty_sockets(with_ample_cables(small), plan.hookup)
   all_of_them = SmallJob { ..with_ample_cables(small), wants: granted + [want] }
+  (short_of, no_way_around) = if plan.is_settled { facts } else { hedges }
   lacks_only_cables = small.leads.any(lead => not lead.bundles.is_empty())
     and not brute_force.fewest_missing(all_of_them).has(true)
   if lacks_only_cables {
-    expect reason.starts_with("the crate is short of ")
+    expect reason.starts_with(short_of)
     expect reason.split_text(" and ").all(item => item.ends_with(" cable"))
   }
 
   if rest.last_leads(want).is_empty() and not lacks_only_cables {
     expect reason == "every suitable in socket of D{want.to.gear} is taken"
-  } else if reason.strip_prefix("the crate is short of ") is some(lacking) {
+  } else if reason.strip_prefix(short_of) is some(lacking) {
     more = SmallJob { ..topped_up(small, lacking), wants: granted + [want] }
     expect not brute_force.fewest_missing(more).has(true)
   } else {
-    expect reason.starts_with("other wishes take the sockets that it needs")
+    expect reason == "other wishes take the sockets that it needs, and {no_way_around}"
     expect reason_alone(rest, want, plan.is_settled) is not none
   }
 }
@@ -214,6 +221,25 @@ test "so it is with slack" (seed: u32) {
   set_time_limit(120s)
   small = small_job.with_long_runs(seed, wishes: 3).with_slack(seed)
   expect_true_reasons(each(small, small.with_stock(seed)))
+}
+
+test "however little the search may try, the crate is only blamed if it's at fault" (seed: u32) {
+  set_time_limit(120s)
+  plain = small_job.with_long_runs(seed, wishes: 3)
+  small = each(plain, plain.with_stock(seed))
+  job = small.job()
+  plan = Plan(job, Budget { steps: each(0, 3000, 1_000_000), idle_rounds: 0 })
+  is_warned_of = report.text(plan).contains(wording.warning)
+  for shortfall in plan.shortfalls {
+    is_fact = shortfall.reason.contains(facts.0) or shortfall.reason.contains(facts.1)
+    expect not (is_fact and is_warned_of)
+    expect is_warned_of or not shortfall.reason.contains("was found")
+    if not is_fact { continue }
+    wants = job.wish_ids()
+      .filter(id => job.wishes[id] == shortfall.wish or plan.hookup.grants(job.wishes[id]))
+      .map(id => small.wants[Int(id)])
+    expect brute_force.fewest_missing(SmallJob { ..small, wants }).has(true)
+  }
 }
 
 fn expect_honest_reaches(small: SmallJob, budget: Budget) {
