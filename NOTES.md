@@ -16,6 +16,7 @@ None.
 10. No cable is taken where a shorter one that's left in the crate would do.
 11. A job with no stock line and no passive adapter gets the same answer as before there were any, as quickly, unless two of its kinds of cable print alike.
 12. A valid job with no slack, or a slack of 0 m, gets the same lists and sheet as before there was any, as quickly.
+13. No reason says "the crate is short of" under the warning that the search didn't try everything.
 
 ## Other rules
 - "Saves cable" goes by the ways, with or without slack. The whole lengths of stocked cables only break a tie.

@@ -73,7 +73,15 @@ A splitter, or any adapter with several out sockets, may stand anywhere along th
 
 If wishes are left over, it tries every arrangement of the crate over those spots. From about seven wishes, or with many models of adapter or many couplers, it often can't try them all, and says so. Then `--effort 10` searches up to ten times as long, and may connect more. That matters from about 40 wishes if the crate has no adapters to spare, and from about 20 if it has no cables to spare.
 
-Under that warning, the reason for an output that's too far says "the longest chain that was found reaches", since a longer one may have been missed. Without it, the reason says "the longest chain reaches", and no chain from the crate carries that wish any farther.
+Under that warning, three reasons speak only of what was found, since a longer chain or a better hookup may have been missed:
+
+| Without the warning | With it |
+|-|-|
+| the longest chain reaches | the longest chain that was found reaches |
+| the crate is short of | the hookup that was found is short of |
+| no splitter in the crate gets around that | no way around that was found |
+
+Where a reason says "the longest chain reaches", no chain from the crate carries that wish any farther.
 
 A job of up to 100 wishes usually takes a second or two, or about five with stock, and up to 15 seconds if some are left over. One source with hundreds of outputs in many places is slower. Over 30 places, 300 outputs take half a minute, and 1,000 take several minutes. Stock makes that two to five times as long.
 
@@ -112,6 +120,6 @@ The search only proposes. Each adapter and cable is checked as it's added to the
 - **Which stocked cables are taken.** On random jobs, none is taken where a shorter one that's left would reach.
 - **That adapters stand at named places where they can.** This is tested on small jobs, and doesn't always hold, even for two adapters with no stock. With stock, the program only trades cables between two chains at a time, and doesn't try every choice for a long one.
 - **The warning that it didn't try everything,** for running out of steps, and for having too many chains to keep or to try.
-- **The reasons.** On small random jobs, each is compared with a model's. With what the crate is "short of" added, the brute force has to connect that wish and all the connected ones. Less may do, if the other wishes are hooked up differently. Where more cables alone would do, the reason has to name only cables. On a large job, the search for that may give up. "No splitter in the crate gets around that" is only as sure as the search.
+- **The reasons.** On small random jobs, each is compared with a model's. With what the crate is "short of" added, the brute force has to connect that wish and all the connected ones. Less may do, if the other wishes are hooked up differently. Where more cables alone would do, the reason has to name only cables. On a large job, the search for that may give up. However few steps the search has, a reason only blames the crate if there's no warning and the brute force can't add the wish either.
 - **That no chain goes farther than "the longest chain reaches".** On random crates of up to nine models, that length is compared with the longest of all their rows of adapters, and of stocked cables on crates of up to six.
 - **That a valid job gets a drawing.** It isn't proved that the search's proposals always pass the checks, or that the search, measuring, the reasons and the drawing never crash. They're run on crowded random jobs, and on one of 1,000 screens.

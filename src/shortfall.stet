@@ -90,9 +90,25 @@ fn any_of(job: Job, kinds: [KindId]) -> Text {
   Set.of(kinds).map(kind => job.kinds[kind].label()).join(" or ")
 }
 
-// A reason that names the adapters and cables that would add a wish. `rewires` is true if other
-// wishes would be hooked up differently, so it doesn't matter which sockets they have now.
-pub data Shortage { reason: Text, rewires: Bool }
+// The adapters and cables that would add a wish. `rewires` is true if other wishes would be hooked
+// up differently, so it doesn't matter which sockets they have now.
+pub data Shortage { lacking: List<Text>, rewires: Bool }
+
+// Unless the search is settled, another hookup may need no more than the crate holds.
+fn Shortage.reason(self, is_settled: Bool) -> Text {
+  subject = if is_settled { "the crate" } else { "the hookup that was found" }
+  "{subject} is short of {@lacking.join(" and ")}"
+}
+
+fn crowded_out(is_settled: Bool) -> Text {
+  ending = if is_settled {
+    "no splitter in the crate gets around that"
+  } else {
+    "no way around that was found"
+  }
+
+  "other wishes take the sockets that it needs, and {ending}"
+}
 
 pub type Shortages = Map<Wish, Shortage>
 
@@ -170,8 +186,7 @@ pub fn take_stock(problem: Problem, found: Draft, steps: Int) -> Stocktake {
     larger = added else with_wish(problem, draft, restocked, wish) else continue
     lacking = lacking_parts(job, larger.stock)
     if lacking.is_empty() { return :overlooked(larger.ordering_cables(false)) }
-    reason = "the crate is short of {lacking.join(" and ")}"
-    shortages[job.wishes[wish]] = Shortage { reason, rewires }
+    shortages[job.wishes[wish]] = Shortage { lacking, rewires }
   }
 
   :short(shortages)
@@ -185,9 +200,9 @@ pub fn explain(
   is_settled: Bool,
 ) -> Text {
   shortage = shortages.get(wish)
-  if shortage is some(known) and known.rewires { return known.reason }
+  if shortage is some(known) and known.rewires { return known.reason(is_settled) }
   obstacle(problem, wish)?.reason(is_settled)
     else full_output(hookup, wish)
-    else shortage?.reason
-    else "other wishes take the sockets that it needs, and no splitter in the crate gets around that"
+    else shortage?.reason(is_settled)
+    else crowded_out(is_settled)
 }

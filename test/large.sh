@@ -24,7 +24,8 @@ expect_same 'exit code' 1 "$code"
 expect_same summary \
   'Signal hookup: 995 of 1,000 wishes connected, with 1,137 cables and 142 adapters' \
   "$(head -n 1 lists)"
-expect_same shortfalls 5 "$(grep -c 'the crate is short of 1 × Splitter' lists)"
+expect_same shortfalls 5 "$(grep -c 'the hookup that was found is short of 1 × Splitter' lists)"
+expect_same warnings 1 "$(grep -c "The search didn't try every arrangement" lists)"
 
 grep 'HDMI/digital' lists > cables
 expect_same 'cables listed' 1137 "$(grep -c . cables)"
