@@ -879,6 +879,50 @@ test "the crate may be short of cables" with scenarios {
     """)
 }
 
+test "a length with a count of 0 is named if it would reach" with scenarios {
+  expect_lists(["stock {hdmi}: 1 x 5 m, 0 x 10 m", screen_in_the_hall], 1, """
+    Signal hookup: 0 of 1 wish connected, with 0 cables and 0 adapters
+
+    Left in the crate
+      1 × 5 m HDMI/digital cable
+
+    Not connected
+      Player -> Screen (picture): the crate is short of 1 × 10 m HDMI/digital cable
+
+    """)
+}
+
+test "missing cables are named if they'd do, and otherwise a reach goes by those we have"
+    with scenarios {
+  parts: List<Text> = [
+    hdmi_and_vga,
+    "stock {hdmi}: 1 × 10 m, 0 × 15 m\nstock {vga}: 0 × 5 m",
+    hall_at(20),
+    "distance Booth -- Garden: 25 m",
+    player("Film"),
+    player("Titles"),
+    "device Slides: Booth\nout: {vga}",
+    repeater(),
+    wanted("Projector", "Hall", source: "Film"),
+    wanted("Screen", "Garden", source: "Titles"),
+    wanted("Monitor", "Booth", vga, source: "Slides"),
+  ]
+
+  expect_lists(parts, 1, """
+    Signal hookup: 0 of 3 wishes connected, with 0 cables and 0 adapters
+
+    Left in the crate
+      1 × Repeater
+      1 × 10 m HDMI/digital cable
+
+    Not connected
+      Film -> Projector (picture): the crate is short of 1 × 10 m HDMI/digital cable
+      Titles -> Screen (picture): it's 25 m away, and the longest chain reaches 10 m
+      Slides -> Monitor (picture): the crate is short of 1 × 5 m VGA/analog cable
+
+    """)
+}
+
 const plenty = """
   stock HDMI/digital: 20 × 1 m, 20 × 2 m, 20 × 5 m, 20 × 10 m
   stock RJ45/HDBaseT: 20 × 5 m, 20 × 20 m, 20 × 40 m, 20 × 70 m
