@@ -79,9 +79,15 @@ test "an output isn't called taken if one more cable would free its socket" {
   ]) == ["the crate is short of 1 × 2 m VGA/analog cable"]
 }
 
-test "nothing takes a picture if no cable of its kind is in the crate and within the limit" {
-  expect reasons(["stock HDMI/digital: 0 × 2 m, 3 × 11 m", player(), wanted("TV", "Booth")])
+test "nothing takes a picture if the crate has no cable for it, and no listed one would do" {
+  (stock, place) = each(("3 × 11 m", "Booth"), ("0 × 2 m, 3 × 11 m", "Hall"))
+  expect reasons(["stock HDMI/digital: {stock}", hall_at(3), player(), wanted("TV", place)])
     == ["nothing in the crate takes picture from HDMI/digital to HDMI/digital"]
+}
+
+test "a listed cable that would do is named, even if the crate has none of its kind to use" {
+  expect reasons(["stock HDMI/digital: 0 × 2 m, 3 × 11 m", player(), wanted("TV", "Booth")])
+    == ["the crate is short of 1 × 2 m HDMI/digital cable"]
 }
 
 fn names_of(leads: [Size]) -> Text { Set.of(leads).map(lead => lead_name(lead)).join(" or ") }
@@ -169,16 +175,16 @@ const hedges: (Text, Text) =
 
 // `granted` is the wishes that the plan connects.
 fn expect_true_reason(small: SmallJob, plan: Plan, granted: [Want], want: Want, reason: Str) {
-  if reason_alone(small, want, plan.is_settled) is some(due) {
+  all_of_them = SmallJob { ..with_ample_cables(small), wants: granted + [want] }
+  lacks_only_cables = small.leads.any(lead => not lead.bundles.is_empty())
+    and not brute_force.fewest_missing(all_of_them).has(true)
+  if not lacks_only_cables and reason_alone(small, want, plan.is_settled) is some(due) {
     expect reason == due
     return
   }
 
   rest = with_empty_sockets(with_ample_cables(small), plan.hookup)
-  all_of_them = SmallJob { ..with_ample_cables(small), wants: granted + [want] }
   (short_of, no_way_around) = if plan.is_settled { facts } else { hedges }
-  lacks_only_cables = small.leads.any(lead => not lead.bundles.is_empty())
-    and not brute_force.fewest_missing(all_of_them).has(true)
   if lacks_only_cables {
     expect reason.starts_with(short_of)
     expect reason.split_text(" and ").all(item => item.ends_with(" cable"))
