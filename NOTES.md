@@ -38,7 +38,8 @@ None.
 - No two boxes in the drawing have one name. So a job is refused if a device and an adapter share a name, or if one is called `Splitter #2` and the crate holds two or more of `Splitter`.
 - Lengths are in metres, to the centimetre, up to 1,000 km. A patch cable that's made to length counts as 0 m.
 - What the crate is "short of" would add that one wish to this drawing. It needn't be the least that would do, and it isn't a total for all the missing wishes. It's worked out before any last cable that rule 6 adds, so in that rare case it may count on the same socket or the same cable.
-- If more cables alone would add a wish, the reason names only cables, even if other wishes would have to be hooked up differently.
+- If more cables alone would add a wish, the reason names only cables, even if other wishes would have to be hooked up differently, or today's crate couldn't connect that wish by itself. Otherwise "the longest chain" and "nothing in the crate takes" go by the cables that we have.
+- A reason may blame sockets where more adapters would help only by moving other wishes.
 - One source with hundreds of outputs isn't a pavilion's job, so it needn't be fast.
 - A device that no wish names isn't drawn. One that's both a source and an output is drawn on both sides.
 - The drawing replaces any file that `-o` names, except one that holds the job itself or an exact copy of it.

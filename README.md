@@ -67,7 +67,7 @@ Without `-o`, the drawing goes to standard output and the lists to standard erro
 
 It connects as many wishes as it can, and prefers earlier ones in a tie. Then it saves adapters, then keeps splitters at named places, and then saves cable, going by the ways. The same job always gives the same drawing.
 
-With stock, it moves adapters or takes other chains when that connects more wishes. It takes longer cables if that lets an adapter stand at a named place on its way, but never one where a shorter one that's left would do. "The crate is short of" names cables too, of the lengths that are listed, so list a length with a count of 0 if you could get it.
+With stock, it moves adapters or takes other chains when that connects more wishes. It takes longer cables if that lets an adapter stand at a named place on its way, but never one where a shorter one that's left would do. "The crate is short of" names cables too, of the lengths that are listed, so list a length with a count of 0 if you could get it. Wherever more of those alone would add a wish, that's the reason that is given.
 
 A splitter, or any adapter with several out sockets, may stand anywhere along the listed distances, to the centimetre. It's tried at every named place, and where the cables that lead to it, or on from it, are at their full length. With the wishes tried in every order, that's enough: if any spots would do, some of those do.
 

@@ -165,13 +165,20 @@ fn lacking_parts(job: Job, stock: Stock) -> List<Text> {
   adapters + cables.reversed()
 }
 
+// Whether more cables of the listed lengths would connect the wish, if it had the crate to itself.
+fn could_order_for(problem: Problem, wish: WishId) -> Bool {
+  empty = Draft(problem.job).ordering_cables(true)
+  not problem.job.lots.is_empty() and with_wish(problem, empty, empty, wish) is not none
+}
+
 // `steps` is for hooking other wishes up differently. Adapters are only asked for if cables alone
-// wouldn't do.
+// wouldn't do, and only for a wish that has no obstacle.
 pub fn take_stock(problem: Problem, found: Draft, steps: Int) -> Stocktake {
   job = problem.job
   draft = found.ordering_cables(not job.lots.is_empty())
   restocked = draft.with_second_crate(job)
-  wanting = draft.missing().filter(wish => obstacle(problem, job.wishes[wish]) is none)
+  blocked = draft.missing().filter(wish => obstacle(problem, job.wishes[wish]) is not none)
+  wanting = draft.missing().filter(wish => not blocked.has(wish) or could_order_for(problem, wish))
   var shortages = Shortages()
   for wish in wanting {
     var added: Draft? = none, rewires = false
@@ -183,6 +190,7 @@ pub fn take_stock(problem: Problem, found: Draft, steps: Int) -> Stocktake {
       }
     }
 
+    if added is none and blocked.has(wish) { continue }
     larger = added else with_wish(problem, draft, restocked, wish) else continue
     lacking = lacking_parts(job, larger.stock)
     if lacking.is_empty() { return :overlooked(larger.ordering_cables(false)) }
@@ -199,10 +207,12 @@ pub fn explain(
   wish: Wish,
   is_settled: Bool,
 ) -> Text {
-  shortage = shortages.get(wish)
-  if shortage is some(known) and known.rewires { return known.reason(is_settled) }
-  obstacle(problem, wish)?.reason(is_settled)
-    else full_output(hookup, wish)
-    else shortage?.reason(is_settled)
-    else crowded_out(is_settled)
+  shortage = shortages.get(wish) else {
+    return obstacle(problem, wish)?.reason(is_settled)
+      else full_output(hookup, wish)
+      else crowded_out(is_settled)
+  }
+
+  if not shortage.rewires and full_output(hookup, wish) is some(reason) { return reason }
+  shortage.reason(is_settled)
 }
