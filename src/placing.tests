@@ -1,4 +1,6 @@
 import random
+import ./hookup { Cable, Hookup, Node }
+import ./job_file
 import ./plan { Plan }
 import ./samples { converters, couplers, hall_at, job_of, player, repeaters, vga, wanted }
 import ./search { Budget }
@@ -127,4 +129,104 @@ test "joined cables that have room for just one slack are all patches but one" {
 test "an adapter doesn't stand at a named place that would leave a cable no slack" {
   parts: List<Text> = [door_at(10, 6), wanted("TV", "Hall"), repeaters(1)]
   expect ways(parts) == [10, 6] and ways(parts + ["slack: 0.5 m"]) == [8, 8]
+}
+
+// A corridor of places, some with a way round that's just as long. Lengths are whole metres, so if
+// the adapters fit anywhere, they fit at whole metres.
+fn corridor(seed: u32) -> Job {
+  var rng = random.new(seed), lines: List<Text> = ["slack: {rng.below(3)} m"]
+  places = rng.between(3, 9)
+  for place in 0..places {
+    length = rng.below(12)
+    lines.push("distance {place} -- {place + 1}: {length} m")
+    if rng.chance(0.8) { continue }
+    part = rng.between(0, length)
+    lines.push("distance {place} -- by {place}: {part} m")
+    lines.push("distance by {place} -- {place + 1}: {length - part} m")
+  }
+
+  kinds = rng.between(1, 5)
+  for kind in 0..kinds {
+    lines.push("cable K/{kind}: picture, {rng.between(6, 20)} m")
+    lines.push("adapter Repeater {kind}: {rng.below(4)}\nin: K/{kind}\nout: K/{kind}")
+    if kind == 0 { continue }
+    remark = if rng.chance(0.4) { ", passive" } else { "" }
+    lines.push("adapter Converter {kind}: 2{remark}\nin: K/{kind - 1}\nout: K/{kind}")
+  }
+
+  lines += [
+    "adapter Splitter: {rng.below(3)}\nin: K/0\nout A, B: K/0",
+    "device Player: 0\nout: K/0",
+    wanted("Far", "{places}", "K/{kinds - 1}"),
+    wanted("Near", "{rng.below(places)}", "K/{rng.below(kinds)}"),
+  ]
+
+  job_file.parse(lines.join("\n"))
+}
+
+fn is_in_a_run(node: Node) -> Bool { node.model is :adapter(_) and node.outputs.size == 1 }
+
+// The cables between two devices or splitters, and how many metres along them each named place is.
+data Run { cables: List<Cable> = [], length: Int = 0, places: List<Int> = [] }
+
+fn run_from(hookup: Hookup, first: Cable) -> Run {
+  var run = Run {}, cable = first
+  loop {
+    (from, to) = (hookup.nodes[cable.from.node], hookup.nodes[cable.to.node])
+    for stop in hookup.job.site.route(from.spot, to.spot) {
+      if stop.spot is :at(_) { run.places.push(run.length + stop.along.units / 100) }
+    }
+
+    run.cables.push(cable)
+    run.length += cable.length.units / 100
+    if not is_in_a_run(to) { return run }
+    cable = hookup.cables.first_where(each => each.from.node == cable.to.node)
+      else panic("every adapter feeds something")
+  }
+}
+
+// Where a cable ends, with the whole lengths and the least limit of those that the next one joins.
+data Mark { at: Int, joined: (Metres, Metres)? = none }
+
+// Tries each adapter at every metre.
+fn Run.fewest_along_the_way(self, hookup: Hookup) -> Int? {
+  var counts = Map.of_pairs([(Mark { at: 0 }, 0)])
+  for cable in @cables {
+    to = hookup.nodes[cable.to.node]
+    own_limit = Metres(hookup.job.kinds[cable.kind].limit)
+    for mark, count in replace(edit counts, Map()) {
+      (before, least) = mark.joined else (Metres(0), own_limit)
+      for at in mark.at..=@length {
+        whole = if at == mark.at {
+          before
+        } else {
+          before + Metres(at - mark.at) + hookup.job.slack
+        }
+
+        limit = min(least, own_limit)
+        if whole > limit { continue }
+        next = Mark { at, joined: if to.is_passive { some((whole, limit)) } else { none } }
+        total = count + if is_in_a_run(to) and not @places.has(at) { 1 } else { 0 }
+        counts[next] = min(total, counts.get(next) else total)
+      }
+    }
+  }
+
+  counts.get(Mark { at: @length })
+}
+
+fn expect_tidy_runs(job: Job) {
+  hookup = Plan(job, Budget { steps: 200_000, idle_rounds: 0 }).hookup
+  for first in hookup.cables.filter(cable => not is_in_a_run(hookup.nodes[cable.from.node])) {
+    run = run_from(hookup, first)
+    ends = run.cables.map(cable => hookup.nodes[cable.to.node])
+    expect ends.count(node => is_in_a_run(node) and node.spot is :on(_, _))
+      == run.fewest_along_the_way(hookup)
+  }
+}
+
+test "with cables made to length, no run has more adapters along the way than it needs" (
+  seed: u32,
+) {
+  expect_tidy_runs(corridor(seed))
 }
