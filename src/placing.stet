@@ -49,8 +49,8 @@ fn allowances(job: Job, start: KindId, links: [Link], picks: [Pick]) -> List<All
 // named place.
 type Spacing = even | far
 
-// Returns how far along a route each cable ends. The adapters between them go at named places if
-// they can, and the cable with the highest limit gets the long stretch.
+// Returns how far along a route each cable ends. Each adapter in turn goes at a named place if it
+// can, and the cable with the highest limit gets the long stretch.
 fn cable_ends(
   stops: [Stop],
   take cables: List<Allowance>,
@@ -89,6 +89,54 @@ fn cable_ends(
   ends + [length]
 }
 
+fn is_named(stops: [Stop], along: Metres) -> Bool {
+  stops.any(stop => stop.along == along and stop.spot is :at(_))
+}
+
+// Where a cable ends, and the reach that's been handed on to an heir that's still to come.
+data Landing { along: Metres, handed: Metres = 0 }
+
+// The tidiest way to get to a landing.
+data Approach { midway_adapters: Int = 0, strain: i128 = 0, ends: List<Metres> = [] }
+
+// An adapter that isn't at a named place can slide on until its cable is taut, so no other spot
+// between places is needed. The exception is a patch, which saves an heir its slack.
+fn Landing.next(self, stops: [Stop], cable: Allowance, slack: Metres) -> List<Landing> {
+  reach = if cable.pick is none { cable.reach + @handed } else { cable.reach }
+  farthest = min(@along + reach, stops[stops.size - 1].along)
+  var ends = stops.map(stop => stop.along).filter(along => @along <= along < farthest) + [farthest]
+  if cable.heir is not none { ends.push(@along) }
+  ends.map(along => {
+    if cable.pick is not none { return Landing { along, handed: @handed } }
+    if cable.heir is none { return Landing { along } }
+    used: Metres = if along == @along { 0 } else { along - @along + slack }
+    Landing { along, handed: max(reach - used, 0) }
+  })
+}
+
+// Looks at the whole route at once, to stand as many adapters at named places as there can be.
+fn best_approach(stops: [Stop], cables: [Allowance], slack: Metres) -> Approach {
+  var approaches = Map.of_pairs([(Landing { along: 0 }, Approach {})])
+  for index, cable in cables {
+    ends_at_adapter = index < cables.size - 1
+    for landing, before in replace(edit approaches, Map()) {
+      for next in landing.next(stops, cable, slack) {
+        is_midway = ends_at_adapter and not is_named(stops, next.along)
+        midway_adapters = before.midway_adapters + if is_midway { 1 } else { 0 }
+        strain = before.strain - (next.along - landing.along).units * cable.limit.units
+        if approaches.get(next) is some(rival)
+            and (rival.midway_adapters, rival.strain) <= (midway_adapters, strain) {
+          continue
+        }
+
+        approaches[next] = Approach { midway_adapters, strain, ends: before.ends + [next.along] }
+      }
+    }
+  }
+
+  approaches.get(Landing { along: stops[stops.size - 1].along }) else panic("the cables reach")
+}
+
 // Lower is better, and an earlier field outweighs all the rest.
 data Untidiness {
   midway_adapters: Int,
@@ -123,9 +171,7 @@ fn laying_of(problem: Problem, take leg: Leg, stops: [Stop], spacing: Spacing) -
   }
 
   untidiness = Untidiness {
-    midway_adapters: ends[..ends.size - 1].count(end => {
-      not stops.any(stop => stop.along == end and stop.spot is :at(_))
-    }),
+    midway_adapters: ends[..ends.size - 1].count(end => not is_named(stops, end)),
     stocked_centimetres: leg.picks.sum(pick => job.lots[pick.lot].length.units),
     is_uneven: spacing != :even,
     strain,
@@ -233,11 +279,19 @@ pub data Placed { links: List<Link>, spots: List<Spot>, cables: List<Need> }
 // A cable's way, and the lot that it's from unless it's made to length.
 pub data Need { way: Metres, lot: LotId? = none, is_joined: Bool = false }
 
+// The spacings are quick and spread the adapters out, so theirs stands unless it can be bettered.
+fn Laying.final_ends(self, slack: Metres) -> List<Metres> {
+  if @midway() == 0 { return @ends }
+  best = best_approach(@stops, @cables, slack)
+  if best.midway_adapters < @midway() { best.ends } else { @ends }
+}
+
 fn Laying.placed(self, problem: Problem, draft: Draft) -> Placed {
   job = problem.job
   (from, to) = (draft.spot_of(job, @leg.origin), @leg.target.spot(job))
+  ends = @final_ends(job.slack)
   var cables = List<Need>(), gone: Metres = 0
-  for index, end in @ends {
+  for index, end in ends {
     pick = @cables[index].pick
     cables.push(Need { way: end - gone, lot: pick?.lot, is_joined: pick?.is_joined == true })
     gone = end
@@ -245,7 +299,7 @@ fn Laying.placed(self, problem: Problem, draft: Draft) -> Placed {
 
   Placed {
     links: problem.catalog.links(@leg.chain),
-    spots: @ends[..cables.size - 1].map(along => job.site.spot_along(from, to, along)),
+    spots: ends[..cables.size - 1].map(along => job.site.spot_along(from, to, along)),
     cables,
   }
 }
