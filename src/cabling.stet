@@ -24,6 +24,8 @@ data Slot {
   // Its section's limit, and whether it's that section's first stocked cable.
   limit: Metres,
   is_first: Bool,
+  // The least of that limit that the section's later slots need.
+  later_length: Metres = 0,
   // Whether a cable that's made to length takes the rest of that limit.
   has_made: Bool,
   // No picks for the later sections add more reach than this.
@@ -74,6 +76,7 @@ fn Cabling.add(edit self, job: Job, section: Section, twin: Size?) -> Bool {
   for index, kind in section.stocked {
     lengths = lengths_of(job, kind) else return false
     shortest += job.lots[lengths.first].length
+    for edit slot in slots { slot.later_length += job.lots[lengths.first].length }
     least += job.reach_of(job.lots[lengths.first].length)
     most += job.reach_of(job.lots[lengths.last].length)
     alike = section.stocked[..index].find_last_where(other => other == kind)
@@ -155,6 +158,7 @@ pub type Hunt {
   goal: Goal,
   distance: Metres,
   most: Int,
+  most_steps: Int,
   tries_left: Int,
   shelf: Shelf,
   // The slots that haven't been come to have the least that they could need.
@@ -176,12 +180,17 @@ pub fn Cabling.hunt(
   take goal: Goal,
   distance: Metres,
   most: Int = Int.max_value(),
+  most_steps: Int = Int.max_value(),
 ) -> Hunt {
   picks = @slots.map(slot => slot.least_pick())
-  var hunt = Hunt { goal, distance, most, tries_left: tries_per_slot * @slots.size, shelf, picks }
+  tries_left = tries_per_slot * @slots.size
+  var hunt = Hunt { goal, distance, most, most_steps, tries_left, shelf, picks }
   hunt.go_on(job, @slots, Progress { slot: 0, reach: @base_reach, used: 0 })
   hunt
 }
+
+// Returns the most steps that a hunt takes to try so many picks for each cable.
+pub fn Cabling.steps_for(self, tries: Int) -> Int { tries * (@slots.size + 1).pow(2) }
 
 fn Slot.least_pick(self) -> Pick { Pick { lot: LotId(@lengths.first), is_joined: false } }
 
@@ -203,8 +212,9 @@ fn Hunt.go_on(edit self, job: Job, slots: [Slot], at: Progress) {
   top = min(choices[0].cap, @shelf.longest_free(slot.lengths) else panic("there's a total"))
   for offset in 0..=top - bottom {
     lot = LotId(if @goal is :thriftiest(_) { bottom + offset } else { top - offset })
-    if lot.length > room or (slot.is_joined and not @shelf.can_join(lot)) { continue }
-    if @tries_left == 0 or @fits.size == @most {
+    if lot.length > room - slot.later_length { continue }
+    if slot.is_joined and not @shelf.can_join(lot) { continue }
+    if @tries_left == 0 or @steps > @most_steps or @fits.size == @most {
       @is_cut_short = true
       break
     }

@@ -86,6 +86,8 @@ pub type Catalog {
   pub readonly chains: List<Chain> = [],
   // This is false if the crate allows so many chains that some were left out.
   pub readonly is_complete: Bool = true,
+  // Below 0, the catalog is in a hurry, and keeps little but the chains that reach farthest.
+  steps_left: Int,
   by_ends: SideTable<KindId, SideTable<KindId, List<ChainId>>>,
   // The ways that two legs can leave each adapter, which the search asks for at every cut.
   pub readonly output_pairs: SideTable<AdapterId, List<(Size, Size)>>,
@@ -105,23 +107,33 @@ pub fn Catalog.links(self, chain: ChainId) -> List<Link> {
 }
 
 // `room` is how many chains between two kinds are kept before the catalog starts to choose.
-pub fn Catalog.new(job: Job, room: Int) -> Catalog {
+// After so many steps it hurries, and after twice as many it stops.
+pub fn Catalog.new(job: Job, room: Int, steps: Int = Int.max_value()) -> Catalog {
   no_chains = SideTable<KindId, List<ChainId>>.filled(job.kinds, [])
   var catalog = Catalog {
+    steps_left: steps,
     by_ends: SideTable.filled(job.kinds, no_chains),
     output_pairs: SideTable.filled_by(job.adapters, adapter => adapter.distinct_output_pairs()),
   }
 
   span = job.site.span()
+  var waiting = Deque<List<Chain>>()
   for start: KindId, kind in job.kinds {
     cabling = bare_cable(job, start) else continue
-    var candidates: List<Chain> = [Chain { start, end: start, carries: kind.carries, cabling }]
-    while not candidates.is_empty() {
-      added = catalog.add_useful(job, candidates, span, room)
-      candidates = added.flat_map(chain => catalog.extensions(job, chain))
+    if job.can_start_leg(start) {
+      waiting.push_back([Chain { start, end: start, carries: kind.carries, cabling }])
     }
   }
 
+  // The starts take turns, so that each has its short chains before the steps run out.
+  while waiting.pop_front() is some(candidates) {
+    added = catalog.add_useful(job, candidates, span, room)
+    if catalog.steps_left < -steps { break }
+    longer = added.flat_map(chain => catalog.extensions(job, chain))
+    if not longer.is_empty() { waiting.push_back(longer) }
+  }
+
+  if catalog.steps_left < 0 { catalog.is_complete = false }
   catalog
 }
 
@@ -148,6 +160,14 @@ fn Catalog.extensions(self, job: Job, chain: ChainId) -> List<Chain> {
 
 // Even with no room left, this many of the simplest chains of each size are kept.
 const kept_of_each_size = 8
+const kept_in_a_hurry = 2
+
+// In a hurry, a chain's reach is the best that so many picks for each cable find.
+const tries_in_a_hurry = 2
+
+// A step should take about as long here as in the search.
+const steps_per_cable = 100
+const steps_per_rival = 4
 
 // Adds the candidates, which are all of one size, that aren't wasteful at every distance on the
 // site. One that reaches farther than any before it is always added.
@@ -159,7 +179,9 @@ fn Catalog.add_useful(
   room: Int,
 ) -> List<ChainId> {
   for edit chain in candidates {
-    hunt = chain.cabling.hunt(job, Shelf(job), :farthest, 0)
+    most_steps = max(@steps_left, chain.cabling.steps_for(tries_in_a_hurry))
+    hunt = chain.cabling.hunt(job, Shelf(job), :farthest, 0, most_steps: most_steps)
+    @steps_left -= 2 * hunt.steps + steps_per_cable * (1 + chain.cabling.stocked_count())
     chain.reach = hunt.fits.last()?.reach
     if hunt.is_cut_short { @is_complete = false }
   }
@@ -180,6 +202,7 @@ fn Catalog.add_useful(
   for candidate in take candidates {
     rivals = @between(candidate.start, candidate.end)
       .filter(rival => rival.carries.includes(candidate.carries))
+    @steps_left -= steps_per_rival * rivals.size + added.size
     thriftier = rivals.filter(rival => @chains[rival].uses_no_more_than(candidate))
     covered = thriftier.filter_map(rival => rival.cabling.replaces_up_to(candidate.cabling)).max()
     chain = Chain { ..candidate, wasteful_up_to: covered }
@@ -193,8 +216,16 @@ fn Catalog.add_useful(
     peers = rivals.count(rival => @chains[rival].purpose(span) == purpose)
     new_peers =
       added.count(other => other.end == chain.end and @chains[other].purpose(span) == purpose)
-    if ((peers >= room and new_peers >= kept_of_each_size) or chain.cabling.stocked_count() > room)
-        and rivals.any(rival => @chains[rival].reaches_as_far_as(chain, span)) {
+    var enough = span
+    var is_crowded =
+      (peers >= room and new_peers >= kept_of_each_size) or chain.cabling.stocked_count() > room
+    if @steps_left < 0 {
+      // A passive adapter may yet cost a chain the reach of its last cable.
+      enough += chain.end.limit
+      is_crowded = new_peers >= kept_in_a_hurry or (chain.reach else chain.cabling.reach) >= enough
+    }
+
+    if is_crowded and rivals.any(rival => @chains[rival].reaches_as_far_as(chain, enough)) {
       if purpose != :shortage { @is_complete = false }
       continue
     }

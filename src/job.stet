@@ -114,6 +114,14 @@ pub fn Job.can_prolong(self, kind: KindId) -> Bool {
   @adapters.any(adapter => adapter.is_passive and adapter.count > 0 and adapter.input.kind == kind)
 }
 
+// Whether a source or an adapter with several out sockets has one of this kind.
+pub fn Job.can_start_leg(self, kind: KindId) -> Bool {
+  @devices.any(device => device.outputs.any(output => output.kind == kind))
+    or @adapters.any(adapter => {
+      adapter.outputs.size > 1 and adapter.outputs.any(output => output.kind == kind)
+    })
+}
+
 fn end_label(device: Str, sockets: [Socket], chosen: Size?) -> Text {
   if chosen is some(socket) { "{device} [{sockets[socket].name}]" } else { device }
 }

@@ -25,7 +25,7 @@ data Found { draft: Draft, shortages: Shortages, is_final: Bool }
 fn is_best_with_any_cables(problem: Problem, draft: Draft, budget: Budget) -> Bool {
   if problem.job.lots.is_empty() or not problem.catalog.is_complete { return false }
   job = Job { ..problem.job, lots: [] }
-  unstocked = Problem { job, catalog: Catalog(job, budget.catalog_room) }
+  unstocked = Problem { job, catalog: Catalog(job, budget.catalog_room, budget.catalog_steps) }
   verdict = exhaustive.challenge(unstocked, draft, budget.steps / 2)
   verdict.is_final and verdict.better is none
 }
@@ -66,7 +66,7 @@ pub fn Plan.new(job: Job, budget: Budget) -> Plan {
     every from: Jack, to: Jack { not would_grant(result.hookup, each.wish, from, to) }
   }
 
-  problem = Problem { job, catalog: Catalog(job, budget.catalog_room) }
+  problem = Problem { job, catalog: Catalog(job, budget.catalog_room, budget.catalog_steps) }
   found = find(problem, budget)
 
   // The search doesn't try every chain, so it can overlook an empty socket partway along one.

@@ -75,14 +75,17 @@ pub data Budget {
   idle_rounds: Int,
   // How many chains the catalog keeps between two kinds of cable. Its cost is the square of this.
   catalog_room: Int = usual_catalog_room,
+  catalog_steps: Int = usual_catalog_steps,
 }
 
 const usual_catalog_room = 200
+const usual_catalog_steps = 100_000_000
 
 pub fn Budget.usual_times(multiple: Int) -> Budget {
   Budget {
     steps: 250_000_000 * multiple,
     catalog_room: usual_catalog_room * multiple.isqrt(),
+    catalog_steps: usual_catalog_steps * multiple,
     idle_rounds: 10_000 * multiple,
   }
 }
