@@ -17,11 +17,28 @@ pub data Effort {
   spots: Spots = :taut,
   // Whether to try all the ways to pick stocked cables that could matter, and not just a few.
   tries_all_picks: Bool = false,
-  // No more stocked cables are picked after so many steps.
+  // No more moves are looked for after so many steps.
   most_steps: Int = Int.max_value(),
+  // In a hurry, only the likeliest moves are tried, and the likeliest of those first.
+  is_hurried: Bool = false,
+  // How many steps each wish gets in a hurry, once the others are spent.
+  hurried_steps: Int = 0,
   steps: Int = 0,
   has_skipped_chains: Bool = false,
 }
+
+pub fn Effort.is_spent(edit self) -> Bool {
+  if @steps > @most_steps { @has_skipped_chains = true }
+  @steps > @most_steps
+}
+
+pub fn Effort.in_a_hurry(self) -> Effort {
+  Effort { breadth: 1, spots: :likely, most_steps: @hurried_steps, is_hurried: true }
+}
+
+// In a hurry, a fork is tried at so many spots, and a hunt tries so many picks for each cable.
+const spots_in_a_hurry = 12
+const tries_in_a_hurry = 30
 
 // An out socket where a leg may start.
 data Outlet { origin: Origin, kind: KindId, spot: Spot }
@@ -37,6 +54,7 @@ fn legs_between(
   edit effort: Effort,
 ) -> List<Leg> {
   effort.steps += 1
+  if effort.is_spent() { return [] }
   length = problem.job.site.distance(outlet.spot, inlet.spot) else return []
   var legs = List<Leg>(), tried = 0
   for id in problem.catalog.between(outlet.kind, inlet.kind) {
@@ -61,6 +79,7 @@ fn legs_between(
 
     // Where a bare cable will do, every adapter is a waste, unless it spares a scarce cable.
     if chain.uses.is_empty() and not (chain.is_stocked() and effort.tries_all_picks) { break }
+    if effort.is_hurried { break }
   }
 
   legs
@@ -88,7 +107,8 @@ fn ways_to_pick(
   })
 
   if not (effort.tries_all_picks or rivals.is_empty()) { return [] }
-  most = if effort.tries_all_picks or shelf.can_order { effort.breadth } else { few_picks }
+  var most = effort.breadth
+  if not (effort.tries_all_picks or shelf.can_order) { most = min(most, few_picks) }
   fits = fits_of(problem, chain, stock, :thriftiest(rivals), length, most, edit effort)
   ways = fits.map(fit => fit.picks)
   if not shelf.can_order { return ways }
@@ -100,6 +120,7 @@ fn ways_to_pick(
 // A step should take about as long with stocked cables as without.
 const steps_per_hunt = 10
 const steps_per_stocked_length = 20
+const steps_per_sorted_spot = 50
 
 fn fits_of(
   problem: Problem,
@@ -111,15 +132,15 @@ fn fits_of(
   edit effort: Effort,
 ) -> List<Fit> {
   if effort.is_spent() { return [] }
-  hunt = chain.cabling.hunt(problem.job, stock.cables, goal, length, most)
+  var most_steps = (effort.most_steps - effort.steps) / 2
+  if effort.is_hurried {
+    most_steps = min(most_steps, chain.cabling.steps_for(tries_in_a_hurry))
+  }
+
+  hunt = chain.cabling.hunt(problem.job, stock.cables, goal, length, most, most_steps)
   effort.steps += steps_per_hunt + 2 * hunt.steps
   if hunt.is_cut_short { effort.has_skipped_chains = true }
   hunt.fits
-}
-
-fn Effort.is_spent(edit self) -> Bool {
-  if @steps > @most_steps { @has_skipped_chains = true }
-  @steps > @most_steps
 }
 
 // `carriers` are the legs that bring what the wish asks for.
@@ -188,12 +209,29 @@ pub fn each_move<E>(
     }
 
     // A leg that loses the picture or the sound on its way can still be split before it does.
-    for id: LegId, leg in draft.legs {
-      if not draft.offers(problem, leg.origin, wish) { continue }
+    var cuts = List.filled_by(draft.legs.size, index => LegId(index))
+    cuts.retain(id => draft.offers(problem, draft.legs[id].origin, wish))
+    if effort.is_hurried {
+      cuts.sort_by_int(id => branch_length(job, draft, id, inlet.spot))
+    }
+
+    for id in cuts {
+      if effort.is_spent() { return }
       load = loads[id] else panic("every leg serves a wish")
       each_split(problem, cut_out(problem, draft, id, load), inlet, edit effort, visit)
     }
   }
+}
+
+// Returns the centimetres from one spot to each of some others, added up.
+fn total_length(site: Site, from: Spot, others: [Spot]) -> Int {
+  others.sum(other => site.distance(from, other)?.units else 0)
+}
+
+// Returns twice the length of a branch from the nearest point of a leg, if the site has no loops.
+fn branch_length(job: Job, draft: Draft, leg: LegId, to: Spot) -> Int {
+  ends = [draft.spot_of(job, leg.origin), leg.target.spot(job)]
+  total_length(job.site, to, ends) - leg.length.units
 }
 
 // A leg that's been taken out to make room for a fork, and the crate with its adapters put back.
@@ -231,6 +269,14 @@ fn likely_spots(job: Job, cut: Cut, inlet: Inlet, edit effort: Effort) -> List<S
         }
       }
     }
+  }
+
+  if effort.is_hurried {
+    effort.steps += steps_per_sorted_spot * spots.size
+    anchors = ends.map(end => end.0)
+    spots.retain(spot => job.site.distance(spot, cut.outlet.spot) is not none)
+    spots.sort_by_int(spot => total_length(job.site, spot, anchors))
+    spots.truncate(spots_in_a_hurry)
   }
 
   spots

@@ -34,7 +34,8 @@ fn is_best_with_any_cables(problem: Problem, draft: Draft, budget: Budget) -> Bo
 const rewiring_share = 4
 
 fn find(problem: Problem, budget: Budget) -> Found {
-  var draft = search.improve(problem, Draft(problem.job), budget)
+  var passes = budget.for_passes(problem.job)
+  var draft = search.improve(problem, Draft(problem.job), budget, edit passes)
   is_best = is_best_with_any_cables(problem, draft, budget)
   verdict = if is_best {
     Verdict { better: none, is_final: true }
@@ -43,11 +44,11 @@ fn find(problem: Problem, budget: Budget) -> Found {
   }
 
   rewiring_steps = if is_best { 0 } else { budget.steps / rewiring_share }
-  if verdict.better is some(better) { draft = search.improve(problem, better, budget) }
+  if verdict.better is some(better) { draft = search.improve(problem, better, budget, edit passes) }
   loop {
     match shortfall.take_stock(problem, draft, rewiring_steps) {
       :short(shortages) => return Found { draft, shortages, is_final: verdict.is_final }
-      :overlooked(larger) => draft = search.improve(problem, larger, budget)
+      :overlooked(larger) => draft = search.improve(problem, larger, budget, edit passes)
     }
   }
 }

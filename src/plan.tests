@@ -1,6 +1,7 @@
 import random
 import ./hookup { Cable, Jack, NodeId }
 import ./job_file
+import ./moves { Effort }
 import ./samples {
   converters, extenders, extractors, hall_at, job_of, player, repeaters, splitters, vga, wanted,
   xlr,
@@ -524,4 +525,41 @@ test "a crate with not a centimetre of cable to spare connects both wishes" (see
 
   expect plan.granted() == [true, true]
   expect_cables_can_be_laid(plan)
+}
+
+// The first pass runs out of steps at once, or partway.
+fn hurried(pass_steps: Int) -> Budget {
+  Budget { steps: 50_000, idle_rounds: 5, catalog_steps: 10 * pass_steps, pass_steps }
+}
+
+test "the cables of a hookup that was found in a hurry can be laid too" (seed: u32) {
+  set_time_limit(120s)
+  job = each(
+    small_job.crowded(seed).with_slack(seed).with_stock(seed).job(),
+    samples.random_job(seed, samples.stock),
+  )
+
+  budget = hurried(each(0, 3000, 30_000))
+  expect_cables_can_be_laid(Plan(job, budget))
+  expect_no_cable_is_missing(job, budget)
+}
+
+test "in a hurry, each output still branches off from the nearest leg" {
+  var parts: List<Text> = [
+    "stock HDMI/digital: 99 × 1 m, 99 × 2 m, 99 × 5 m, 99 × 10 m",
+    player(place: "0"),
+    splitters(99),
+    repeaters(99),
+  ]
+
+  for place in 1..=20 {
+    parts += ["distance {place - 1} -- {place}: 10 m", wanted("Screen {place}", "{place}")]
+  }
+
+  job = job_of(parts)
+  problem = Problem { job, catalog: Catalog(job, 20) }
+  var passes = Effort { most_steps: -1, hurried_steps: 20_000 }
+  draft = search.improve(problem, Draft(job), Budget { steps: 0, idle_rounds: 0 }, edit passes)
+  expect draft.missing() == [] and draft.legs.sum(leg => leg.length) == 200
+  expect passes.steps < 20 * 25_000
 }

@@ -83,6 +83,7 @@ fn Prices.of_move(self, problem: Problem, draft: Draft, move: Move) -> F64 {
   }
 }
 
+// If the steps run out, it has one more look in a hurry.
 pub fn Prices.cheapest_move(
   self,
   problem: Problem,
@@ -90,7 +91,27 @@ pub fn Prices.cheapest_move(
   wish: Wish,
   edit effort: Effort,
 ) -> Move? {
-  var cheapest: Move? = none, lowest = F64.infinity()
+  var cheapest = Bargain {}
+  if not effort.is_spent() { @shop(problem, draft, wish, edit effort, edit cheapest) }
+  if effort.is_spent() {
+    var hurried = effort.in_a_hurry()
+    @shop(problem, draft, wish, edit hurried, edit cheapest)
+    effort.steps += hurried.steps
+  }
+
+  cheapest.move
+}
+
+data Bargain { move: Move? = none, cost: F64 = F64.infinity() }
+
+fn Prices.shop(
+  self,
+  problem: Problem,
+  draft: Draft,
+  wish: Wish,
+  edit effort: Effort,
+  edit cheapest: Bargain,
+) {
   moves.each_move(problem, draft, wish, edit effort, move => {
     var cost = @of_move(problem, draft, move)
     if draft.stock.cables.can_order {
@@ -98,11 +119,6 @@ pub fn Prices.cheapest_move(
       cost += lacking_cable_price * F64(lacking)
     }
 
-    if cost < lowest {
-      cheapest = move
-      lowest = cost
-    }
+    if cost < cheapest.cost { cheapest = Bargain { move, cost } }
   })
-
-  cheapest
 }

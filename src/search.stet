@@ -3,7 +3,7 @@
 import random
 import ./draft { Draft, LegId, Problem }
 import ./job { Job, WishId }
-import ./moves { Effort, Spots }
+import ./moves { Effort }
 import ./prices { Prices }
 import ./score { Score }
 
@@ -23,8 +23,7 @@ fn grant(
 }
 
 // Grants missing wishes in the order that they were listed, until no more fit.
-fn fill(problem: Problem, take draft: Draft, spots: Spots) -> Draft {
-  var effort = Effort { spots }
+fn fill(problem: Problem, take draft: Draft, edit effort: Effort) -> Draft {
   loop {
     missing = draft.missing()
     grant(problem, edit draft, missing, Prices.usual(problem.job), edit effort)
@@ -76,27 +75,50 @@ pub data Budget {
   // How many chains the catalog keeps between two kinds of cable. Its cost is the square of this.
   catalog_room: Int = usual_catalog_room,
   catalog_steps: Int = usual_catalog_steps,
+  // With stock, just going through the wishes can take long. After so many steps it's hurried.
+  pass_steps: Int = usual_pass_steps,
 }
 
 const usual_catalog_room = 200
 const usual_catalog_steps = 100_000_000
+const usual_pass_steps = 150_000_000
 
 pub fn Budget.usual_times(multiple: Int) -> Budget {
   Budget {
     steps: 250_000_000 * multiple,
     catalog_room: usual_catalog_room * multiple.isqrt(),
     catalog_steps: usual_catalog_steps * multiple,
+    pass_steps: usual_pass_steps * multiple,
     idle_rounds: 10_000 * multiple,
+  }
+}
+
+// The budget is for a job of up to this many wishes. A larger one gets more.
+const usual_wishes = 100
+
+// A hurried pass through all the wishes gets one part in this many.
+const hurried_share = 3
+
+pub fn Budget.for_passes(self, job: Job) -> Effort {
+  if job.lots.is_empty() { return Effort {} }
+  Effort {
+    most_steps: @pass_steps * job.wishes.size.ceil_div(usual_wishes),
+    hurried_steps: @pass_steps / hurried_share / job.wishes.size.clamp(1, usual_wishes),
   }
 }
 
 // The search may wander through untidier drafts, but goes back to the best this often.
 const rounds_per_walk = 250
 
-fn wander(problem: Problem, take start: Draft, spots: Spots, budget: Budget) -> Draft {
-  var best = fill(problem, start, spots), best_score = Score(problem.job, best)
+fn wander(problem: Problem, take start: Draft, budget: Budget, edit passes: Effort) -> Draft {
+  var best = fill(problem, start, edit passes), best_score = Score(problem.job, best)
   var current = best, current_score = best_score
-  var rng = random.new(1), effort = Effort { spots }, idle_rounds = 0
+  var rng = random.new(1), effort = Effort { ..passes, steps: 0 }, idle_rounds = 0
+  if not problem.job.lots.is_empty() {
+    // If one pass had to hurry, so does every round.
+    effort.most_steps = if passes.is_spent() { -1 } else { budget.steps }
+  }
+
   while idle_rounds < budget.idle_rounds and effort.steps < budget.steps {
     draft = rework(problem, current, edit rng, edit effort)
     score = Score(problem.job, draft)
@@ -111,19 +133,25 @@ fn wander(problem: Problem, take start: Draft, spots: Spots, budget: Budget) -> 
     }
   }
 
-  fill(problem, best, spots)
+  fill(problem, best, edit passes)
 }
 
 // Rounds that try taut spots are slow and seldom needed, so they get one part in this many.
 const finishing_share = 20
 
-pub fn improve(problem: Problem, take start: Draft, budget: Budget) -> Draft {
-  rough = wander(problem, start, :likely, budget)
-  finished = wander(problem, rough, :taut, Budget {
+pub fn improve(problem: Problem, take start: Draft, budget: Budget, edit passes: Effort) -> Draft {
+  passes.spots = :likely
+  rough = wander(problem, start, budget, edit passes)
+  if passes.is_spent() { return rough }
+
+  passes.spots = :taut
+  finishing = Budget {
     ..budget,
     steps: budget.steps / finishing_share,
     idle_rounds: budget.idle_rounds / finishing_share,
-  })
+  }
+
+  finished = wander(problem, rough, finishing, edit passes)
 
   // In a tie no spot fitted another wish, so either draft is full.
   if Score(problem.job, finished) < Score(problem.job, rough) { finished } else { rough }
