@@ -39,8 +39,6 @@ const most_situations = 100_000
 type Sweep {
   order: List<WishId>,
   to_beat: Outcome,
-  steps_left: Int,
-  has_skipped_chains: Bool,
   pass: Pass = :in_turn,
   better: Draft? = none,
   seen: Set<Situation> = Set(),
@@ -49,7 +47,7 @@ type Sweep {
 type FoundOne {}
 
 fn has_move(problem: Problem, draft: Draft, wish: WishId, edit effort: Effort) -> Bool {
-  moves.each_move(problem, draft, problem.job.wishes[wish], edit effort, _ => {
+  moves.each_move(problem, draft, problem.job.wishes[wish], edit effort, (_, edit _) => {
     fail FoundOne {}
   }) catch FoundOne(_) {
     return true
@@ -107,9 +105,10 @@ fn Sweep.has_been_at(edit self, job: Job, draft: Draft, due: [WishId], is_missin
 }
 
 // Tries all that can be done with the wishes that are neither granted nor marked as missing.
-fn Sweep.explore(edit self, problem: Problem, draft: Draft, is_missing: [Bool]) fails OutOfSteps {
-  @steps_left -= is_missing.size
-  if @steps_left < 0 { fail OutOfSteps {} }
+fn Sweep.explore(edit self, problem: Problem, draft: Draft, is_missing: [Bool], edit effort: Effort)
+    fails OutOfSteps {
+  effort.steps += is_missing.size
+  if effort.is_spent() { fail OutOfSteps {} }
   at_best = Outcome(copy is_missing)
   if at_best >= @to_beat { return }
   due = @due(problem.job, draft, is_missing)
@@ -123,13 +122,6 @@ fn Sweep.explore(edit self, problem: Problem, draft: Draft, is_missing: [Bool]) 
 
   // Any draft that grants a wish can be reached without ever leaving that wish with no move. So one
   // that has none here is given up before the others are tried.
-  var effort = Effort {
-    breadth,
-    spots: @pass.spots,
-    tries_all_picks: not draft.stock.cables.can_order,
-    most_steps: @steps_left,
-  }
-
   var stuck = List<WishId>()
   if due.size > 1 {
     stuck = due.filter(wish => not has_move(problem, draft, wish, edit effort))
@@ -137,49 +129,49 @@ fn Sweep.explore(edit self, problem: Problem, draft: Draft, is_missing: [Bool]) 
 
   if stuck.is_empty() {
     for wish in due {
-      moves.each_move(problem, draft, problem.job.wishes[wish], edit effort, move => {
+      moves.each_move(problem, draft, problem.job.wishes[wish], edit effort, (move, edit lent) => {
         var next = copy draft
         next.apply(problem, wish, move)
-        @explore(problem, next, is_missing)
+        @explore(problem, next, is_missing, edit lent)
       })
     }
   }
 
-  @steps_left -= effort.steps
-  if effort.has_skipped_chains { @has_skipped_chains = true }
-
   var without_them = copy is_missing
   for wish in if stuck.is_empty() { due } else { stuck } { without_them[Int(wish)] = true }
-  @explore(problem, draft, without_them)
+  @explore(problem, draft, without_them, edit effort)
 }
 
-fn Sweep.run(edit self, problem: Problem, start: Draft, is_missing: [Bool]) -> Verdict {
+fn Sweep.run(edit self, problem: Problem, start: Draft, is_missing: [Bool], steps: Int) -> Verdict {
+  tries_all_picks = not start.stock.cables.can_order
+  var effort = Effort { breadth, tries_all_picks, most_steps: steps }
   for pass in passes_for(problem.job, @order) {
-    (@pass, @seen) = (pass, Set())
-    @explore(problem, start, is_missing) catch OutOfSteps(_) {
+    (@pass, @seen, effort.spots) = (pass, Set(), pass.spots)
+    @explore(problem, start, is_missing, edit effort) catch OutOfSteps(_) {
       return Verdict { better: @better, is_final: false }
     }
   }
 
-  Verdict { better: @better, is_final: not @has_skipped_chains }
+  Verdict {
+    better: @better,
+    is_final: problem.catalog.is_complete and not effort.has_skipped_chains,
+  }
 }
 
 // Looks for a draft with a better outcome than the rival's.
 pub fn challenge(problem: Problem, rival: Draft, steps: Int) -> Verdict {
   job = problem.job
   is_hopeless = job.wish_ids().map(wish => {
-    var effort = Effort {}
+    var effort = Effort { most_steps: steps / job.wishes.size }
     not (has_move(problem, Draft(job), wish, edit effort) or effort.has_skipped_chains)
   })
 
   var sweep = Sweep {
     order: sweep_order(job, job.wish_ids().filter(wish => not is_hopeless[Int(wish)]), rival),
     to_beat: outcome_of(rival),
-    steps_left: steps,
-    has_skipped_chains: not problem.catalog.is_complete,
   }
 
-  sweep.run(problem, Draft(job), is_hopeless)
+  sweep.run(problem, Draft(job), is_hopeless, steps)
 }
 
 // Looks for a way to add all of these wishes to a draft.
@@ -189,9 +181,7 @@ pub fn complete(problem: Problem, start: Draft, wishes: [WishId], steps: Int) ->
     order: sweep_order(problem.job, wishes, start),
     // Any draft that misses just those others beats this, and none that misses one more does.
     to_beat: Outcome { missing_count: is_missing.count(each => each) + 1, is_missing: [] },
-    steps_left: steps,
-    has_skipped_chains: false,
   }
 
-  sweep.run(problem, start, is_missing).better
+  sweep.run(problem, start, is_missing, steps).better
 }

@@ -273,3 +273,15 @@ test "with slack, the hookup still matches the brute force" (seed: u32) {
   small = small_job.with_long_runs(seed, wishes: each(2, 3)).with_slack(seed)
   expect_plan_matches_brute_force(each(small, small.with_stock(seed)))
 }
+
+test "however soon the catalog and the search have to hurry, it matches or the lists warn" (
+  seed: u32,
+) {
+  set_time_limit(120s)
+  small = small_job.with_long_runs(seed, wishes: 3).with_stock(seed)
+  job = small.job()
+  (catalog_steps, pass_steps) = each((0, 100_000), (2000, 100_000), (100_000, 0), (100_000, 3000))
+  plan = Plan(job, Budget { steps: 1_000_000, idle_rounds: 0, catalog_steps, pass_steps })
+  expect is_warned_of(plan)
+    or job.wishes.map(wish => not plan.hookup.grants(wish)) == brute_force.fewest_missing(small)
+}

@@ -180,13 +180,14 @@ fn free_inlets(job: Job, draft: Draft, wish: Wish) -> List<Inlet> {
   inlets
 }
 
-// Visits each move that grants the wish, and takes no other wish away.
+// Visits each move that grants the wish, and takes no other wish away. The visitor is lent the
+// effort, for any looking of its own.
 pub fn each_move<E>(
   problem: Problem,
   draft: Draft,
   wish: Wish,
   edit effort: Effort,
-  visit: fn(Move) fails E,
+  visit: fn(Move, edit Effort) fails E,
 ) {
   var carriers = List<LegId>()
   for id: LegId, leg in draft.legs {
@@ -194,7 +195,7 @@ pub fn each_move<E>(
     if not draft.brings(problem, id, wish) { continue }
     carriers.push(id)
     if leg.target is :output(device, socket) and wish.output.allows(device, socket) {
-      visit(:share(id))
+      visit(:share(id), edit effort)
     }
   }
 
@@ -204,7 +205,7 @@ pub fn each_move<E>(
   for inlet in free_inlets(job, draft, wish) {
     for outlet in outlets {
       for leg in legs_between(problem, outlet, inlet, draft.stock, edit effort) {
-        visit(:extend(leg))
+        visit(:extend(leg), edit effort)
       }
     }
 
@@ -327,24 +328,24 @@ fn reaches_between(
   stock: Stock,
   edit effort: Effort,
 ) -> List<Metres> {
-  var reaches = List<Metres>()
+  var reaches = Set<Metres>()
   for id in problem.catalog.between(start, end) {
     effort.steps += 1
     chain = problem.chain(id)
     if not chain.is_in(stock) { continue }
     if not chain.is_stocked() {
-      reaches.push_unique(chain.cabling.reach)
+      _ = reaches.add(chain.cabling.reach)
       continue
     }
 
     goal: Goal = if effort.tries_all_picks { :every_mix } else { :farthest }
     fits = fits_of(problem, chain, stock, goal, 0, Int.max_value(), edit effort)
     for fit in if effort.tries_all_picks { fits[..] } else { fits.last_items(1) } {
-      reaches.push_unique(fit.reach)
+      _ = reaches.add(fit.reach)
     }
   }
 
-  reaches
+  reaches.keys()
 }
 
 // Returns the taut spots for each way to join a fork to both ends of the cut and to the inlet.
@@ -376,7 +377,7 @@ fn each_split<E>(
   cut: Cut,
   inlet: Inlet,
   edit effort: Effort,
-  visit: fn(Move) fails E,
+  visit: fn(Move, edit Effort) fails E,
 ) {
   var likely = List<Spot>()
   content = cut.inlet.content.plus(inlet.content)
@@ -388,9 +389,7 @@ fn each_split<E>(
     stock.adapters[id] -= 1
     var spots = copy likely
     if effort.spots != :likely {
-      for spot in cut.taut_spots(problem, inlet, adapter, stock, edit effort) {
-        spots.push_unique(spot)
-      }
+      spots = Set.of(spots + cut.taut_spots(problem, inlet, adapter, stock, edit effort)).keys()
     }
 
     for spot in spots {
@@ -402,8 +401,8 @@ fn each_split<E>(
           (cut.fork_outlet(adapter, spot, aside), inlet),
         ]
 
-        each_trio(problem, gaps, edit stock, edit effort, (feed, rest, branch) => {
-          visit(:split(Split { cut: cut.leg, feed, rest, branch }))
+        each_trio(problem, gaps, edit stock, edit effort, (feed, rest, branch, edit lent) => {
+          visit(:split(Split { cut: cut.leg, feed, rest, branch }), edit lent)
         })
       }
     }
@@ -422,14 +421,14 @@ fn each_trio<E>(
   gaps: [(Outlet, Inlet); 3],
   edit stock: Stock,
   edit effort: Effort,
-  visit: fn(Leg, Leg, Leg) fails E,
+  visit: fn(Leg, Leg, Leg, edit Effort) fails E,
 ) {
   for first in legs_between(problem, gaps[0].0, gaps[0].1, stock, edit effort) {
     first.take_chain(problem, edit stock)
     for second in legs_between(problem, gaps[1].0, gaps[1].1, stock, edit effort) {
       second.take_chain(problem, edit stock)
       for third in legs_between(problem, gaps[2].0, gaps[2].1, stock, edit effort) {
-        visit(first, second, third)
+        visit(first, second, third, edit effort)
       }
 
       second.return_chain(problem, edit stock)

@@ -112,7 +112,7 @@ fn Prices.shop(
   edit effort: Effort,
   edit cheapest: Bargain,
 ) {
-  moves.each_move(problem, draft, wish, edit effort, move => {
+  moves.each_move(problem, draft, wish, edit effort, (move, edit _) => {
     var cost = @of_move(problem, draft, move)
     if draft.stock.cables.can_order {
       lacking = draft.stock_after(problem, move).cables.lack_count(problem.job)
