@@ -54,7 +54,6 @@ fn legs_between(
   edit effort: Effort,
 ) -> List<Leg> {
   effort.steps += 1
-  if effort.is_spent() { return [] }
   length = problem.job.site.distance(outlet.spot, inlet.spot) else return []
   var legs = List<Leg>(), tried = 0
   for id in problem.catalog.between(outlet.kind, inlet.kind) {
@@ -393,6 +392,7 @@ fn each_split<E>(
     }
 
     for spot in spots {
+      if effort.is_spent() { break }
       fork = Inlet { target: :fork(id, spot), kind: adapter.input.kind, spot, content }
       for (onward, aside) in pairs {
         gaps = [

@@ -43,13 +43,19 @@ fn find(problem: Problem, budget: Budget) -> Found {
     exhaustive.challenge(problem, draft, budget.steps)
   }
 
-  rewiring_steps = if is_best { 0 } else { budget.steps / rewiring_share }
   if verdict.better is some(better) { draft = search.improve(problem, better, budget, edit passes) }
+
+  // Each wish that was overlooked halves the steps, so that many of them don't add up to minutes.
+  var stocktakes = budget.for_passes(problem.job), steps = budget.steps
   loop {
-    match shortfall.take_stock(problem, draft, rewiring_steps) {
+    rewiring_steps = if is_best { 0 } else { steps / rewiring_share }
+    match shortfall.take_stock(problem, draft, rewiring_steps, edit stocktakes) {
       :short(shortages) => return Found { draft, shortages, is_final: verdict.is_final }
-      :overlooked(larger) => draft = search.improve(problem, larger, budget, edit passes)
+      :overlooked(larger) =>
+        draft = search.improve(problem, larger, Budget { ..budget, steps }, edit passes)
     }
+
+    steps /= 2
   }
 }
 

@@ -117,8 +117,13 @@ pub type Shortages = Map<Wish, Shortage>
 pub type Stocktake = short(Shortages) | overlooked(Draft)
 
 // Returns the draft with one more wish, by the move that's cheapest with the `supplied` stock.
-fn with_wish(problem: Problem, draft: Draft, supplied: Draft, wish: WishId) -> Draft? {
-  var effort = Effort {}
+fn with_wish(
+  problem: Problem,
+  draft: Draft,
+  supplied: Draft,
+  wish: WishId,
+  edit effort: Effort,
+) -> Draft? {
   prices = Prices.favouring(problem.job, draft.stock)
   move = try prices.cheapest_move(problem, supplied, problem.job.wishes[wish], edit effort)
   var added = copy draft
@@ -128,7 +133,13 @@ fn with_wish(problem: Problem, draft: Draft, supplied: Draft, wish: WishId) -> D
 
 // A lack of cables may have driven other wishes to the sockets or adapters that this one needs. So
 // this hooks them up again with it: first those that share a device with it, and then all.
-fn rewired(problem: Problem, draft: Draft, wish: WishId, steps: Int) -> Draft? {
+fn rewired(
+  problem: Problem,
+  draft: Draft,
+  wish: WishId,
+  steps: Int,
+  edit effort: Effort,
+) -> Draft? {
   added = problem.job.wishes[wish]
   granted = problem.job.wish_ids().filter(other => draft.grants(other))
   neighbours = granted.filter(other => {
@@ -142,8 +153,9 @@ fn rewired(problem: Problem, draft: Draft, wish: WishId, steps: Int) -> Draft? {
 
     // The sweep took the first way that it found, however many cables that lacks.
     for other in moved + [wish] {
+      if effort.is_spent() { break }
       rest = best.without(problem, [other])
-      again = with_wish(problem, rest, rest, other) else continue
+      again = with_wish(problem, rest, rest, other, edit effort) else continue
       if again.stock.cables.lack_count(problem.job) < best.stock.cables.lack_count(problem.job) {
         best = again
       }
@@ -166,32 +178,34 @@ fn lacking_parts(job: Job, stock: Stock) -> List<Text> {
 }
 
 // Whether more cables of the listed lengths would connect the wish, if it had the crate to itself.
-fn could_order_for(problem: Problem, wish: WishId) -> Bool {
+fn could_order_for(problem: Problem, wish: WishId, edit effort: Effort) -> Bool {
   empty = Draft(problem.job).ordering_cables(true)
-  not problem.job.lots.is_empty() and with_wish(problem, empty, empty, wish) is not none
+  not problem.job.lots.is_empty()
+    and with_wish(problem, empty, empty, wish, edit effort) is not none
 }
 
-// `steps` is for hooking other wishes up differently. Adapters are only asked for if cables alone
-// wouldn't do, and only for a wish that has no obstacle.
-pub fn take_stock(problem: Problem, found: Draft, steps: Int) -> Stocktake {
+// `steps` is for hooking other wishes up differently, and `effort` for the rest. Adapters are only
+// asked for if cables alone wouldn't do, and only for a wish that has no obstacle.
+pub fn take_stock(problem: Problem, found: Draft, steps: Int, edit effort: Effort) -> Stocktake {
   job = problem.job
   draft = found.ordering_cables(not job.lots.is_empty())
   restocked = draft.with_second_crate(job)
   blocked = draft.missing().filter(wish => obstacle(problem, job.wishes[wish]) is not none)
-  wanting = draft.missing().filter(wish => not blocked.has(wish) or could_order_for(problem, wish))
+  wanting = draft.missing()
+    .filter(wish => not blocked.has(wish) or could_order_for(problem, wish, edit effort))
   var shortages = Shortages()
   for wish in wanting {
     var added: Draft? = none, rewires = false
     if draft.stock.cables.can_order {
-      added = with_wish(problem, draft, draft, wish)
+      added = with_wish(problem, draft, draft, wish, edit effort)
       if added is none {
-        added = rewired(problem, draft, wish, steps / wanting.size)
+        added = rewired(problem, draft, wish, steps / wanting.size, edit effort)
         rewires = added is not none
       }
     }
 
     if added is none and blocked.has(wish) { continue }
-    larger = added else with_wish(problem, draft, restocked, wish) else continue
+    larger = added else with_wish(problem, draft, restocked, wish, edit effort) else continue
     lacking = lacking_parts(job, larger.stock)
     if lacking.is_empty() { return :overlooked(larger.ordering_cables(false)) }
     shortages[job.wishes[wish]] = Shortage { lacking, rewires }

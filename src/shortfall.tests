@@ -229,6 +229,13 @@ test "so it is with slack" (seed: u32) {
   expect_true_reasons(each(small, small.with_stock(seed)))
 }
 
+// Returns the job with just the connected wishes and one more.
+fn with_only(small: SmallJob, plan: Plan, added: Wish) -> SmallJob {
+  job = plan.hookup.job
+  kept = job.wish_ids().filter(id => job.wishes[id] == added or plan.hookup.grants(job.wishes[id]))
+  SmallJob { ..small, wants: kept.map(id => small.wants[Int(id)]) }
+}
+
 test "however little the search may try, the crate is only blamed if it's at fault" (seed: u32) {
   set_time_limit(120s)
   plain = small_job.with_long_runs(seed, wishes: 3)
@@ -240,11 +247,21 @@ test "however little the search may try, the crate is only blamed if it's at fau
     is_fact = shortfall.reason.contains(facts.0) or shortfall.reason.contains(facts.1)
     expect not (is_fact and is_warned_of)
     expect is_warned_of or not shortfall.reason.contains("was found")
-    if not is_fact { continue }
-    wants = job.wish_ids()
-      .filter(id => job.wishes[id] == shortfall.wish or plan.hookup.grants(job.wishes[id]))
-      .map(id => small.wants[Int(id)])
-    expect brute_force.fewest_missing(SmallJob { ..small, wants }).has(true)
+    if is_fact {
+      expect brute_force.fewest_missing(with_only(small, plan, shortfall.wish)).has(true)
+    }
+  }
+}
+
+test "a shortage that was worked out in a hurry would connect the wish too" (seed: u32) {
+  set_time_limit(120s)
+  small = small_job.with_long_runs(seed, wishes: 3).with_stock(seed)
+  job = small.job()
+  plan = Plan(job, Budget { steps: 1_000_000, idle_rounds: 0, pass_steps: each(300, 3000) })
+  for shortfall in plan.shortfalls {
+    lacking = shortfall.reason.cut_text(" is short of ").1 else continue
+    more = topped_up(with_only(small, plan, shortfall.wish), lacking)
+    expect not brute_force.fewest_missing(more).has(true)
   }
 }
 
