@@ -55,11 +55,11 @@ fn lay(
   }
 }
 
-pub fn install(problem: Problem, draft: Draft) -> Hookup {
+pub fn install(problem: Problem, draft: Draft, steps: Int) -> Hookup {
   claim identical(result.job, problem.job)
   claim feeds_every_adapter(result)
 
-  placed = placing.place(problem, draft)
+  placed = placing.place(problem, draft, steps)
   var hookup = Hookup(problem.job)
   for id: DeviceId, device in problem.job.devices {
     for socket in 0..device.outputs.size {

@@ -183,18 +183,32 @@ fn laying_of(problem: Problem, take leg: Leg, stops: [Stop], spacing: Spacing) -
 // This is every way to pick six cables from four lengths.
 const most_fits = 4096
 
+// Once the steps have run out, a leg only tries a few picks, with the longest cables first.
+const fits_in_a_hurry = 16
+const tries_in_a_hurry = 30
+
+// A step should take about as long here as in the search.
+const steps_per_cable = 50
+
 // Tries the cables on this shelf, and the leg's adapters in any order that the catalog has.
-fn Laying.tidiest(self, problem: Problem, shelf: Shelf) -> Laying? {
+fn Laying.tidiest(self, problem: Problem, shelf: Shelf, edit steps_left: Int) -> Laying? {
   own = problem.chain(@leg.chain)
   has_passive = own.uses.any(use => problem.job.adapters[use.adapter].is_passive)
   if not (own.is_stocked() or has_passive) { return self }
 
   var best: Laying? = none
   for id in problem.catalog.between(own.start, own.end) {
+    steps_left -= 1
+    if steps_left < 0 and id != @leg.chain { continue }
     chain = problem.chain(id)
     is_alike = chain.uses_no_more_than(own) and own.uses_no_more_than(chain)
     if not (is_alike and chain.carries.includes(own.carries)) { continue }
-    for fit in chain.cabling.hunt(problem.job, shelf, :every_order, @leg.length, most_fits).fits {
+    steps_per_fit = @cables.size * (steps_per_cable + @cables.size + @stops.size)
+    most = (steps_left / steps_per_fit).clamp(fits_in_a_hurry, most_fits)
+    most_steps = max(steps_left / 2, chain.cabling.steps_for(tries_in_a_hurry))
+    hunt = chain.cabling.hunt(problem.job, shelf, :every_order, @leg.length, most, most_steps)
+    steps_left -= 2 * hunt.steps + steps_per_fit * (1 + hunt.fits.size)
+    for fit in hunt.fits {
       for spacing in Spacing.all {
         laying = laying_of(problem, Leg { ..@leg, chain: id, picks: fit.picks }, @stops, spacing)
         if best is some(rival) and rival.untidiness <= laying.untidiness { continue }
@@ -207,7 +221,7 @@ fn Laying.tidiest(self, problem: Problem, shelf: Shelf) -> Laying? {
 }
 
 // Each leg's laying, and the cables that they leave.
-type Floor { layings: List<Laying>, shelf: Shelf }
+type Floor { layings: List<Laying>, shelf: Shelf, steps_left: Int }
 
 fn Floor.shelf_without(self, legs: [Int]) -> Shelf {
   var shelf = copy @shelf
@@ -229,22 +243,23 @@ fn Floor.replace(edit self, index: Int, take laying: Laying) {
 // helped.
 fn Floor.tidy(edit self, problem: Problem, index: Int) -> Bool {
   current = copy @layings[index]
-  if current.tidiest(problem, @shelf_without([index])) is some(better)
+  if current.tidiest(problem, @shelf_without([index]), edit @steps_left) is some(better)
       and better.untidiness < current.untidiness {
     @replace(index, better)
     return true
   }
 
-  if current.midway() == 0 { return false }
-  ideal = current.tidiest(problem, Shelf(problem.job)) else return false
+  if current.midway() == 0 or @steps_left < 0 { return false }
+  ideal = current.tidiest(problem, Shelf(problem.job), edit @steps_left) else return false
   if ideal.midway() >= current.midway() { return false }
   for other in 0..@layings.size {
+    if @steps_left < 0 { break }
     if other == index or @layings[other].cables.size == 1 { continue }
     var shelf = @shelf_without([index, other])
-    mine = current.tidiest(problem, shelf) else continue
+    mine = current.tidiest(problem, shelf, edit @steps_left) else continue
     if mine.midway() >= current.midway() { continue }
     for pick in mine.leg.picks { shelf.reserve(pick) }
-    theirs = @layings[other].tidiest(problem, shelf) else continue
+    theirs = @layings[other].tidiest(problem, shelf, edit @steps_left) else continue
     if mine.midway() + theirs.midway() < current.midway() + @layings[other].midway() {
       @replace(index, mine)
       @replace(other, theirs)
@@ -255,21 +270,21 @@ fn Floor.tidy(edit self, problem: Problem, index: Int) -> Bool {
   false
 }
 
-fn tidy_layings(problem: Problem, draft: Draft) -> List<Laying> {
+fn tidy_layings(problem: Problem, draft: Draft, steps: Int) -> List<Laying> {
   job = problem.job
   layings = draft.legs.map(leg => {
     stops = job.site.route(draft.spot_of(job, leg.origin), leg.target.spot(job))
     laying_of(problem, leg, stops, :even)
   })
 
-  var floor = Floor { layings, shelf: draft.stock.cables }
+  var floor = Floor { layings, shelf: draft.stock.cables, steps_left: steps }
   loop {
     var has_changed = false
     for index in 0..draft.legs.size {
       if floor.tidy(problem, index) { has_changed = true }
     }
 
-    if not has_changed { return floor.layings }
+    if not has_changed or floor.steps_left < 0 { return floor.layings }
   }
 }
 
@@ -357,8 +372,9 @@ fn shorten(job: Job, edit legs: [Placed], edit spares: Spares) -> Bool {
   has_swapped
 }
 
-pub fn place(problem: Problem, draft: Draft) -> SideTable<LegId, Placed> {
-  layings = tidy_layings(problem, draft)
+// `steps` is for trying other cables than the search picked.
+pub fn place(problem: Problem, draft: Draft, steps: Int) -> SideTable<LegId, Placed> {
+  layings = tidy_layings(problem, draft, steps)
   var legs = SideTable<LegId, Placed>.filled_by(layings, laying => laying.placed(problem, draft))
   var spares = hand_out(problem.job, edit legs.items)
   while shorten(problem.job, edit legs.items, edit spares) {}

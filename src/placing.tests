@@ -26,6 +26,19 @@ test "a longer cable is taken if that brings an adapter to a named place" {
     == ["10 m, take 10 m: 4 m from Door toward Hall", "2 m, take 2 m: Hall"]
 }
 
+test "so it is when there are no steps left for tidying" {
+  job = job_of([
+    door_at(6, 6),
+    player(),
+    wanted("TV", "Hall"),
+    repeaters(1),
+    "stock HDMI/digital: 5 × 2 m, 2 × 10 m",
+  ])
+  hookup = Plan(job, Budget { steps: 1_000_000, idle_rounds: 10, pass_steps: 0 }).hookup
+  expect hookup.cables.map(cable => wording.length(job, cable))
+    == ["6 m, take 10 m", "6 m, take 10 m"]
+}
+
 test "an adapter that has to stand along the way takes the least cable" {
   expect outline([
     hall_at(12),

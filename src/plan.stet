@@ -77,7 +77,7 @@ pub fn Plan.new(job: Job, budget: Budget) -> Plan {
   found = find(problem, budget)
 
   // The search doesn't try every chain, so it can overlook an empty socket partway along one.
-  var hookup = install(problem, found.draft)
+  var hookup = install(problem, found.draft, budget.pass_steps)
   hookup.lay_missing_cables()
 
   // The cables themselves say which wishes are granted. The draft only helps to explain the rest.
