@@ -235,11 +235,14 @@ fn Hunt.go_on(edit self, job: Job, slots: [Slot], at: Progress) {
   @picks[at.slot] = slot.least_pick()
 }
 
+// Two fits are compared by counting through both for each pick, at about so many to a step.
+const picks_per_step = 8
+
 fn Hunt.is_outdone(edit self, job: Job) -> Bool {
   :thriftiest(rivals) = @goal else return false
   is_outdone = rivals.any(rival => needs_no_more(job, rival, @picks))
     or @fits.any(fit => needs_no_more(job, fit.picks, @picks))
-  @steps += (rivals.size + @fits.size) * @picks.size
+  @steps += (rivals.size + @fits.size) * @picks.size * (1 + @picks.size / picks_per_step)
   is_outdone
 }
 
