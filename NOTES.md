@@ -18,13 +18,14 @@ None.
 12. A valid job with no slack, or a slack of 0 m, gets the same lists and sheet as before there was any, as quickly. The exceptions are those of rule 11, and reasons that name missing cables.
 13. No reason says "the crate is short of" under the warning that the search didn't try everything.
 14. With cables made to length, no run of adapters that have one out socket each, between two devices or splitters, has more of them along the way than it needs. That's with those adapters, in that order, on that way.
+15. Unless the lists warn that the search didn't try everything, no arrangement of the crate's adapters and cables connects more wishes than the drawing does.
 
 ## Other rules
 - "Saves cable" goes by the ways, with or without slack. The whole lengths of stocked cables only break a tie.
 - Slack is part of a cable's whole length, so it counts against the limit. Each cable that a passive adapter joins has its own, unless it's a patch.
 - A patch is any cable whose way is 0 m, even between two places that are listed as 0 m apart.
 - The sheet gives the slack even if no cable on it needs any.
-- Rule 7 extends to larger jobs: no arrangement of the crate's adapters and cables connects more wishes than the drawing does, unless the lists say that the search didn't try everything.
+- A crate with up to 100 of each part keeps to README.md's times. The search counts steps and not seconds, so a slow machine takes longer and gives the same drawing.
 - An adapter is passive only if its line says so. After any other, the length limit starts again.
 - A stock line may list a length that's over the limit. Such a cable is never taken, and the crate is never short of it.
 - There are no mixers or switchers. An adapter has one in socket, and two sources never share a cable.

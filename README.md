@@ -83,7 +83,9 @@ Under that warning, three reasons speak only of what was found, since a longer c
 
 Where a reason says "the longest chain reaches", no chain from the crate carries that wish any farther.
 
-A job of up to 100 wishes usually takes a second or two, or about five with stock, and up to 15 seconds if some are left over. One source with hundreds of outputs in many places is slower. Over 30 places, 300 outputs take half a minute, and 1,000 take several minutes. Stock makes that two to five times as long.
+A job of up to 100 wishes usually takes a second or two, or about five with stock, and up to 15 seconds if some are left over. That goes for a crate with up to 100 of each part too. If one is too rich to search in that time, the program hurries and keeps the best that it found, with the warning if a wish is left out. That may take more adapters than it needs, and `--effort` puts off the hurry.
+
+One source with hundreds of outputs in many places is slower. Over 30 places, 300 outputs take half a minute, and 1,000 take several minutes. With stock, such a job is searched in a hurry.
 
 ## What's proved, and what isn't
 
@@ -119,7 +121,8 @@ The search only proposes. Each adapter and cable is checked as it's added to the
 - **That the search connects what it can.** On small random jobs, it connects the same wishes as a brute force that tries every cable, with every adapter at every spot. Those have up to five wishes, or four with stock and passive adapters, or three with slack. Other jobs, of up to six, are written around a known solution. Nothing guarantees that it finds the fewest adapters or the least cable.
 - **Which stocked cables are taken.** On random jobs, none is taken where a shorter one that's left would reach.
 - **That adapters stand at named places where they can.** On random corridors with cables made to length, each run between two devices or splitters has as few along the way as a model that tries them at every metre, in the same order and on the same way. With stock, it doesn't always hold: the program only trades cables between two chains at a time, and doesn't try every choice for a long one.
-- **The warning that it didn't try everything,** for running out of steps, and for having too many chains to keep or to try.
+- **The warning that it didn't try everything,** for running out of steps, for hurrying, and for having too many chains to keep or to try.
+- **The times,** on nine jobs whose crates hold up to 100 of each part, six of them drawn at random.
 - **The reasons.** On small random jobs, each is compared with a model's. With what the crate is "short of" added, the brute force has to connect that wish and all the connected ones. Less may do, if the other wishes are hooked up differently. Where more cables alone would do, the reason has to name only cables. On a large job, the search for that may give up. However few steps the search has, a reason only blames the crate if there's no warning and the brute force can't add the wish either.
 - **That no chain goes farther than "the longest chain reaches".** On random crates of up to nine models, that length is compared with the longest of all their rows of adapters, and of stocked cables on crates of up to six.
 - **That a valid job gets a drawing.** It isn't proved that the search's proposals always pass the checks, or that the search, measuring, the reasons and the drawing never crash. They're run on crowded random jobs, and on one of 1,000 screens.

@@ -161,3 +161,6 @@ This is bug 1's symptom on other crates. Mending that job's 50 couplers may not 
 ### For the owner to decide
 5. **A job with no wishes counts as a success.** Cut examples/pavilion.txt off before its first wish, and the program says "0 of 0 wishes connected", exits with 0, and replaces the drawing that `-o` names with an empty sheet. Should a job with no wishes be refused?
 6. **Is a fifth to a third slower still "as quickly", in rule 11?** The 131 jobs with no stock or passive adapter took 177 s in all, against 136 s before there was stock. Twenty of them, run one at a time, took 17.9 s of processor time against 14.8 s, and none lost more than about a second. Slack made no difference that I could measure (rule 12).
+
+## Since then
+The ticket "A full crate takes minutes, and four more faults" mended bugs 1 to 3, and changed the program for questions 2, 3 and 5. The owner settled questions 1, 4 and 6 with no change.

@@ -75,7 +75,8 @@ pub data Budget {
   // How many chains the catalog keeps between two kinds of cable. Its cost is the square of this.
   catalog_room: Int = usual_catalog_room,
   catalog_steps: Int = usual_catalog_steps,
-  // With stock, just going through the wishes can take long. After so many steps it's hurried.
+  // With stock, just going through the wishes can take long, whether to grant them, to say what
+  // they lack or to tidy their legs. Each of those hurries after so many steps.
   pass_steps: Int = usual_pass_steps,
 }
 
