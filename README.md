@@ -110,7 +110,7 @@ The search only proposes. Each adapter and cable is checked as it's added to the
 - A wish counts as not connected exactly when no unbroken cables carry its picture or sound from its source to its output.
 - No wish is left out if just one more cable, between two empty sockets, would connect it. That means a cable that's left in the crate or is made to length, and that keeps the rules above.
 - Every adapter in the hookup has a cable in its in socket.
-- No drawing is saved or printed for a job with no wishes.
+- A job with no wishes never gets to the step that saves or prints the drawing.
 - The checks never refuse a cable that keeps those rules, so long as the cable into a passive adapter is laid before the one out of it.
 - After the search, a last step connects any wish that lacks only a cable. That step can't crash, unless measuring a distance does.
 
