@@ -14,7 +14,7 @@ None.
 8. A socket with no name is called after its whole connector, in the lists, on the sheet and in wishes.
 9. Where a reason says "the longest chain reaches", no chain from the crate carries that wish any farther.
 10. No cable is taken where a shorter one that's left in the crate would do.
-11. A job with no stock line and no passive adapter gets the same answer as before there were any, as quickly, unless two of its kinds of cable print alike. The exceptions are rules 13 and 14, the hedged reason about sockets, a job with no wishes, and a crate with too many chains to work out in time.
+11. A job with no stock line and no passive adapter gets the same answer as before there were any, as quickly, unless two of its kinds of cable print alike. The exceptions are rules 13 and 14, the hedged reason about sockets, a job with no wishes, and a crate that's too rich to search in time.
 12. A valid job with no slack, or a slack of 0 m, gets the same lists and sheet as before there was any, as quickly. The exceptions are those of rule 11, and reasons that name missing cables.
 13. No reason says "the crate is short of" under the warning that the search didn't try everything.
 14. With cables made to length, no run of adapters that have one out socket each, between two devices or splitters, has more of them along the way than it needs. That's with those adapters, in that order, on that way.
