@@ -10,24 +10,18 @@ None.
 4. The drawing never uses more of an adapter, or more cables of a kind and length, than the crate holds.
 5. Each wish either has unbroken cables from its source to its output, which carry the picture or the sound that I asked for, or is listed as not connected.
 6. A wish is never listed as not connected when one more cable, between empty sockets in the finished drawing, would connect it. That means a cable that we have, within the limits of rule 2.
-7. In a job of two wishes, both are connected whenever some arrangement of the crate connects both, unless the lists say that the search didn't try everything.
+7. Unless the lists warn that the search didn't try everything, no arrangement of the crate's adapters and cables connects more wishes than the drawing does.
 8. A socket with no name is called after its whole connector, in the lists, on the sheet and in wishes.
-9. Where a reason says "the longest chain reaches", no chain from the crate carries that wish any farther.
+9. A reason states no more than is known. Where it says "the longest chain reaches", no chain from the crate carries that wish any farther. Under the warning of rule 7, it never says "the crate is short of".
 10. No cable is taken where a shorter one that's left in the crate would do.
-11. A job with no stock line and no passive adapter gets the same answer as before there were any, as quickly, unless two of its kinds of cable print alike. The exceptions are rules 13 and 14, the hedged reason about sockets, a job with no wishes, and a crate that's too rich to search in time.
-12. A valid job with no slack, or a slack of 0 m, gets the same lists and sheet as before there was any, as quickly. The exceptions are those of rule 11, and reasons that name missing cables.
-13. No reason says "the crate is short of" under the warning that the search didn't try everything.
-14. With cables made to length, no run of adapters that have one out socket each, between two devices or splitters, has more of them along the way than it needs. That's with those adapters, in that order, on that way.
-15. Unless the lists warn that the search didn't try everything, no arrangement of the crate's adapters and cables connects more wishes than the drawing does.
+11. With cables made to length, no leg has more adapters along the way than it needs, given those adapters, in that order, on that way. A leg is a row of cables between two devices or splitters, with adapters that have one out socket each.
 
 ## Other rules
-- "Saves cable" goes by the ways, with or without slack. The whole lengths of stocked cables only break a tie.
-- Slack is part of a cable's whole length, so it counts against the limit. Each cable that a passive adapter joins has its own, unless it's a patch.
-- A patch is any cable whose way is 0 m, even between two places that are listed as 0 m apart.
+- The whole lengths of stocked cables only break a tie between hookups that are otherwise as good.
+- Two places that are listed as 0 m apart take a patch. One that's made to length counts as 0 m.
 - The sheet gives the slack even if no cable on it needs any.
-- A crate with up to 100 of each part keeps to README.md's times. The search counts steps and not seconds, so a slow machine takes longer and gives the same drawing.
-- An adapter is passive only if its line says so. After any other, the length limit starts again.
-- A stock line may list a length that's over the limit. Such a cable is never taken, and the crate is never short of it.
+- The search counts steps and not seconds, so a slow machine takes longer and gives the same drawing.
+- The crate is never short of a listed length that's over the limit.
 - There are no mixers or switchers. An adapter has one in socket, and two sources never share a cable.
 - A device never passes a signal on. Its out sockets play only its own content, so an amplifier is listed as an adapter.
 - Each out socket of an adapter has all that came in and that its kind of cable carries. To keep left and right apart, name the source's sockets in the wishes.
@@ -38,10 +32,9 @@ None.
 - Lines may come in any order, except that sockets follow their device or adapter.
 - A job is refused if it lists something twice, has two kinds of cable that print alike, whatever their case, or has a socket with no cable line for its kind. A missing distance only leaves the wishes that need it unconnected.
 - No two boxes in the drawing have one name. So a job is refused if a device and an adapter share a name, or if one is called `Splitter #2` and the crate holds two or more of `Splitter`.
-- Lengths are in metres, to the centimetre, up to 1,000 km. A patch cable that's made to length counts as 0 m.
+- Lengths are in metres, to the centimetre, up to 1,000 km.
 - What the crate is "short of" would add that one wish to this drawing. It needn't be the least that would do, and it isn't a total for all the missing wishes. It's worked out before any last cable that rule 6 adds, so in that rare case it may count on the same socket or the same cable.
-- If more cables alone would add a wish, the reason names only cables, even if other wishes would have to be hooked up differently, or today's crate couldn't connect that wish by itself. Otherwise "the longest chain" and "nothing in the crate takes" go by the cables that we have.
+- A reason that names only cables may count on other wishes being hooked up differently, and is given even if today's crate couldn't connect that wish by itself. Otherwise "the longest chain" and "nothing in the crate takes" go by the cables that we have.
 - A reason may blame sockets where more adapters would help only by moving other wishes.
-- One source with hundreds of outputs isn't a pavilion's job, so it needn't be fast.
 - A device that no wish names isn't drawn. One that's both a source and an output is drawn on both sides.
 - The drawing replaces any file that `-o` names, except one that holds the job itself or an exact copy of it.
