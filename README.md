@@ -120,7 +120,7 @@ The search only proposes. Each adapter and cable is checked as it's added to the
 - **The sheet and the lists.** On random jobs, the SVG is read back by where things are on the page. Its wires, boxes, sockets and notes have to match the hookup, and so does each row of the lists. No box or cable label is hidden.
 - **That the search connects what it can.** On small random jobs, it connects the same wishes as a brute force that tries every cable, with every adapter at every spot. Those have up to five wishes, or four with stock and passive adapters, or three with slack. Other jobs, of up to six, are written around a known solution. Nothing guarantees that it finds the fewest adapters or the least cable.
 - **Which stocked cables are taken.** On random jobs, none is taken where a shorter one that's left would reach.
-- **That adapters stand at named places where they can.** On random corridors with cables made to length, each run between two devices or splitters has as few along the way as a model that tries them at every metre, in the same order and on the same way. With stock, it doesn't always hold: the program only trades cables between two chains at a time, and doesn't try every choice for a long one.
+- **That adapters stand at named places where they can.** On random corridors with cables made to length, each row of adapters between two devices or splitters has as few along the way as a model that tries them at every metre, in the same order and on the same way. With stock, it doesn't always hold: the program only trades cables between two chains at a time, and doesn't try every choice for a long one.
 - **The warning that it didn't try everything,** for running out of steps, for hurrying, and for having too many chains to keep or to try.
 - **The times,** on nine jobs whose crates hold up to 100 of each part, six of them drawn at random.
 - **The reasons.** On small random jobs, each is compared with a model's. With what the crate is "short of" added, the brute force has to connect that wish and all the connected ones. Less may do, if the other wishes are hooked up differently. Where more cables alone would do, the reason has to name only cables. On a large job, the search for that may give up. However few steps the search has, a reason only blames the crate if there's no warning and the brute force can't add the wish either.

@@ -19,7 +19,8 @@ pub data Leg {
   origin: Origin,
   chain: ChainId,
   target: Target,
-  length: Metres,
+  // The ground that its cables cover together.
+  way: Metres,
   // One for each of the chain's stocked cables.
   picks: List<Pick> = [],
 }

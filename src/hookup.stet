@@ -24,13 +24,13 @@ pub data Jack { node: NodeId, socket: Size }
 // lengths added up, and the least of their limits.
 pub data Joined { length: Metres, limit: Metres }
 
-// `length` is that of its way, and `whole` is from plug to plug. If it's from no lot, it's cut to
-// that.
+// `way` is the ground that it covers, and `whole` is its length from plug to plug. If it's from no
+// lot, it's cut to that.
 pub data Cable {
   from: Jack,
   to: Jack,
   kind: KindId,
-  length: Metres,
+  way: Metres,
   whole: Metres,
   lot: Lot?,
   joined: Joined,
@@ -38,9 +38,9 @@ pub data Cable {
 
 // Things that stand together take a patch cable.
 pub fn Cable.length_label(self) -> Text {
-  way: Text = if @length == 0 { "patch" } else { length_text(@length) }
+  way: Text = if @way == 0 { "patch" } else { length_text(@way) }
   if @lot is not none { return "{way}, take {length_text(@whole)}" }
-  if @whole == @length { way } else { "{way}, cut {length_text(@whole)}" }
+  if @whole == @way { way } else { "{way}, cut {length_text(@whole)}" }
 }
 
 // The least that a cable for this way may measure, in centimetres.
@@ -64,15 +64,15 @@ pub type Hookup {
   claim every node in @nodes { @job.site.has(node.spot) }
   // Every cable's way is the distance between its ends.
   claim every cable in @cables {
-    @job.site.distance(@nodes[cable.from.node].spot, @nodes[cable.to.node].spot) == cable.length
+    @job.site.distance(@nodes[cable.from.node].spot, @nodes[cable.to.node].spot) == cable.way
   }
   // Every cable but a patch is at least as long as its way plus the slack.
   claim every cable in @cables {
-    cable.length == 0 or cable.whole.units >= cable.length.units + @job.slack.units
+    cable.way == 0 or cable.whole.units >= cable.way.units + @job.slack.units
   }
   // One that's made to length is exactly that long, and a stocked one is as long as its lot says.
   claim every cable in @cables {
-    cable.whole.units == whole_length(@job, cable.length, cable.lot)
+    cable.whole.units == whole_length(@job, cable.way, cable.lot)
   }
   // No cable is over its limit, alone or with those that passive adapters join it to.
   claim every cable in @cables {
@@ -91,7 +91,7 @@ pub type Hookup {
       or cable.joined == Joined { length: cable.whole, limit: @job.kinds[cable.kind].limit }
   }
   // A cable of a stocked kind is one from the crate, and is long enough.
-  claim every cable in @cables { is_supplied(@job, cable.kind, cable.length, cable.lot) }
+  claim every cable in @cables { is_supplied(@job, cable.kind, cable.way, cable.lot) }
   // No more cables of a kind and length are taken than the crate holds.
   claim every lot in @job.lots { @cables.count(cable => cable.lot == lot) <= lot.count }
   // No socket takes two plugs.
@@ -264,8 +264,8 @@ spec fn would_fit(hookup: Hookup, from: Jack, to: Jack, lot: Lot?) -> Bool {
     and sender.outputs.get(from.socket) is some(output)
     and receiver.inputs.get(to.socket) is some(input)
     and output.kind == input.kind
-    and hookup.job.site.distance(sender.spot, receiver.spot) is some(length)
-    and would_do(hookup, from, output.kind, length, lot)
+    and hookup.job.site.distance(sender.spot, receiver.spot) is some(way)
+    and would_do(hookup, from, output.kind, way, lot)
     and not (receiver.is_passive
       and (from.node == to.node or hookup.cables.any(cable => cable.from.node == to.node)))
 }
@@ -307,15 +307,15 @@ pub fn Hookup.connect(edit self, from: Jack, to: Jack, lot: Lot? = none) {
     @cables.last() is some(cable)
       and @cables == old @cables + [cable]
       and (cable.from, cable.to, cable.lot) == (from, to, lot)
-      and @job.site.distance(@nodes[from.node].spot, @nodes[to.node].spot) == cable.length
+      and @job.site.distance(@nodes[from.node].spot, @nodes[to.node].spot) == cable.way
   }
 
   kind = from.node.outputs[from.socket].kind
   if to.node.inputs[to.socket].kind != kind { fail Refusal.mismatch }
-  length = @job.site.distance(from.node.spot, to.node.spot) else fail Refusal.no_route
-  if not @can_supply(kind, length, lot) { fail Refusal.wrong_cable }
-  if length > kind.limit { fail Refusal.too_long }
-  whole = @whole_for(length, lot)
+  way = @job.site.distance(from.node.spot, to.node.spot) else fail Refusal.no_route
+  if not @can_supply(kind, way, lot) { fail Refusal.wrong_cable }
+  if way > kind.limit { fail Refusal.too_long }
+  whole = @whole_for(way, lot)
   joined = @joined_from(from, kind, whole) else fail Refusal.too_long
   if @cables.any(cable => cable.from == from or cable.to == to) { fail Refusal.socket_taken }
   if to.node.is_passive
@@ -323,7 +323,7 @@ pub fn Hookup.connect(edit self, from: Jack, to: Jack, lot: Lot? = none) {
     fail Refusal.out_of_order
   }
 
-  @cables.push(Cable { from, to, kind, length, whole, lot, joined })
+  @cables.push(Cable { from, to, kind, way, whole, lot, joined })
 }
 
 // Whether at most `hops` cables lead to `jack` from the wish's source, with only adapters between
@@ -392,9 +392,9 @@ pub spec fn would_grant(hookup: Hookup, wish: Wish, from: Jack, to: Jack) -> Boo
     and output.kind == input.kind
     and hookup.job.kinds.get(Int(output.kind)) is some(kind)
     and (kind.carries == wish.content or kind.carries == :both)
-    and hookup.job.site.distance(sender.spot, receiver.spot) is some(length)
-    and (would_do(hookup, from, output.kind, length, none)
-      or hookup.job.lots.any(lot => would_do(hookup, from, output.kind, length, lot)))
+    and hookup.job.site.distance(sender.spot, receiver.spot) is some(way)
+    and (would_do(hookup, from, output.kind, way, none)
+      or hookup.job.lots.any(lot => would_do(hookup, from, output.kind, way, lot)))
     and match sender.model {
       :device(id) =>
         id == wish.source.device and (wish.source.socket else from.socket) == from.socket
@@ -438,9 +438,9 @@ fn Hookup.cable_to(self, wish: Wish, to: Jack) -> Planned? {
       if would_grant(self, wish, from, to) { Int(from.node) >= Int(id) }
     }
 
-    length = @job.site.distance(node.spot, to.node.spot) else continue
-    lot = @shortest_spare(kind, length)
-    if length > kind.limit or not @can_supply(kind, length, lot) { continue }
+    way = @job.site.distance(node.spot, to.node.spot) else continue
+    lot = @shortest_spare(kind, way)
+    if way > kind.limit or not @can_supply(kind, way, lot) { continue }
     for socket, output in node.outputs {
       invariant every other: Jack {
         if other.node == id and would_grant(self, wish, other, to) { other.socket >= socket }
@@ -450,7 +450,7 @@ fn Hookup.cable_to(self, wish: Wish, to: Jack) -> Planned? {
       if output.kind == kind
           and @cables.all(cable => cable.from != from)
           and @offers(from, wish)
-          and @joined_from(from, kind, @whole_for(length, lot)) is not none {
+          and @joined_from(from, kind, @whole_for(way, lot)) is not none {
         return Planned { from, to, lot }
       }
     }

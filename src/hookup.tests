@@ -53,7 +53,7 @@ test "a cable may be as long as its limit, and not a centimetre more" {
   expect hookup.connect(jack(player), jack(far)) fails :too_long
   expect hookup.connect(jack(player), jack(lost)) fails :no_route
   hookup.connect(jack(player), jack(near))
-  expect hookup.cables.map(cable => cable.length) == [10]
+  expect hookup.cables.map(cable => cable.way) == [10]
 }
 
 test "neither end of a cable can share its socket" {

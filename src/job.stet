@@ -29,7 +29,7 @@ pub data Kind { connector: Text, signal: Text, carries: Content, limit: Measured
 
 pub fn Kind.label(self) -> Text { "{@connector}/{@signal}" }
 
-// The crate's cables of one kind and length.
+// The crate's cables of one kind and length, which is from plug to plug.
 pub data Lot { kind: KindId, length: Measured, count: Size }
 
 pub data Socket { name: Text, kind: KindId }

@@ -54,16 +54,16 @@ fn legs_between(
   edit effort: Effort,
 ) -> List<Leg> {
   effort.steps += 1
-  length = problem.job.site.distance(outlet.spot, inlet.spot) else return []
+  way = problem.job.site.distance(outlet.spot, inlet.spot) else return []
   var legs = List<Leg>(), tried = 0
   for id in problem.catalog.between(outlet.kind, inlet.kind) {
     effort.steps += 1
     chain = problem.chain(id)
-    if not (chain.suits(length, inlet.content) and chain.is_in(stock)) { continue }
-    var ways = List<List<Pick>>()
+    if not (chain.suits(way, inlet.content) and chain.is_in(stock)) { continue }
+    var pickings = List<List<Pick>>()
     if chain.is_stocked() {
-      ways = ways_to_pick(problem, chain, length, legs, stock, edit effort)
-      if ways.is_empty() { continue }
+      pickings = ways_to_pick(problem, chain, way, legs, stock, edit effort)
+      if pickings.is_empty() { continue }
     }
 
     if tried == effort.breadth {
@@ -72,9 +72,9 @@ fn legs_between(
     }
 
     tried += 1
-    leg = Leg { origin: outlet.origin, chain: id, target: inlet.target, length }
-    if ways.is_empty() { legs.push(leg) }
-    for picks in take ways { legs.push(Leg { ..leg, picks }) }
+    leg = Leg { origin: outlet.origin, chain: id, target: inlet.target, way }
+    if pickings.is_empty() { legs.push(leg) }
+    for picks in take pickings { legs.push(Leg { ..leg, picks }) }
 
     // Where a bare cable will do, every adapter is a waste, unless it spares a scarce cable.
     if chain.uses.is_empty() and not (chain.is_stocked() and effort.tries_all_picks) { break }
@@ -91,13 +91,13 @@ const few_picks = 2
 fn ways_to_pick(
   problem: Problem,
   chain: Chain,
-  length: Metres,
+  way: Metres,
   found: [Leg],
   stock: Stock,
   edit effort: Effort,
 ) -> List<List<Pick>> {
   shelf = stock.cables
-  if not (shelf.can_order or (chain.reach is some(reach) and length <= reach)) { return [] }
+  if not (shelf.can_order or (chain.reach is some(reach) and way <= reach)) { return [] }
   effort.steps += found.size
   rivals = found.filter_map(leg => {
     other = problem.chain(leg.chain)
@@ -108,12 +108,12 @@ fn ways_to_pick(
   if not (effort.tries_all_picks or rivals.is_empty()) { return [] }
   var most = effort.breadth
   if not (effort.tries_all_picks or shelf.can_order) { most = min(most, few_picks) }
-  fits = fits_of(problem, chain, stock, :thriftiest(rivals), length, most, edit effort)
-  ways = fits.map(fit => fit.picks)
-  if not shelf.can_order { return ways }
+  fits = fits_of(problem, chain, stock, :thriftiest(rivals), way, most, edit effort)
+  pickings = fits.map(fit => fit.picks)
+  if not shelf.can_order { return pickings }
 
   // Any of them would serve, since no other leg is left without.
-  ways.sorted_by(picks => shelf.lack_count_with(problem.job, picks)).first_items(1)
+  pickings.sorted_by(picks => shelf.lack_count_with(problem.job, picks)).first_items(1)
 }
 
 // A step should take about as long with stocked cables as without.
@@ -126,7 +126,7 @@ fn fits_of(
   chain: Chain,
   stock: Stock,
   take goal: Goal,
-  length: Metres,
+  way: Metres,
   most: Int,
   edit effort: Effort,
 ) -> List<Fit> {
@@ -136,7 +136,7 @@ fn fits_of(
     most_steps = min(most_steps, chain.cabling.steps_for(tries_in_a_hurry))
   }
 
-  hunt = chain.cabling.hunt(problem.job, stock.cables, goal, length, most, most_steps)
+  hunt = chain.cabling.hunt(problem.job, stock.cables, goal, way, most, most_steps)
   effort.steps += steps_per_hunt + 2 * hunt.steps
   if hunt.is_cut_short { effort.has_skipped_chains = true }
   hunt.fits
@@ -231,7 +231,7 @@ fn total_length(site: Site, from: Spot, others: [Spot]) -> Int {
 // Returns twice the length of a branch from the nearest point of a leg, if the site has no loops.
 fn branch_length(job: Job, draft: Draft, leg: LegId, to: Spot) -> Int {
   ends = [draft.spot_of(job, leg.origin), leg.target.spot(job)]
-  total_length(job.site, to, ends) - leg.length.units
+  total_length(job.site, to, ends) - leg.way.units
 }
 
 // A leg that's been taken out to make room for a fork, and the crate with its adapters put back.
@@ -264,7 +264,7 @@ fn likely_spots(job: Job, cut: Cut, inlet: Inlet, edit effort: Effort) -> List<S
   for (from, kind) in ends {
     for reach in full_reaches(job, kind, edit effort) {
       for (to, _) in ends {
-        if job.site.distance(from, to) is some(length) and length > reach {
+        if job.site.distance(from, to) is some(way) and way > reach {
           spots.push_unique(job.site.spot_along(from, to, reach))
         }
       }
@@ -291,7 +291,7 @@ fn full_reaches(job: Job, kind: KindId, edit effort: Effort) -> List<Metres> {
 // One of the three spots that a fork joins, and how far each chain between them could reach.
 data Tether { anchor: Spot, reaches: List<Metres> }
 
-fn Tether.length_to(self, site: Site, spot: Spot) -> Metres {
+fn Tether.way_to(self, site: Site, spot: Spot) -> Metres {
   site.distance(@anchor, spot) else panic("a spot within reach is joined to the anchor")
 }
 
@@ -307,8 +307,7 @@ fn taut_spots(site: Site, tethers: [Tether], wanted: Spots) -> List<Spot> {
 
 fn is_within_reach(site: Site, tethers: [Tether], spot: Spot) -> Bool {
   tethers.all(tether => {
-    site.distance(tether.anchor, spot) is some(length)
-      and tether.reaches.any(reach => length <= reach)
+    site.distance(tether.anchor, spot) is some(way) and tether.reaches.any(reach => way <= reach)
   })
 }
 
@@ -316,7 +315,7 @@ fn is_within_reach(site: Site, tethers: [Tether], spot: Spot) -> Bool {
 fn is_detour(site: Site, tethers: [Tether], spot: Spot) -> Bool {
   :on(run, offset) = spot else return false
   [run.spot_at(offset - 0.01), run.spot_at(offset + 0.01)].any(beside => {
-    tethers.all(tether => tether.length_to(site, beside) < tether.length_to(site, spot))
+    tethers.all(tether => tether.way_to(site, beside) < tether.way_to(site, spot))
   })
 }
 

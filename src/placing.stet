@@ -206,7 +206,7 @@ fn Laying.tidiest(self, problem: Problem, shelf: Shelf, edit steps_left: Int) ->
     steps_per_fit = @cables.size * (steps_per_cable + @cables.size + @stops.size)
     most = (steps_left / steps_per_fit).clamp(fits_in_a_hurry, most_fits)
     most_steps = max(steps_left / 2, chain.cabling.steps_for(tries_in_a_hurry))
-    hunt = chain.cabling.hunt(problem.job, shelf, :every_order, @leg.length, most, most_steps)
+    hunt = chain.cabling.hunt(problem.job, shelf, :every_order, @leg.way, most, most_steps)
     steps_left -= 2 * hunt.steps + steps_per_fit * (1 + hunt.fits.size)
     for fit in hunt.fits {
       for spacing in Spacing.all {

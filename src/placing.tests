@@ -131,7 +131,7 @@ const plugs = """
 // Gives the way of each cable.
 fn ways(parts: [Text]) -> List<Metres> {
   plan = Plan(job_of(parts + [player()]), Budget { steps: 1_000_000, idle_rounds: 10 })
-  plan.hookup.cables.map(cable => cable.length)
+  plan.hookup.cables.map(cable => cable.way)
 }
 
 test "joined cables that have room for just one slack are all patches but one" {
@@ -177,22 +177,22 @@ fn corridor(seed: u32) -> Job {
   job_file.parse(lines.join("\n"))
 }
 
-fn is_in_a_run(node: Node) -> Bool { node.model is :adapter(_) and node.outputs.size == 1 }
+fn is_in_a_leg(node: Node) -> Bool { node.model is :adapter(_) and node.outputs.size == 1 }
 
 // The cables between two devices or splitters, and how many metres along them each named place is.
-data Run { cables: List<Cable> = [], length: Int = 0, places: List<Int> = [] }
+data LaidLeg { cables: List<Cable> = [], way: Int = 0, places: List<Int> = [] }
 
-fn run_from(hookup: Hookup, first: Cable) -> Run {
-  var run = Run {}, cable = first
+fn leg_from(hookup: Hookup, first: Cable) -> LaidLeg {
+  var leg = LaidLeg {}, cable = first
   loop {
     (from, to) = (hookup.nodes[cable.from.node], hookup.nodes[cable.to.node])
     for stop in hookup.job.site.route(from.spot, to.spot) {
-      if stop.spot is :at(_) { run.places.push(run.length + stop.along.units / 100) }
+      if stop.spot is :at(_) { leg.places.push(leg.way + stop.along.units / 100) }
     }
 
-    run.cables.push(cable)
-    run.length += cable.length.units / 100
-    if not is_in_a_run(to) { return run }
+    leg.cables.push(cable)
+    leg.way += cable.way.units / 100
+    if not is_in_a_leg(to) { return leg }
     cable = hookup.cables.first_where(each => each.from.node == cable.to.node)
       else panic("every adapter feeds something")
   }
@@ -202,14 +202,14 @@ fn run_from(hookup: Hookup, first: Cable) -> Run {
 data Mark { at: Int, joined: (Metres, Metres)? = none }
 
 // Tries each adapter at every metre.
-fn Run.fewest_along_the_way(self, hookup: Hookup) -> Int? {
+fn LaidLeg.fewest_along_the_way(self, hookup: Hookup) -> Int? {
   var counts = Map.of_pairs([(Mark { at: 0 }, 0)])
   for cable in @cables {
     to = hookup.nodes[cable.to.node]
     own_limit = Metres(hookup.job.kinds[cable.kind].limit)
     for mark, count in replace(edit counts, Map()) {
       (before, least) = mark.joined else (Metres(0), own_limit)
-      for at in mark.at..=@length {
+      for at in mark.at..=@way {
         whole = if at == mark.at {
           before
         } else {
@@ -219,27 +219,27 @@ fn Run.fewest_along_the_way(self, hookup: Hookup) -> Int? {
         limit = min(least, own_limit)
         if whole > limit { continue }
         next = Mark { at, joined: if to.is_passive { some((whole, limit)) } else { none } }
-        total = count + if is_in_a_run(to) and not @places.has(at) { 1 } else { 0 }
+        total = count + if is_in_a_leg(to) and not @places.has(at) { 1 } else { 0 }
         counts[next] = min(total, counts.get(next) else total)
       }
     }
   }
 
-  counts.get(Mark { at: @length })
+  counts.get(Mark { at: @way })
 }
 
-fn expect_tidy_runs(job: Job) {
+fn expect_tidy_legs(job: Job) {
   hookup = Plan(job, Budget { steps: 200_000, idle_rounds: 0 }).hookup
-  for first in hookup.cables.filter(cable => not is_in_a_run(hookup.nodes[cable.from.node])) {
-    run = run_from(hookup, first)
-    ends = run.cables.map(cable => hookup.nodes[cable.to.node])
-    expect ends.count(node => is_in_a_run(node) and node.spot is :on(_, _))
-      == run.fewest_along_the_way(hookup)
+  for first in hookup.cables.filter(cable => not is_in_a_leg(hookup.nodes[cable.from.node])) {
+    leg = leg_from(hookup, first)
+    ends = leg.cables.map(cable => hookup.nodes[cable.to.node])
+    expect ends.count(node => is_in_a_leg(node) and node.spot is :on(_, _))
+      == leg.fewest_along_the_way(hookup)
   }
 }
 
-test "with cables made to length, no run has more adapters along the way than it needs" (
+test "with cables made to length, no leg has more adapters along the way than it needs" (
   seed: u32,
 ) {
-  expect_tidy_runs(corridor(seed))
+  expect_tidy_legs(corridor(seed))
 }

@@ -17,7 +17,7 @@ fn plan_of(parts: [Text]) -> Plan {
 fn Plan.outline(self) -> List<Text> {
   @hookup.cables.map(cable => {
     node = @hookup.nodes[cable.to.node]
-    "{F64(cable.length)} m to {node.name}, {@hookup.job.site.describe(node.spot)}"
+    "{F64(cable.way)} m to {node.name}, {@hookup.job.site.describe(node.spot)}"
   })
 }
 
@@ -370,11 +370,11 @@ fn expect_cables_can_be_laid(plan: Plan) {
 
   expect left.all(count => count >= 0)
   for cable in hookup.cables {
-    needed = with_slack(cable.length, job.slack)
+    needed = with_slack(cable.way, job.slack)
     whole = cable.lot?.length else needed
     expect job.site.distance(hookup.nodes[cable.from.node].spot, hookup.nodes[cable.to.node].spot)
         is some(way)
-      and way == cable.length
+      and way == cable.way
       and needed <= whole
     expect job.lots.any(lot => lot.kind == cable.kind and lot.length == cable.lot?.length)
       or job.lots.all(lot => lot.kind != cable.kind)
@@ -388,7 +388,7 @@ fn expect_cables_can_be_laid(plan: Plan) {
       row.insert(0, feed else panic("every adapter is fed"))
     }
 
-    total = row.sum(each => Metres(each.lot?.length else with_slack(each.length, job.slack)))
+    total = row.sum(each => Metres(each.lot?.length else with_slack(each.way, job.slack)))
     expect row.all(each => total <= job.kinds[each.kind].limit)
   }
 }
@@ -560,6 +560,6 @@ test "in a hurry, each output still branches off from the nearest leg" {
   problem = Problem { job, catalog: Catalog(job, 20) }
   var passes = Effort { most_steps: -1, hurried_steps: 20_000 }
   draft = search.improve(problem, Draft(job), Budget { steps: 0, idle_rounds: 0 }, edit passes)
-  expect draft.missing() == [] and draft.legs.sum(leg => leg.length) == 200
+  expect draft.missing() == [] and draft.legs.sum(leg => leg.way) == 200
   expect passes.steps < 20 * 25_000
 }

@@ -63,7 +63,7 @@ fn Prices.of_leg(self, problem: Problem, leg: Leg) -> F64 {
     :fork(adapter, :on(_, _)) => @adapters[adapter] + @fork_midway
   }
 
-  F64(leg.length) + links + fork + leg.picks.sum(pick => @cables[pick.lot])
+  F64(leg.way) + links + fork + leg.picks.sum(pick => @cables[pick.lot])
 }
 
 // Breaks ties against a long cascade of splitters. A new fork goes as near the source as it can,

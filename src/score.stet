@@ -42,7 +42,7 @@ pub fn Score.new(job: Job, draft: Draft) -> Score {
     outcome: outcome_of(draft),
     adapters,
     midway_forks: draft.legs.count(leg => leg.target is :fork(_, :on(_, _))),
-    centimetres: draft.legs.sum(leg => leg.length.units),
+    centimetres: draft.legs.sum(leg => leg.way.units),
     adapter_sockets,
     total_depth: job.wish_ids().sum(wish => draft.trail(wish).size),
     stocked_centimetres: draft.legs.sum(leg => leg.picks.sum(pick => pick.lot.length.units)),

@@ -11,6 +11,8 @@ pub type Measured = Metres where 0 <= it <= 1_000_000
 pub fn length_text(length: Metres) -> Text { "{length.text().without_trailing_zeros()} m" }
 
 pub type PlaceId = index of Site.places
+
+// A listed distance between two places.
 pub data Run { first: PlaceId, second: PlaceId, length: Measured } where first != second
 
 // Where something stands. On a run, it's strictly between the ends, and measured from the first.

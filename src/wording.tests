@@ -37,14 +37,10 @@ pub fn kind(job: Job, index: Int) -> Text {
 }
 
 pub fn length(job: Job, cable: Cable) -> Text {
-  cut = if job.slack > 0 and cable.length > 0 {
-    ", cut {metres(cable.length + job.slack)}"
-  } else {
-    ""
-  }
+  cut = if job.slack > 0 and cable.way > 0 { ", cut {metres(cable.way + job.slack)}" } else { "" }
 
   whole = cable.lot.map(lot => ", take {metres(lot.length)}") else cut
-  if cable.length == 0 { "patch{whole}" } else { metres(cable.length) + whole }
+  if cable.way == 0 { "patch{whole}" } else { metres(cable.way) + whole }
 }
 
 // Returns how many cables of the kind and length at this index are out of the crate.
