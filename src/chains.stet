@@ -7,10 +7,10 @@ import ./shelf { Shelf }
 import ./site { Metres }
 
 // What's left in the crate.
-pub data Stock { adapters: SideTable<AdapterId, Int>, cables: Shelf }
+pub data Crate { adapters: SideTable<AdapterId, Int>, cables: Shelf }
 
-pub fn full_crate(job: Job) -> Stock {
-  Stock {
+pub fn full_crate(job: Job) -> Crate {
+  Crate {
     adapters: SideTable.filled_by(job.adapters, adapter => adapter.count),
     cables: Shelf(job),
   }
@@ -40,16 +40,16 @@ pub data Chain {
 }
 
 // These three are about its adapters. Its cables are picked for each leg.
-pub fn Chain.is_in(self, stock: Stock) -> Bool {
-  @uses.all(use => use.count <= stock.adapters[use.adapter])
+pub fn Chain.is_in(self, crate: Crate) -> Bool {
+  @uses.all(use => use.count <= crate.adapters[use.adapter])
 }
 
-pub fn Chain.take_from(self, edit stock: Stock) {
-  for use in @uses { stock.adapters[use.adapter] -= use.count }
+pub fn Chain.take_from(self, edit crate: Crate) {
+  for use in @uses { crate.adapters[use.adapter] -= use.count }
 }
 
-pub fn Chain.return_to(self, edit stock: Stock) {
-  for use in @uses { stock.adapters[use.adapter] += use.count }
+pub fn Chain.return_to(self, edit crate: Crate) {
+  for use in @uses { crate.adapters[use.adapter] += use.count }
 }
 
 pub fn Chain.is_stocked(self) -> Bool { @cabling.stocked_count() > 0 }

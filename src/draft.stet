@@ -1,6 +1,6 @@
 // A hookup as the search sees it: a tree of legs for each source socket in use. A leg is a whole
 // chain of adapters, and legs meet at forks, which are adapters with several out sockets.
-import ./chains { Catalog, Chain, ChainId, Stock }
+import ./chains { Catalog, Chain, ChainId, Crate }
 import ./job { AdapterId, Content, DeviceId, Job, Wish, WishId }
 import ./shelf { Pick }
 import ./site { Metres, Spot }
@@ -29,11 +29,11 @@ pub type Draft {
   pub readonly legs: List<Leg> = [],
   // For each wish that's granted, the leg that ends at its output.
   pub readonly last_legs: SideTable<WishId, LegId?>,
-  pub readonly stock: Stock,
+  pub readonly crate: Crate,
 }
 
 pub fn Draft.new(job: Job) -> Draft {
-  Draft { last_legs: SideTable.filled(job.wishes, none), stock: chains.full_crate(job) }
+  Draft { last_legs: SideTable.filled(job.wishes, none), crate: chains.full_crate(job) }
 }
 
 pub fn Draft.grants(self, wish: WishId) -> Bool { @last_legs[wish] is not none }
@@ -159,39 +159,39 @@ pub data Split { cut: LegId, feed: Leg, rest: Leg, branch: Leg }
 pub fn Draft.next_leg(self) -> LegId { LegId(@legs.size) }
 
 // Takes the leg's cables and the adapters between them, but not a fork at its end.
-pub fn Leg.take_chain(self, problem: Problem, edit stock: Stock) {
-  problem.chain(@chain).take_from(edit stock)
-  for pick in @picks { stock.cables.reserve(pick) }
+pub fn Leg.take_chain(self, problem: Problem, edit crate: Crate) {
+  problem.chain(@chain).take_from(edit crate)
+  for pick in @picks { crate.cables.reserve(pick) }
 }
 
-pub fn Leg.return_chain(self, problem: Problem, edit stock: Stock) {
-  problem.chain(@chain).return_to(edit stock)
-  for pick in @picks { stock.cables.release(pick) }
+pub fn Leg.return_chain(self, problem: Problem, edit crate: Crate) {
+  problem.chain(@chain).return_to(edit crate)
+  for pick in @picks { crate.cables.release(pick) }
 }
 
-fn Leg.take_from(self, problem: Problem, edit stock: Stock) {
-  @take_chain(problem, edit stock)
-  if @target is :fork(adapter, _) { stock.adapters[adapter] -= 1 }
+fn Leg.take_from(self, problem: Problem, edit crate: Crate) {
+  @take_chain(problem, edit crate)
+  if @target is :fork(adapter, _) { crate.adapters[adapter] -= 1 }
 }
 
-pub fn Draft.stock_after(self, problem: Problem, move: Move) -> Stock {
-  var stock = @stock
+pub fn Draft.crate_after(self, problem: Problem, move: Move) -> Crate {
+  var crate = @crate
   match move {
     :share(_) => {}
-    :extend(leg) => leg.take_from(problem, edit stock)
+    :extend(leg) => leg.take_from(problem, edit crate)
     :split(split) => {
-      @legs[split.cut].return_chain(problem, edit stock)
-      split.rest.take_chain(problem, edit stock)
-      split.feed.take_from(problem, edit stock)
-      split.branch.take_from(problem, edit stock)
+      @legs[split.cut].return_chain(problem, edit crate)
+      split.rest.take_chain(problem, edit crate)
+      split.feed.take_from(problem, edit crate)
+      split.branch.take_from(problem, edit crate)
     }
   }
 
-  stock
+  crate
 }
 
 pub fn Draft.apply(edit self, problem: Problem, wish: WishId, move: Move) {
-  @stock = @stock_after(problem, move)
+  @crate = @crate_after(problem, move)
   last = match move {
     :share(leg) => leg
     :extend(leg) => @add(leg)
@@ -213,16 +213,16 @@ fn Draft.add(edit self, leg: Leg) -> LegId {
 
 // Returns this draft as if a second crate had arrived, with at least one of each adapter.
 pub fn Draft.with_second_crate(self, job: Job) -> Draft {
-  var stock = @stock
-  for id: AdapterId, adapter in job.adapters { stock.adapters[id] += max(adapter.count, 1) }
-  Draft { ..self, stock }
+  var crate = @crate
+  for id: AdapterId, adapter in job.adapters { crate.adapters[id] += max(adapter.count, 1) }
+  Draft { ..self, crate }
 }
 
 // Returns this draft with or without leave to take more cables than the crate holds.
 pub fn Draft.ordering_cables(self, can_order: Bool) -> Draft {
-  var stock = @stock
-  stock.cables.can_order = can_order
-  Draft { ..self, stock }
+  var crate = @crate
+  crate.cables.can_order = can_order
+  Draft { ..self, crate }
 }
 
 // Returns this draft without some of its wishes, and without the legs that only they needed.
@@ -232,10 +232,10 @@ pub fn Draft.without(self, problem: Problem, dropped: [WishId]) -> Draft {
   loads = thinned.loads(problem.job)
 
   var kept = Draft(problem.job), new_ids = Map<LegId, LegId>()
-  kept.stock.cables.can_order = @stock.cables.can_order
+  kept.crate.cables.can_order = @crate.cables.can_order
   for id: LegId, leg in @legs {
     if loads[id] is none { continue }
-    leg.take_from(problem, edit kept.stock)
+    leg.take_from(problem, edit kept.crate)
     new_ids[id] = kept.add(leg)
   }
 

@@ -1,6 +1,6 @@
 // Tries every move for every wish, to find a draft that grants more or to show that there's none.
 // It can only finish on a small job, or where the shortage is confined to a few wishes.
-import ./chains { Stock }
+import ./chains { Crate }
 import ./draft { Draft, Problem, Trees }
 import ./job { Job, WishId }
 import ./moves { Effort, Spots }
@@ -28,7 +28,7 @@ table Pass  | spots: Spots {
 data Situation {
   due: List<WishId>,
   trees: Trees,
-  stock: Stock,
+  crate: Crate,
   taken: List<(Int, Int)>,
   is_missing: List<Bool>,
 }
@@ -95,7 +95,7 @@ fn Sweep.has_been_at(edit self, job: Job, draft: Draft, due: [WishId], is_missin
   now = Situation {
     due,
     trees: draft.trees_of(job, source),
-    stock: draft.stock,
+    crate: draft.crate,
     taken: taken.sorted(),
     is_missing,
   }
@@ -143,7 +143,7 @@ fn Sweep.explore(edit self, problem: Problem, draft: Draft, is_missing: [Bool], 
 }
 
 fn Sweep.run(edit self, problem: Problem, start: Draft, is_missing: [Bool], steps: Int) -> Verdict {
-  tries_all_picks = not start.stock.cables.can_order
+  tries_all_picks = not start.crate.cables.can_order
   var effort = Effort { breadth, tries_all_picks, most_steps: steps }
   for pass in passes_for(problem.job, @order) {
     (@pass, @seen, effort.spots) = (pass, Set(), pass.spots)

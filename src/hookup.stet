@@ -101,8 +101,8 @@ pub type Hookup {
     }
   }
   // No more of an adapter are used than the crate holds.
-  claim every index, stocked in @job.adapters {
-    @nodes.count(node => node.model is :adapter(id) and Int(id) == index) <= stocked.count
+  claim every index, adapter in @job.adapters {
+    @nodes.count(node => node.model is :adapter(id) and Int(id) == index) <= adapter.count
   }
   // Each device is there once, and every other node is an adapter. All have the sockets that the
   // installers listed, so the rules above can't be met by making up equipment.

@@ -102,6 +102,11 @@ pub fn Job.count_cables(self, count: Int, lot: Lot) -> Text {
   "{count} × {length_text(lot.length)} {lot.kind.label()} cable"
 }
 
+// The stock is the crate's cables. A job with none has all its cables made to length.
+pub fn Job.has_stock(self) -> Bool { not @lots.is_empty() }
+
+pub fn Job.without_stock(self) -> Job { Job { ..self, lots: [] } }
+
 // A kind that isn't stocked is made to length, and never runs out.
 pub fn Job.is_stocked(self, kind: KindId) -> Bool { @lots.any(lot => lot.kind == kind) }
 

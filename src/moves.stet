@@ -1,6 +1,6 @@
 // Finds the ways to add one wish to a draft.
 import ./cabling { Fit, Goal }
-import ./chains { Chain, Stock }
+import ./chains { Chain, Crate }
 import ./draft { Draft, Leg, LegId, Move, Origin, Problem, Split, Target }
 import ./job { Adapter, AdapterId, Content, Job, KindId, Wish }
 import ./shelf { Pick, lengths_of }
@@ -50,7 +50,7 @@ fn legs_between(
   problem: Problem,
   outlet: Outlet,
   inlet: Inlet,
-  stock: Stock,
+  crate: Crate,
   edit effort: Effort,
 ) -> List<Leg> {
   effort.steps += 1
@@ -59,10 +59,10 @@ fn legs_between(
   for id in problem.catalog.between(outlet.kind, inlet.kind) {
     effort.steps += 1
     chain = problem.chain(id)
-    if not (chain.suits(way, inlet.content) and chain.is_in(stock)) { continue }
+    if not (chain.suits(way, inlet.content) and chain.is_in(crate)) { continue }
     var pickings = List<List<Pick>>()
     if chain.is_stocked() {
-      pickings = ways_to_pick(problem, chain, way, legs, stock, edit effort)
+      pickings = ways_to_pick(problem, chain, way, legs, crate, edit effort)
       if pickings.is_empty() { continue }
     }
 
@@ -93,10 +93,10 @@ fn ways_to_pick(
   chain: Chain,
   way: Metres,
   found: [Leg],
-  stock: Stock,
+  crate: Crate,
   edit effort: Effort,
 ) -> List<List<Pick>> {
-  shelf = stock.cables
+  shelf = crate.cables
   if not (shelf.can_order or (chain.reach is some(reach) and way <= reach)) { return [] }
   effort.steps += found.size
   rivals = found.filter_map(leg => {
@@ -108,7 +108,7 @@ fn ways_to_pick(
   if not (effort.tries_all_picks or rivals.is_empty()) { return [] }
   var most = effort.breadth
   if not (effort.tries_all_picks or shelf.can_order) { most = min(most, few_picks) }
-  fits = fits_of(problem, chain, stock, :thriftiest(rivals), way, most, edit effort)
+  fits = fits_of(problem, chain, crate, :thriftiest(rivals), way, most, edit effort)
   pickings = fits.map(fit => fit.picks)
   if not shelf.can_order { return pickings }
 
@@ -124,7 +124,7 @@ const steps_per_sorted_spot = 50
 fn fits_of(
   problem: Problem,
   chain: Chain,
-  stock: Stock,
+  crate: Crate,
   take goal: Goal,
   way: Metres,
   most: Int,
@@ -136,7 +136,7 @@ fn fits_of(
     most_steps = min(most_steps, chain.cabling.steps_for(tries_in_a_hurry))
   }
 
-  hunt = chain.cabling.hunt(problem.job, stock.cables, goal, way, most, most_steps)
+  hunt = chain.cabling.hunt(problem.job, crate.cables, goal, way, most, most_steps)
   effort.steps += steps_per_hunt + 2 * hunt.steps
   if hunt.is_cut_short { effort.has_skipped_chains = true }
   hunt.fits
@@ -203,7 +203,7 @@ pub fn each_move<E>(
   loads = draft.loads(job)
   for inlet in free_inlets(job, draft, wish) {
     for outlet in outlets {
-      for leg in legs_between(problem, outlet, inlet, draft.stock, edit effort) {
+      for leg in legs_between(problem, outlet, inlet, draft.crate, edit effort) {
         visit(:extend(leg), edit effort)
       }
     }
@@ -235,18 +235,18 @@ fn branch_length(job: Job, draft: Draft, leg: LegId, to: Spot) -> Int {
 }
 
 // A leg that's been taken out to make room for a fork, and the crate with its adapters put back.
-data Cut { leg: LegId, outlet: Outlet, inlet: Inlet, stock: Stock, new_feed: LegId }
+data Cut { leg: LegId, outlet: Outlet, inlet: Inlet, crate: Crate, new_feed: LegId }
 
 fn cut_out(problem: Problem, draft: Draft, leg: LegId, load: Content) -> Cut {
   job = problem.job
   chain = problem.chain(leg.chain)
-  var stock = draft.stock
-  draft.legs[leg].return_chain(problem, edit stock)
+  var crate = draft.crate
+  draft.legs[leg].return_chain(problem, edit crate)
   Cut {
     leg,
     outlet: Outlet { origin: leg.origin, kind: chain.start, spot: draft.spot_of(job, leg.origin) },
     inlet: Inlet { target: leg.target, kind: chain.end, spot: leg.target.spot(job), content: load },
-    stock,
+    crate,
     new_feed: draft.next_leg(),
   }
 }
@@ -323,21 +323,21 @@ fn reaches_between(
   problem: Problem,
   start: KindId,
   end: KindId,
-  stock: Stock,
+  crate: Crate,
   edit effort: Effort,
 ) -> List<Metres> {
   var reaches = Set<Metres>()
   for id in problem.catalog.between(start, end) {
     effort.steps += 1
     chain = problem.chain(id)
-    if not chain.is_in(stock) { continue }
+    if not chain.is_in(crate) { continue }
     if not chain.is_stocked() {
       _ = reaches.add(chain.cabling.reach)
       continue
     }
 
     goal: Goal = if effort.tries_all_picks { :every_mix } else { :farthest }
-    fits = fits_of(problem, chain, stock, goal, 0, Int.max_value(), edit effort)
+    fits = fits_of(problem, chain, crate, goal, 0, Int.max_value(), edit effort)
     for fit in if effort.tries_all_picks { fits[..] } else { fits.last_items(1) } {
       _ = reaches.add(fit.reach)
     }
@@ -352,7 +352,7 @@ fn Cut.taut_spots(
   problem: Problem,
   inlet: Inlet,
   fork: Adapter,
-  stock: Stock,
+  crate: Crate,
   edit effort: Effort,
 ) -> List<Spot> {
   fork.distinct_output_pairs().flat_map(((onward, aside)) => {
@@ -363,7 +363,7 @@ fn Cut.taut_spots(
     ]
 
     tethers = sides.map(((anchor, start, end)) => {
-      Tether { anchor, reaches: reaches_between(problem, start, end, stock, edit effort) }
+      Tether { anchor, reaches: reaches_between(problem, start, end, crate, edit effort) }
     })
 
     taut_spots(problem.job.site, tethers, effort.spots)
@@ -379,15 +379,15 @@ fn each_split<E>(
 ) {
   var likely = List<Spot>()
   content = cut.inlet.content.plus(inlet.content)
-  var stock = copy cut.stock
+  var crate = copy cut.crate
   for id: AdapterId, adapter in problem.job.adapters {
-    if adapter.outputs.size < 2 or stock.adapters[id] == 0 { continue }
+    if adapter.outputs.size < 2 or crate.adapters[id] == 0 { continue }
     if likely.is_empty() { likely = likely_spots(problem.job, cut, inlet, edit effort) }
     pairs = problem.catalog.output_pairs[id]
-    stock.adapters[id] -= 1
+    crate.adapters[id] -= 1
     var spots = copy likely
     if effort.spots != :likely {
-      spots = Set.of(spots + cut.taut_spots(problem, inlet, adapter, stock, edit effort)).keys()
+      spots = Set.of(spots + cut.taut_spots(problem, inlet, adapter, crate, edit effort)).keys()
     }
 
     for spot in spots {
@@ -400,13 +400,13 @@ fn each_split<E>(
           (cut.fork_outlet(adapter, spot, aside), inlet),
         ]
 
-        each_trio(problem, gaps, edit stock, edit effort, (feed, rest, branch, edit lent) => {
+        each_trio(problem, gaps, edit crate, edit effort, (feed, rest, branch, edit lent) => {
           visit(:split(Split { cut: cut.leg, feed, rest, branch }), edit lent)
         })
       }
     }
 
-    stock.adapters[id] += 1
+    crate.adapters[id] += 1
   }
 }
 
@@ -418,21 +418,21 @@ fn Cut.fork_outlet(self, adapter: Adapter, spot: Spot, socket: Size) -> Outlet {
 fn each_trio<E>(
   problem: Problem,
   gaps: [(Outlet, Inlet); 3],
-  edit stock: Stock,
+  edit crate: Crate,
   edit effort: Effort,
   visit: fn(Leg, Leg, Leg, edit Effort) fails E,
 ) {
-  for first in legs_between(problem, gaps[0].0, gaps[0].1, stock, edit effort) {
-    first.take_chain(problem, edit stock)
-    for second in legs_between(problem, gaps[1].0, gaps[1].1, stock, edit effort) {
-      second.take_chain(problem, edit stock)
-      for third in legs_between(problem, gaps[2].0, gaps[2].1, stock, edit effort) {
+  for first in legs_between(problem, gaps[0].0, gaps[0].1, crate, edit effort) {
+    first.take_chain(problem, edit crate)
+    for second in legs_between(problem, gaps[1].0, gaps[1].1, crate, edit effort) {
+      second.take_chain(problem, edit crate)
+      for third in legs_between(problem, gaps[2].0, gaps[2].1, crate, edit effort) {
         visit(first, second, third, edit effort)
       }
 
-      second.return_chain(problem, edit stock)
+      second.return_chain(problem, edit crate)
     }
 
-    first.return_chain(problem, edit stock)
+    first.return_chain(problem, edit crate)
   }
 }

@@ -277,7 +277,7 @@ fn tidy_layings(problem: Problem, draft: Draft, steps: Int) -> List<Laying> {
     laying_of(problem, leg, stops, :even)
   })
 
-  var floor = Floor { layings, shelf: draft.stock.cables, steps_left: steps }
+  var floor = Floor { layings, shelf: draft.crate.cables, steps_left: steps }
   loop {
     var has_changed = false
     for index in 0..draft.legs.size {

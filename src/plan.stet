@@ -23,8 +23,8 @@ data Found { draft: Draft, shortages: Shortages, is_final: Bool }
 // Stocked cables can do nothing that cables made to length can't, and those are far quicker to
 // sweep. The reasons rely on the real catalog, so that has to be complete too.
 fn is_best_with_any_cables(problem: Problem, draft: Draft, budget: Budget) -> Bool {
-  if problem.job.lots.is_empty() or not problem.catalog.is_complete { return false }
-  job = Job { ..problem.job, lots: [] }
+  if not (problem.job.has_stock() and problem.catalog.is_complete) { return false }
+  job = problem.job.without_stock()
   unstocked = Problem { job, catalog: Catalog(job, budget.catalog_room, budget.catalog_steps) }
   verdict = exhaustive.challenge(unstocked, draft, budget.steps / 2)
   verdict.is_final and verdict.better is none
@@ -46,10 +46,10 @@ fn find(problem: Problem, budget: Budget) -> Found {
   if verdict.better is some(better) { draft = search.improve(problem, better, budget, edit passes) }
 
   // Each wish that was overlooked halves the steps, so that many of them don't add up to minutes.
-  var stocktakes = budget.for_passes(problem.job), steps = budget.steps
+  var shortage_passes = budget.for_passes(problem.job), steps = budget.steps
   loop {
     rewiring_steps = if is_best { 0 } else { steps / rewiring_share }
-    match shortfall.take_stock(problem, draft, rewiring_steps, edit stocktakes) {
+    match shortfall.find_shortages(problem, draft, rewiring_steps, edit shortage_passes) {
       :short(shortages) => return Found { draft, shortages, is_final: verdict.is_final }
       :overlooked(larger) =>
         draft = search.improve(problem, larger, Budget { ..budget, steps }, edit passes)

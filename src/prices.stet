@@ -1,6 +1,6 @@
 // Chooses among the moves for one wish, by what each costs in metres of cable.
 import random
-import ./chains { Stock }
+import ./chains { Crate }
 import ./draft { Draft, Leg, LegId, Move, Problem }
 import ./job { AdapterId, Job, LotId, Wish }
 import ./moves { Effort }
@@ -30,8 +30,8 @@ pub fn Prices.usual(job: Job) -> Prices {
 }
 
 // Makes the adapters that have run out far dearer than those that are left.
-pub fn Prices.favouring(job: Job, stock: Stock) -> Prices {
-  adapters = SideTable<AdapterId, F64>.filled_by(stock.adapters.items, left => {
+pub fn Prices.favouring(job: Job, crate: Crate) -> Prices {
+  adapters = SideTable<AdapterId, F64>.filled_by(crate.adapters.items, left => {
     if left > 0 { adapter_price } else { 100.0 * adapter_price }
   })
 
@@ -41,10 +41,10 @@ pub fn Prices.favouring(job: Job, stock: Stock) -> Prices {
 // The move that's cheapest now may shut out a later wish, so the search also tries other tastes.
 pub fn Prices.drawn(job: Job, edit rng: random.Rng) -> Prices {
   place_price = if rng.chance(0.5) { 0.0 } else { 3.0 * adapter_price * rng.float().powi(3) }
-  cable_price = if job.lots.is_empty() or rng.chance(0.5) {
-    0.0
-  } else {
+  cable_price = if job.has_stock() and not rng.chance(0.5) {
     adapter_price * rng.float()
+  } else {
+    0.0
   }
 
   Prices {
@@ -114,8 +114,8 @@ fn Prices.shop(
 ) {
   moves.each_move(problem, draft, wish, edit effort, (move, edit _) => {
     var cost = @of_move(problem, draft, move)
-    if draft.stock.cables.can_order {
-      lacking = draft.stock_after(problem, move).cables.lack_count(problem.job)
+    if draft.crate.cables.can_order {
+      lacking = draft.crate_after(problem, move).cables.lack_count(problem.job)
       cost += lacking_cable_price * F64(lacking)
     }
 

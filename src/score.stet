@@ -33,7 +33,7 @@ pub Score is Ordered
 pub fn Score.new(job: Job, draft: Draft) -> Score {
   var adapters = 0, adapter_sockets = 0
   for id: AdapterId, adapter in job.adapters {
-    used = adapter.count - draft.stock.adapters[id]
+    used = adapter.count - draft.crate.adapters[id]
     adapters += used
     adapter_sockets += used * adapter.outputs.size
   }

@@ -101,7 +101,7 @@ const usual_wishes = 100
 const hurried_share = 3
 
 pub fn Budget.for_passes(self, job: Job) -> Effort {
-  if job.lots.is_empty() { return Effort {} }
+  if not job.has_stock() { return Effort {} }
   Effort {
     most_steps: @pass_steps * job.wishes.size.ceil_div(usual_wishes),
     hurried_steps: @pass_steps / hurried_share / job.wishes.size.clamp(1, usual_wishes),
@@ -115,7 +115,7 @@ fn wander(problem: Problem, take start: Draft, budget: Budget, edit passes: Effo
   var best = fill(problem, start, edit passes), best_score = Score(problem.job, best)
   var current = best, current_score = best_score
   var rng = random.new(1), effort = Effort { ..passes, steps: 0 }, idle_rounds = 0
-  if not problem.job.lots.is_empty() {
+  if problem.job.has_stock() {
     // If one pass had to hurry, so does every round.
     effort.most_steps = if passes.is_spent() { -1 } else { budget.steps }
   }

@@ -1,5 +1,5 @@
 // Explains why a wish wasn't granted, in a way that tells the installers what to change.
-import ./chains { Stock }
+import ./chains { Crate }
 import ./draft { Draft, Problem }
 import ./exhaustive
 import ./hookup { Hookup, Jack, node_of }
@@ -114,9 +114,9 @@ pub type Shortages = Map<Wish, Shortage>
 
 // A second crate has more chains, and so more spots to try. A move at one of those may turn out to
 // need nothing that the first crate lacks.
-pub type Stocktake = short(Shortages) | overlooked(Draft)
+pub type Finding = short(Shortages) | overlooked(Draft)
 
-// Returns the draft with one more wish, by the move that's cheapest with the `supplied` stock.
+// Returns the draft with one more wish, by the move that's cheapest with the `supplied` crate.
 fn with_wish(
   problem: Problem,
   draft: Draft,
@@ -124,7 +124,7 @@ fn with_wish(
   wish: WishId,
   edit effort: Effort,
 ) -> Draft? {
-  prices = Prices.favouring(problem.job, draft.stock)
+  prices = Prices.favouring(problem.job, draft.crate)
   move = try prices.cheapest_move(problem, supplied, problem.job.wishes[wish], edit effort)
   var added = copy draft
   added.apply(problem, wish, move)
@@ -156,7 +156,7 @@ fn rewired(
       if effort.is_spent() { break }
       rest = best.without(problem, [other])
       again = with_wish(problem, rest, rest, other, edit effort) else continue
-      if again.stock.cables.lack_count(problem.job) < best.stock.cables.lack_count(problem.job) {
+      if again.crate.cables.lack_count(problem.job) < best.crate.cables.lack_count(problem.job) {
         best = again
       }
     }
@@ -167,36 +167,35 @@ fn rewired(
   none
 }
 
-fn lacking_parts(job: Job, stock: Stock) -> List<Text> {
+fn lacking_parts(job: Job, crate: Crate) -> List<Text> {
   var adapters = List<Text>(), cables = List<Text>()
   for id: AdapterId, adapter in job.adapters {
-    if stock.adapters[id] < 0 { adapters.push("{-stock.adapters[id]} × {adapter.name}") }
+    if crate.adapters[id] < 0 { adapters.push("{-crate.adapters[id]} × {adapter.name}") }
   }
 
-  stock.cables.each_lack(job, (lot, count) => cables.push(job.count_cables(count, job.lots[lot])))
+  crate.cables.each_lack(job, (lot, count) => cables.push(job.count_cables(count, job.lots[lot])))
   adapters + cables.reversed()
 }
 
 // Whether more cables of the listed lengths would connect the wish, if it had the crate to itself.
 fn could_order_for(problem: Problem, wish: WishId, edit effort: Effort) -> Bool {
   empty = Draft(problem.job).ordering_cables(true)
-  not problem.job.lots.is_empty()
-    and with_wish(problem, empty, empty, wish, edit effort) is not none
+  problem.job.has_stock() and with_wish(problem, empty, empty, wish, edit effort) is not none
 }
 
 // `steps` is for hooking other wishes up differently, and `effort` for the rest. Adapters are only
 // asked for if cables alone wouldn't do, and only for a wish that has no obstacle.
-pub fn take_stock(problem: Problem, found: Draft, steps: Int, edit effort: Effort) -> Stocktake {
+pub fn find_shortages(problem: Problem, found: Draft, steps: Int, edit effort: Effort) -> Finding {
   job = problem.job
-  draft = found.ordering_cables(not job.lots.is_empty())
-  restocked = draft.with_second_crate(job)
+  draft = found.ordering_cables(job.has_stock())
+  doubled = draft.with_second_crate(job)
   blocked = draft.missing().filter(wish => obstacle(problem, job.wishes[wish]) is not none)
   wanting = draft.missing()
     .filter(wish => not blocked.has(wish) or could_order_for(problem, wish, edit effort))
   var shortages = Shortages()
   for wish in wanting {
     var added: Draft? = none, rewires = false
-    if draft.stock.cables.can_order {
+    if draft.crate.cables.can_order {
       added = with_wish(problem, draft, draft, wish, edit effort)
       if added is none {
         added = rewired(problem, draft, wish, steps / wanting.size, edit effort)
@@ -205,8 +204,8 @@ pub fn take_stock(problem: Problem, found: Draft, steps: Int, edit effort: Effor
     }
 
     if added is none and blocked.has(wish) { continue }
-    larger = added else with_wish(problem, draft, restocked, wish, edit effort) else continue
-    lacking = lacking_parts(job, larger.stock)
+    larger = added else with_wish(problem, draft, doubled, wish, edit effort) else continue
+    lacking = lacking_parts(job, larger.crate)
     if lacking.is_empty() { return :overlooked(larger.ordering_cables(false)) }
     shortages[job.wishes[wish]] = Shortage { lacking, rewires }
   }
