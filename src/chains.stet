@@ -1,6 +1,7 @@
 // Works out the useful ways to put the crate's adapters in a row, from each kind of cable to each
 // other. A chain isn't tied to any place: it covers any distance up to the sum of its cables'
 // limits less their slack, where cables that passive adapters join share one limit.
+import ./budget { Meter, usual_catalog_steps }
 import ./cabling { Cabling, bare_cable }
 import ./job { AdapterId, Content, Job, KindId }
 import ./shelf { Shelf }
@@ -86,8 +87,8 @@ pub type Catalog {
   pub readonly chains: List<Chain> = [],
   // This is false if the crate allows so many chains that some were left out.
   pub readonly is_complete: Bool = true,
-  // Below 0, the catalog is in a hurry, and keeps little but the chains that reach farthest.
-  steps_left: Int,
+  // Once this is spent, the catalog is in a hurry.
+  meter: Meter,
   by_ends: SideTable<KindId, SideTable<KindId, List<ChainId>>>,
   // The ways that two legs can leave each adapter, which the search asks for at every cut.
   pub readonly output_pairs: SideTable<AdapterId, List<(Size, Size)>>,
@@ -108,10 +109,10 @@ pub fn Catalog.links(self, chain: ChainId) -> List<Link> {
 
 // `room` is how many chains between two kinds are kept before the catalog starts to choose.
 // After so many steps it hurries, and after twice as many it stops.
-pub fn Catalog.new(job: Job, room: Int, steps: Int = Int.max_value()) -> Catalog {
+pub fn Catalog.new(job: Job, room: Int, steps: Int = usual_catalog_steps) -> Catalog {
   no_chains = SideTable<KindId, List<ChainId>>.filled(job.kinds, [])
   var catalog = Catalog {
-    steps_left: steps,
+    meter: Meter(steps),
     by_ends: SideTable.filled(job.kinds, no_chains),
     output_pairs: SideTable.filled_by(job.adapters, adapter => adapter.distinct_output_pairs()),
   }
@@ -128,12 +129,12 @@ pub fn Catalog.new(job: Job, room: Int, steps: Int = Int.max_value()) -> Catalog
   // The starts take turns, so that each has its short chains before the steps run out.
   while waiting.pop_front() is some(candidates) {
     added = catalog.add_useful(job, candidates, span, room)
-    if catalog.steps_left < -steps { break }
+    if catalog.meter.is_spent_twice_over() { break }
     longer = added.flat_map(chain => catalog.extensions(job, chain))
     if not longer.is_empty() { waiting.push_back(longer) }
   }
 
-  if catalog.steps_left < 0 { catalog.is_complete = false }
+  if catalog.meter.is_spent() { catalog.is_complete = false }
   catalog
 }
 
@@ -179,9 +180,9 @@ fn Catalog.add_useful(
   room: Int,
 ) -> List<ChainId> {
   for edit chain in candidates {
-    most_steps = max(@steps_left, chain.cabling.steps_for(tries_in_a_hurry))
+    most_steps = max(@meter.left(), chain.cabling.steps_for(tries_in_a_hurry))
     hunt = chain.cabling.hunt(job, Shelf(job), :farthest, 0, most_steps: most_steps)
-    @steps_left -= 2 * hunt.steps + steps_per_cable * (1 + chain.cabling.stocked_count())
+    @meter.charge(2 * hunt.steps + steps_per_cable * (1 + chain.cabling.stocked_count()))
     chain.reach = hunt.fits.last()?.reach
     if hunt.is_cut_short { @is_complete = false }
   }
@@ -202,7 +203,7 @@ fn Catalog.add_useful(
   for candidate in take candidates {
     rivals = @between(candidate.start, candidate.end)
       .filter(rival => rival.carries.includes(candidate.carries))
-    @steps_left -= steps_per_rival * rivals.size + added.size
+    @meter.charge(steps_per_rival * rivals.size + added.size)
     thriftier = rivals.filter(rival => @chains[rival].uses_no_more_than(candidate))
     covered = thriftier.filter_map(rival => rival.cabling.replaces_up_to(candidate.cabling)).max()
     chain = Chain { ..candidate, wasteful_up_to: covered }
@@ -219,7 +220,7 @@ fn Catalog.add_useful(
     var enough = span
     var is_crowded =
       (peers >= room and new_peers >= kept_of_each_size) or chain.cabling.stocked_count() > room
-    if @steps_left < 0 {
+    if @meter.is_spent() {
       // A passive adapter may yet cost a chain the reach of its last cable.
       enough += chain.end.limit
       is_crowded = new_peers >= kept_in_a_hurry or (chain.reach else chain.cabling.reach) >= enough

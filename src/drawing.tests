@@ -1,7 +1,7 @@
+import ./budget { Budget }
 import ./hookup { Jack, NodeId }
 import ./job_file
 import ./samples { hall_at, job_of, player, repeaters, vga, wanted }
-import ./search { Budget }
 import ./sheet_reader { Sheet, read_sheet }
 import ./small_job
 import ./wording

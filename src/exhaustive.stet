@@ -1,5 +1,6 @@
 // Tries every move for every wish, to find a draft that grants more or to show that there's none.
 // It can only finish on a small job, or where the shortage is confined to a few wishes.
+import ./budget { Meter }
 import ./chains { Crate }
 import ./draft { Draft, Problem, Trees }
 import ./job { Job, WishId }
@@ -107,8 +108,8 @@ fn Sweep.has_been_at(edit self, job: Job, draft: Draft, due: [WishId], is_missin
 // Tries all that can be done with the wishes that are neither granted nor marked as missing.
 fn Sweep.explore(edit self, problem: Problem, draft: Draft, is_missing: [Bool], edit effort: Effort)
     fails OutOfSteps {
-  effort.steps += is_missing.size
-  if effort.is_spent() { fail OutOfSteps {} }
+  effort.meter.charge(is_missing.size)
+  if effort.meter.is_spent() { fail OutOfSteps {} }
   at_best = Outcome(copy is_missing)
   if at_best >= @to_beat { return }
   due = @due(problem.job, draft, is_missing)
@@ -144,7 +145,7 @@ fn Sweep.explore(edit self, problem: Problem, draft: Draft, is_missing: [Bool], 
 
 fn Sweep.run(edit self, problem: Problem, start: Draft, is_missing: [Bool], steps: Int) -> Verdict {
   tries_all_picks = not start.crate.cables.can_order
-  var effort = Effort { breadth, tries_all_picks, most_steps: steps }
+  var effort = Effort { breadth, tries_all_picks, meter: Meter(steps) }
   for pass in passes_for(problem.job, @order) {
     (@pass, @seen, effort.spots) = (pass, Set(), pass.spots)
     @explore(problem, start, is_missing, edit effort) catch OutOfSteps(_) {
@@ -154,7 +155,7 @@ fn Sweep.run(edit self, problem: Problem, start: Draft, is_missing: [Bool], step
 
   Verdict {
     better: @better,
-    is_final: problem.catalog.is_complete and not effort.has_skipped_chains,
+    is_final: problem.catalog.is_complete and not effort.has_skipped_moves,
   }
 }
 
@@ -162,8 +163,8 @@ fn Sweep.run(edit self, problem: Problem, start: Draft, is_missing: [Bool], step
 pub fn challenge(problem: Problem, rival: Draft, steps: Int) -> Verdict {
   job = problem.job
   is_hopeless = job.wish_ids().map(wish => {
-    var effort = Effort { most_steps: steps / job.wishes.size }
-    not (has_move(problem, Draft(job), wish, edit effort) or effort.has_skipped_chains)
+    var effort = Effort { meter: Meter(steps / job.wishes.size) }
+    not (has_move(problem, Draft(job), wish, edit effort) or effort.has_skipped_moves)
   })
 
   var sweep = Sweep {

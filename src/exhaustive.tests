@@ -1,12 +1,12 @@
 // Compares the search with a model that plugs in one cable at a time, in every possible way.
 import random
 import ./brute_force
+import ./budget { Budget }
 import ./chains { Catalog }
 import ./job_file
 import ./plan { Plan }
 import ./report
 import ./samples
-import ./search { Budget }
 import ./small_job { SmallJob }
 import ./wording
 

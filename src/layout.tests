@@ -1,5 +1,5 @@
+import ./budget { Budget }
 import ./samples
-import ./search { Budget }
 
 fn random_plan(seed: u32) -> Plan {
   Plan(samples.random_job(seed), Budget { steps: 20_000, idle_rounds: 20 })

@@ -1,12 +1,12 @@
 import cli
 import io
 import system
+import ./budget { Budget }
 import ./drawing
 import ./job { Job }
 import ./job_file
 import ./plan { Plan }
 import ./report
-import ./search { Budget }
 
 // Draws how to hook up an installation with the adapters in the crate.
 data Options {

@@ -1,4 +1,5 @@
 // Finds the ways to add one wish to a draft.
+import ./budget { Budget, Meter }
 import ./cabling { Fit, Goal }
 import ./chains { Chain, Crate }
 import ./draft { Draft, Leg, LegId, Move, Origin, Problem, Split, Target }
@@ -17,23 +18,24 @@ pub data Effort {
   spots: Spots = :taut,
   // Whether to try all the ways to pick stocked cables that could matter, and not just a few.
   tries_all_picks: Bool = false,
-  // No more moves are looked for after so many steps.
-  most_steps: Int = Int.max_value(),
+  // No more moves are looked for once this is spent.
+  meter: Meter,
   // In a hurry, only the likeliest moves are tried, and the likeliest of those first.
   is_hurried: Bool = false,
-  // How many steps each wish gets in a hurry, once the others are spent.
+  // How many steps each wish gets in a hurry.
   hurried_steps: Int = 0,
-  steps: Int = 0,
-  has_skipped_chains: Bool = false,
+  // This is true once a move may have been passed over, for lack of breadth or of steps.
+  has_skipped_moves: Bool = false,
 }
 
-pub fn Effort.is_spent(edit self) -> Bool {
-  if @steps > @most_steps { @has_skipped_chains = true }
-  @steps > @most_steps
+pub fn Effort.for_passes(budget: Budget, job: Job) -> Effort {
+  Effort { meter: budget.for_passes(job), hurried_steps: budget.per_hurried_wish(job) }
 }
+
+pub fn Effort.must_hurry(self) -> Bool { @is_hurried or @meter.is_spent() }
 
 pub fn Effort.in_a_hurry(self) -> Effort {
-  Effort { breadth: 1, spots: :likely, most_steps: @hurried_steps, is_hurried: true }
+  Effort { breadth: 1, spots: :likely, meter: Meter(@hurried_steps), is_hurried: true }
 }
 
 // In a hurry, a fork is tried at so many spots, and a hunt tries so many picks for each cable.
@@ -53,11 +55,11 @@ fn legs_between(
   crate: Crate,
   edit effort: Effort,
 ) -> List<Leg> {
-  effort.steps += 1
+  effort.meter.charge(1)
   way = problem.job.site.distance(outlet.spot, inlet.spot) else return []
   var legs = List<Leg>(), tried = 0
   for id in problem.catalog.between(outlet.kind, inlet.kind) {
-    effort.steps += 1
+    effort.meter.charge(1)
     chain = problem.chain(id)
     if not (chain.suits(way, inlet.content) and chain.is_in(crate)) { continue }
     var pickings = List<List<Pick>>()
@@ -67,7 +69,7 @@ fn legs_between(
     }
 
     if tried == effort.breadth {
-      effort.has_skipped_chains = true
+      effort.has_skipped_moves = true
       break
     }
 
@@ -98,7 +100,7 @@ fn ways_to_pick(
 ) -> List<List<Pick>> {
   shelf = crate.cables
   if not (shelf.can_order or (chain.reach is some(reach) and way <= reach)) { return [] }
-  effort.steps += found.size
+  effort.meter.charge(found.size)
   rivals = found.filter_map(leg => {
     other = problem.chain(leg.chain)
     is_rival = other.uses_no_more_than(chain) and other.carries.includes(chain.carries)
@@ -130,15 +132,19 @@ fn fits_of(
   most: Int,
   edit effort: Effort,
 ) -> List<Fit> {
-  if effort.is_spent() { return [] }
-  var most_steps = (effort.most_steps - effort.steps) / 2
+  if effort.meter.is_spent() {
+    effort.has_skipped_moves = true
+    return []
+  }
+
+  var most_steps = effort.meter.left() / 2
   if effort.is_hurried {
     most_steps = min(most_steps, chain.cabling.steps_for(tries_in_a_hurry))
   }
 
   hunt = chain.cabling.hunt(problem.job, crate.cables, goal, way, most, most_steps)
-  effort.steps += steps_per_hunt + 2 * hunt.steps
-  if hunt.is_cut_short { effort.has_skipped_chains = true }
+  effort.meter.charge(steps_per_hunt + 2 * hunt.steps)
+  if hunt.is_cut_short { effort.has_skipped_moves = true }
   hunt.fits
 }
 
@@ -190,7 +196,7 @@ pub fn each_move<E>(
 ) {
   var carriers = List<LegId>()
   for id: LegId, leg in draft.legs {
-    effort.steps += 1 + draft.depth(id)
+    effort.meter.charge(1 + draft.depth(id))
     if not draft.brings(problem, id, wish) { continue }
     carriers.push(id)
     if leg.target is :output(device, socket) and wish.output.allows(device, socket) {
@@ -216,7 +222,11 @@ pub fn each_move<E>(
     }
 
     for id in cuts {
-      if effort.is_spent() { return }
+      if effort.meter.is_spent() {
+        effort.has_skipped_moves = true
+        return
+      }
+
       load = loads[id] else panic("every leg serves a wish")
       each_split(problem, cut_out(problem, draft, id, load), inlet, edit effort, visit)
     }
@@ -272,7 +282,7 @@ fn likely_spots(job: Job, cut: Cut, inlet: Inlet, edit effort: Effort) -> List<S
   }
 
   if effort.is_hurried {
-    effort.steps += steps_per_sorted_spot * spots.size
+    effort.meter.charge(steps_per_sorted_spot * spots.size)
     anchors = ends.map(end => end.0)
     spots.retain(spot => job.site.distance(spot, cut.outlet.spot) is not none)
     spots.sort_by_int(spot => total_length(job.site, spot, anchors))
@@ -284,7 +294,7 @@ fn likely_spots(job: Job, cut: Cut, inlet: Inlet, edit effort: Effort) -> List<S
 
 fn full_reaches(job: Job, kind: KindId, edit effort: Effort) -> List<Metres> {
   lengths = lengths_of(job, kind) else return [job.reach_of(kind.limit)]
-  effort.steps += steps_per_stocked_length * (lengths.last + 1 - lengths.first)
+  effort.meter.charge(steps_per_stocked_length * (lengths.last + 1 - lengths.first))
   job.lots[lengths.first..lengths.last + 1].map(lot => job.reach_of(lot.length))
 }
 
@@ -328,7 +338,7 @@ fn reaches_between(
 ) -> List<Metres> {
   var reaches = Set<Metres>()
   for id in problem.catalog.between(start, end) {
-    effort.steps += 1
+    effort.meter.charge(1)
     chain = problem.chain(id)
     if not chain.is_in(crate) { continue }
     if not chain.is_stocked() {
@@ -391,7 +401,11 @@ fn each_split<E>(
     }
 
     for spot in spots {
-      if effort.is_spent() { break }
+      if effort.meter.is_spent() {
+        effort.has_skipped_moves = true
+        break
+      }
+
       fork = Inlet { target: :fork(id, spot), kind: adapter.input.kind, spot, content }
       for (onward, aside) in pairs {
         gaps = [

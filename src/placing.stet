@@ -1,4 +1,5 @@
 // Finds a spot for each of a draft's adapters, and a cable from the crate for each stocked one.
+import ./budget { Meter }
 import ./chains { Link }
 import ./draft { Draft, Leg, LegId, Problem }
 import ./job { Job, KindId, LotId }
@@ -191,23 +192,23 @@ const tries_in_a_hurry = 30
 const steps_per_cable = 50
 
 // Tries the cables on this shelf, and the leg's adapters in any order that the catalog has.
-fn Laying.tidiest(self, problem: Problem, shelf: Shelf, edit steps_left: Int) -> Laying? {
+fn Laying.tidiest(self, problem: Problem, shelf: Shelf, edit meter: Meter) -> Laying? {
   own = problem.chain(@leg.chain)
   has_passive = own.uses.any(use => problem.job.adapters[use.adapter].is_passive)
   if not (own.is_stocked() or has_passive) { return self }
 
   var best: Laying? = none
   for id in problem.catalog.between(own.start, own.end) {
-    steps_left -= 1
-    if steps_left < 0 and id != @leg.chain { continue }
+    meter.charge(1)
+    if meter.is_spent() and id != @leg.chain { continue }
     chain = problem.chain(id)
     is_alike = chain.uses_no_more_than(own) and own.uses_no_more_than(chain)
     if not (is_alike and chain.carries.includes(own.carries)) { continue }
     steps_per_fit = @cables.size * (steps_per_cable + @cables.size + @stops.size)
-    most = (steps_left / steps_per_fit).clamp(fits_in_a_hurry, most_fits)
-    most_steps = max(steps_left / 2, chain.cabling.steps_for(tries_in_a_hurry))
+    most = (meter.left() / steps_per_fit).clamp(fits_in_a_hurry, most_fits)
+    most_steps = max(meter.left() / 2, chain.cabling.steps_for(tries_in_a_hurry))
     hunt = chain.cabling.hunt(problem.job, shelf, :every_order, @leg.way, most, most_steps)
-    steps_left -= 2 * hunt.steps + steps_per_fit * (1 + hunt.fits.size)
+    meter.charge(2 * hunt.steps + steps_per_fit * (1 + hunt.fits.size))
     for fit in hunt.fits {
       for spacing in Spacing.all {
         laying = laying_of(problem, Leg { ..@leg, chain: id, picks: fit.picks }, @stops, spacing)
@@ -221,7 +222,7 @@ fn Laying.tidiest(self, problem: Problem, shelf: Shelf, edit steps_left: Int) ->
 }
 
 // Each leg's laying, and the cables that they leave.
-type Floor { layings: List<Laying>, shelf: Shelf, steps_left: Int }
+type Floor { layings: List<Laying>, shelf: Shelf, meter: Meter }
 
 fn Floor.shelf_without(self, legs: [Int]) -> Shelf {
   var shelf = copy @shelf
@@ -243,23 +244,23 @@ fn Floor.replace(edit self, index: Int, take laying: Laying) {
 // helped.
 fn Floor.tidy(edit self, problem: Problem, index: Int) -> Bool {
   current = copy @layings[index]
-  if current.tidiest(problem, @shelf_without([index]), edit @steps_left) is some(better)
+  if current.tidiest(problem, @shelf_without([index]), edit @meter) is some(better)
       and better.untidiness < current.untidiness {
     @replace(index, better)
     return true
   }
 
-  if current.midway() == 0 or @steps_left < 0 { return false }
-  ideal = current.tidiest(problem, Shelf(problem.job), edit @steps_left) else return false
+  if current.midway() == 0 or @meter.is_spent() { return false }
+  ideal = current.tidiest(problem, Shelf(problem.job), edit @meter) else return false
   if ideal.midway() >= current.midway() { return false }
   for other in 0..@layings.size {
-    if @steps_left < 0 { break }
+    if @meter.is_spent() { break }
     if other == index or @layings[other].cables.size == 1 { continue }
     var shelf = @shelf_without([index, other])
-    mine = current.tidiest(problem, shelf, edit @steps_left) else continue
+    mine = current.tidiest(problem, shelf, edit @meter) else continue
     if mine.midway() >= current.midway() { continue }
     for pick in mine.leg.picks { shelf.reserve(pick) }
-    theirs = @layings[other].tidiest(problem, shelf, edit @steps_left) else continue
+    theirs = @layings[other].tidiest(problem, shelf, edit @meter) else continue
     if mine.midway() + theirs.midway() < current.midway() + @layings[other].midway() {
       @replace(index, mine)
       @replace(other, theirs)
@@ -277,14 +278,14 @@ fn tidy_layings(problem: Problem, draft: Draft, steps: Int) -> List<Laying> {
     laying_of(problem, leg, stops, :even)
   })
 
-  var floor = Floor { layings, shelf: draft.crate.cables, steps_left: steps }
+  var floor = Floor { layings, shelf: draft.crate.cables, meter: Meter(steps) }
   loop {
     var has_changed = false
     for index in 0..draft.legs.size {
       if floor.tidy(problem, index) { has_changed = true }
     }
 
-    if not has_changed or floor.steps_left < 0 { return floor.layings }
+    if not has_changed or floor.meter.is_spent() { return floor.layings }
   }
 }
 

@@ -1,9 +1,9 @@
 import random
+import ./budget { Budget }
 import ./hookup { Cable, Hookup, Node }
 import ./job_file
 import ./plan { Plan }
 import ./samples { converters, couplers, hall_at, job_of, player, repeaters, vga, wanted }
-import ./search { Budget }
 import ./wording
 
 // Gives each cable's length and where it ends.

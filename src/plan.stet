@@ -1,11 +1,13 @@
 // Solves a job.
+import ./budget { Budget }
 import ./chains { Catalog }
 import ./draft { Draft, Problem }
 import ./exhaustive { Verdict }
 import ./hookup { Hookup, Jack, feeds_every_adapter, would_grant }
 import ./install { install }
 import ./job { Job, Wish }
-import ./search { Budget }
+import ./moves { Effort }
+import ./search
 import ./shortfall { Shortages }
 
 pub data Shortfall { wish: Wish, reason: Text }
@@ -26,15 +28,12 @@ fn is_best_with_any_cables(problem: Problem, draft: Draft, budget: Budget) -> Bo
   if not (problem.job.has_stock() and problem.catalog.is_complete) { return false }
   job = problem.job.without_stock()
   unstocked = Problem { job, catalog: Catalog(job, budget.catalog_room, budget.catalog_steps) }
-  verdict = exhaustive.challenge(unstocked, draft, budget.steps / 2)
+  verdict = exhaustive.challenge(unstocked, draft, budget.unstocked_sweep_steps())
   verdict.is_final and verdict.better is none
 }
 
-// Working out the shortages gets one part in this many of the steps.
-const rewiring_share = 4
-
 fn find(problem: Problem, budget: Budget) -> Found {
-  var passes = budget.for_passes(problem.job)
+  var passes = Effort.for_passes(budget, problem.job)
   var draft = search.improve(problem, Draft(problem.job), budget, edit passes)
   is_best = is_best_with_any_cables(problem, draft, budget)
   verdict = if is_best {
@@ -45,17 +44,15 @@ fn find(problem: Problem, budget: Budget) -> Found {
 
   if verdict.better is some(better) { draft = search.improve(problem, better, budget, edit passes) }
 
-  // Each wish that was overlooked halves the steps, so that many of them don't add up to minutes.
-  var shortage_passes = budget.for_passes(problem.job), steps = budget.steps
+  var shortage_passes = Effort.for_passes(budget, problem.job), rest = budget
   loop {
-    rewiring_steps = if is_best { 0 } else { steps / rewiring_share }
+    rewiring_steps = if is_best { 0 } else { rest.rewiring_steps() }
     match shortfall.find_shortages(problem, draft, rewiring_steps, edit shortage_passes) {
       :short(shortages) => return Found { draft, shortages, is_final: verdict.is_final }
-      :overlooked(larger) =>
-        draft = search.improve(problem, larger, Budget { ..budget, steps }, edit passes)
+      :overlooked(larger) => draft = search.improve(problem, larger, rest, edit passes)
     }
 
-    steps /= 2
+    rest = rest.after_overlooked_wish()
   }
 }
 

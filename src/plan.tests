@@ -1,7 +1,7 @@
 import random
+import ./budget { Meter }
 import ./hookup { Cable, Jack, NodeId }
 import ./job_file
-import ./moves { Effort }
 import ./samples {
   converters, extenders, extractors, hall_at, job_of, player, repeaters, splitters, vga, wanted,
   xlr,
@@ -558,8 +558,8 @@ test "in a hurry, each output still branches off from the nearest leg" {
 
   job = job_of(parts)
   problem = Problem { job, catalog: Catalog(job, 20) }
-  var passes = Effort { most_steps: -1, hurried_steps: 20_000 }
+  var passes = Effort { meter: Meter(0), is_hurried: true, hurried_steps: 20_000 }
   draft = search.improve(problem, Draft(job), Budget { steps: 0, idle_rounds: 0 }, edit passes)
   expect draft.missing() == [] and draft.legs.sum(leg => leg.way) == 200
-  expect passes.steps < 20 * 25_000
+  expect passes.meter.used < 20 * 25_000
 }

@@ -92,11 +92,11 @@ pub fn Prices.cheapest_move(
   edit effort: Effort,
 ) -> Move? {
   var cheapest = Bargain {}
-  if not effort.is_spent() { @shop(problem, draft, wish, edit effort, edit cheapest) }
-  if effort.is_spent() {
+  if not effort.must_hurry() { @shop(problem, draft, wish, edit effort, edit cheapest) }
+  if effort.must_hurry() {
     var hurried = effort.in_a_hurry()
     @shop(problem, draft, wish, edit hurried, edit cheapest)
-    effort.steps += hurried.steps
+    effort.meter.charge(hurried.meter.used)
   }
 
   cheapest.move

@@ -1,5 +1,5 @@
+import ./budget { Budget }
 import ./samples
-import ./search { Budget }
 import ./small_job
 import ./wording
 

@@ -1,6 +1,7 @@
 // Improves a draft by unplugging some of its wishes and granting them again, in another order and
 // at other prices. Work is counted in steps and the seed is fixed, so a job has just one answer.
 import random
+import ./budget { Budget }
 import ./draft { Draft, LegId, Problem }
 import ./job { Job, WishId }
 import ./moves { Effort }
@@ -68,59 +69,22 @@ fn rework(problem: Problem, draft: Draft, edit rng: random.Rng, edit effort: Eff
   reworked
 }
 
-pub data Budget {
-  // A search stops after so many steps, or so many rounds in a row that find nothing better.
-  steps: Int,
-  idle_rounds: Int,
-  // How many chains the catalog keeps between two kinds of cable. Its cost is the square of this.
-  catalog_room: Int = usual_catalog_room,
-  catalog_steps: Int = usual_catalog_steps,
-  // With stock, just going through the wishes can take long, whether to grant them, to say what
-  // they lack or to tidy their legs. Each of those hurries after so many steps.
-  pass_steps: Int = usual_pass_steps,
-}
-
-const usual_catalog_room = 200
-const usual_catalog_steps = 100_000_000
-const usual_pass_steps = 150_000_000
-
-pub fn Budget.usual_times(multiple: Int) -> Budget {
-  Budget {
-    steps: 250_000_000 * multiple,
-    catalog_room: usual_catalog_room * multiple.isqrt(),
-    catalog_steps: usual_catalog_steps * multiple,
-    pass_steps: usual_pass_steps * multiple,
-    idle_rounds: 10_000 * multiple,
-  }
-}
-
-// The budget is for a job of up to this many wishes. A larger one gets more.
-const usual_wishes = 100
-
-// A hurried pass through all the wishes gets one part in this many.
-const hurried_share = 3
-
-pub fn Budget.for_passes(self, job: Job) -> Effort {
-  if not job.has_stock() { return Effort {} }
-  Effort {
-    most_steps: @pass_steps * job.wishes.size.ceil_div(usual_wishes),
-    hurried_steps: @pass_steps / hurried_share / job.wishes.size.clamp(1, usual_wishes),
-  }
-}
-
 // The search may wander through untidier drafts, but goes back to the best this often.
 const rounds_per_walk = 250
 
 fn wander(problem: Problem, take start: Draft, budget: Budget, edit passes: Effort) -> Draft {
   var best = fill(problem, start, edit passes), best_score = Score(problem.job, best)
   var current = best, current_score = best_score
-  var rng = random.new(1), effort = Effort { ..passes, steps: 0 }, idle_rounds = 0
-  if problem.job.has_stock() {
-    // If one pass had to hurry, so does every round.
-    effort.most_steps = if passes.is_spent() { -1 } else { budget.steps }
+  var rng = random.new(1), idle_rounds = 0
+
+  // If one pass had to hurry, so does every round.
+  var effort = Effort {
+    ..passes,
+    meter: budget.for_rounds(problem.job),
+    is_hurried: passes.must_hurry(),
   }
 
-  while idle_rounds < budget.idle_rounds and effort.steps < budget.steps {
+  while idle_rounds < budget.idle_rounds and effort.meter.used < budget.steps {
     draft = rework(problem, current, edit rng, edit effort)
     score = Score(problem.job, draft)
     idle_rounds += 1
@@ -137,22 +101,13 @@ fn wander(problem: Problem, take start: Draft, budget: Budget, edit passes: Effo
   fill(problem, best, edit passes)
 }
 
-// Rounds that try taut spots are slow and seldom needed, so they get one part in this many.
-const finishing_share = 20
-
 pub fn improve(problem: Problem, take start: Draft, budget: Budget, edit passes: Effort) -> Draft {
   passes.spots = :likely
   rough = wander(problem, start, budget, edit passes)
-  if passes.is_spent() { return rough }
+  if passes.must_hurry() { return rough }
 
   passes.spots = :taut
-  finishing = Budget {
-    ..budget,
-    steps: budget.steps / finishing_share,
-    idle_rounds: budget.idle_rounds / finishing_share,
-  }
-
-  finished = wander(problem, rough, finishing, edit passes)
+  finished = wander(problem, rough, budget.for_finishing(), edit passes)
 
   // In a tie no spot fitted another wish, so either draft is full.
   if Score(problem.job, finished) < Score(problem.job, rough) { finished } else { rough }

@@ -153,7 +153,7 @@ fn rewired(
 
     // The sweep took the first way that it found, however many cables that lacks.
     for other in moved + [wish] {
-      if effort.is_spent() { break }
+      if effort.must_hurry() { break }
       rest = best.without(problem, [other])
       again = with_wish(problem, rest, rest, other, edit effort) else continue
       if again.crate.cables.lack_count(problem.job) < best.crate.cables.lack_count(problem.job) {

@@ -1,8 +1,8 @@
 import ./brute_force
+import ./budget { Budget }
 import ./plan { Plan }
 import ./report
 import ./samples { extenders, hall_at, job_of, player, repeaters, splitters, vga, wanted }
-import ./search { Budget }
 import ./small_job { Bundle, Lead, Signals, SmallJob, Want, lead_name }
 import ./wording
 
