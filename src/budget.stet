@@ -2,8 +2,24 @@
 //
 // Work is counted in steps and not in seconds, so a job has the same answer on any machine. A step
 // is the work of looking at one chain or one leg. Each stage counts its steps on a Meter, and once
-// that's spent, it either stops or hurries.
+// that's spent, it either stops or hurries. Changing any number here may change a job's drawing.
 import ./job { Job }
+
+// Other work is weighed by how long it takes, so that a step lasts about as long in every stage.
+// A hunt picks the stocked cables of one chain, and each look at a cable or a pick takes two steps.
+pub const steps_per_look = 2
+pub const steps_per_hunt = 10
+
+// The search finds a fork's spots from the stocked lengths, and sorts them in a hurry.
+pub const steps_per_stocked_length = 20
+pub const steps_per_sorted_spot = 50
+
+// The catalog measures each cable of a new chain, and compares the chain with its rivals.
+pub const steps_per_measured_cable = 100
+pub const steps_per_rival = 4
+
+// The trading lays out each cable of each fit that it tries.
+pub const steps_per_laid_cable = 50
 
 pub type Meter { limit: Int, pub readonly used: Int = 0 }
 
@@ -87,3 +103,22 @@ pub fn Budget.rewiring_steps(self) -> Int { @steps / 4 }
 // Each wish that turns out to lack nothing starts another search, and many of those mustn't add up
 // to minutes.
 pub fn Budget.after_overlooked_wish(self) -> Budget { Budget { ..self, steps: @steps / 2 } }
+
+// What a hurry gives up. It never breaks a rule of the hookup, but it may miss a wish, take more
+// adapters, name a larger shortage or leave an adapter along the way.
+
+// The catalog takes a chain's reach to be the best that so many picks for each cable find. Of each
+// size it keeps so many chains between two kinds of cable, and any others only for their reach.
+pub const catalog_tries_in_a_hurry = 2
+pub const chains_in_a_hurry = 2
+
+// In the later stages, a hunt tries so many picks for each cable.
+pub const tries_in_a_hurry = 30
+
+// The search and the shortages take the first chain that suits each leg. They split the nearest
+// legs first, until the wish's steps are spent, and try a fork at so many of its likely spots.
+pub const spots_in_a_hurry = 12
+
+// Legs no longer trade cables with each other. Each keeps its adapters in their order, and tries so
+// many fits of the cables that are spare, longest first.
+pub const fits_in_a_hurry = 16

@@ -1,4 +1,5 @@
 // The cables of one chain, and the ways to pick them from the stock.
+import ./budget { Meter, steps_per_look }
 import ./job { Job, KindId, LotId }
 import ./shelf { Lengths, Pick, Shelf, lengths_of, needs_no_more }
 import ./site { Metres }
@@ -158,13 +159,12 @@ pub type Hunt {
   goal: Goal,
   distance: Metres,
   most: Int,
-  most_steps: Int,
   tries_left: Int,
   shelf: Shelf,
   // The slots that haven't been come to have the least that they could need.
   picks: List<Pick>,
   pub readonly fits: List<Fit> = [],
-  pub readonly steps: Int = 0,
+  pub readonly meter: Meter,
   // This is true if there may be more fits.
   pub readonly is_cut_short: Bool = false,
 }
@@ -184,13 +184,15 @@ pub fn Cabling.hunt(
 ) -> Hunt {
   picks = @slots.map(slot => slot.least_pick())
   tries_left = tries_per_slot * @slots.size
-  var hunt = Hunt { goal, distance, most, most_steps, tries_left, shelf, picks }
+  var hunt = Hunt { goal, distance, most, tries_left, shelf, picks, meter: Meter(most_steps) }
   hunt.go_on(job, @slots, Progress { slot: 0, reach: @base_reach, used: 0 })
   hunt
 }
 
 // Returns the most steps that a hunt takes to try so many picks for each cable.
-pub fn Cabling.steps_for(self, tries: Int) -> Int { tries * (@slots.size + 1).pow(2) }
+pub fn Cabling.steps_for(self, tries: Int) -> Int {
+  steps_per_look * tries * (@slots.size + 1).pow(2)
+}
 
 fn Slot.least_pick(self) -> Pick { Pick { lot: LotId(@lengths.first), is_joined: false } }
 
@@ -198,7 +200,7 @@ fn Slot.least_pick(self) -> Pick { Pick { lot: LotId(@lengths.first), is_joined:
 data Progress { slot: Size, reach: Metres, used: Metres }
 
 fn Hunt.go_on(edit self, job: Job, slots: [Slot], at: Progress) {
-  @steps += 1 + 2 * (slots.size - at.slot)
+  @meter.charge(steps_per_look * (1 + 2 * (slots.size - at.slot)))
   if @is_outdone(job) { return }
   slot = slots.get(at.slot) else return @record(at.reach)
   used: Metres = if slot.is_first { 0 } else { at.used }
@@ -214,7 +216,7 @@ fn Hunt.go_on(edit self, job: Job, slots: [Slot], at: Progress) {
     lot = LotId(if @goal is :thriftiest(_) { bottom + offset } else { top - offset })
     if lot.length > room - slot.later_length { continue }
     if slot.is_joined and not @shelf.can_join(lot) { continue }
-    if @tries_left == 0 or @steps > @most_steps or @fits.size == @most {
+    if @tries_left == 0 or @meter.is_spent() or @fits.size == @most {
       @is_cut_short = true
       break
     }
@@ -235,14 +237,15 @@ fn Hunt.go_on(edit self, job: Job, slots: [Slot], at: Progress) {
   @picks[at.slot] = slot.least_pick()
 }
 
-// Two fits are compared by counting through both for each pick, at about so many to a step.
-const picks_per_step = 8
+// Two fits are compared by counting through both for each pick, at about so many to a look.
+const picks_per_look = 8
 
 fn Hunt.is_outdone(edit self, job: Job) -> Bool {
   :thriftiest(rivals) = @goal else return false
   is_outdone = rivals.any(rival => needs_no_more(job, rival, @picks))
     or @fits.any(fit => needs_no_more(job, fit.picks, @picks))
-  @steps += (rivals.size + @fits.size) * @picks.size * (1 + @picks.size / picks_per_step)
+  looks = (rivals.size + @fits.size) * @picks.size * (1 + @picks.size / picks_per_look)
+  @meter.charge(steps_per_look * looks)
   is_outdone
 }
 

@@ -1,7 +1,10 @@
 // Works out the useful ways to put the crate's adapters in a row, from each kind of cable to each
 // other. A chain isn't tied to any place: it covers any distance up to the sum of its cables'
 // limits less their slack, where cables that passive adapters join share one limit.
-import ./budget { Meter, usual_catalog_steps }
+import ./budget {
+  Meter, catalog_tries_in_a_hurry, chains_in_a_hurry, steps_per_measured_cable, steps_per_rival,
+  usual_catalog_steps,
+}
 import ./cabling { Cabling, bare_cable }
 import ./job { AdapterId, Content, Job, KindId }
 import ./shelf { Shelf }
@@ -161,14 +164,6 @@ fn Catalog.extensions(self, job: Job, chain: ChainId) -> List<Chain> {
 
 // Even with no room left, this many of the simplest chains of each size are kept.
 const kept_of_each_size = 8
-const kept_in_a_hurry = 2
-
-// In a hurry, a chain's reach is the best that so many picks for each cable find.
-const tries_in_a_hurry = 2
-
-// A step should take about as long here as in the search.
-const steps_per_cable = 100
-const steps_per_rival = 4
 
 // Adds the candidates, which are all of one size, that aren't wasteful at every distance on the
 // site. One that reaches farther than any before it is always added.
@@ -180,9 +175,10 @@ fn Catalog.add_useful(
   room: Int,
 ) -> List<ChainId> {
   for edit chain in candidates {
-    most_steps = max(@meter.left(), chain.cabling.steps_for(tries_in_a_hurry))
+    // The catalog may run to twice its steps, so a hunt gets twice those that are left.
+    most_steps = max(2 * @meter.left(), chain.cabling.steps_for(catalog_tries_in_a_hurry))
     hunt = chain.cabling.hunt(job, Shelf(job), :farthest, 0, most_steps: most_steps)
-    @meter.charge(2 * hunt.steps + steps_per_cable * (1 + chain.cabling.stocked_count()))
+    @meter.charge(hunt.meter.used + steps_per_measured_cable * (1 + chain.cabling.stocked_count()))
     chain.reach = hunt.fits.last()?.reach
     if hunt.is_cut_short { @is_complete = false }
   }
@@ -223,7 +219,8 @@ fn Catalog.add_useful(
     if @meter.is_spent() {
       // A passive adapter may yet cost a chain the reach of its last cable.
       enough += chain.end.limit
-      is_crowded = new_peers >= kept_in_a_hurry or (chain.reach else chain.cabling.reach) >= enough
+      is_crowded =
+        new_peers >= chains_in_a_hurry or (chain.reach else chain.cabling.reach) >= enough
     }
 
     if is_crowded and rivals.any(rival => @chains[rival].reaches_as_far_as(chain, enough)) {

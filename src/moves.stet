@@ -1,5 +1,8 @@
 // Finds the ways to add one wish to a draft.
-import ./budget { Budget, Meter }
+import ./budget {
+  Budget, Meter, spots_in_a_hurry, steps_per_hunt, steps_per_sorted_spot, steps_per_stocked_length,
+  tries_in_a_hurry,
+}
 import ./cabling { Fit, Goal }
 import ./chains { Chain, Crate }
 import ./draft { Draft, Leg, LegId, Move, Origin, Problem, Split, Target }
@@ -37,10 +40,6 @@ pub fn Effort.must_hurry(self) -> Bool { @is_hurried or @meter.is_spent() }
 pub fn Effort.in_a_hurry(self) -> Effort {
   Effort { breadth: 1, spots: :likely, meter: Meter(@hurried_steps), is_hurried: true }
 }
-
-// In a hurry, a fork is tried at so many spots, and a hunt tries so many picks for each cable.
-const spots_in_a_hurry = 12
-const tries_in_a_hurry = 30
 
 // An out socket where a leg may start.
 data Outlet { origin: Origin, kind: KindId, spot: Spot }
@@ -118,11 +117,6 @@ fn ways_to_pick(
   pickings.sorted_by(picks => shelf.lack_count_with(problem.job, picks)).first_items(1)
 }
 
-// A step should take about as long with stocked cables as without.
-const steps_per_hunt = 10
-const steps_per_stocked_length = 20
-const steps_per_sorted_spot = 50
-
 fn fits_of(
   problem: Problem,
   chain: Chain,
@@ -137,13 +131,13 @@ fn fits_of(
     return []
   }
 
-  var most_steps = effort.meter.left() / 2
+  var most_steps = effort.meter.left()
   if effort.is_hurried {
     most_steps = min(most_steps, chain.cabling.steps_for(tries_in_a_hurry))
   }
 
   hunt = chain.cabling.hunt(problem.job, crate.cables, goal, way, most, most_steps)
-  effort.meter.charge(steps_per_hunt + 2 * hunt.steps)
+  effort.meter.charge(steps_per_hunt + hunt.meter.used)
   if hunt.is_cut_short { effort.has_skipped_moves = true }
   hunt.fits
 }

@@ -1,5 +1,5 @@
 // Finds a spot for each of a draft's adapters, and a cable from the crate for each stocked one.
-import ./budget { Meter }
+import ./budget { Meter, fits_in_a_hurry, steps_per_laid_cable, tries_in_a_hurry }
 import ./chains { Link }
 import ./draft { Draft, Leg, LegId, Problem }
 import ./job { Job, KindId, LotId }
@@ -184,13 +184,6 @@ fn laying_of(problem: Problem, take leg: Leg, stops: [Stop], spacing: Spacing) -
 // This is every way to pick six cables from four lengths.
 const most_fits = 4096
 
-// Once the steps have run out, a leg only tries a few picks, with the longest cables first.
-const fits_in_a_hurry = 16
-const tries_in_a_hurry = 30
-
-// A step should take about as long here as in the search.
-const steps_per_cable = 50
-
 // Tries the cables on this shelf, and the leg's adapters in any order that the catalog has.
 fn Laying.tidiest(self, problem: Problem, shelf: Shelf, edit meter: Meter) -> Laying? {
   own = problem.chain(@leg.chain)
@@ -204,11 +197,11 @@ fn Laying.tidiest(self, problem: Problem, shelf: Shelf, edit meter: Meter) -> La
     chain = problem.chain(id)
     is_alike = chain.uses_no_more_than(own) and own.uses_no_more_than(chain)
     if not (is_alike and chain.carries.includes(own.carries)) { continue }
-    steps_per_fit = @cables.size * (steps_per_cable + @cables.size + @stops.size)
+    steps_per_fit = @cables.size * (steps_per_laid_cable + @cables.size + @stops.size)
     most = (meter.left() / steps_per_fit).clamp(fits_in_a_hurry, most_fits)
-    most_steps = max(meter.left() / 2, chain.cabling.steps_for(tries_in_a_hurry))
+    most_steps = max(meter.left(), chain.cabling.steps_for(tries_in_a_hurry))
     hunt = chain.cabling.hunt(problem.job, shelf, :every_order, @leg.way, most, most_steps)
-    meter.charge(2 * hunt.steps + steps_per_fit * (1 + hunt.fits.size))
+    meter.charge(hunt.meter.used + steps_per_fit * (1 + hunt.fits.size))
     for fit in hunt.fits {
       for spacing in Spacing.all {
         laying = laying_of(problem, Leg { ..@leg, chain: id, picks: fit.picks }, @stops, spacing)
