@@ -1,140 +1,10 @@
 // Finds a spot for each of a draft's adapters, and a cable from the crate for each stocked one.
-import ./budget { Meter, fits_in_a_hurry, steps_per_laid_cable, tries_in_a_hurry }
 import ./chains { Link }
-import ./draft { Draft, Leg, LegId, Problem }
-import ./job { Job, KindId, LotId }
-import ./shelf { Shelf }
-import ./site { Metres, Spot, Stop }
-import ./standing { Course, Spacing, Stance, allowances }
-
-// Lower is better, and an earlier field outweighs all the rest. The first and last are a stance's.
-data Untidiness { midway_adapters: Int, stocked_centimetres: Int, is_uneven: Bool, strain: i128 }
-
-Untidiness is Ordered
-
-// One way to lay a leg.
-data Laying { leg: Leg, course: Course, stance: Stance, untidiness: Untidiness }
-
-fn Laying.midway(self) -> Int { @stance.cost.midway_adapters }
-
-fn laying_of(problem: Problem, take leg: Leg, stops: [Stop], spacing: Spacing) -> Laying {
-  job = problem.job
-  cables =
-    allowances(job, problem.chain(leg.chain).start, problem.catalog.links(leg.chain), leg.picks)
-  course = Course { stops, cables, slack: job.slack }
-  stance = course.spaced(spacing)
-  untidiness = Untidiness {
-    midway_adapters: stance.cost.midway_adapters,
-    stocked_centimetres: leg.picks.sum(pick => job.lots[pick.lot].length.units),
-    is_uneven: spacing != :even,
-    strain: stance.cost.strain,
-  }
-
-  Laying { leg, course, stance, untidiness }
-}
-
-// This is every way to pick six cables from four lengths.
-const most_fits = 4096
-
-// Returns the tidiest laying with the cables on this shelf, and with the leg's adapters in any
-// order that the catalog has.
-fn Laying.refitted(self, problem: Problem, shelf: Shelf, edit meter: Meter) -> Laying? {
-  own = problem.chain(@leg.chain)
-  has_passive = own.uses.any(use => problem.job.adapters[use.adapter].is_passive)
-  if not (own.is_stocked() or has_passive) { return self }
-
-  (stops, cables) = (@course.stops, @course.cables)
-  steps_per_fit = cables.size * (steps_per_laid_cable + cables.size + stops.size)
-  var best: Laying? = none
-  for id in problem.catalog.between(own.start, own.end) {
-    meter.charge(1)
-    if meter.is_spent() and id != @leg.chain { continue }
-    chain = problem.chain(id)
-    is_alike = chain.uses_no_more_than(own) and own.uses_no_more_than(chain)
-    if not (is_alike and chain.carries.includes(own.carries)) { continue }
-    most = (meter.left() / steps_per_fit).clamp(fits_in_a_hurry, most_fits)
-    most_steps = max(meter.left(), chain.cabling.steps_for(tries_in_a_hurry))
-    hunt = chain.cabling.hunt(problem.job, shelf, :every_order, @leg.way, most, most_steps)
-    meter.charge(hunt.meter.used + steps_per_fit * (1 + hunt.fits.size))
-    for fit in hunt.fits {
-      for spacing in Spacing.all {
-        laying = laying_of(problem, Leg { ..@leg, chain: id, picks: fit.picks }, stops, spacing)
-        if best is some(rival) and rival.untidiness <= laying.untidiness { continue }
-        best = laying
-      }
-    }
-  }
-
-  best
-}
-
-// Each leg's laying, and the cables that they leave.
-type Floor { layings: List<Laying>, shelf: Shelf, meter: Meter }
-
-fn Floor.shelf_without(self, legs: [Int]) -> Shelf {
-  var shelf = copy @shelf
-  for index in legs {
-    for pick in @layings[index].leg.picks { shelf.release(pick) }
-  }
-
-  shelf
-}
-
-fn Floor.replace(edit self, index: Int, take laying: Laying) {
-  @shelf = @shelf_without([index])
-  for pick in laying.leg.picks { @shelf.reserve(pick) }
-  @layings[index] = laying
-}
-
-// The search picks the shortest cables that reach, but others may bring an adapter to a named
-// place. Those may be spare, or be had from another leg that can do without. Returns whether any
-// helped.
-fn Floor.tidy(edit self, problem: Problem, index: Int) -> Bool {
-  current = copy @layings[index]
-  if current.refitted(problem, @shelf_without([index]), edit @meter) is some(better)
-      and better.untidiness < current.untidiness {
-    @replace(index, better)
-    return true
-  }
-
-  if current.midway() == 0 or @meter.is_spent() { return false }
-  ideal = current.refitted(problem, Shelf(problem.job), edit @meter) else return false
-  if ideal.midway() >= current.midway() { return false }
-  for other in 0..@layings.size {
-    if @meter.is_spent() { break }
-    if other == index or @layings[other].course.cables.size == 1 { continue }
-    var shelf = @shelf_without([index, other])
-    mine = current.refitted(problem, shelf, edit @meter) else continue
-    if mine.midway() >= current.midway() { continue }
-    for pick in mine.leg.picks { shelf.reserve(pick) }
-    theirs = @layings[other].refitted(problem, shelf, edit @meter) else continue
-    if mine.midway() + theirs.midway() < current.midway() + @layings[other].midway() {
-      @replace(index, mine)
-      @replace(other, theirs)
-      return true
-    }
-  }
-
-  false
-}
-
-fn tidy_layings(problem: Problem, draft: Draft, steps: Int) -> List<Laying> {
-  job = problem.job
-  layings = draft.legs.map(leg => {
-    stops = job.site.route(draft.spot_of(job, leg.origin), leg.target.spot(job))
-    laying_of(problem, leg, stops, :even)
-  })
-
-  var floor = Floor { layings, shelf: draft.crate.cables, meter: Meter(steps) }
-  loop {
-    var has_changed = false
-    for index in 0..draft.legs.size {
-      if floor.tidy(problem, index) { has_changed = true }
-    }
-
-    if not has_changed or floor.meter.is_spent() { return floor.layings }
-  }
-}
+import ./draft { Draft, LegId, Problem }
+import ./handout { hand_out }
+import ./job { LotId }
+import ./site { Metres, Spot }
+import ./trading { Laying, tidy_layings }
 
 // A leg as it's to be laid. It has one more cable than it has adapters.
 pub data Placed { links: List<Link>, spots: List<Spot>, cables: List<Need> }
@@ -142,82 +12,28 @@ pub data Placed { links: List<Link>, spots: List<Spot>, cables: List<Need> }
 // A cable's way, and the lot that it's from unless it's made to length.
 pub data Need { way: Metres, lot: LotId? = none, is_joined: Bool = false }
 
-fn Laying.placed(self, problem: Problem, draft: Draft) -> Placed {
-  job = problem.job
-  (from, to) = (draft.spot_of(job, @leg.origin), @leg.target.spot(job))
-  ends = @course.tidiest(@stance).ends
+fn placed(problem: Problem, draft: Draft, laying: Laying) -> Placed {
+  (job, leg) = (problem.job, laying.leg)
+  (from, to) = (draft.spot_of(job, leg.origin), leg.target.spot(job))
+  ends = laying.course.tidiest(laying.stance).ends
   var cables = List<Need>(), gone: Metres = 0
   for index, end in ends {
-    pick = @course.cables[index].pick
+    pick = laying.course.cables[index].pick
     cables.push(Need { way: end - gone, lot: pick?.lot, is_joined: pick?.is_joined == true })
     gone = end
   }
 
   Placed {
-    links: problem.catalog.links(@leg.chain),
+    links: problem.catalog.links(leg.chain),
     spots: ends[..cables.size - 1].map(along => job.site.spot_along(from, to, along)),
     cables,
   }
 }
 
-// How many cables of each lot are still in the crate.
-type Spares = SideTable<LotId, Int>
-
-fn shortest_spare(job: Job, spares: Spares, kind: KindId, way: Metres) -> LotId? {
-  for id: LotId, lot in job.lots {
-    if lot.kind == kind and job.reach_of(lot.length) >= way and spares[id] > 0 { return id }
-  }
-
-  none
-}
-
-// Hands out the cables. Joined ones get just what was picked, since a longer one could break their
-// limit. The others take the shortest that reaches, which leaves enough for the rest in any order.
-fn hand_out(job: Job, edit legs: [Placed]) -> Spares {
-  var spares = Spares.filled_by(job.lots, lot => lot.count)
-  for is_joined in [true, false] {
-    for edit leg in legs {
-      for edit cable in leg.cables {
-        picked = cable.lot else continue
-        if cable.is_joined != is_joined { continue }
-        lot = if is_joined {
-          picked
-        } else {
-          shortest_spare(job, spares, picked.kind, cable.way) else panic("the picks can be had")
-        }
-
-        spares[lot] -= 1
-        cable.lot = lot
-      }
-    }
-  }
-
-  spares
-}
-
-// Swaps cables for shorter ones that are left and would do, and says whether there were any.
-fn shorten(job: Job, edit legs: [Placed], edit spares: Spares) -> Bool {
-  var has_swapped = false
-  for edit leg in legs {
-    for edit cable in leg.cables {
-      held = cable.lot else continue
-      if shortest_spare(job, spares, held.kind, cable.way) is some(lot) and lot < held {
-        spares[held] += 1
-        spares[lot] -= 1
-        cable.lot = lot
-        has_swapped = true
-      }
-    }
-  }
-
-  has_swapped
-}
-
 // `steps` is for trying other cables than the search picked.
 pub fn place(problem: Problem, draft: Draft, steps: Int) -> SideTable<LegId, Placed> {
   layings = tidy_layings(problem, draft, steps)
-  var legs = SideTable<LegId, Placed>.filled_by(layings, laying => laying.placed(problem, draft))
-  var spares = hand_out(problem.job, edit legs.items)
-  while shorten(problem.job, edit legs.items, edit spares) {}
+  var legs = SideTable<LegId, Placed>.filled_by(layings, laying => placed(problem, draft, laying))
+  _ = hand_out(problem.job, edit legs.items)
   legs
 }

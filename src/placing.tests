@@ -1,6 +1,7 @@
 import random
 import ./budget { Budget }
 import ./hookup { Cable, Hookup, Node }
+import ./job { Job }
 import ./job_file
 import ./plan { Plan }
 import ./samples { converters, couplers, hall_at, job_of, player, repeaters, vga, wanted }
@@ -101,20 +102,6 @@ test "two legs trade cables if that brings an adapter to a named place" {
   ])
 
   expect cables.size == 4 and cables.has("6 m, take 7 m: Door")
-}
-
-test "a joined cable is swapped for a shorter one, and so is one that can then take its place" {
-  job = job_of(["stock HDMI/digital: 1 × 1 m, 1 × 3 m, 1 × 5 m"])
-  cables: List<Need> = [
-    Need { way: 2, lot: LotId(2) },
-    Need { way: 1, lot: LotId(1), is_joined: true },
-  ]
-
-  var legs: List<Placed> = [Placed { links: [], spots: [], cables }]
-  var spares = hand_out(job, edit legs)
-  while shorten(job, edit legs, edit spares) {}
-  expect legs[0].cables.map(cable => cable.lot) == [LotId(1), LotId(0)]
-    and spares.items == [0, 0, 1]
 }
 
 // Two passive plugs, which join three cables that are made to length and share a limit of 10 m.
