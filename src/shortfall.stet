@@ -90,9 +90,14 @@ fn any_of(job: Job, kinds: [KindId]) -> Text {
   Set.of(kinds).map(kind => job.kinds[kind].label()).join(" or ")
 }
 
-// The adapters and cables that would add a wish. `rewires` is true if other wishes would be hooked
-// up differently, so it doesn't matter which sockets they have now.
-pub data Shortage { lacking: List<Text>, rewires: Bool }
+// What it would take to add a wish, in the order that they're tried.
+pub type Remedy =
+  | cables    // More cables, with the other wishes hooked up as they are.
+  | rewiring  // More cables, with other wishes hooked up differently.
+  | adapters  // More adapters, and any cables that those need.
+
+// The adapters and cables that would add a wish.
+pub data Shortage { lacking: List<Text>, remedy: Remedy }
 
 // Unless the search is settled, another hookup may need no more than the crate holds.
 fn Shortage.reason(self, is_settled: Bool) -> Text {
@@ -177,42 +182,63 @@ fn lacking_parts(job: Job, crate: Crate) -> List<Text> {
   adapters + cables.reversed()
 }
 
-// Whether more cables of the listed lengths would connect the wish, if it had the crate to itself.
-fn could_order_for(problem: Problem, wish: WishId, edit effort: Effort) -> Bool {
+// Whether the wish could be connected if it had the crate to itself, and more cables of the listed
+// lengths.
+fn is_worth_a_remedy(problem: Problem, wish: WishId, edit effort: Effort) -> Bool {
+  if obstacle(problem, problem.job.wishes[wish]) is none { return true }
+  if not problem.job.has_stock() { return false }
   empty = Draft(problem.job).ordering_cables(true)
-  problem.job.has_stock() and with_wish(problem, empty, empty, wish, edit effort) is not none
+  with_wish(problem, empty, empty, wish, edit effort) is not none
 }
 
-// `steps` is for hooking other wishes up differently, and `effort` for the rest. Adapters are only
-// asked for if cables alone wouldn't do, and only for a wish that has no obstacle.
-pub fn find_shortages(problem: Problem, found: Draft, steps: Int, edit effort: Effort) -> Finding {
+// Returns the first remedy that adds the wish, and the draft that it leads to.
+fn first_remedy(
+  problem: Problem,
+  draft: Draft,
+  wish: WishId,
+  rewiring_steps: Int,
+  edit effort: Effort,
+) -> (Remedy, Draft)? {
   job = problem.job
-  draft = found.ordering_cables(job.has_stock())
-  doubled = draft.with_second_crate(job)
-  blocked = draft.missing().filter(wish => obstacle(problem, job.wishes[wish]) is not none)
-  wanting = draft.missing()
-    .filter(wish => not blocked.has(wish) or could_order_for(problem, wish, edit effort))
-  var shortages = Shortages()
-  for wish in wanting {
-    var added: Draft? = none, rewires = false
-    if draft.crate.cables.can_order {
-      added = with_wish(problem, draft, draft, wish, edit effort)
-      if added is none {
-        added = rewired(problem, draft, wish, steps / wanting.size, edit effort)
-        rewires = added is not none
-      }
+  if job.has_stock() {
+    if with_wish(problem, draft, draft, wish, edit effort) is some(larger) {
+      return (:cables, larger)
     }
 
-    if added is none and blocked.has(wish) { continue }
-    larger = added else with_wish(problem, draft, doubled, wish, edit effort) else continue
+    if rewired(problem, draft, wish, rewiring_steps, edit effort) is some(larger) {
+      return (:rewiring, larger)
+    }
+  }
+
+  // An obstacle is named rather than the adapters that might overcome it.
+  if obstacle(problem, job.wishes[wish]) is not none { return none }
+  (:adapters, try with_wish(problem, draft, draft.with_second_crate(job), wish, edit effort))
+}
+
+// Works out what the crate lacks for each missing wish. `rewiring_steps` is for hooking other
+// wishes up differently, and `effort` is for the rest.
+pub fn find_shortages(
+  problem: Problem,
+  found: Draft,
+  rewiring_steps: Int,
+  edit effort: Effort,
+) -> Finding {
+  job = problem.job
+  draft = found.ordering_cables(job.has_stock())
+  wishes = draft.missing().filter(wish => is_worth_a_remedy(problem, wish, edit effort))
+  var shortages = Shortages()
+  for wish in wishes {
+    share = rewiring_steps / wishes.size
+    (remedy, larger) = first_remedy(problem, draft, wish, share, edit effort) else continue
     lacking = lacking_parts(job, larger.crate)
     if lacking.is_empty() { return :overlooked(larger.ordering_cables(false)) }
-    shortages[job.wishes[wish]] = Shortage { lacking, rewires }
+    shortages[job.wishes[wish]] = Shortage { lacking, remedy }
   }
 
   :short(shortages)
 }
 
+// Gives the first of five reasons that holds.
 pub fn explain(
   problem: Problem,
   shortages: Shortages,
@@ -220,12 +246,20 @@ pub fn explain(
   wish: Wish,
   is_settled: Bool,
 ) -> Text {
-  shortage = shortages.get(wish) else {
-    return obstacle(problem, wish)?.reason(is_settled)
-      else full_output(hookup, wish)
-      else crowded_out(is_settled)
-  }
+  shortage = shortages.get(wish)
 
-  if not shortage.rewires and full_output(hookup, wish) is some(reason) { return reason }
-  shortage.reason(is_settled)
+  // 1. It lacks cables that would let other wishes move, whichever sockets those have now.
+  if shortage is some(found) and found.remedy == :rewiring { return found.reason(is_settled) }
+
+  // 2. It couldn't be connected even by itself, and no more cables were found to mend that.
+  if shortage is none and obstacle(problem, wish) is some(found) { return found.reason(is_settled) }
+
+  // 3. Its output has no socket left, so no more parts would help.
+  if full_output(hookup, wish) is some(reason) { return reason }
+
+  // 4. It lacks cables, or else adapters.
+  if shortage is some(found) { return found.reason(is_settled) }
+
+  // 5. Other wishes are in its way.
+  crowded_out(is_settled)
 }
