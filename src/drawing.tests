@@ -1,7 +1,7 @@
 import ./budget { Budget }
 import ./hookup { Jack, NodeId }
 import ./job_file
-import ./samples { hall_at, job_of, player, repeaters, vga, wanted }
+import ./samples { hall_at, job_of, pavilion, player, repeaters, vga, wanted }
 import ./sheet_reader { Sheet, read_sheet }
 import ./small_job
 import ./wording
@@ -214,8 +214,6 @@ test "what an installer reads off the sheet is the hookup" (seed: u32) {
   )
   expect_faithful_sheet(Plan(job, Budget { steps: 20_000, idle_rounds: 20 }))
 }
-
-const pavilion: Str = embed "../examples/pavilion.txt"
 
 test "so is what they read off the example pavilion's" {
   expect_faithful_sheet(Plan(job_file.parse(pavilion), Budget { steps: 100_000, idle_rounds: 20 }))

@@ -4,11 +4,10 @@ import ./brute_force
 import ./budget { Budget }
 import ./chains { Catalog }
 import ./job_file
+import ./lists_reader { is_warned_of }
 import ./plan { Plan }
-import ./report
 import ./samples
 import ./small_job { SmallJob }
-import ./wording
 
 // Places are 10 m apart along a corridor, and limits are multiples of that, so the model needn't
 // try any spot between places.
@@ -186,8 +185,6 @@ fn hall_with_repeaters(models: Size) -> List<Text> {
   [samples.hall_at(20)]
     + List.filled_by(models, model => samples.repeaters(1).replace("Repeater", "Model {model}"))
 }
-
-fn is_warned_of(plan: Plan) -> Bool { report.text(plan).contains(wording.warning) }
 
 test "the lists warn if a leg has more chains than the sweep tries, and not otherwise" {
   (models, is_too_many) = each((32, false), (33, true))

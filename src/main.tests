@@ -1,6 +1,9 @@
 // These tests run the real main on a simulated machine.
 import server/scenarios { CommandResult, run_command }
-import ./samples { file_of, hall_at, hdmi, player, repeaters, splitters, vga, wanted }
+import ./samples {
+  adapter, converters, extenders, file_of, hall_at, hdmi, pavilion, player, repeaters, splitters,
+  vga, wanted,
+}
 import ./sheet_reader { Sheet, read_sheet }
 import ./small_job
 import ./wording
@@ -20,9 +23,9 @@ const small_report = """
   Signal hookup: 1 of 1 wish connected, with 3 cables and 2 adapters
 
   Cables
-    1  HDMI/digital   10 m  Player [HDMI]    -> Repeater #1 [HDMI], by way of Hall
-    2  HDMI/digital    9 m  Repeater #1 [1]  -> Repeater #2 [HDMI]
-    3  HDMI/digital  9.5 m  Repeater #2 [1]  -> Screen [HDMI]
+    1  HDMI/digital   10 m  Player [HDMI]       -> Repeater #1 [HDMI], by way of Hall
+    2  HDMI/digital    9 m  Repeater #1 [HDMI]  -> Repeater #2 [HDMI]
+    3  HDMI/digital  9.5 m  Repeater #2 [HDMI]  -> Screen [HDMI]
 
   Adapters
     Repeater #1  4 m from Hall toward Apse
@@ -114,8 +117,6 @@ test "a damaged job is refused or solved" (position: u16, new_byte: u8?) {
   expect report.text(plan).contains(" connected, with ")
 }
 
-const pavilion: Str = embed "../examples/pavilion.txt"
-
 test "the example pavilion connects all but its garden projector" {
   plan = Plan(job_file.parse(pavilion), Budget { ..Budget.usual_times(1), idle_rounds: 1000 })
   expect report.summary(plan) == "8 of 9 wishes connected, with 18 cables and 10 adapters"
@@ -135,10 +136,6 @@ test "the adapters that the example is said to be short of would complete it" {
 
 const hdmi_and_vga = "cable HDMI/digital: picture+sound, 10 m\ncable VGA/analog: picture, 15 m"
 
-fn hdmi_adapter(name: Str, count: Int, outputs: Str) -> Text {
-  "adapter {name}: {count}\nin: {hdmi}\n{outputs}"
-}
-
 fn screen_on_the_way(hall_to_apse: Str) -> List<Text> {
   [
     hdmi_and_vga,
@@ -147,12 +144,10 @@ fn screen_on_the_way(hall_to_apse: Str) -> List<Text> {
     player(),
     wanted("Projector", "Apse", vga),
     wanted("Screen", "Hall"),
-    hdmi_adapter("Splitter", 2, "out A, B: {hdmi}"),
-    hdmi_adapter("Converter", 1, "out: {vga}"),
+    adapter("Splitter", 2, hdmi, [hdmi, hdmi]),
+    converters(1),
   ]
 }
-
-fn repeater() -> Text { hdmi_adapter("Repeater", 1, "out: {hdmi}") }
 
 // `lead_in` is the adapters that get the picture as far as the splitter.
 fn two_projectors(cables: Str, distance: Str, lead_in: Str) -> List<Text> {
@@ -162,9 +157,9 @@ fn two_projectors(cables: Str, distance: Str, lead_in: Str) -> List<Text> {
     player(),
     wanted("Left", "Hall", vga),
     wanted("Right", "Hall", vga),
-    hdmi_adapter("Splitter", 1, "out A, B: {hdmi}"),
+    adapter("Splitter", 1, hdmi, [hdmi, hdmi]),
     lead_in,
-    hdmi_adapter("Converter", 2, "out: {vga}"),
+    converters(2),
   ]
 }
 
@@ -181,8 +176,10 @@ fn expect_lists(parts: [Text], exit_code: u8, lists: Str) {
 }
 
 test "a crate that's enough isn't called short" with scenarios {
-  parts =
-    each(screen_on_the_way("17 m"), two_projectors(hdmi_and_vga, "Booth -- Hall: 36 m", repeater()))
+  parts = each(
+    screen_on_the_way("17 m"),
+    two_projectors(hdmi_and_vga, "Booth -- Hall: 36 m", repeaters(1)),
+  )
 
   with_tool(() => {
     ran = run_job(parts)
@@ -204,7 +201,7 @@ test "nor is one that's enough for five wishes, if each splitter feeds three" wi
     wanted("Yard projector", "Yard", vga),
     repeaters(4),
     splitters(2, ways: 3),
-    hdmi_adapter("Converter", 2, "out: {vga}"),
+    converters(2),
   ]
 
   with_tool(() => {
@@ -233,7 +230,7 @@ test "a splitter on the way to one output also feeds another" with scenarios {
 }
 
 test "a splitter stands at the only spot that reaches" with scenarios {
-  expect_lists(two_projectors(hdmi_and_vga, "Booth -- Hall: 45 m", repeater()), 0, """
+  expect_lists(two_projectors(hdmi_and_vga, "Booth -- Hall: 45 m", repeaters(1)), 0, """
     Signal hookup: 2 of 2 wishes connected, with 6 cables and 4 adapters
 
     Cables
@@ -254,7 +251,7 @@ test "a splitter stands at the only spot that reaches" with scenarios {
 }
 
 test "no spot reaches a centimetre farther" with scenarios {
-  expect_lists(two_projectors(hdmi_and_vga, "Booth -- Hall: 45.01 m", repeater()), 1, """
+  expect_lists(two_projectors(hdmi_and_vga, "Booth -- Hall: 45.01 m", repeaters(1)), 1, """
     Signal hookup: 0 of 2 wishes connected, with 0 cables and 0 adapters
 
     Left in the crate
@@ -271,7 +268,7 @@ test "no spot reaches a centimetre farther" with scenarios {
 
 test "a splitter's spot is found to the centimetre, from either end of a run" with scenarios {
   cables = hdmi_and_vga.replace("10 m", "7.5 m").replace("15 m", "12.25 m")
-  expect_lists(two_projectors(cables, "Hall -- Booth: 34.75 m", repeater()), 0, """
+  expect_lists(two_projectors(cables, "Hall -- Booth: 34.75 m", repeaters(1)), 0, """
     Signal hookup: 2 of 2 wishes connected, with 6 cables and 4 adapters
 
     Cables
@@ -293,9 +290,7 @@ test "a splitter's spot is found to the centimetre, from either end of a run" wi
 
 test "a splitter stands along a run, beyond an extender" with scenarios {
   cables = "{hdmi_and_vga}\ncable RJ45/HDBaseT: picture+sound, 70 m"
-  extender = hdmi_adapter("Sender", 1, "out: RJ45/HDBaseT")
-    + "\nadapter Receiver: 1\nin: RJ45/HDBaseT\nout: {hdmi}"
-  expect_lists(two_projectors(cables, "Booth -- Hall: 115 m", extender), 0, """
+  expect_lists(two_projectors(cables, "Booth -- Hall: 115 m", extenders(1)), 0, """
     Signal hookup: 2 of 2 wishes connected, with 7 cables and 5 adapters
 
     Cables
@@ -326,9 +321,9 @@ test "an extractor stands along a run, as a splitter does" with scenarios {
     player(),
     wanted("Projector", "Apse", vga),
     "device Speaker: Hall\nin: RCA/line\nwish Player -> Speaker: sound",
-    repeater(),
-    hdmi_adapter("Extractor", 1, "out: {hdmi}\nout: RCA/line"),
-    hdmi_adapter("Converter", 1, "out: {vga}"),
+    repeaters(1),
+    adapter("Extractor", 1, hdmi, [hdmi, "RCA/line"]),
+    converters(1),
   ]
 
   expect_lists(parts, 0, """
@@ -502,7 +497,7 @@ test "two unnamed sockets of one size of jack are refused" with scenarios {
 // A player and a screen that are this far apart, with 4 each of some models of repeater.
 fn beyond_repeaters(metres: Int, models: Str) -> List<Text> {
   ["cable {hdmi}: picture+sound, 10 m", hall_at(metres), player(), wanted("Screen", "Hall")]
-    + models.char_list().map(model => hdmi_adapter("Repeater {model}", 4, "out: {hdmi}"))
+    + models.char_list().map(model => adapter("Repeater {model}", 4, hdmi, [hdmi]))
 }
 
 test "a reach is stated as a fact if the search tried everything" with scenarios {
@@ -544,7 +539,7 @@ test "under the warning, it's the reach of the longest chain that was found" wit
 test "under the warning, neither the crate nor its splitters are blamed" with scenarios {
   (splitter, reason) = each(
     (
-      "adapter VGA splitter: 0\nin: {vga}\nout A, B: {vga}",
+      adapter("VGA splitter", 0, vga, [vga, vga]),
       "the hookup that was found is short of 1 × VGA splitter",
     ),
     ("", "other wishes take the sockets that it needs, and no way around that was found"),
@@ -593,7 +588,7 @@ test "a chain that the search missed isn't denied, in the lists or on the sheet"
   ]
 
   for model, (count, input, output) in crate {
-    parts.push("adapter Model {model}: {count}\nin: {input}\nout: {output}")
+    parts.push(adapter("Model {model}", count, input, [output]))
   }
 
   notes: List<Text> = [
@@ -902,7 +897,7 @@ test "missing cables are named if they'd do, and otherwise a reach goes by those
     player("Film"),
     player("Titles"),
     "device Slides: Booth\nout: {vga}",
-    repeater(),
+    repeaters(1),
     wanted("Projector", "Hall", source: "Film"),
     wanted("Screen", "Garden", source: "Titles"),
     wanted("Monitor", "Booth", vga, source: "Slides"),

@@ -1,16 +1,8 @@
 import ./budget { Budget }
+import ./lists_reader { rows_under }
 import ./samples
 import ./small_job
 import ./wording
-
-// Returns the cells of each row under a heading. No name has two spaces in a row, so those part
-// them.
-fn rows_under(lists: Str, heading: Str) -> List<List<Text>> {
-  (_, some(rest)) = lists.cut_text("\n\n{heading}\n") else return []
-  rest.cut_text("\n\n").0.lines().map(line => {
-    line.split_text("  ").filter(cell => not cell.is_empty()).map(cell => Text(cell.trim()))
-  })
-}
 
 fn expected_row(hookup: Hookup, number: Int, cable: Cable) -> List<Text> {
   stops = hookup.job.site.route(cable.from.node.spot, cable.to.node.spot)

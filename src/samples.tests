@@ -10,11 +10,23 @@ const cables = """
   cable XLR/line: sound, 100 m
   """
 
-fn adapter(name: Str, count: Int, input: Str, outputs: [Str]) -> Text {
+// Out sockets of one kind are called A, B and so on. Any other is called after its connector.
+pub fn adapter(name: Str, count: Int, input: Str, outputs: [Str]) -> Text {
   var text = "adapter {name}: {count}\nin: {input}"
-  for index, output in outputs { text.add("\nout {index + 1}: {output}") }
+  for index, output in outputs {
+    letter = if outputs.count(other => other == output) > 1 {
+      " {Char(u8('A' + index))}"
+    } else {
+      ""
+    }
+
+    text.add("\nout{letter}: {output}")
+  }
+
   text
 }
+
+pub const pavilion: Str = embed "../examples/pavilion.txt"
 
 pub const hdmi = "HDMI/digital"
 pub const vga = "VGA/analog"

@@ -1,10 +1,9 @@
 import ./brute_force
 import ./budget { Budget }
+import ./lists_reader { is_warned_of }
 import ./plan { Plan }
-import ./report
 import ./samples { extenders, hall_at, job_of, player, repeaters, splitters, vga, wanted }
 import ./small_job { Bundle, Lead, Signals, SmallJob, Want, lead_name }
-import ./wording
 
 fn reasons(parts: [Text]) -> List<Text> {
   plan = Plan(job_of(parts), Budget { steps: 1_000_000, idle_rounds: 10 })
@@ -242,11 +241,10 @@ test "however little the search may try, the crate is only blamed if it's at fau
   small = each(plain, plain.with_stock(seed))
   job = small.job()
   plan = Plan(job, Budget { steps: each(0, 3000, 1_000_000), idle_rounds: 0 })
-  is_warned_of = report.text(plan).contains(wording.warning)
   for shortfall in plan.shortfalls {
     is_fact = shortfall.reason.contains(facts.0) or shortfall.reason.contains(facts.1)
-    expect not (is_fact and is_warned_of)
-    expect is_warned_of or not shortfall.reason.contains("was found")
+    expect not (is_fact and is_warned_of(plan))
+    expect is_warned_of(plan) or not shortfall.reason.contains("was found")
     if is_fact {
       expect brute_force.fewest_missing(with_only(small, plan, shortfall.wish)).has(true)
     }
@@ -268,7 +266,6 @@ test "a shortage that was worked out in a hurry would connect the wish too" (see
 fn expect_honest_reaches(small: SmallJob, budget: Budget) {
   job = small.job()
   plan = Plan(job, budget)
-  is_warned_of = report.text(plan).contains(wording.warning)
   for shortfall in plan.shortfalls {
     want = small.wants[job.wishes.find(shortfall.wish) else panic("it's one of the job's wishes")]
     if not shortfall.reason.contains("longest chain") { continue }
@@ -277,11 +274,11 @@ fn expect_honest_reaches(small: SmallJob, budget: Budget) {
     opening = "it's {small.metres(gap)} away, and the longest chain"
     if shortfall.reason.contains("the longest chain reaches") {
       expect shortfall.reason == "{opening} reaches {small.metres(reach)}"
-      expect not is_warned_of
+      expect not is_warned_of(plan)
     } else {
       found = List.filled_by(min(reach + 1, gap), steps => small.metres(steps))
       expect found.any(length => shortfall.reason == "{opening} that was found reaches {length}")
-      expect is_warned_of
+      expect is_warned_of(plan)
     }
   }
 }
