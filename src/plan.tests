@@ -1,13 +1,12 @@
 import random
 import ./budget { Meter }
 import ./hookup { Cable, Jack, NodeId }
-import ./job_file
 import ./samples {
   converters, extenders, extractors, hall_at, job_of, player, repeaters, splitters, vga, wanted,
   xlr,
 }
 import ./small_job
-import ./site { Metres, PlaceId, Run, Site, Spot }
+import ./site { Metres }
 
 fn plan_of(parts: [Text]) -> Plan {
   Plan(job_of(parts), Budget { steps: 1_000_000, idle_rounds: 300 })
@@ -21,7 +20,9 @@ fn Plan.outline(self) -> List<Text> {
   })
 }
 
-fn Plan.granted(self) -> List<Bool> { @hookup.job.wishes.map(wish => @hookup.grants(wish)) }
+pub fn granted(plan: Plan) -> List<Bool> {
+  plan.hookup.job.wishes.map(wish => plan.hookup.grants(wish))
+}
 
 test "a bare cable is used where it reaches" {
   expect plan_of([hall_at(10), player(), wanted("Screen", "Hall"), repeaters(1)]).outline()
@@ -49,12 +50,12 @@ test "a repeater stands at a named place if its route passes one, and otherwise 
 
 test "one cable can grant a wish for picture and another for sound" {
   plan = plan_of([player(), wanted("TV", "Booth"), "wish Player -> TV: sound"])
-  expect plan.granted() == [true, true] and plan.hookup.cables.size == 1
+  expect granted(plan) == [true, true] and plan.hookup.cables.size == 1
 }
 
 test "a wish that can't be granted gets no cable, and doesn't stop the next" {
   plan = plan_of([hall_at(11), player(), wanted("Far", "Hall"), wanted("Near", "Booth")])
-  expect plan.granted() == [false, true] and plan.outline() == ["0 m to Near, Booth"]
+  expect granted(plan) == [false, true] and plan.outline() == ["0 m to Near, Booth"]
 }
 
 fn screens(count: Size, place: Str) -> List<Text> {
@@ -75,7 +76,7 @@ test "outputs share an extender, and a splitter at its far end" {
 
 test "splitters feed splitters, until the crate runs out" {
   plan = plan_of([player(), splitters(3)] + screens(5, "Booth"))
-  expect plan.granted() == [true, true, true, true, false]
+  expect granted(plan) == [true, true, true, true, false]
 }
 
 test "a splitter stands along a run if only that reaches" {
@@ -89,7 +90,7 @@ test "a splitter stands along a run if only that reaches" {
 test "an extractor parts the sound from the picture" {
   plan =
     plan_of([player(), wanted("Screen", "Booth"), wanted("Speaker", "Booth", xlr), extractors(1)])
-  expect plan.granted() == [true, true]
+  expect granted(plan) == [true, true]
 }
 
 test "an early wish gives up the extender that only a later one can't do without" {
@@ -104,7 +105,7 @@ test "an early wish gives up the extender that only a later one can't do without
     repeaters(3),
   ])
 
-  expect plan.granted() == [true, true]
+  expect granted(plan) == [true, true]
 }
 
 test "two later wishes outweigh one earlier one" {
@@ -114,7 +115,7 @@ test "two later wishes outweigh one earlier one" {
       + [extenders(1), splitters(1)]
   )
 
-  expect plan.granted() == [false, true, true]
+  expect granted(plan) == [false, true, true]
 }
 
 test "each of two far rooms gets one extender and its own splitter" {
@@ -125,7 +126,7 @@ test "each of two far rooms gets one extender and its own splitter" {
       + [extenders(2), splitters(2, ways: 4), splitters(1)]
   )
 
-  expect plan.granted().all(is_granted => is_granted)
+  expect granted(plan).all(is_granted => is_granted)
 }
 
 test "the fewest and smallest splitters are used" {
@@ -157,118 +158,6 @@ test "splitters form a balanced tree, and not a cascade" {
     == [true, true, false, false, true, false, false]
 }
 
-// Joins a few places, often in loops, so that some runs are on nobody's shortest way.
-fn draw_runs(edit rng: random.Rng, places: Int) -> List<Run> {
-  var runs = List<Run>()
-  for second in 1..places {
-    for first in 0..second {
-      if first < second - 1 and rng.chance(0.4) { continue }
-      length = Metres.units(rng.between(2, 4000))
-      runs.push(Run { first: PlaceId(first), second: PlaceId(second), length })
-    }
-  }
-
-  runs
-}
-
-// The cables and adapters of a hookup that a job is then written for.
-data Planted { limits: List<Metres>, lines: List<Text> = [] }
-
-// Covers a distance with up to three cables, and returns the kinds of the first and the last.
-fn Planted.add_row(edit self, edit rng: random.Rng, distance: Metres) -> (Int, Int) {
-  kinds = List.filled_by(rng.between(1, 3), _ => rng.below(@limits.size))
-  var left = distance
-  for index, kind in kinds {
-    length = if index == kinds.size - 1 { left } else { Metres.units(rng.between(0, left.units)) }
-    left -= length
-    @limits[kind] = max(@limits[kind], length)
-    if index > 0 {
-      @lines.push("adapter A{@lines.size}: 1\nin: K/{kinds[index - 1]}\nout: K/{kind}")
-    }
-  }
-
-  (kinds[0], kinds[kinds.size - 1])
-}
-
-// Stands a fork at any centimetre of a run, and joins it to a source and two outputs. The job has
-// just the adapters that this took, and limits that are just long enough.
-fn job_with_a_solution(seed: u32) -> Job {
-  var rng = random.new(seed)
-  places = List.filled_by(rng.between(2, 4), place => "{place}")
-  runs = draw_runs(edit rng, places.size)
-  site = Site(places, runs)
-  run = runs[rng.below(runs.size)]
-  fork = Spot.on(run, Metres.units(rng.between(1, run.length.units - 1)))
-
-  var planted = Planted { limits: List.filled(rng.between(3, 12), Metres(0)) }
-  var text = "adapter Fork: 1\n"
-  for device in ["Player", "Left", "Right"] {
-    place = rng.below(places.size)
-    distance = site.distance(:at(PlaceId(place)), fork) else panic("all places are joined")
-    (first, last) = planted.add_row(edit rng, distance)
-    is_source = device == "Player"
-    text.add(if is_source { "in: K/{last}\n" } else { "out {device}: K/{first}\n" })
-    socket = if is_source { "out: K/{first}" } else { "in: K/{last}" }
-    planted.lines.push("device {device}: {place}\n{socket}")
-  }
-
-  for kind, limit in planted.limits { text.add("cable K/{kind}: picture, {limit} m\n") }
-  for each in runs {
-    text.add("distance {Int(each.first)} -- {Int(each.second)}: {each.length} m\n")
-  }
-
-  text.add("wish Player -> Left: picture\nwish Player -> Right: picture\n")
-  job_file.parse(text + planted.lines.join("\n"))
-}
-
-test "two wishes are both connected if any arrangement connects them" (seed: u32) {
-  plan = Plan(job_with_a_solution(seed), Budget { steps: 10_000_000, idle_rounds: 0 })
-  expect plan.granted() == [true, true]
-}
-
-// A hookup with several forks. Each cable is a kind of its own, whose limit is just long enough.
-data Grown { site: Site, runs: List<Run>, lines: List<Text> = [], wishes: List<Text> = [] }
-
-// Lays a cable from a spot to an output, or to a fork that serves several, and returns its kind.
-fn Grown.add_tree(edit self, edit rng: random.Rng, from: Spot, outputs: Int) -> Text {
-  place = rng.below(@site.places.size)
-  var to = Spot.at(PlaceId(place)), sockets = "", left = outputs
-  if outputs > 1 {
-    run = @runs[rng.below(@runs.size)]
-    to = :on(run, Metres.units(rng.between(1, run.length.units - 1)))
-    while left > 0 {
-      share = rng.between(1, min(left, outputs - 1))
-      sockets.add("\nout {left}: {@add_tree(edit rng, to, share)}")
-      left -= share
-    }
-  }
-
-  (name, kind) = ("Box {@lines.size}", "K/{@lines.size}")
-  length = @site.distance(from, to) else panic("all places are joined")
-  box = if outputs > 1 { "adapter {name}: 1" } else { "device {name}: {place}" }
-  @lines.push("cable {kind}: picture, {length} m\n{box}\nin: {kind}{sockets}")
-  if outputs == 1 { @wishes.push("wish Player -> {name}: picture") }
-  kind
-}
-
-fn job_with_a_tree(seed: u32, wishes: Int) -> Job {
-  var rng = random.new(seed)
-  places = List.filled_by(rng.between(2, 5), place => "{place}")
-  runs = draw_runs(edit rng, places.size)
-  var grown = Grown { site: Site(places, runs), runs }
-  kind = grown.add_tree(edit rng, :at(PlaceId(0)), wishes)
-  rng.shuffle(edit grown.wishes)
-  distances = runs.map(run => "distance {Int(run.first)} -- {Int(run.second)}: {run.length} m")
-  job_file.parse(
-    "device Player: 0\nout: {kind}\n" + (distances + grown.lines + grown.wishes).join("\n")
-  )
-}
-
-test "more wishes are too, however their forks' spots depend on each other" (seed: u32) {
-  job = job_with_a_tree(seed, wishes: each(3, 4, 6))
-  expect Plan(job, Budget { steps: 10_000_000, idle_rounds: 0 }).shortfalls == []
-}
-
 test "a fork on a loop may be farther from the source than any place is" {
   plan = plan_of([
     hall_at(30),
@@ -281,7 +170,7 @@ test "a fork on a loop may be farther from the source than any place is" {
     "adapter Scaler: 1\nin: {vga}\nout A, B: {samples.hdmi}",
   ])
 
-  expect plan.granted() == [true, true]
+  expect granted(plan) == [true, true]
   expect plan.outline()[2].ends_with("to Scaler, 10 m from Hall toward Apse")
 }
 
@@ -356,12 +245,12 @@ test "an output that such a cable feeds is reported as taken" {
     == "every suitable in socket of Output 1 is taken"
 }
 
-fn with_slack(way: Metres, slack: Metres) -> Metres {
+pub fn with_slack(way: Metres, slack: Metres) -> Metres {
   if way > 0 { way + slack } else { way }
 }
 
 // Goes through the cables as an installer would at the crate, trusting none of the hookup's sums.
-fn expect_cables_can_be_laid(plan: Plan) {
+pub fn expect_cables_can_be_laid(plan: Plan) {
   (hookup, job) = (plan.hookup, plan.hookup.job)
   left = job.lots.map(lot => {
     lot.count
@@ -417,114 +306,6 @@ test "so they are with slack" (seed: u32, rounds: u8) {
 
   budget = Budget { steps: 50_000, idle_rounds: rounds % 8, catalog_room: each(0, 20) }
   expect_cables_can_be_laid(Plan(job, budget))
-}
-
-// One row of cables, each of its own kind, along a route that passes several named places. Most of
-// its adapters are passive, and its limits leave little or nothing to spare.
-fn job_with_a_row(seed: u32) -> Job {
-  var rng = random.new(seed)
-  (slack, count) = (Metres.units(50 * rng.between(1, 4)), rng.between(2, 6))
-  var lines: List<Text> = ["slack: {slack} m"], left = 0, first = 0, total: Metres = 0
-  for kind in 0..count {
-    way = if rng.chance(0.4) { 0 } else { rng.between(1, 6) }
-    var whole = with_slack(Metres(way), slack)
-    if rng.chance(0.35) {
-      whole += Metres.units(50 * rng.below(3))
-      lines.push("stock K/{kind}: 1 × {whole} m, 1 × {whole + Metres(rng.between(1, 4))} m")
-    }
-
-    (left, total) = (left + way, total + whole)
-    is_passive = kind + 1 < count and rng.chance(0.7)
-    if kind + 1 < count {
-      remark = if is_passive { ", passive" } else { "" }
-      lines.push("adapter A{kind}: 1{remark}\nin: K/{kind}\nout: K/{kind + 1}")
-    }
-
-    if is_passive { continue }
-    for joined in first..=kind {
-      lines.push("cable K/{joined}: picture, {total + Metres(rng.below(3))} m")
-    }
-
-    (first, total) = (kind + 1, 0)
-  }
-
-  var place = 0
-  while left > 0 {
-    run = rng.between(0, min(left, 5))
-    lines.push("distance {place} -- {place + 1}: {run} m")
-    (place, left) = (place + 1, left - run)
-  }
-
-  lines.push("device Player: 0\nout: K/0\n" + wanted("Screen", "{place}", "K/{count - 1}"))
-  job_file.parse(lines.join("\n"))
-}
-
-test "joined cables share their limit so that each has its slack" (seed: u32) {
-  plan = Plan(job_with_a_row(seed), Budget { steps: 1_000_000, idle_rounds: 0 })
-  expect plan.granted() == [true]
-  expect_cables_can_be_laid(plan)
-}
-
-// The cables and the adapters between them, in a hookup that a job is then written for.
-data Laid {
-  slack: Metres,
-  lengths: Map<Metres, Int> = Map(),
-  limit: Metres = 0,
-  couplers: Int = 0,
-  repeaters: Int = 0,
-}
-
-// Covers a distance with one cable, or with two and a coupler or a repeater.
-fn Laid.add_leg(edit self, edit rng: random.Rng, distance: Metres) {
-  first = if rng.chance(0.5) { distance } else { Metres.units(rng.between(0, distance.units)) }
-  (one, other) = (with_slack(first, @slack), with_slack(distance - first, @slack))
-  @lengths.increment(one)
-  @limit = max(@limit, one)
-  if first == distance { return }
-  @lengths.increment(other)
-  is_coupled = rng.chance(0.5)
-  @limit = max(@limit, if is_coupled { one + other } else { other })
-  if is_coupled { @couplers += 1 } else { @repeaters += 1 }
-}
-
-// Stands a splitter at any centimetre of a run. The crate has just the cables that this took.
-fn job_with_just_enough_cables(seed: u32, slack: Metres) -> Job {
-  var rng = random.new(seed), laid = Laid { slack }
-  places = List.filled_by(rng.between(2, 4), place => "{place}")
-  runs = draw_runs(edit rng, places.size)
-  site = Site(places, runs)
-  run = runs[rng.below(runs.size)]
-  fork = Spot.on(run, Metres.units(rng.between(1, run.length.units - 1)))
-  var lines = runs.map(each => "distance {Int(each.first)} -- {Int(each.second)}: {each.length} m")
-  for device in ["Player", "Left", "Right"] {
-    place = rng.below(places.size)
-    laid.add_leg(edit rng, site.distance(:at(PlaceId(place)), fork) else panic("all are joined"))
-    lines.push(
-      if device == "Player" { player(place: "{place}") } else { wanted(device, "{place}") }
-    )
-  }
-
-  lots = laid.lengths.map((length, count) => "{count} × {length} m").join(", ")
-  lines += [
-    "cable {samples.hdmi}: picture, {laid.limit} m\nstock {samples.hdmi}: {lots}",
-    "slack: {slack} m",
-    splitters(1),
-    repeaters(laid.repeaters),
-    samples.couplers(laid.couplers),
-  ]
-
-  job_file.parse(lines.join("\n"))
-}
-
-test "a crate with not a centimetre of cable to spare connects both wishes" (seed: u32) {
-  set_time_limit(120s)
-  plan = Plan(job_with_just_enough_cables(seed, slack: each(0, 0.75)), Budget {
-    ..Budget.usual_times(1),
-    idle_rounds: 0,
-  })
-
-  expect plan.granted() == [true, true]
-  expect_cables_can_be_laid(plan)
 }
 
 // The first pass runs out of steps at once, or partway.
