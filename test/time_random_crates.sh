@@ -1,6 +1,7 @@
 #!/bin/sh
 # Draws jobs whose crates hold up to 100 of each part, and holds each to README.md's 15 seconds.
 set -eu
+. "$(dirname "$0")/timing.sh"
 
 # Each model is its in socket, its out sockets and, if it's passive, a p. Kinds go by one letter.
 draw_job() {
@@ -33,22 +34,15 @@ draw_job() {
     }'
 }
 
-# The limit is on processor time, so that a busy machine doesn't count against it.
-run_job() {
-  draw_job "$@" > job
-  code=0
-  (ulimit -t 15 && exec "$PROGRAM" job -o job.svg > lists) || code=$?
-}
-
 # These crates are plainly enough.
 for shape in '11 2 100 100' '12 9 100 20' '13 20 50 50' '14 50 100 100'; do
-  run_job $shape
-  [ "$code" = 0 ] || { echo "$shape: exit code $code: $(head -n 1 lists)"; exit 1; }
+  draw_job $shape > "job $shape"
+  expect_within 15 0 "job $shape"
 done
 
 # These run out of cables or of adapters, and are too rich to search in full.
 for shape in '15 40 100 1' '16 100 12 100'; do
-  run_job $shape
-  [ "$code" = 1 ] || { echo "$shape: exit code $code: $(head -n 1 lists)"; exit 1; }
-  grep -q "The search didn't try every arrangement" lists || { echo "$shape: no warning"; exit 1; }
+  draw_job $shape > "job $shape"
+  expect_within 15 1 "job $shape"
+  expect_listed "The search didn't try every arrangement"
 done

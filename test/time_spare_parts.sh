@@ -1,16 +1,12 @@
 #!/bin/sh
 # Spare parts mustn't make a small job slow.
 set -eu
-
-# The limit is on processor time, so that a busy machine doesn't count against it.
-expect_within() {
-  (ulimit -t "$1" && exec "$PROGRAM" "$2" -o job.svg > lists) || { echo "$2: exit code $?"; exit 1; }
-  grep -qF "$3" lists || { cat lists; exit 1; }
-}
+. "$(dirname "$0")/timing.sh"
 
 expect_one_cable() {
-  expect_within 5 "$1" '1 of 1 wish connected, with 1 cable and 0 adapters'
-  grep -qF '1  HDMI/digital  8 m, take 10 m  Player [HDMI]  -> Screen [HDMI]' lists
+  expect_within 5 0 "$1"
+  expect_listed '1 of 1 wish connected, with 1 cable and 0 adapters'
+  expect_listed '1  HDMI/digital  8 m, take 10 m  Player [HDMI]  -> Screen [HDMI]'
 }
 
 cat > couplers <<'END'
@@ -81,8 +77,9 @@ wish Player -> Screen: picture
 END
 expect_one_cable dozens
 
-sed -E 's/^(adapter .*): [0-9]+/\1: 99/' "$(dirname "$0")/../examples/pavilion.txt" > pavilion
+sed -E 's/^(adapter .*): [0-9]+/\1: 99/' "$pavilion_file" > pavilion
 for kind in HDMI/digital RJ45/HDBaseT VGA/analog RCA/line XLR/balanced; do
   echo "stock $kind: $(printf '20 x %s m, ' 0.5 1 1.5 2 3 5 7.5 10 15 20 25 30)20 x 50 m"
 done >> pavilion
-expect_within 15 pavilion '9 of 9 wishes connected'
+expect_within 15 0 pavilion
+expect_listed '9 of 9 wishes connected'
