@@ -1,14 +1,12 @@
 // These tests run the real main on a simulated machine.
 import server/scenarios { CommandResult, run_command }
 import ./samples {
-  adapter, converters, extenders, file_of, hall_at, hdmi, pavilion, player, repeaters, splitters,
-  vga, wanted,
+  adapter, converters, extenders, file_of, hall_at, hdmi, player, repeaters, splitters, vga, wanted,
 }
 import ./sheet_reader { Sheet, read_sheet }
-import ./small_job
 import ./wording
 
-fn one_screen() -> Text {
+pub fn one_screen() -> Text {
   file_of([
     hall_at(6),
     "distance Hall -- Apse: 22.5 m",
@@ -101,37 +99,6 @@ test "a job with no wishes is refused, and the old drawing stays" with scenarios
 
 test "a drawing that can't be saved exits with 3" with scenarios {
   with_tool(() => { expect run_command("job -o nowhere/a.svg").exit_code == 3 })
-}
-
-test "a damaged job is refused or solved" (position: u16, new_byte: u8?) {
-  var bytes = one_screen().into_bytes()
-  index = Int(position) % bytes.size
-  if new_byte is some(byte) { bytes[index] = byte } else { bytes.truncate(index) }
-  text = bytes.utf8_lossy()
-  job = job_file.parse(text) catch mistake {
-    expect 1 <= mistake.line_number <= text.lines().size
-    return
-  }
-
-  plan = Plan(job, Budget { steps: 100_000, idle_rounds: 10 })
-  expect report.text(plan).contains(" connected, with ")
-}
-
-test "the example pavilion connects all but its garden projector" {
-  plan = Plan(job_file.parse(pavilion), Budget { ..Budget.usual_times(1), idle_rounds: 1000 })
-  expect report.summary(plan) == "8 of 9 wishes connected, with 18 cables and 10 adapters"
-  expect plan.shortfalls.map(each => plan.hookup.job.describe(each.wish))
-    == ["Film player -> Garden projector (picture)"]
-  expect plan.is_settled
-}
-
-test "the adapters that the example is said to be short of would complete it" {
-  topped_up =
-    pavilion.replace("HDMI splitter: 1", "HDMI splitter: 2").replace("repeater: 2", "repeater: 3")
-  budget = Budget { ..Budget.usual_times(1), idle_rounds: 1000 }
-  expect Plan(job_file.parse(pavilion), budget).shortfalls[0].reason
-    == "the crate is short of 1 × HDMI splitter and 1 × HDMI repeater"
-  expect Plan(job_file.parse(topped_up), budget).shortfalls == []
 }
 
 const hdmi_and_vga = "cable HDMI/digital: picture+sound, 10 m\ncable VGA/analog: picture, 15 m"
@@ -342,17 +309,6 @@ test "an extractor stands along a run, as a splitter does" with scenarios {
       Converter  6 m from Hall toward Apse
 
     """)
-}
-
-// The search, install and the reasons would each stop the program if they disagreed.
-test "a valid job always gets a drawing, however little the search may try" (
-  seed: u32,
-  rounds: u8,
-) {
-  job = small_job.crowded(seed).job()
-  budget = Budget { steps: 50_000, idle_rounds: rounds % 8, catalog_room: each(0, 20) }
-  plan = Plan(job, budget)
-  expect drawing.svg(plan).ends_with("</svg>\n") and report.text(plan).contains(" connected, with ")
 }
 
 test "a socket whose connector has a comma in its name takes one plug" with scenarios {
@@ -916,24 +872,6 @@ test "missing cables are named if they'd do, and otherwise a reach goes by those
       Slides -> Monitor (picture): the crate is short of 1 × 5 m VGA/analog cable
 
     """)
-}
-
-const plenty = """
-  stock HDMI/digital: 20 × 1 m, 20 × 2 m, 20 × 5 m, 20 × 10 m
-  stock RJ45/HDBaseT: 20 × 5 m, 20 × 20 m, 20 × 40 m, 20 × 70 m
-  stock VGA/analog: 20 × 2 m, 20 × 5 m, 20 × 10 m, 20 × 15 m
-  stock RCA/line: 20 × 0.5 m, 20 × 1 m, 20 × 3 m, 20 × 5 m
-  stock XLR/balanced: 20 × 1 m, 20 × 10 m, 20 × 30 m, 20 × 80 m
-  """
-
-test "plenty of cables leave the example as it was, and as settled" {
-  set_time_limit(120s)
-  plan =
-    Plan(job_file.parse(pavilion + plenty), Budget { ..Budget.usual_times(1), idle_rounds: 1000 })
-  expect report.summary(plan) == "8 of 9 wishes connected, with 18 cables and 10 adapters"
-  expect plan.is_settled
-  expect plan.shortfalls[0].reason
-    == "the crate is short of 1 × HDMI splitter and 1 × HDMI repeater"
 }
 
 const screen_in_the_hall = """
