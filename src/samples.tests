@@ -26,6 +26,19 @@ pub fn adapter(name: Str, count: Int, input: Str, outputs: [Str]) -> Text {
   text
 }
 
+// Unlike the parts below, these two have cable lines of their own.
+pub const hdmi_and_vga = "cable HDMI/digital: picture+sound, 10 m\ncable VGA/analog: picture, 15 m"
+
+pub const screen_in_the_hall = """
+  cable HDMI/digital: picture+sound, 15 m
+  distance Booth -- Hall: 8.5 m
+  device Player: Booth
+    out: HDMI/digital
+  device Screen: Hall
+    in: HDMI/digital
+  wish Player -> Screen: picture
+  """
+
 pub const pavilion: Str = embed "../examples/pavilion.txt"
 
 pub const hdmi = "HDMI/digital"
