@@ -103,7 +103,9 @@ fn expect_hunts_match_model(seed: u32, slack: Metres = 0) {
 
 test "each hunt finds what the model does" (seed: u32) { expect_hunts_match_model(seed) }
 
-test "so it does with slack" (seed: u32) { expect_hunts_match_model(seed, each(0.5, 1, 2.5, 4)) }
+test "with slack, each hunt finds what the model does" (seed: u32) {
+  expect_hunts_match_model(seed, each(0.5, 1, 2.5, 4))
+}
 
 test "however a row is picked, its reach is between the least and the most" (seed: u32) {
   var rng = random.new(seed)

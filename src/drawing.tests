@@ -51,7 +51,7 @@ test "the sheet says what to cut, and gives the slack once" {
   expect drawn.count("Slack") == 1
 }
 
-test "it gives the slack even if it has no cables" {
+test "the sheet gives the slack even if it has no cables" {
   expect read_sheet(svg_of(["slack: 2 m"])).note("Cables")
     == ["Slack: 2 m on every cable but a patch"]
 }
@@ -215,6 +215,6 @@ test "what an installer reads off the sheet is the hookup" (seed: u32) {
   expect_faithful_sheet(Plan(job, Budget { steps: 20_000, idle_rounds: 20 }))
 }
 
-test "so is what they read off the example pavilion's" {
+test "what an installer reads off the example pavilion's sheet is its hookup" {
   expect_faithful_sheet(Plan(job_file.parse(pavilion), Budget { steps: 100_000, idle_rounds: 20 }))
 }

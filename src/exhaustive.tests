@@ -174,6 +174,58 @@ test "the finished hookup grants the same wishes as the model" (seed: u32) {
   expect job.wishes.map(wish => not plan.hookup.grants(wish)) == world.fewest_missing()
 }
 
+fn expect_plan_matches_brute_force(small: SmallJob) {
+  job = small.job()
+  plan = Plan(job, Budget { ..Budget.usual_times(1), idle_rounds: 0 })
+  expect plan.is_settled
+  expect job.wishes.map(wish => not plan.hookup.grants(wish)) == brute_force.fewest_missing(small)
+}
+
+test "two wishes fare as well as with every adapter tried at every spot" (seed: u32) {
+  expect_plan_matches_brute_force(small_job.with_long_runs(seed, wishes: 2))
+}
+
+test "four wishes fare as well as the brute force, if no adapter needs to stand between places" (
+  seed: u32,
+) {
+  expect_plan_matches_brute_force(small_job.with_short_runs(seed, wishes: 4))
+}
+
+test "three to five wishes fare as well as the brute force, wherever the adapters stand" (
+  seed: u32,
+) {
+  expect_plan_matches_brute_force(small_job.with_long_runs(seed, wishes: each(3, 4, 5)))
+}
+
+test "five wishes that take over ten million steps to settle match the brute force" {
+  expect_plan_matches_brute_force(small_job.with_long_runs(10521, wishes: 5))
+}
+
+test "with stocked cables and passive adapters, the sweep matches the brute force" (seed: u32) {
+  set_time_limit(120s)
+  small = small_job.with_long_runs(seed, wishes: each(2, 3, 4)).with_stock(seed)
+  job = small.job()
+  verdict = challenge(Problem { job, catalog: Catalog(job, 200) }, Draft(job), 250_000_000)
+  draft = verdict.better else Draft(job)
+  expect verdict.is_final
+  expect job.wish_ids().map(wish => not draft.grants(wish)) == brute_force.fewest_missing(small)
+}
+
+test "with stocked cables and passive adapters, the finished hookup matches the brute force" (
+  seed: u32,
+) {
+  set_time_limit(120s)
+  expect_plan_matches_brute_force(small_job.with_long_runs(seed, wishes: 3).with_stock(seed))
+}
+
+test "with slack, the hookup still matches the brute force" (seed: u32) {
+  set_time_limit(120s)
+  small = small_job.with_long_runs(seed, wishes: each(2, 3)).with_slack(seed)
+  expect_plan_matches_brute_force(each(small, small.with_stock(seed)))
+}
+
+// The rest are about the warning that the search didn't try everything.
+
 test "a sweep that runs out of steps doesn't call its answer final" {
   screens = List.filled_by(9, index => samples.wanted("Screen {index}", "Booth"))
   job = samples.job_of(screens + [samples.player(), samples.splitters(7)])
@@ -218,44 +270,6 @@ test "however little the search may try, it matches the model or the lists warn"
     or job.wishes.map(wish => not plan.hookup.grants(wish)) == world.fewest_missing()
 }
 
-fn expect_plan_matches_brute_force(small: SmallJob) {
-  job = small.job()
-  plan = Plan(job, Budget { ..Budget.usual_times(1), idle_rounds: 0 })
-  expect plan.is_settled
-  expect job.wishes.map(wish => not plan.hookup.grants(wish)) == brute_force.fewest_missing(small)
-}
-
-test "two wishes fare as well as with every adapter tried at every spot" (seed: u32) {
-  expect_plan_matches_brute_force(small_job.with_long_runs(seed, wishes: 2))
-}
-
-test "so do four wishes, if no adapter needs to stand between places" (seed: u32) {
-  expect_plan_matches_brute_force(small_job.with_short_runs(seed, wishes: 4))
-}
-
-test "and so do more wishes, wherever the adapters need to stand" (seed: u32) {
-  expect_plan_matches_brute_force(small_job.with_long_runs(seed, wishes: each(3, 4, 5)))
-}
-
-test "five wishes that take over ten million steps to settle" {
-  expect_plan_matches_brute_force(small_job.with_long_runs(10521, wishes: 5))
-}
-
-test "with stocked cables and passive adapters, the sweep matches the brute force" (seed: u32) {
-  set_time_limit(120s)
-  small = small_job.with_long_runs(seed, wishes: each(2, 3, 4)).with_stock(seed)
-  job = small.job()
-  verdict = challenge(Problem { job, catalog: Catalog(job, 200) }, Draft(job), 250_000_000)
-  draft = verdict.better else Draft(job)
-  expect verdict.is_final
-  expect job.wish_ids().map(wish => not draft.grants(wish)) == brute_force.fewest_missing(small)
-}
-
-test "so does the finished hookup" (seed: u32) {
-  set_time_limit(120s)
-  expect_plan_matches_brute_force(small_job.with_long_runs(seed, wishes: 3).with_stock(seed))
-}
-
 test "however little the search may try with stock, it matches or the lists warn" (seed: u32) {
   small = small_job.with_long_runs(seed, wishes: 3).with_stock(seed)
   job = small.job()
@@ -263,12 +277,6 @@ test "however little the search may try with stock, it matches or the lists warn
   plan = Plan(job, Budget { steps, idle_rounds: 0, catalog_room })
   expect is_warned_of(plan)
     or job.wishes.map(wish => not plan.hookup.grants(wish)) == brute_force.fewest_missing(small)
-}
-
-test "with slack, the hookup still matches the brute force" (seed: u32) {
-  set_time_limit(120s)
-  small = small_job.with_long_runs(seed, wishes: each(2, 3)).with_slack(seed)
-  expect_plan_matches_brute_force(each(small, small.with_stock(seed)))
 }
 
 test "however soon the catalog and the search have to hurry, it matches or the lists warn" (

@@ -91,7 +91,7 @@ test "the drawing never overwrites the job" with scenarios {
   })
 }
 
-test "nor does it when the job comes in on standard input" with scenarios {
+test "the drawing never overwrites a job that comes in on standard input" with scenarios {
   with_tool(() => {
     expect run_command("- -o job", input: one_screen())
       == refusal("the drawing would overwrite the job")

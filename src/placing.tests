@@ -27,7 +27,7 @@ test "a longer cable is taken if that brings an adapter to a named place" {
     == ["10 m, take 10 m: 4 m from Door toward Hall", "2 m, take 2 m: Hall"]
 }
 
-test "so it is when there are no steps left for tidying" {
+test "a longer cable brings an adapter to a named place even with no steps left for trading" {
   job = job_of([
     door_at(6, 6),
     player(),

@@ -24,6 +24,8 @@ pub fn granted(plan: Plan) -> List<Bool> {
   plan.hookup.job.wishes.map(wish => plan.hookup.grants(wish))
 }
 
+test "a job with no wishes has no cables" { expect plan_of([player()]).outline() == [] }
+
 test "a bare cable is used where it reaches" {
   expect plan_of([hall_at(10), player(), wanted("Screen", "Hall"), repeaters(1)]).outline()
     == ["10 m to Screen, Hall"]
@@ -74,17 +76,45 @@ test "outputs share an extender, and a splitter at its far end" {
   ]
 }
 
-test "splitters feed splitters, until the crate runs out" {
-  plan = plan_of([player(), splitters(3)] + screens(5, "Booth"))
-  expect granted(plan) == [true, true, true, true, false]
-}
-
 test "a splitter stands along a run if only that reaches" {
   expect plan_of([hall_at(20), player(), splitters(1)] + screens(2, "Hall")).outline() == [
     "10 m to Splitter 1x2, 10 m from Booth toward Hall",
     "10 m to Hall 1, Hall",
     "10 m to Hall 2, Hall",
   ]
+}
+
+test "splitters feed splitters, until the crate runs out" {
+  plan = plan_of([player(), splitters(3)] + screens(5, "Booth"))
+  expect granted(plan) == [true, true, true, true, false]
+}
+
+test "the fewest and smallest splitters are used" {
+  crate: List<Text> = [splitters(1, ways: 8), splitters(2), splitters(1, ways: 4)]
+  plan = plan_of(crate + [player()] + screens(3, "Booth"))
+  expect plan.outline()[0] == "0 m to Splitter 1x4, Booth" and plan.hookup.cables.size == 4
+}
+
+test "splitters form a balanced tree, and not a cascade" {
+  outline = plan_of([player(), splitters(3)] + screens(4, "Booth")).outline()
+  expect outline.map(cable => cable.contains("Splitter"))
+    == [true, true, false, false, true, false, false]
+}
+
+test "a fork on a loop may be farther from the source than any place is" {
+  plan = plan_of([
+    hall_at(30),
+    "distance Booth -- Apse: 30 m",
+    "distance Hall -- Apse: 20 m",
+    "device Player: Booth\nout: {vga}",
+    wanted("Left", "Hall"),
+    wanted("Right", "Apse"),
+    "adapter Booster: 2\nin: {vga}\nout: {vga}",
+    "adapter Scaler: 1\nin: {vga}\nout A, B: {samples.hdmi}",
+  ])
+
+  expect granted(plan) == [true, true]
+  expect plan.outline()[2].ends_with("to Scaler, 10 m from Hall toward Apse")
 }
 
 test "an extractor parts the sound from the picture" {
@@ -129,14 +159,6 @@ test "each of two far rooms gets one extender and its own splitter" {
   expect granted(plan).all(is_granted => is_granted)
 }
 
-test "the fewest and smallest splitters are used" {
-  crate: List<Text> = [splitters(1, ways: 8), splitters(2), splitters(1, ways: 4)]
-  plan = plan_of(crate + [player()] + screens(3, "Booth"))
-  expect plan.outline()[0] == "0 m to Splitter 1x4, Booth" and plan.hookup.cables.size == 4
-}
-
-test "a job with no wishes has no cables" { expect plan_of([player()]).outline() == [] }
-
 test "a crate with nothing to spare serves four far rooms" {
   var parts: List<Text> = [
     player(),
@@ -150,28 +172,6 @@ test "a crate with nothing to spare serves four far rooms" {
   }
 
   expect Plan(job_of(parts), Budget { steps: 20_000_000, idle_rounds: 2000 }).shortfalls == []
-}
-
-test "splitters form a balanced tree, and not a cascade" {
-  outline = plan_of([player(), splitters(3)] + screens(4, "Booth")).outline()
-  expect outline.map(cable => cable.contains("Splitter"))
-    == [true, true, false, false, true, false, false]
-}
-
-test "a fork on a loop may be farther from the source than any place is" {
-  plan = plan_of([
-    hall_at(30),
-    "distance Booth -- Apse: 30 m",
-    "distance Hall -- Apse: 20 m",
-    "device Player: Booth\nout: {vga}",
-    wanted("Left", "Hall"),
-    wanted("Right", "Apse"),
-    "adapter Booster: 2\nin: {vga}\nout: {vga}",
-    "adapter Scaler: 1\nin: {vga}\nout A, B: {samples.hdmi}",
-  ])
-
-  expect granted(plan) == [true, true]
-  expect plan.outline()[2].ends_with("to Scaler, 10 m from Hall toward Apse")
 }
 
 // The first wish takes a long row of splitters, whose empty sockets may be near later outputs.
@@ -225,12 +225,12 @@ test "no wish that's listed as not connected lacks only a cable" (seed: u32) {
   expect_no_cable_is_missing(each(job_of(corridor(seed)), samples.random_job(seed)), starved)
 }
 
-test "nor does one lack only a stocked cable that's left" (seed: u32) {
+test "no wish that's listed as not connected lacks only a stocked cable that's left" (seed: u32) {
   stocked = job_of(corridor(seed) + [Text(samples.stock)])
   expect_no_cable_is_missing(each(stocked, samples.random_job(seed, samples.stock)), starved)
 }
 
-test "nor does one lack only a cable that has its slack" (seed: u32) {
+test "no wish that's listed as not connected lacks only a cable that has its slack" (seed: u32) {
   more = each("slack: 0.75 m", "slack: 0.75 m\n{samples.stock}")
   expect_no_cable_is_missing(job_of(corridor(seed) + [Text(more)]), starved)
 }
@@ -239,7 +239,7 @@ test "an empty socket that the search overlooked is used" {
   expect_no_cable_is_missing(job_of(corridor(746)), starved)
 }
 
-test "an output that such a cable feeds is reported as taken" {
+test "an output that's fed from an overlooked socket is reported as taken" {
   parts = corridor(746) + [player("Loop", "0"), "wish Loop -> Output 1: sound"]
   expect Plan(job_of(parts), starved).shortfalls.last()?.reason
     == "every suitable in socket of Output 1 is taken"
@@ -297,7 +297,10 @@ test "the cables are in the crate, reach, are within their limits, and are the s
   expect_cables_can_be_laid(Plan(job, budget))
 }
 
-test "so they are with slack" (seed: u32, rounds: u8) {
+test "with slack, the cables are in the crate, reach, keep their limits and are the shortest left" (
+  seed: u32,
+  rounds: u8,
+) {
   set_time_limit(120s)
   job = each(
     small_job.crowded(seed).with_slack(seed).with_stock(seed).job(),
@@ -313,7 +316,9 @@ fn hurried(pass_steps: Int) -> Budget {
   Budget { steps: 50_000, idle_rounds: 5, catalog_steps: 10 * pass_steps, pass_steps }
 }
 
-test "the cables of a hookup that was found in a hurry can be laid too" (seed: u32) {
+test "the cables of a hookup that was found in a hurry can be laid, and none is missing" (
+  seed: u32,
+) {
   set_time_limit(120s)
   job = each(
     small_job.crowded(seed).with_slack(seed).with_stock(seed).job(),

@@ -122,7 +122,9 @@ fn job_with_a_tree(seed: u32, wishes: Int) -> Job {
   grown.grounds.job(["device Player: 0\nout: {kind}"] + grown.lines + grown.wishes)
 }
 
-test "more wishes are too, however their forks' spots depend on each other" (seed: u32) {
+test "up to six wishes are all connected, however their forks' spots depend on each other" (
+  seed: u32,
+) {
   job = job_with_a_tree(seed, wishes: each(3, 4, 6))
   expect Plan(job, Budget { steps: 10_000_000, idle_rounds: 0 }).shortfalls == []
 }

@@ -217,12 +217,16 @@ test "each reason is true, and what the crate is short of would connect the wish
   )
 }
 
-test "so it is with stocked cables, and a lack of those is never blamed on sockets" (seed: u32) {
+test "with stocked cables, each reason is true, and a lack of those is never blamed on sockets" (
+  seed: u32,
+) {
   set_time_limit(120s)
   expect_true_reasons(small_job.with_long_runs(seed, wishes: each(2, 3)).with_stock(seed))
 }
 
-test "so it is with slack" (seed: u32) {
+test "with slack, each reason is true, and what the crate is short of would connect the wish" (
+  seed: u32,
+) {
   set_time_limit(120s)
   small = small_job.with_long_runs(seed, wishes: 3).with_slack(seed)
   expect_true_reasons(each(small, small.with_stock(seed)))
@@ -292,7 +296,9 @@ test "a reach is the farthest that any chain gets, or is hedged under the warnin
   })
 }
 
-test "so it is with stocked cables and passive adapters" (seed: u32) {
+test "with stocked cables and passive adapters, a reach is the farthest there is, or is hedged" (
+  seed: u32,
+) {
   set_time_limit(120s)
   many = small_job.with_many_chains(seed)
   small = SmallJob { ..many, crate: many.crate[..5] }.with_stock(seed)
@@ -303,14 +309,14 @@ test "so it is with stocked cables and passive adapters" (seed: u32) {
   })
 }
 
-test "so it is when each cable of the chain needs slack" (seed: u32) {
+test "with slack, a reach is the farthest that any chain gets, or is hedged" (seed: u32) {
   set_time_limit(120s)
   many = small_job.with_many_chains(seed).with_slack(seed)
   small = each(many, SmallJob { ..many, crate: many.crate[..5] }.with_stock(seed))
   expect_honest_reaches(small, Budget { steps: 100_000, idle_rounds: 0, catalog_room: 1000 })
 }
 
-test "so it is where a cramped catalog leaves out the longest chain" {
+test "a reach is hedged where a cramped catalog leaves out the longest chain" {
   budget = Budget { steps: 100_000, idle_rounds: 0, catalog_room: 0 }
   expect_honest_reaches(small_job.with_many_chains(each(24, 106, 216)), budget)
 }

@@ -46,7 +46,8 @@ test "a crate that's enough isn't called short" with scenarios {
 }
 
 // With the Booth at 0 m, the splitters fit at 25 m and 45 m, and the converters at 35 m and 65 m.
-test "nor is one that's enough for five wishes, if each splitter feeds three" with scenarios {
+test "a crate that's enough for five wishes, if each splitter feeds three, isn't called short"
+    with scenarios {
   parts: List<Text> = [
     hdmi_and_vga,
     hall_at(15),
@@ -108,7 +109,7 @@ test "a splitter stands at the only spot that reaches" with scenarios {
     """)
 }
 
-test "no spot reaches a centimetre farther" with scenarios {
+test "no spot for a splitter reaches a centimetre beyond the longest chain" with scenarios {
   expect_lists(two_projectors(hdmi_and_vga, "Booth -- Hall: 45.01 m", repeaters(1)), 1, """
     Signal hookup: 0 of 2 wishes connected, with 0 cables and 0 adapters
 
