@@ -73,6 +73,63 @@ test "a wish that's left over is listed, and the exit code is 1" with scenarios 
   })
 }
 
+test "--effort and --out are taken, and two wishes outweigh an earlier one" with scenarios {
+  job = """
+    cable HDMI/digital: picture+sound, 10 m
+    cable RJ45/HDBaseT: picture+sound, 70 m
+    distance Booth -- Hall: 60 m
+    device Titles: Booth
+      out: HDMI/digital
+    device Film: Booth
+      out: HDMI/digital
+    device Monitor: Hall
+      in: HDMI/digital
+    device Left: Hall
+      in: HDMI/digital
+    device Right: Hall
+      in: HDMI/digital
+    adapter Sender: 1
+      in: HDMI/digital
+      out: RJ45/HDBaseT
+    adapter Receiver: 1
+      in: RJ45/HDBaseT
+      out: HDMI/digital
+    adapter Splitter: 1
+      in: HDMI/digital
+      out A, B: HDMI/digital
+    wish Titles -> Monitor: picture
+    wish Film -> Left: picture
+    wish Film -> Right: picture
+    """
+
+  lists = """
+    Signal hookup: 2 of 3 wishes connected, with 5 cables and 3 adapters
+
+    Cables
+      1  HDMI/digital  patch  Film [HDMI]      -> Sender [HDMI]
+      2  RJ45/HDBaseT   60 m  Sender [RJ45]    -> Receiver [RJ45]
+      3  HDMI/digital  patch  Receiver [HDMI]  -> Splitter [HDMI]
+      4  HDMI/digital  patch  Splitter [A]     -> Left [HDMI]
+      5  HDMI/digital  patch  Splitter [B]     -> Right [HDMI]
+
+    Adapters
+      Sender    Booth
+      Receiver  Hall
+      Splitter  Hall
+
+    Not connected
+      Titles -> Monitor (picture): the crate is short of 1 × Sender and 1 × Receiver
+
+    """
+
+  with_tool(() => {
+    scenarios.write_file("job.txt", job)
+    expect run_command("job.txt --effort 2 --out a.svg")
+      == CommandResult { exit_code: 1, stdout: lists }
+    expect saved_sheet().lines.count(line => not line.is_dashed) == 5
+  })
+}
+
 test "a job that can't be read exits with 2" with scenarios {
   with_tool(() => {
     expect run_command("x") == refusal("\"x\": no such file or folder")
@@ -99,6 +156,14 @@ test "the drawing never overwrites a job that comes in on standard input" with s
   })
 }
 
+test "the drawing never overwrites an exact copy of the job" with scenarios {
+  with_tool(() => {
+    scenarios.write_file("copy", one_screen())
+    expect run_command("job -o copy") == refusal("the drawing would overwrite the job")
+    expect scenarios.read_file("copy") == one_screen()
+  })
+}
+
 test "a job with no wishes is refused, and the old drawing stays" with scenarios {
   job = each("", one_screen().cut_text("wish ").0)
   with_tool(() => {
@@ -109,6 +174,9 @@ test "a job with no wishes is refused, and the old drawing stays" with scenarios
   })
 }
 
-test "a drawing that can't be saved exits with 3" with scenarios {
-  with_tool(() => { expect run_command("job -o nowhere/a.svg").exit_code == 3 })
+test "a drawing that can't be saved exits with 3, and no lists are printed" with scenarios {
+  with_tool(() => {
+    ran = run_command("job -o nowhere/a.svg")
+    expect ran.exit_code == 3 and ran.stdout == ""
+  })
 }

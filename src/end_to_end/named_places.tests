@@ -83,3 +83,41 @@ test "five adapters all stand at named places, with their slack" with scenarios 
 
     """)
 }
+
+test "two legs trade stocked cables so that one's repeater stands at the door" with scenarios {
+  job = """
+    cable HDMI/digital: picture+sound, 10 m
+    stock HDMI/digital: 1 × 2 m, 2 × 7 m, 1 × 10 m
+    distance Booth -- Door: 6 m
+    distance Door -- Hall: 6 m
+    distance Booth -- Yard: 12 m
+    device Film: Booth
+      out: HDMI/digital
+    device Titles: Booth
+      out: HDMI/digital
+    device Screen: Hall
+      in: HDMI/digital
+    device Sign: Yard
+      in: HDMI/digital
+    adapter Repeater: 2
+      in: HDMI/digital
+      out: HDMI/digital
+    wish Film -> Screen: picture
+    wish Titles -> Sign: picture
+    """
+
+  expect_lists([job], 0, """
+    Signal hookup: 2 of 2 wishes connected, with 4 cables and 2 adapters
+
+    Cables
+      1  HDMI/digital    6 m, take 7 m  Film [HDMI]         -> Repeater #1 [HDMI]
+      2  HDMI/digital    6 m, take 7 m  Repeater #1 [HDMI]  -> Screen [HDMI]
+      3  HDMI/digital  10 m, take 10 m  Titles [HDMI]       -> Repeater #2 [HDMI]
+      4  HDMI/digital    2 m, take 2 m  Repeater #2 [HDMI]  -> Sign [HDMI]
+
+    Adapters
+      Repeater #1  Door
+      Repeater #2  10 m from Booth toward Yard
+
+    """)
+}

@@ -141,3 +141,34 @@ test "two unnamed sockets of one size of jack are refused" with scenarios {
       == refusal("line 7: `Speaker` has two sockets called `1/4 inch jack`, so name them apart")
   })
 }
+
+test "names match in any case and spacing, in a file with CR LF whose wishes come first"
+    with scenarios {
+  job = """
+    # The wishes may come first.
+    wish film -> big   SCREEN: picture
+    wish FILM -> Big screen: sound
+    wish Film -> Monitor: picture
+    cable HDMI/digital: picture+sound, 10 m
+    distance Booth -- Hall: 14 m
+    distance booth -- Door: 4 m
+    distance HALL -- door: 5.5 m
+    device Film: Booth
+      out: hdmi/Digital
+    device Big screen: hall
+      in: HDMI/digital
+    device Monitor: Booth
+      in: HDMI/digital
+    """
+
+  expect_lists([job.replace("\n", "\r\n") + "\r\n"], 1, """
+    Signal hookup: 2 of 3 wishes connected, with 1 cable and 0 adapters
+
+    Cables
+      1  HDMI/digital  9.5 m  Film [hdmi]  -> Big screen [HDMI], by way of Door
+
+    Not connected
+      Film -> Monitor (picture): other wishes take the sockets that it needs, and no splitter in the crate gets around that
+
+    """)
+}

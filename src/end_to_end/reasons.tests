@@ -6,6 +6,64 @@ import ../samples {
 }
 import ../wording
 
+test "a second source finds its output's socket taken" with scenarios {
+  job = """
+    title: Night Shift: room 2
+    cable HDMI/digital: picture+sound, 10 m
+    distance Booth -- Hall: 6 m
+    device Film: Booth
+      out: HDMI/digital
+    device Titles: Hall
+      out: HDMI/digital
+    device Screen: Hall
+      in: HDMI/digital
+    wish Film -> Screen: picture
+    wish Titles -> Screen: picture
+    """
+
+  expect_lists([job], 1, """
+    Night Shift: room 2: 1 of 2 wishes connected, with 1 cable and 0 adapters
+
+    Cables
+      1  HDMI/digital  6 m  Film [HDMI]  -> Screen [HDMI]
+
+    Not connected
+      Titles -> Screen (picture): every suitable in socket of Screen is taken
+
+    """)
+}
+
+test "a socket that can't carry the content is named, and so is a missing distance" with scenarios {
+  job = """
+    cable HDMI/digital: picture+sound, 10 m
+    cable VGA/analog: picture, 15 m
+    distance Booth -- Hall: 6 m
+    device Film: Booth
+      out: HDMI/digital
+    device Slides: Booth
+      out: VGA/analog
+    device Screen: Hall
+      in: HDMI/digital
+    device Projector: Hall
+      in: VGA/analog
+    device Monitor: Shed
+      in: HDMI/digital
+    wish Slides -> Screen: sound
+    wish Film -> Projector: picture+sound
+    wish Film -> Monitor: picture
+    """
+
+  expect_lists([job], 1, """
+    Signal hookup: 0 of 3 wishes connected, with 0 cables and 0 adapters
+
+    Not connected
+      Slides -> Screen (sound): Slides has no suitable out socket for sound
+      Film -> Projector (picture+sound): Projector has no suitable in socket for picture+sound
+      Film -> Monitor (picture): no listed distances lead from Booth to Shed
+
+    """)
+}
+
 test "the crate may be short of cables" with scenarios {
   job = """
     cable HDMI/digital: picture+sound, 10 m
@@ -153,6 +211,38 @@ test "under the warning, neither the crate nor its splitters are blamed" with sc
     expect ran.stdout.cut_text("\nNot connected\n").1 == "  {notes.join("\n  ")}\n"
     expect saved_sheet().note("Not connected") == notes
   })
+}
+
+test "the warning hedges every reason, and the rest of the lists are as usual" with scenarios {
+  parts = beyond_repeaters(400, "ABCDEFGHI") + [
+    "cable {vga}: picture, 15 m\ndevice Titles: Booth\nout: {vga}",
+    wanted("Left", "Booth", vga, source: "Titles"),
+    wanted("Right", "Booth", vga, source: "Titles"),
+  ]
+
+  expect_lists(parts, 1, """
+    Signal hookup: 1 of 3 wishes connected, with 1 cable and 0 adapters
+
+    Cables
+      1  VGA/analog  patch  Titles [VGA]  -> Left [VGA]
+
+    Left in the crate
+      4 × Repeater A
+      4 × Repeater B
+      4 × Repeater C
+      4 × Repeater D
+      4 × Repeater E
+      4 × Repeater F
+      4 × Repeater G
+      4 × Repeater H
+      4 × Repeater I
+
+    Not connected
+      Player -> Screen (picture): it's 400 m away, and the longest chain that was found reaches 370 m
+      Titles -> Right (picture): other wishes take the sockets that it needs, and no way around that was found
+      The search didn't try every arrangement, so a higher --effort may connect more.
+
+    """)
 }
 
 test "a chain that the search missed isn't denied, in the lists or on the sheet" with scenarios {
