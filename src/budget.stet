@@ -39,6 +39,7 @@ pub fn Meter.is_spent_twice_over(self) -> Bool { @used - @limit > @limit }
 // Who gets how many.
 pub data Budget {
   // For each search in rounds, and for the sweep that tries every arrangement. Those then stop.
+  // Before a sweep, the wishes share as many again, to find any that have no move at all.
   steps: Int,
   // A search also stops after so many rounds in a row that find nothing better.
   idle_rounds: Int,
@@ -97,7 +98,7 @@ pub fn Budget.for_finishing(self) -> Budget {
 pub fn Budget.unstocked_sweep_steps(self) -> Int { @steps / 2 }
 
 // For the sweeps that hook other wishes up differently, to see which cables a wish lacks. The
-// missing wishes share these evenly.
+// missing wishes share these evenly, and each splits its share between two sweeps.
 pub fn Budget.rewiring_steps(self) -> Int { @steps / 4 }
 
 // Each wish that turns out to lack nothing starts another search, and many of those mustn't add up
