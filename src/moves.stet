@@ -265,10 +265,11 @@ fn likely_spots(job: Job, cut: Cut, inlet: Inlet, edit effort: Effort) -> List<S
     (inlet.spot, inlet.kind),
   ]
 
+  anchors = [cut.outlet.spot, cut.inlet.spot, inlet.spot]
   for (from, kind) in ends {
     for reach in full_reaches(job, kind, edit effort) {
-      for (to, _) in ends {
-        if job.site.distance(from, to) is some(way) and way > reach {
+      for to in anchors {
+        if to != from and job.site.distance(from, to) is some(way) and way > reach {
           spots.push_unique(job.site.spot_along(from, to, reach))
         }
       }
@@ -277,7 +278,6 @@ fn likely_spots(job: Job, cut: Cut, inlet: Inlet, edit effort: Effort) -> List<S
 
   if effort.is_hurried {
     effort.meter.charge(steps_per_sorted_spot * spots.size)
-    anchors = ends.map(end => end.0)
     spots.retain(spot => job.site.distance(spot, cut.outlet.spot) is not none)
     spots.sort_by_int(spot => total_length(job.site, spot, anchors))
     spots.truncate(spots_in_a_hurry)
@@ -355,11 +355,12 @@ fn Cut.taut_spots(
   self,
   problem: Problem,
   inlet: Inlet,
-  fork: Adapter,
+  id: AdapterId,
   crate: Crate,
   edit effort: Effort,
 ) -> List<Spot> {
-  fork.distinct_output_pairs().flat_map(((onward, aside)) => {
+  fork = problem.job.adapters[id]
+  problem.catalog.output_pairs[id].flat_map(((onward, aside)) => {
     sides = [
       (@outlet.spot, @outlet.kind, fork.input.kind),
       (@inlet.spot, fork.outputs[onward].kind, @inlet.kind),
@@ -391,7 +392,7 @@ fn each_split<E>(
     crate.adapters[id] -= 1
     var spots = copy likely
     if effort.spots != :likely {
-      spots = Set.of(spots + cut.taut_spots(problem, inlet, adapter, crate, edit effort)).keys()
+      spots = Set.of(spots + cut.taut_spots(problem, inlet, id, crate, edit effort)).keys()
     }
 
     for spot in spots {
